@@ -1,0 +1,173 @@
+// A picture of a folder and all that's below it, as one scan saw it. Files and folders are known by
+// their inodes, so one that has been renamed is still the same, and a hard link is a second entry
+// for one node.
+import file_details
+import io
+import system { FileTime }
+import unix
+
+// The kind is part of the identity, because a freed inode number may come back as another kind.
+pub data Id { device: Int, inode: Int, kind: system.FileKind }
+
+pub type Mode = Int where 0 <= it <= 0xfff
+pub type OwnerId = Int where 0 <= it < 0xffff_ffff
+
+// What a copy has to share with its original, apart from its contents.
+pub data Attributes { mode: Mode, user: OwnerId, group: OwnerId, modified: FileTime }
+
+// This differs after any change to a node. `changed` is the ctime, which no program can set back.
+pub data Version { size: Int, changed: FileTime }
+
+pub data Node {
+  id: Id,
+  version: Version,
+  attributes: Attributes,
+  accessed: FileTime,
+  is_sparse: Bool,
+  link_target: List<u8> = [],
+}
+
+// One name of a node.
+pub data Place { folder: Id, name: Text }
+
+// A folder's entries. Only the top of the tree has no place.
+pub data Listing { place: Place?, entries: Map<Text, Id> = Map() }
+
+pub data Tree {
+  top: Id,
+  nodes: Map<Id, Node> = Map(),
+  folders: Map<Id, Listing> = Map(),  // A scan lists each folder before those inside it.
+  // A path that changed under the scan. If there is one, the picture may have gaps.
+  disturbed_at: Text? = none,
+}
+
+pub fn id_of(metadata: unix.Metadata) -> Id {
+  Id { device: metadata.device, inode: metadata.inode, kind: metadata.kind }
+}
+
+pub fn version_of(metadata: unix.Metadata) -> Version {
+  Version { size: metadata.size, changed: metadata.changed }
+}
+
+fn node_of(metadata: unix.Metadata) -> Node {
+  Node {
+    id: id_of(metadata),
+    version: version_of(metadata),
+    attributes: Attributes {
+      mode: metadata.mode,
+      user: metadata.user,
+      group: metadata.group,
+      modified: metadata.modified,
+    },
+    accessed: metadata.accessed,
+    is_sparse: metadata.blocks < metadata.size.ceil_div(512),
+  }
+}
+
+// Whether a failure only means that the name was removed or replaced since it was listed.
+pub fn is_gone(failure: io.Error) -> Bool {
+  failure.reason is :missing | :not_folder | :is_folder | :not_file | :link
+}
+
+// Describes one entry of a folder, without following a link. Returns none if it's gone.
+pub fn read_node(folder: io.Folder, name: Str) -> Node? {
+  var node = node_of(try file_details.metadata_in(folder, name))
+  if node.id.kind == :link {
+    node.link_target = file_details.link_target_in(folder, name) catch e {
+      // The system says `invalid` if the name is no longer a link.
+      if is_gone(e) or e.reason is :invalid { return none }
+      fail e
+    }
+  }
+
+  node
+}
+
+// Opens a subfolder, if that name still belongs to the folder `id`.
+fn open_subfolder(parent: io.Folder, name: Str, id: Id) -> io.Folder? {
+  folder = parent.subfolder(name) catch e {
+    if is_gone(e) { return none }
+    fail e
+  }
+
+  if id_of(file_details.metadata_of(folder)) == id { folder } else { none }
+}
+
+pub fn scan(top: io.Folder) -> Tree uses files.read {
+  node = node_of(file_details.metadata_of(top))
+  var tree = Tree { top: node.id }
+  tree.add_folder(top, node, none)
+  tree
+}
+
+// Each folder is held open while it's read, so renaming it or one above it disturbs nothing.
+fn Tree.add_folder(edit self, folder: io.Folder, node: Node, place: Place?) {
+  @nodes[node.id] = node
+  @folders[node.id] = Listing { place }
+  names = folder.list_names() catch e {
+    if not is_gone(e) { fail e }
+    @disturbed_at = @path_of(node.id)
+    return
+  }
+
+  var entries = Map<Text, Id>()
+  for name in names {
+    if @add_entry(folder, Place { folder: node.id, name }) is some(id) {
+      entries[name] = id
+    } else {
+      @disturbed_at = @path_to(Place { folder: node.id, name })
+    }
+  }
+
+  @folders[node.id].entries = entries
+}
+
+fn Tree.add_entry(edit self, parent: io.Folder, place: Place) -> Id? {
+  node = try read_node(parent, place.name)
+  if node.id.kind != :folder {
+    @nodes[node.id] = node
+    return node.id
+  }
+
+  // A folder that was moved during the scan may be met twice. It keeps its first place.
+  if @folders.has(node.id) { return none }
+  @add_folder(try open_subfolder(parent, place.name, node.id), node, place)
+  node.id
+}
+
+// Returns a folder's path from the top, which is empty for the top itself.
+pub fn Tree.path_of(self, folder: Id) -> Text {
+  if @folders[folder].place is some(place) { @path_to(place) } else { "" }
+}
+
+pub fn Tree.path_to(self, place: Place) -> Text {
+  above = @path_of(place.folder)
+  if above.is_empty() { place.name } else { "{above}/{place.name}" }
+}
+
+// Returns a second handle on a folder, with the same rights.
+fn reopen(folder: io.Folder) -> io.Folder {
+  match Disk.open(folder.handle.below([]), :read, :default) {
+    :ok(handle) => file_details.folder_of(io.File.of(handle, folder.name))
+    :failed(reason) => fail folder.error("", reason)
+  }
+}
+
+// Opens a folder of this tree, or returns none if it's no longer where the picture has it.
+pub fn Tree.open(self, top: io.Folder, folder: Id) -> io.Folder? {
+  place = @folders[folder].place else return reopen(top)
+  open_subfolder(try @open(top, place.folder), place.name, folder)
+}
+
+// Returns every path whose node passes the test.
+pub fn Tree.paths_where(self, test: fn(Node, Place) -> Bool) -> List<Text> {
+  var paths = List<Text>()
+  for folder, listing in @folders {
+    for name, id in listing.entries {
+      place = Place { folder, name }
+      if test(@nodes[id], place) { paths.push(@path_to(place)) }
+    }
+  }
+
+  paths
+}
