@@ -116,6 +116,7 @@ pub fn Workspace.shelve(edit self, parent: Unlocked, name: Str) {
   while @entry(@image.top, "{@shelf_number}") is not none { @shelf_number += 1 }
   shelf = @unlock(@image.top)
   @move(id, parent, name, shelf, "{@shelf_number}")
+  @shelf_number += 1
 }
 
 fn Workspace.move(edit self, id: Id, from: Unlocked, old_name: Str, to: Unlocked, name: Str) {

@@ -1,0 +1,194 @@
+// Brings the workspace's copy into line with a scan of the source, one pass at a time.
+import file_details
+import io
+import system { FileTime }
+import ./contents { Copier }
+import ./tree { Id, Node, Tree, Version }
+import ./workspace { Unlocked, Workspace, copy_name }
+
+// The node that stands for one of the source's, and which version of the original it holds.
+pub data Replica { id: Id, version: Version? = none }
+
+pub type Mirror {
+  pub readonly workspace: Workspace,
+  pub readonly replicas: Map<Id, Replica> = Map(),  // by the original's id
+  // Originals that could change again with no new version, so the next pass reads them again.
+  unsettled: Set<Id> = Set(),
+  // Files that have been written and not yet read back, with the checksums of their originals.
+  unchecked: List<(Id, u64)> = [],
+  copier: Copier,
+}
+
+// What a pass has to do. A node counts as `node_cost` bytes more than it holds.
+pub type Plan {
+  pub readonly new_bytes: Int = 0,     // in nodes that have no replica yet
+  pub readonly reread_bytes: Int = 0,  // in those that may have changed
+  stale: Set<Id> = Set(),
+  folders: Set<Id> = Set(),  // those that are stale, or have an entry that's stale or misplaced
+  unsettled: Set<Id> = Set(),
+}
+
+// Creating a file takes about as long as copying this much.
+pub const node_cost = 64 << 10
+
+pub fn Mirror.new(take workspace: Workspace) -> Mirror {
+  Mirror { workspace, copier: Copier.new() }
+}
+
+// Whether a change made after `now` is sure to get a later ctime than `changed`. The kernel's clock
+// for files lags by a tick, and a disk that keeps whole seconds may round by two.
+fn has_settled(changed: FileTime, now: Moment) -> Bool {
+  changed < FileTime.of(now - if changed.subsecond_nanos == 0 { 2050ms } else { 50ms })
+}
+
+// A link can't be edited, so a different target means that its inode number has been reused.
+fn Mirror.replica_of(self, original: Node) -> Replica? {
+  replica = try @replicas.get(original.id)
+  is_usable = original.id.kind != :link
+    or @workspace.image.nodes[replica.id].link_target == original.link_target
+  if is_usable { replica } else { none }
+}
+
+// `began` is when the scan began. `being_written` has the files that were open for writing after
+// it: a write sets the ctime before it stores its bytes, and one through a mapping may not set it.
+pub fn Mirror.plan(edit self, source: Tree, began: Moment, being_written: Set<Id>) -> Plan {
+  for id in replace(edit @unsettled, Set()) {
+    if edit @replicas.get(id) is some(replica) { replica.version = none }
+  }
+
+  var plan = Plan {}
+  for id, node in source.nodes {
+    replica = @replica_of(node)
+    is_open = being_written.has(id)
+    if replica is some(known)
+        and known.version == node.version
+        and not is_open
+        and @workspace.has_attributes_of(known.id, node) {
+      continue
+    }
+
+    plan.stale.add(id)
+    if is_open or not has_settled(node.version.changed, began) { plan.unsettled.add(id) }
+    cost = node_cost + if id.kind == :file { node.version.size } else { 0 }
+    if replica is none { plan.new_bytes += cost } else { plan.reread_bytes += cost }
+  }
+
+  for folder, listing in source.folders {
+    if plan.stale.has(folder) or not @has_entries(folder, listing.entries, plan.stale) {
+      plan.folders.add(folder)
+    }
+  }
+
+  plan
+}
+
+fn Mirror.has_entries(self, folder: Id, entries: Map<Text, Id>, stale: Set<Id>) -> Bool {
+  present = @workspace.image.folders[@replicas[folder].id].entries
+  present.size == entries.size
+    and entries.all((name, id) => not stale.has(id) and present.get(name) == @replicas[id].id)
+}
+
+// Carries out a plan. What has moved or changed since the scan is left for the next pass.
+//
+// Folders are visited from the top down. So each one that gains an entry is already in its final
+// place, and no folder is ever moved into itself.
+pub fn Mirror.apply(edit self, top: io.Folder, source: Tree, take plan: Plan) {
+  @unsettled = take plan.unsettled
+  var stale = take plan.stale
+  shelf = @workspace.unlock(@workspace.image.top)
+  @place(shelf, copy_name, source.nodes[source.top])
+
+  for id, listing in source.folders {
+    if not plan.folders.has(id) { continue }
+    original = source.open(top, id)
+    folder = @workspace.unlock(@replicas[id].id)
+    for name in @workspace.image.folders[folder.id].entries.keys() {
+      if not listing.entries.has(name) { @workspace.shelve(folder, name) }
+    }
+
+    for name, child in listing.entries {
+      node = source.nodes[child]
+      @place(folder, name, node)
+      if child.kind != :folder
+          and stale.has(child)
+          and original is some(from)
+          and @refresh(from, folder, name, node) {
+        stale.swap_remove(child)
+      }
+    }
+
+    @replicas[id].version = source.nodes[id].version
+  }
+
+  // A folder's time changes with its entries, so this comes last.
+  for id, _ in source.folders {
+    if not @workspace.has_attributes_of(@replicas[id].id, source.nodes[id]) {
+      @workspace.set_folder_attributes(@replicas[id].id, source.nodes[id])
+    }
+  }
+
+  @commit()
+}
+
+// Makes `name` the replica of `original`, which is created empty if there's none.
+fn Mirror.place(edit self, folder: Unlocked, name: Str, original: Node) {
+  replica = @replica_of(original)?.id
+  if @workspace.entry(folder.id, name) is some(present) {
+    if present == replica { return }
+    @workspace.shelve(folder, name)
+  }
+
+  if replica is some(id) {
+    @workspace.bring(id, folder, name)
+  } else {
+    @replicas[original.id] = Replica { id: @workspace.create(folder, name, original) }
+  }
+}
+
+// Updates the replica of a file, a link or a pipe. Returns false if `name` no longer leads to it.
+fn Mirror.refresh(edit self, from: io.Folder, to: Unlocked, name: Str, original: Node) -> Bool {
+  var version: Version? = original.version
+  if original.id.kind == :file {
+    file = from.open(name) catch e {
+      if tree.is_gone(e) { return false }
+      fail e
+    }
+
+    if tree.id_of(file_details.metadata_of(file)) != original.id { return false }
+    target = @workspace.open_to_write(to, name)
+    checksum = @copier.update(file, target, original.version.size, original.is_sparse)
+    target.close()
+    @unchecked.push((@replicas[original.id].id, checksum))
+    if tree.version_of(file_details.metadata_of(file)) != original.version { version = none }
+  }
+
+  @workspace.set_attributes(to.folder, name, original)
+  @replicas[original.id].version = version
+  true
+}
+
+pub data Corrupted { path: Text }
+
+pub Corrupted is Shown {
+  fn text(self) -> LogLine { "{@path} doesn't read back as it was written" }
+}
+
+// Makes the work so far durable, and reads back each file that it wrote.
+fn Mirror.commit(edit self) {
+  @workspace.sync()
+  for (id, checksum) in replace(edit @unchecked, []) {
+    file = @workspace.open_to_read(id)
+    if @copier.checksum(file) != checksum { fail Corrupted { path: file.name } }
+  }
+}
+
+// Frees these shelved entries, unless they've been brought back.
+pub fn Mirror.discard(edit self, names: [Text]) {
+  if names.is_empty() { return }
+  shelf = @workspace.unlock(@workspace.image.top)
+  for name in names {
+    if @workspace.entry(shelf.id, name) is not none { @workspace.remove(shelf, name) }
+  }
+
+  @replicas.retain((_, replica) => @workspace.image.nodes.has(replica.id))
+}

@@ -1,0 +1,104 @@
+import file_details
+import io
+import system { FakeDisk }
+import ./lab { Step, describe, let_time_pass }
+
+with Fs, Disk, FileInfo, FileControl = FakeDisk.new()
+
+fn new_mirror() -> Mirror {
+  lab.make_data()
+  io.make_folders("work")
+  Mirror.new(Workspace.open("work"))
+}
+
+// Runs a pass in which `meanwhile` comes between the scan and the copy, and returns its plan.
+fn Mirror.pass(edit self, meanwhile: [Step] = [], being_written: Set<Id> = Set()) -> Plan {
+  top = io.Folder.open_to_read("data")
+  began = Clock.now()
+  source = tree.scan(top)
+  plan = @plan(source, began, being_written)
+  for step in meanwhile { step.perform() }
+  @apply(top, source, plan)
+  plan
+}
+
+data Round { before: List<Step>, meanwhile: List<Step>, discards: Bool }
+
+test "whatever happened in earlier passes, a quiet one makes a faithful copy" (
+  rounds: List<Round>,
+) {
+  var mirror = new_mirror()
+  _ = mirror.pass()
+  for round in rounds {
+    for step in round.before { step.perform() }
+    _ = mirror.pass(round.meanwhile)
+    if round.discards { mirror.discard(mirror.workspace.shelved_names()) }
+  }
+
+  original = describe("data")
+  _ = mirror.pass()
+  expect describe("work/tree") == original and describe("data") == original
+}
+
+test "a pass after no change has nothing to do" {
+  var mirror = new_mirror()
+  expect mirror.pass().new_bytes == 7 * node_cost + "first framesecond frame".size
+  expect mirror.pass() == Plan {}
+}
+
+test "folders that trade places, or turn inside out, aren't copied again" {
+  var mirror = new_mirror()
+  _ = mirror.pass()
+  before = io.stat("work/tree/a/a/a")
+
+  io.rename("data/a/a", "data/outer")
+  io.rename("data/a", "data/outer/inner")
+  io.rename("data/b", "data/a")
+  plan = mirror.pass()
+  expect plan.new_bytes == 0 and plan.reread_bytes <= 4 * node_cost
+  expect describe("work/tree") == describe("data") and io.stat("work/tree/outer/a") == before
+}
+
+test "a folder that one scan misses is brought back from the shelf" {
+  var mirror = new_mirror()
+  _ = mirror.pass()
+  io.rename("data/a", "elsewhere")
+  _ = mirror.pass()
+  io.rename("elsewhere", "data/b/a")
+  expect mirror.pass().new_bytes == 0 and describe("work/tree") == describe("data")
+}
+
+test "a file that was just changed is read again, as its ctime may not show the next change" {
+  var mirror = new_mirror()
+  _ = mirror.pass()
+  io.open_to_write("data/a/b").add("!")
+  cost = node_cost + "second frame!".size
+  expect mirror.pass().reread_bytes == cost
+  let_time_pass()
+  expect mirror.pass().reread_bytes == cost and mirror.pass().reread_bytes == 0
+}
+
+test "a file that's open for writing is read in that pass and the next" {
+  var mirror = new_mirror()
+  _ = mirror.pass()
+  id = tree.id_of(file_details.metadata_of(io.open("data/a/b")))
+  cost = node_cost + "second frame".size
+  expect mirror.pass(being_written: Set.of([id])).reread_bytes == cost
+  expect mirror.pass().reread_bytes == cost and mirror.pass().reread_bytes == 0
+}
+
+test "a write that the disk loses is noticed" {
+  var mirror = new_mirror()
+  Disk.write_at.answer_next(:done)
+  expect mirror.pass() fails Corrupted { .. }
+}
+
+test "a time has settled after a tick, or two seconds on a disk that keeps whole ones" {
+  fine = FileTime.from_seconds(100, 1)
+  expect not has_settled(fine, Moment.from_ms(100_050))
+    and has_settled(fine, Moment.from_ms(100_051))
+  coarse = FileTime.from_seconds(100)
+  expect not has_settled(coarse, Moment.from_ms(102_000))
+    and has_settled(coarse, Moment.from_ms(103_000))
+  expect not has_settled(FileTime.from_seconds(1 << 40), Moment.from_ms(100_000))
+}
