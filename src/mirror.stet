@@ -1,4 +1,5 @@
 // Brings the workspace's copy into line with a scan of the source, one pass at a time.
+import bytes { Bytes }
 import file_details
 import io
 import system { FileTime }
@@ -19,6 +20,12 @@ pub type Mirror {
   copier: Copier,
 }
 
+// What a mirror knows, in a form that outlasts a crash. Each record has the version that the
+// replica itself had, so one that has been touched since isn't trusted.
+pub data Ledger { records: List<Record> = [] }
+pub data Record { original: Id, replica: Replica, own_version: Version }
+pub Ledger is Bytes { is_saved = true }
+
 // What a pass has to do. A node counts as `node_cost` bytes more than it holds.
 pub type Plan {
   pub readonly new_bytes: Int = 0,     // in nodes that have no replica yet
@@ -31,8 +38,32 @@ pub type Plan {
 // Creating a file takes about as long as copying this much.
 pub const node_cost = 64 << 10
 
-pub fn Mirror.new(take workspace: Workspace) -> Mirror {
-  Mirror { workspace, copier: Copier.new() }
+// Scans the workspace, and adopts what the ledger vouches for. Any other file there is copied again
+// and not patched, since bytes that a failed sync has lost still read back.
+pub fn Mirror.open(path: Path, ledger: Ledger) -> Mirror {
+  var mirror = Mirror { workspace: Workspace.open(path), copier: Copier.new() }
+  for record in ledger.records {
+    id = record.replica.id
+    node = mirror.workspace.image.nodes.get(id) else continue
+    if id == mirror.workspace.image.top { continue }  // It has a freed folder's inode number.
+    if node.version == record.own_version {
+      mirror.replicas[record.original] = record.replica
+    } else if id.kind == :folder {
+      mirror.replicas[record.original] = Replica { id }
+    }
+  }
+
+  mirror
+}
+
+pub fn Mirror.ledger(self) -> Ledger {
+  records = @replicas.map((original, replica) => Record {
+    original,
+    replica: if @unsettled.has(original) { Replica { id: replica.id } } else { replica },
+    own_version: @workspace.image.nodes[replica.id].version,
+  })
+
+  Ledger { records }
 }
 
 // Whether a change made after `now` is sure to get a later ctime than `changed`. The kernel's clock
@@ -88,13 +119,22 @@ fn Mirror.has_entries(self, folder: Id, entries: Map<Text, Id>, stale: Set<Id>) 
     and entries.all((name, id) => not stale.has(id) and present.get(name) == @replicas[id].id)
 }
 
-// Carries out a plan. What has moved or changed since the scan is left for the next pass.
+// Carries out a plan. What has moved or changed since the scan is left for the next pass. At each
+// interval, `checkpoint` is given a ledger of the durable work, and the bytes copied so far.
 //
 // Folders are visited from the top down. So each one that gains an entry is already in its final
 // place, and no folder is ever moved into itself.
-pub fn Mirror.apply(edit self, top: io.Folder, source: Tree, take plan: Plan) {
+pub fn Mirror.apply(
+  edit self,
+  top: io.Folder,
+  source: Tree,
+  take plan: Plan,
+  checkpoint_interval: Duration,
+  checkpoint: fn(Ledger, Int) fails io.Error,
+) {
   @unsettled = take plan.unsettled
   var stale = take plan.stale
+  var copied_bytes = 0, next_checkpoint = Clock.monotonic() + checkpoint_interval
   shelf = @workspace.unlock(@workspace.image.top)
   @place(shelf, copy_name, source.nodes[source.top])
 
@@ -114,6 +154,13 @@ pub fn Mirror.apply(edit self, top: io.Folder, source: Tree, take plan: Plan) {
           and original is some(from)
           and @refresh(from, folder, name, node) {
         stale.swap_remove(child)
+        copied_bytes += node.version.size
+      }
+
+      if Clock.monotonic() >= next_checkpoint {
+        @commit()
+        checkpoint(@ledger(), copied_bytes)
+        next_checkpoint = Clock.monotonic() + checkpoint_interval
       }
     }
 

@@ -8,7 +8,7 @@ with Fs, Disk, FileInfo, FileControl = FakeDisk.new()
 fn new_mirror() -> Mirror {
   lab.make_data()
   io.make_folders("work")
-  Mirror.new(Workspace.open("work"))
+  Mirror.open("work", Ledger {})
 }
 
 // Runs a pass in which `meanwhile` comes between the scan and the copy, and returns its plan.
@@ -18,11 +18,11 @@ fn Mirror.pass(edit self, meanwhile: [Step] = [], being_written: Set<Id> = Set()
   source = tree.scan(top)
   plan = @plan(source, began, being_written)
   for step in meanwhile { step.perform() }
-  @apply(top, source, plan)
+  @apply(top, source, plan, 1m, (_, _) => {})
   plan
 }
 
-data Round { before: List<Step>, meanwhile: List<Step>, discards: Bool }
+data Round { before: List<Step>, meanwhile: List<Step>, discards: Bool, reopens: Bool }
 
 test "whatever happened in earlier passes, a quiet one makes a faithful copy" (
   rounds: List<Round>,
@@ -33,6 +33,7 @@ test "whatever happened in earlier passes, a quiet one makes a faithful copy" (
     for step in round.before { step.perform() }
     _ = mirror.pass(round.meanwhile)
     if round.discards { mirror.discard(mirror.workspace.shelved_names()) }
+    if round.reopens { mirror = Mirror.open("work", mirror.ledger()) }
   }
 
   original = describe("data")
@@ -101,4 +102,53 @@ test "a time has settled after a tick, or two seconds on a disk that keeps whole
   expect not has_settled(coarse, Moment.from_ms(102_000))
     and has_settled(coarse, Moment.from_ms(103_000))
   expect not has_settled(FileTime.from_seconds(1 << 40), Moment.from_ms(100_000))
+}
+
+test "a mirror that's opened from its ledger copies nothing again" {
+  var mirror = new_mirror()
+  _ = mirror.pass()
+  io.rename("data/a/b", "data/a/c")
+  io.remove("data/b/c")
+  let_time_pass()
+  _ = mirror.pass()
+  mirror = Mirror.open("work", mirror.ledger())
+  expect mirror.pass() == Plan {}
+}
+
+test "an out-of-date ledger and a damaged workspace still lead to a faithful copy" (
+  early: List<Step>,
+  late: List<Step>,
+) {
+  var mirror = new_mirror()
+  _ = mirror.pass()
+  ledger = mirror.ledger()
+  let_time_pass()
+  frame = io.stat("work/tree/a/a/a") else panic("the pass made it")
+  io.open_to_write("work/tree/a/a/a").write_at(0, "F")
+  file_details.set_times("work/tree/a/a/a", frame.modified, frame.modified)
+  io.save("work/tree/stray", "")
+
+  for step in early { step.perform() }
+  mirror = Mirror.open("work", ledger)
+  _ = mirror.pass()
+  for step in late { step.perform() }
+  mirror = Mirror.open("work", ledger)
+  _ = mirror.pass()
+  expect describe("work/tree") == describe("data")
+}
+
+test "a checkpoint only vouches for what a power cut leaves" {
+  var mirror = new_mirror(), saved = Ledger {}
+  top = io.Folder.open_to_read("data")
+  source = tree.scan(top)
+  plan = mirror.plan(source, Clock.now(), Set())
+  expect mirror.apply(top, source, plan, 0s, (ledger, copied_bytes) => {
+    saved = ledger
+    if copied_bytes >= "second frame".size { fail io.error("work", :canceled) }
+  }) fails io.Error { reason: :canceled, .. }
+
+  Disk.restart(each(0..5))
+  mirror = Mirror.open("work", saved)
+  expect mirror.pass().new_bytes == node_cost + "first frame".size
+  expect describe("work/tree") == describe("data")
 }

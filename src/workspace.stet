@@ -60,7 +60,6 @@ fn Workspace.open_folder(self, id: Id) -> io.Folder {
 pub fn Workspace.unlock(edit self, id: Id) -> Unlocked {
   folder = @open_folder(id)
   if @unlocked.add(id) { file_details.set_metadata(folder, mode: private_folder_mode) }
-  @unsynced.add(id)
   Unlocked { id, folder }
 }
 
@@ -216,10 +215,12 @@ fn Workspace.read_back(edit self, folder: io.Folder, name: Str) -> Id {
 fn Workspace.add_place(edit self, id: Id, place: Place) {
   @image.folders[place.folder].entries[place.name] = id
   @places.get_or_insert(id, []).push(place)
+  @unsynced.add(place.folder)
   if id.kind == :folder { @image.folders[id].place = place }
 }
 
 fn Workspace.drop_place(edit self, id: Id, place: Place) {
   @image.folders[place.folder].entries.swap_remove(place.name)
   @places[id].retain(other => other != place)
+  @unsynced.add(place.folder)
 }
