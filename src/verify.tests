@@ -1,0 +1,50 @@
+import io
+import system { FakeDisk }
+import ./lab { Step, describe }
+import ./mirror { Ledger, Mirror }
+
+with Fs, Disk, FileInfo, FileControl = FakeDisk.new()
+
+fn scan_data() -> Tree { tree.scan(io.Folder.open_to_read("data")) }
+
+fn Mirror.pass(edit self) {
+  source = scan_data()
+  plan = @plan(source, Clock.now(), Set())
+  @apply(io.Folder.open_to_read("data"), source, plan, 1m, (_, _) => {})
+}
+
+fn mirrored() -> Mirror {
+  lab.make_data()
+  io.make_folders("work")
+  var mirror = Mirror.open("work", Ledger {})
+  mirror.pass()
+  mirror
+}
+
+fn Mirror.differs_at(self) -> Text? {
+  source = scan_data()
+  first_difference(source, @workspace.image, @replicas)?.path(source)
+}
+
+test "a copy passes after a quiet pass, and not once it's out of date" (steps: List<Step>) {
+  var mirror = mirrored()
+  for step in steps {
+    lab.let_time_pass()
+    step.perform()
+    if describe("work/tree") != describe("data") { expect mirror.differs_at() is not none }
+    mirror.pass()
+    expect mirror.differs_at() is none
+  }
+}
+
+test "a difference is reported by its path" {
+  mirror = mirrored()
+  io.open_to_write("data/a/a/a").add("!")
+  expect mirror.differs_at() == "a/a/a"
+}
+
+test "a scan that was disturbed never passes" {
+  mirror = mirrored()
+  source = Tree { ..scan_data(), disturbed_at: "a/b" }
+  expect first_difference(source, mirror.workspace.image, mirror.replicas) == :disturbed("a/b")
+}
