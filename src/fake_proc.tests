@@ -1,0 +1,20 @@
+// Helpers for tests, which put processes in the fake disk's /proc.
+import io
+
+pub const start_time = 777
+
+pub fn stat_line(pid: Int, state: Str, parent: Int) -> Text {
+  "{pid} (scope {pid}) {state} {parent} 0 0 0 -1 0 0 0 0 0 0 0 0 0 20 0 1 0 {start_time} 0 0\n"
+}
+
+// Adds a process or changes it. `states` has a letter for each thread, such as S or T.
+pub fn set_process(pid: Int, states: [Str], parent: Int = 1) {
+  for index, state in states {
+    thread: Path = "/proc/{pid}/task/{pid + index}"
+    io.make_folders("{thread}/fd")
+    io.save("{thread}/stat", stat_line(pid + index, state, parent))
+    io.save("{thread}/maps", "")
+  }
+
+  io.save("/proc/{pid}/stat", stat_line(pid, states[0], parent))
+}

@@ -1,0 +1,93 @@
+// Who is running, as /proc tells it.
+import io
+import system
+
+pub type Pid = Int where it > 1
+
+// With its start time, a pid names one process even after the number has been reused.
+pub data ProcessId { pid: Pid, start_time: Int }
+
+pub type State = running | stopped | exited
+pub data Status { name: Text, state: State, parent: Int, start_time: Int }
+
+// Reads /proc/PID/stat. The name may hold spaces and parentheses, so the last `)` ends it.
+fn parse_status(line: [u8]) -> Status? {
+  (head, tail) = line.cut_last(')')
+  fields = (try tail).words().list()
+  state: State = match try fields.first() {
+    ['T'] => :stopped
+    ['Z'] | ['X'] => :exited
+    else => :running  // That includes `t`, since a debugger can resume its process at any time.
+  }
+
+  Status {
+    name: system.decode_file_name(try head.cut('(').1),
+    state,
+    parent: try fields.get(1)?.to_int(),
+    start_time: try fields.get(19)?.to_int(),
+  }
+}
+
+// Returns none if the process or the thread of this folder is gone.
+fn status_in(folder: Path) -> Status? {
+  line = io.read("{folder}/stat") catch e {
+    if e.reason is :missing or not io.exists(folder) { return none }
+    fail e
+  }
+
+  parse_status(line) else fail io.error("{folder}/stat", :invalid)
+}
+
+// Lists a folder whose names are numbers. It's empty once its process is gone.
+pub fn numbers_in(folder: Path) -> List<Int> {
+  names = io.list_names(folder) catch e {
+    if e.reason is :missing or not io.exists(folder) { return [] }
+    fail e
+  }
+
+  names.filter_map(name => name.to_int())
+}
+
+pub fn find(pid: Pid) -> ProcessId? {
+  process = ProcessId { pid, start_time: (try status_in("/proc/{pid}")).start_time }
+  if process.state() == :exited { none } else { process }
+}
+
+pub fn ProcessId.threads(self) -> List<(Int, State)> {
+  if status_in("/proc/{@pid}")?.start_time != @start_time { return [] }
+  numbers_in("/proc/{@pid}/task")
+    .filter_map(thread => (thread, (try status_in("/proc/{@pid}/task/{thread}")).state))
+}
+
+// A process is only stopped once all its threads are. One that's in a write finishes it first.
+pub fn ProcessId.state(self) -> State {
+  states = @threads().map(((_, state)) => state)
+  if states.has(:running) { :running } else if states.has(:stopped) { :stopped } else { :exited }
+}
+
+pub data Running { id: ProcessId, name: Text, parent: Int }
+
+// Leaves out the processes that the system hides from this user.
+pub fn everyone() -> List<Running> {
+  numbers_in("/proc").filter_map(number => {
+    pid = try Pid.of(number)
+    status = try (status_in("/proc/{pid}") catch io.Error { reason: :denied, .. } { none })
+    Running {
+      id: ProcessId { pid, start_time: status.start_time },
+      name: status.name,
+      parent: status.parent,
+    }
+  })
+}
+
+// Returns a process and its descendants, each after its parent.
+pub fn family_of(head: ProcessId, everyone: [Running]) -> List<Running> {
+  var family = everyone.filter(process => process.id == head), at = 0
+  while at < family.size {
+    parent = family[at].id.pid
+    family.append(everyone.filter(process => process.parent == parent and process.id != head))
+    at += 1
+  }
+
+  family
+}
