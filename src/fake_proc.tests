@@ -1,5 +1,7 @@
 // Helpers for tests, which put processes in the fake disk's /proc.
+import file_details
 import io
+import system
 
 pub const start_time = 777
 
@@ -17,4 +19,12 @@ pub fn set_process(pid: Int, states: [Str], parent: Int = 1) {
   }
 
   io.save("/proc/{pid}/stat", stat_line(pid, states[0], parent))
+}
+
+// `flags` is in octal, as /proc has it: 0 to read, and 1 to write.
+pub fn open_file(pid: Int, number: Int, file: Path, flags: Str) {
+  thread: Path = "/proc/{pid}/task/{pid}"
+  io.make_folders("{thread}/fdinfo")
+  io.save("{thread}/fdinfo/{number}", "pos:\t0\nflags:\t{flags}\n")
+  file_details.make_symlink(file, system.any_path("/proc/{pid}/task/{pid}/fd/{number}"))
 }

@@ -38,6 +38,8 @@ fn status_in(folder: Path) -> Status? {
   parse_status(line) else fail io.error("{folder}/stat", :invalid)
 }
 
+pub fn is_alive(thread: Path) -> Bool { status_in(thread)?.state is some(:running | :stopped) }
+
 // Lists a folder whose names are numbers. It's empty once its process is gone.
 pub fn numbers_in(folder: Path) -> List<Int> {
   names = io.list_names(folder) catch e {

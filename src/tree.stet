@@ -145,6 +145,12 @@ pub fn Tree.path_to(self, place: Place) -> Text {
   if above.is_empty() { place.name } else { "{above}/{place.name}" }
 }
 
+pub fn Tree.find(self, path: Str) -> Id? {
+  var id = @top
+  for name in path.split('/') { id = try @folders.get(id)?.entries.get(name) }
+  id
+}
+
 // Returns a second handle on a folder, with the same rights.
 fn reopen(folder: io.Folder) -> io.Folder {
   match Disk.open(folder.handle.below([]), :read, :default) {

@@ -12,11 +12,7 @@ fn sample() -> io.Folder {
   io.Folder.open_to_read("data")
 }
 
-fn Tree.at(self, path: Str) -> Id {
-  var id = @top
-  for name in path.split('/') { id = @folders[id].entries[name] }
-  id
-}
+fn Tree.at(self, path: Str) -> Id { @find(path) else panic("the test made it") }
 
 test "a scan finds every name, and follows no link" {
   tree = scan(sample())

@@ -17,11 +17,7 @@ fn sample() -> Workspace {
   Workspace.open("work")
 }
 
-fn Workspace.at(self, path: Str) -> Id {
-  var id = @image.top
-  for name in path.split('/') { id = @image.folders[id].entries[name] }
-  id
-}
+fn Workspace.at(self, path: Str) -> Id { @image.find(path) else panic("the test made it") }
 
 // Lists the paths on the disk, and checks that the picture has the same.
 fn Workspace.paths(self) -> Text {

@@ -1,0 +1,88 @@
+import file_details
+import io
+import system { FakeDisk }
+import ./fake_proc { open_file, set_process, start_time }
+
+with Fs, Disk, FileInfo, FileControl = FakeDisk.new()
+
+// Process 50 is the writer, 60 is its helper and 70 is a stranger.
+fn scanned_lab() -> Tree {
+  for folder in ["/data/day1", "/data2"] { io.make_folders(system.any_path(folder)) }
+  for file in ["/data/day1/z0.tif", "/data2/log"] { io.save(system.any_path(file), "") }
+  set_process(50, ["S", "S"])
+  set_process(60, ["S"], parent: 50)
+  set_process(70, ["S"])
+  tree.scan(io.Folder.open_to_read("/data"))
+}
+
+fn obstacles(scan: Tree) -> Text {
+  survey(ProcessId { pid: 50, start_time }, Target { path: "/data", scan })
+    .filter(hold => hold.forbids_switch())
+    .map(hold => "{hold.process.id.pid} {hold.grip} {hold.path}")
+    .join(", ")
+}
+
+test "the writer's family may have nothing open in the tree, and others may only read" {
+  scan = scanned_lab()
+  (pid, flags) = (each(50, 60, 70), each("0100000", "0100001", "0100002"))
+  open_file(pid, 3, "/data/day1/z0.tif", flags)
+  is_harmless = pid == 70 and flags == "0100000"
+  expect obstacles(scan) == if is_harmless { "" } else { "{pid} open_file /data/day1/z0.tif" }
+}
+
+test "a folder whose name only begins like the tree's isn't in it" {
+  scan = scanned_lab()
+  open_file(50, 3, "/data2/log", "1")
+  expect obstacles(scan) == ""
+}
+
+test "a file is found if it's newer than the scan, or open by a name outside the tree" {
+  scan = scanned_lab()
+  io.save("/data/new.tif", "")
+  file_details.make_hard_link("/data/day1/z0.tif", "/data2/alias")
+  open_file(50, 3, "/data/new.tif", "1")
+  open_file(70, 3, "/data2/alias", "1")
+  expect obstacles(scan) == "50 open_file /data/new.tif, 70 open_file /data2/alias"
+}
+
+test "any thread's working folder counts, but not a stranger's" {
+  scan = scanned_lab()
+  file_details.make_symlink("/data", "/proc/50/task/51/cwd")
+  file_details.make_symlink("/data", "/proc/70/task/70/cwd")
+  expect obstacles(scan) == "50 working_folder /data"
+}
+
+test "a mapping counts unless its file has been deleted" {
+  scan = scanned_lab()
+  io.save(
+    "/proc/70/task/70/maps",
+    """
+      1000-2000 rw-p 00000000 00:00 0     [heap]
+      2000-3000 rw-p 00000000 fe:07 99    /data/day1/private.tif
+      3000-4000 rw-s 00000000 fe:07 99    /data/day1/old.tif (deleted)
+      4000-5000 rw-s 00000000 fe:07 99    /data/day1/z0.tif
+      """,
+  )
+  expect obstacles(scan) == "70 mapping /data/day1/z0.tif"
+}
+
+test "a mapping's device is numbered as stat numbers it" {
+  expect parse_mapping("1-2 r--s 0 103:12345 8 /a b") == Mapping {
+    file: Id { device: 0x12310345, inode: 8, kind: :file },
+    path: "/a b",
+    is_writing: false,
+  }
+}
+
+test "a file that the writer has yet to name counts if it's on the tree's disk" {
+  scan = scanned_lab()
+  open_file(50, 3, "/data2/log", "020300002")
+  expect obstacles(scan) == "50 unnamed_file /proc/50/task/50/fd/3"
+}
+
+test "a writer that can't be inspected isn't taken to be clear" {
+  scan = scanned_lab()
+  file_details.chmod("/proc/60/task/60/fd", 0)
+  file_details.chmod("/proc/70/task/70/fd", 0)
+  expect obstacles(scan) == "60 hidden /proc/60"
+}
