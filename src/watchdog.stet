@@ -1,0 +1,70 @@
+// The watchdog is a second process, and the only one that ever stops the writer. It wakes all that
+// it has stopped when its time is up, or as soon as its input closes, which the kernel does for it
+// if the migrator dies.
+//
+// It prints a line once it's ready, and then reads a pid and a start time for each process to stop.
+import io
+import sockets
+import tasks
+import unix
+import ./processes { Pid, ProcessId }
+import ./switch
+
+pub const greeting = "ready\n"
+
+pub fn order_to_stop(process: ProcessId) -> Text { "{process.pid} {process.start_time}\n" }
+
+fn parse_order(line: [u8]) -> ProcessId? {
+  (pid, start_time) = line.cut(' ')
+  ProcessId { pid: try Pid.of(try pid.to_int()), start_time: try start_time?.to_int() }
+}
+
+pub fn serve(link: Path, time_limit: Duration) {
+  // A shutdown may signal both processes at once. This one has to outlive the other.
+  sockets.ignore_signals([:term, :int, :hup, :quit], () => {
+    io.write_stdout(greeting)
+    var input = io.stdin()
+    guard(link, time_limit, () => input.read_line())
+  })
+
+  // The migrator may have died between its rename and its sync.
+  io.sync_parent(link)
+}
+
+// The time limit runs from the first order.
+fn guard(link: Path, time_limit: Duration, next_line: fn() -> List<u8>? fails io.Error) {
+  var stopped = List<ProcessId>(), deadline = MonotonicTime.distant_future()
+  var problem: LogLine? = none
+  while problem is none {
+    // Whatever ends the wait, be it the time limit or a broken pipe, the answer is to wake them.
+    line = (tasks.limit_waits(deadline - Clock.monotonic(), next_line) catch _ { none }) else break
+    process = parse_order(line) else break
+    deadline = min(deadline, Clock.monotonic() + time_limit)
+    if Clock.monotonic() >= deadline { break }
+    stopped.push(process)
+    problem = signal(process, :stop)
+  }
+
+  release(link, stopped)
+  if problem is some(message) { Log.line(message) }
+}
+
+// Cancels the switch if it hasn't been made, and wakes the processes. Children go first, so that no
+// parent sees them stopped. Problems are only printed afterward, since printing can block.
+pub fn release(link: Path, family: [ProcessId]) {
+  var problems = List<LogLine>()
+  switch.cancel(link) catch e { problems.push("couldn't cancel the switch: {e}") }
+  for _, process in reverse family {
+    if signal(process, :cont) is some(problem) { problems.push(problem) }
+  }
+
+  for problem in problems { Log.line(problem) }
+}
+
+// Returns what went wrong, if the process is there and didn't get the signal.
+fn signal(process: ProcessId, kind: unix.SignalKind) -> LogLine? {
+  match ProcessControl.signal_exact(process.pid, process.start_time, kind) {
+    :done | :failed(:missing) => none
+    :failed(reason) => "couldn't send {kind} to process {process.pid}: {reason}"
+  }
+}
