@@ -16,6 +16,8 @@ pub type Rates {
   copy_time: Duration = 0s,
 }
 
+pub fn Rates.new() -> Rates { Rates {} }
+
 pub fn Rates.record(edit self, pass: Measurement) {
   @latest = pass
   if pass.new_bytes + pass.reread_bytes > 0 {

@@ -28,8 +28,8 @@ pub Ledger is Bytes { is_saved = true }
 
 // What a pass has to do. A node counts as `node_cost` bytes more than it holds.
 pub type Plan {
-  pub readonly new_bytes: Int = 0,     // in nodes that have no replica yet
-  pub readonly reread_bytes: Int = 0,  // in those that may have changed
+  pub readonly new_bytes: Size = 0,     // in nodes that have no replica yet
+  pub readonly reread_bytes: Size = 0,  // in those that may have changed
   stale: Set<Id> = Set(),
   folders: Set<Id> = Set(),  // those that are stale, or have an entry that's stale or misplaced
   unsettled: Set<Id> = Set(),
@@ -104,6 +104,11 @@ pub fn Mirror.plan(edit self, source: Tree, began: Moment, being_written: Set<Id
     if replica is none { plan.new_bytes += cost } else { plan.reread_bytes += cost }
   }
 
+  // Until it's refreshed, a stale replica can't pass for complete.
+  for id in plan.stale {
+    if edit @replicas.get(id) is some(replica) { replica.version = none }
+  }
+
   for folder, listing in source.folders {
     if plan.stale.has(folder) or not @has_entries(folder, listing.entries, plan.stale) {
       plan.folders.add(folder)
@@ -128,12 +133,12 @@ pub fn Mirror.apply(
   edit self,
   top: io.Folder,
   source: Tree,
-  take plan: Plan,
+  plan: Plan,
   checkpoint_interval: Duration,
   checkpoint: fn(Ledger, Int) fails io.Error,
 ) {
-  @unsettled = take plan.unsettled
-  var stale = take plan.stale
+  @unsettled = plan.unsettled
+  var stale = copy plan.stale
   var copied_bytes = 0, next_checkpoint = Clock.monotonic() + checkpoint_interval
   shelf = @workspace.unlock(@workspace.image.top)
   @place(shelf, copy_name, source.nodes[source.top])

@@ -193,15 +193,26 @@ pub AttributesLost is Shown {
 
 // Makes every change so far durable.
 pub fn Workspace.sync(edit self) {
-  // Links and pipes can't be opened to sync, and are saved with their folders.
-  paths = @unsynced.filter_map(id => match id.kind {
-    :folder => @image.path_of(id)
-    :file => @image.path_to(@places[id][0])
-    else => none
-  })
+  // A link or a pipe can't be opened to sync, so its owner and times are only saved with its disk.
+  if not (@unsynced.any(id => id.kind is :link | :pipe) and @sync_whole_disk()) {
+    @top.sync_all(@unsynced.filter_map(id => match id.kind {
+      :folder => @image.path_of(id)
+      :file => @image.path_to(@places[id][0])
+      else => none
+    }))
+  }
 
-  @top.sync_all(paths)
   @unsynced.clear()
+}
+
+// Returns false on a disk where that can't be relied on, such as a FUSE mount.
+fn Workspace.sync_whole_disk(self) -> Bool {
+  match FileControl.sync_filesystem(@top.handle) {
+    :done => true
+    :failed(:invalid) => false
+    :failed(reason) => fail @top.error("", reason)
+    :timed_out | :canceled | :malformed => fail @top.error("", :canceled)
+  }
 }
 
 // Puts what the disk now says of an entry in the picture.

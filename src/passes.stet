@@ -1,0 +1,132 @@
+// Runs the passes of one move, and times them.
+import io
+import printf
+import ./forecast { Measurement, Rates }
+import ./holds { Hold, Target }
+import ./journal
+import ./mirror { Mirror, Plan }
+import ./processes { ProcessId }
+import ./site { Refusal, Site }
+import ./tree { Tree }
+import ./verify
+
+// How much work a crash can cost.
+const checkpoint_interval = 1m
+
+// The switch saves the journal, publishes the copy and syncs the link. Each takes about as long as
+// saving the journal, which a pass can time.
+const saves_in_a_switch = 3
+
+pub type Passes {
+  pub readonly site: Site,
+  pub readonly writer: ProcessId,
+  pub readonly mirror: Mirror,
+  rates: Rates = Rates.new(),
+  pub readonly count: Int = 0,
+  last_scan: MonotonicTime? = none,  // when the scan began that the copy was last brought up to
+  next_checkpoint: MonotonicTime = MonotonicTime.distant_past(),
+  switch_time: Duration = 0s,
+  check_time: Duration = 0s,
+}
+
+// The first half of a pass, which only reads.
+pub type Look {
+  pub readonly source: Tree,
+  pub readonly holds: List<Hold>,
+  pub readonly plan: Plan,
+  top: io.Folder,
+  began: MonotonicTime,
+  took: Duration,
+}
+
+pub fn Look.bytes(self) -> Size { @plan.new_bytes + @plan.reread_bytes }
+
+pub fn size_text(bytes: Int) -> Text { printf.format_size(bytes, :binary) }
+
+pub fn Passes.open(site: Site, writer: ProcessId) -> Passes {
+  io.make_private_folders(site.workspace())
+
+  // A run that was killed may have left changes that look done, and aren't on the disk yet.
+  io.sync_tree(site.workspace())
+  Passes { site, writer, mirror: Mirror.open(site.workspace(), journal.read_ledger(site)) }
+}
+
+// Runs a pass while the writer works. `preview` sees what it's about to copy.
+pub fn Passes.run(edit self, preview: fn(Look)) -> Look {
+  began = Clock.monotonic()
+  journal.write(@site, @writer, :copying)
+  @switch_time = (Clock.monotonic() - began) * saves_in_a_switch
+
+  // The destination is scanned afresh, so a pass also mends what anything else has done to it.
+  @mirror = Mirror.open(@site.workspace(), @mirror.ledger())
+  shelved = @mirror.workspace.shelved_names()
+  look = @look()
+  @check_copyable(look.source)
+  preview(look)
+  _ = @catch_up(look, checkpoint_interval)
+
+  // A scan can miss a folder that's being moved, so it takes two to show that something is gone.
+  @mirror.discard(shelved)
+  if Clock.monotonic() >= @next_checkpoint { @save_ledger() }
+  look
+}
+
+pub fn Passes.save_ledger(edit self) {
+  journal.write_ledger(@site, @mirror.ledger())
+  @next_checkpoint = Clock.monotonic() + checkpoint_interval
+}
+
+fn Passes.check_copyable(self, source: Tree) {
+  if source.nodes.has(@mirror.workspace.image.top) {
+    fail Refusal { reason: "the destination is inside the tree, by way of a mount" }
+  }
+
+  specials = source.paths_where((node, _) => node.id.kind is not :file | :folder | :link | :pipe)
+  if specials.first() is some(path) {
+    fail Refusal { reason: "{path} is a socket or a device, which can't be copied" }
+  }
+}
+
+pub fn Passes.look(edit self) -> Look {
+  (began, date) = (Clock.monotonic(), Clock.now())
+  top = io.Folder.open_to_read(@site.tree)
+  source = tree.scan(top)
+  found = holds.survey(@writer, Target { path: @site.tree.display(), scan: source })
+  being_written = Set.of(found.filter(hold => hold.is_writing).filter_map(hold => hold.file))
+  plan = @mirror.plan(source, date, being_written)
+  Look { source, holds: found, plan, top, began, took: Clock.monotonic() - began }
+}
+
+// The second half of a pass. Returns none if the copy is now durable and complete as of the look.
+pub fn Passes.catch_up(edit self, look: Look, checkpoint_every: Duration) -> verify.Difference? {
+  began = Clock.monotonic()
+  @mirror.apply(look.top, look.source, look.plan, checkpoint_every, (ledger, copied) => {
+    journal.write_ledger(@site, ledger)
+    Console.print("  {size_text(copied)} of about {size_text(look.bytes())} copied")
+  })
+
+  copied_at = Clock.monotonic()
+  difference = verify.first_difference(look.source, @mirror.workspace.image, @mirror.replicas)
+  @check_time = Clock.monotonic() - copied_at
+  @rates.record(Measurement {
+    new_bytes: look.plan.new_bytes,
+    reread_bytes: look.plan.reread_bytes,
+    window: @last_scan.map(last => look.began - last),
+    copy_time: copied_at - began,
+    overhead: look.took + @check_time + @switch_time,
+  })
+
+  @last_scan = look.began
+  @count += 1
+  difference
+}
+
+// How long a pause that began now would take.
+pub fn Passes.expected_pause(self) -> Duration? {
+  @rates.expected_pause(Clock.monotonic() - try @last_scan)
+}
+
+// How long the rest of a pause would take, now that its scan has shown what there is to copy.
+pub fn Passes.expected_rest(self, look: Look) -> Duration? {
+  @check_time + @switch_time + try @rates.time_to_copy(look.bytes())
+}

@@ -1,0 +1,63 @@
+import file_details
+import io
+import system { FakeDisk, FakeStdout }
+import ./fake_proc { open_file, set_process, start_time }
+import ./lab { describe, let_time_pass }
+
+with Fs, Disk, FileInfo, FileControl = FakeDisk.new(), Stdout, Console = FakeStdout.new()
+
+const copy_path: Path = "new.relocation/workspace/tree"
+
+fn open_passes() -> Passes {
+  Passes.open(Site.new("data", "new", "link"), ProcessId { pid: 50, start_time })
+}
+
+fn after_one_pass() -> Passes {
+  lab.make_data()
+  file_details.make_symlink("data", "link")
+  set_process(50, ["S"])
+  var passes = open_passes()
+  _ = passes.next()
+  passes
+}
+
+fn Passes.next(edit self) -> Size {
+  @run(_ => {}).bytes()
+}
+
+test "there's a forecast after the second pass" {
+  var passes = after_one_pass()
+  expect describe(copy_path) == describe("data") and passes.expected_pause() is none
+  expect passes.next() == 0 and passes.expected_pause() is not none
+}
+
+test "a later run carries on from the ledger" {
+  _ = after_one_pass()
+  Disk.restart(each(0..3))
+  var passes = open_passes()
+  expect passes.next() == 0 and describe(copy_path) == describe("data")
+}
+
+test "a deleted folder's space is freed by the second pass that misses it" {
+  var passes = after_one_pass()
+  io.remove_tree("data/a")
+  _ = passes.next()
+  expect io.list_names("new.relocation/workspace") == ["0", "tree"]
+  _ = passes.next()
+  expect io.list_names("new.relocation/workspace") == ["tree"]
+}
+
+test "a pass mends damage to the copy" {
+  var passes = after_one_pass()
+  let_time_pass()
+  io.remove_tree("{copy_path}/b")
+  io.open_to_write("{copy_path}/a/a/a").write_at(0, "?")
+  _ = passes.next()
+  expect describe(copy_path) == describe("data")
+}
+
+test "a file that /proc shows to be open for writing is never taken as settled" {
+  var passes = after_one_pass()
+  open_file(50, 3, system.any_path(io.real_path("data/a/a/a")), "1")
+  expect passes.next() > 0 and passes.next() > 0
+}
