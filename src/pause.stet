@@ -1,0 +1,105 @@
+// One pause of the writer, from the migrator's side. The watchdog sends the stop signals, so
+// nothing is ever stopped that it doesn't know to wake.
+import error
+import exec
+import net
+import system
+import tasks
+import ./processes { ProcessId }
+import ./watchdog
+
+const poll_interval = 500us
+
+// How long the watchdog may take to start, or to exit.
+const watchdog_patience = 10s
+
+// The watchdog acts a little early, so that the writer is running again within the limit.
+pub fn usable_time(limit: Duration) -> Duration { limit - limit / 20 }
+
+pub type Pause {
+  link: Path,
+  time_limit: Duration,
+  watchdog: exec.ChildId,  // not a Child, which would be killed if this were dropped
+  orders: net.ConnId,
+  family: List<ProcessId> = [],
+  began: MonotonicTime? = none,
+}
+
+// Starts a watchdog, and waits until it's ready. Nothing is stopped yet.
+pub fn Pause.arm(link: Path, time_limit: Duration) -> Pause {
+  // With its own session and name, it's spared by Ctrl-C, a hangup and `pkill relocate`.
+  options = exec.Start {
+    input: :pipe,
+    output: :pipe,
+    error: :inherit,
+    group: :new_session,
+    argv0: "pause-watchdog",
+    input_permit: exec.any_input(),
+  }
+
+  command: Command = "/proc/self/exe watchdog {exec.any_argument(link)} {time_limit.micros()}"
+  child = match exec.start_detached(command, options) {
+    :started(id) => id
+    :not_runnable => fail error.other("the watchdog can't be run")
+    :failed(cause) => fail error.other("the watchdog didn't start: {cause}")
+  }
+
+  orders = Exec.stream(child, :input) else panic("the input is a pipe")
+  output = Exec.stream(child, :output) else panic("the output is a pipe")
+  greeting = tasks.limit_waits(watchdog_patience, () => output.next())
+  error.check(greeting == watchdog.greeting.bytes, "the watchdog didn't report that it was ready")
+  Pause { link, time_limit, watchdog: child, orders }
+}
+
+pub fn Pause.has_begun(self) -> Bool { @began is not none }
+
+fn Pause.elapsed(self) -> Duration {
+  if @began is some(began) { Clock.monotonic() - began } else { 0s }
+}
+
+// This runs out before the watchdog's time does, since that starts when it gets the first order.
+pub fn Pause.time_left(self) -> Duration { @time_limit - @elapsed() }
+
+// Stops the writer and its descendants. Returns false if they haven't all stopped in time.
+pub fn Pause.freeze(edit self, writer: ProcessId) -> Bool {
+  loop {
+    // One of them may have forked just before it stopped, so look until there's nobody new.
+    family = processes.family_of(writer, processes.everyone()).map(member => member.id)
+    newcomers = family.filter(member => not @family.has(member))
+    if newcomers.is_empty() { return @holds(writer) }
+
+    @began = @began else Clock.monotonic()
+    @family.extend(newcomers)
+    if @time_left() <= 0s { return false }
+    @orders.add(newcomers.map(member => watchdog.order_to_stop(member)).join(""))
+    while newcomers.any(member => member.state() == :running) {
+      has_quit = Exec.has_ended(@watchdog)
+      if @time_left() <= 0s { return false }
+      error.check(not has_quit, "the watchdog quit before the writer had stopped")
+      _ = tasks.sleep(poll_interval)
+    }
+  }
+}
+
+// Whether the pause is still in force. Someone else may have woken the writer, as a shell's `fg`
+// does.
+pub fn Pause.holds(self, writer: ProcessId) -> Bool {
+  writer.state() == :stopped
+    and @family.all(member => member.state() != :running)
+    and @time_left() > 0s
+}
+
+// Wakes the family, whether or not the watchdog is still there to. Returns the length of the pause.
+pub fn Pause.end(take self) -> Duration {
+  Net.close(@orders)
+  watchdog.release(@link, @family)
+  length = @elapsed()
+
+  // A watchdog that was slow may still have had an order to carry out.
+  if tasks.limit_waits(watchdog_patience, () => exec.wait_for_end(@watchdog)) is not :exited(0) {
+    _ = exec.stop(@watchdog, :kill, 1s)
+    watchdog.release(@link, @family)
+  }
+
+  length
+}

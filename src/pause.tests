@@ -1,0 +1,69 @@
+import exec { FakeExec, FakeStreams, Script, Scripts }
+import system { FakeDisk }
+import tasks
+import unix { FakeProcess }
+import ./fake_proc { set_process, start_time }
+
+with Fs, Disk, FileInfo, FileControl = FakeDisk.new(),
+  Process, ProcessControl = FakeProcess { live_pids: [50, 60] },
+  Exec, Scripts = FakeExec.new(),
+  Net = FakeStreams.new()
+
+const writer = ProcessId { pid: 50, start_time }
+
+fn armed(watchdog_exits: Bool = false) -> Pause {
+  set_process(50, ["S", "D"])
+  var script = Script { steps: [:stdout(watchdog.greeting), :read_to_end] }
+  if watchdog_exits {
+    script = Script { steps: [:stdout(watchdog.greeting), :read_until("\n")], code: 1 }
+  }
+
+  Exec.register("/proc/self/exe", script)
+  Pause.arm("link", 2s)
+}
+
+fn woken() -> List<Int> { ProcessControl.sent_signals.map(sent => sent.pid) }
+
+test "a freeze waits for every thread, and for a child that was forked meanwhile" {
+  var pause = armed(), is_frozen = false
+  _ = tasks.all(
+    () => { is_frozen = pause.freeze(writer) },
+    () => {
+      _ = tasks.sleep(200ms)
+      set_process(60, ["R"], parent: 50)
+      set_process(50, ["T", "T"])
+      _ = tasks.sleep(200ms)
+      set_process(60, ["T"], parent: 50)
+    },
+  )
+  expect is_frozen and pause.holds(writer)
+
+  set_process(60, ["R"], parent: 50)
+  expect not pause.holds(writer)
+  expect pause.end() >= 400ms and woken() == [60, 50]
+}
+
+test "a writer that won't stop is given up on at the limit" {
+  var pause = armed()
+  expect not pause.freeze(writer)
+  expect 2s <= pause.end() < 2010ms and woken() == [50]
+}
+
+test "a pause no longer holds once its time is up" {
+  var pause = armed()
+  set_process(50, ["T", "T"])
+  expect pause.freeze(writer)
+  _ = tasks.sleep(2s)
+  expect not pause.holds(writer)
+}
+
+test "if the watchdog dies, the migrator wakes the writer" {
+  var pause = armed(watchdog_exits: true)
+  expect pause.freeze(writer) fails
+  expect pause.end() < 100ms and woken().has(50)
+}
+
+test "there's no pause without a watchdog" {
+  Exec.register("/proc/self/exe", each(Script { code: 2 }, Script { steps: [:sleep(1h)] }))
+  expect Pause.arm("link", 2s) fails
+}
