@@ -1,6 +1,5 @@
 import file_details
 import io
-import sockets { FakeSignals }
 import system { FakeDisk, FakeLog, FakeStdin, FakeStdout }
 import tasks
 import unix { FakeProcess }

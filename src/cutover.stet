@@ -1,0 +1,146 @@
+// One try at the switch: freeze the writer, copy the last changes, switch the link and wake it.
+import tasks
+import ./forecast
+import ./holds { Hold, Target }
+import ./journal { Seal }
+import ./passes { Look, Passes, size_text }
+import ./pause { Pause }
+import ./processes { Running }
+import ./site { Refusal }
+import ./switch
+
+// How long to wait for the writer to close its files, before another pass is due.
+const gap_patience = 1s
+const gap_poll_interval = 2ms
+
+// Why the link wasn't switched this time.
+pub type Obstacle =
+  | unmeasured
+  | too_slow(expected: Duration, bytes: Int)
+  | held(Hold)
+  | already_stopped(Running)
+  | would_not_stop
+  | burst(bytes: Int)
+  | incomplete(path: Text)
+  | cut_short
+
+pub Obstacle is Shown {
+  fn text(self) -> LogLine {
+    match self {
+      :unmeasured => "the rate of change hasn't been measured yet"
+      :too_slow(expected, bytes) => "a pause would take about {expected.round_up(1ms)}, which is too near the limit or over it (the last pass had {size_text(bytes)} to copy)"
+      :held(hold) => "{hold}, and would go on using the old tree"
+      :already_stopped(process) => "someone else has stopped process {process.id.pid} ({process.name}), and the switch would wake it"
+      :would_not_stop => "the writer didn't stop within the limit"
+      :burst(bytes) => "there wasn't time left in the pause to copy the last {size_text(bytes)}"
+      :incomplete(path) => "{path} changed while the writer was frozen"
+      :cut_short => "the pause ran out, or the writer was woken, before the link could be switched"
+    }
+  }
+}
+
+// Obstacles with the same topic are only reported once, however their details vary.
+pub fn Obstacle.topic(self) -> Text {
+  match self {
+    :too_slow(_, _) => "too slow"
+    :held(hold) => "{hold.grip}"
+    else => "{self}"
+  }
+}
+
+pub data Switched { seal: Seal, look: Look }
+pub type Outcome = switched(Switched) | backed_off(Obstacle)
+
+// `paused_for` is none if the writer wasn't disturbed.
+pub data Attempt { outcome: Outcome, paused_for: Duration? = none }
+
+// `latest` is the look of the pass that has just ended.
+pub fn attempt(edit passes: Passes, latest: Look, limit: Duration) -> Attempt {
+  time_limit = pause.usable_time(limit)
+  if forecast_obstacle(passes, latest, time_limit) is some(obstacle) {
+    return Attempt { outcome: :backed_off(obstacle) }
+  }
+
+  // The writer's own files may close at any moment, so those are waited for below.
+  if latest.holds.first_where(hold => hold.forbids_switch() and not hold.in_family) is some(hold) {
+    return Attempt { outcome: :backed_off(:held(hold)) }
+  }
+
+  _lock = passes.site.lock_link()
+  journal.write(passes.site, passes.writer, :pausing)
+  switch.stage(passes.site.link, passes.site.destination)
+  var pause = Pause.arm(passes.site.link, time_limit)
+  outcome = freeze_and_switch(edit passes, edit pause, latest) catch e {
+    _ = pause.end()
+    fail e
+  }
+
+  has_begun = pause.has_begun()
+  length = pause.end()
+  Attempt { outcome, paused_for: if has_begun { length } else { none } }
+}
+
+fn forecast_obstacle(passes: Passes, latest: Look, time_limit: Duration) -> Obstacle? {
+  expected = passes.expected_pause() else return :unmeasured
+  if forecast.fits(expected, time_limit) { none } else { :too_slow(expected, latest.bytes()) }
+}
+
+fn first_hold(family: [Running], target: Target) -> Hold? {
+  family.flat_map(member => holds.holds_of(member, true, target)).first()
+}
+
+// Waits for a moment between two images, so that a freeze is seldom wasted.
+fn wait_for_gap(family: [Running], target: Target) -> Obstacle? {
+  if family.first_where(member => member.id.state() == :stopped) is some(member) {
+    return :already_stopped(member)
+  }
+
+  deadline = Clock.monotonic() + gap_patience
+  loop {
+    hold = try first_hold(family, target)
+    if Clock.monotonic() >= deadline { return :held(hold) }
+    _ = tasks.sleep(gap_poll_interval)
+  }
+}
+
+// Nothing in here prints, since a stalled terminal would use up the pause.
+fn freeze_and_switch(edit passes: Passes, edit pause: Pause, latest: Look) -> Outcome {
+  (site, writer) = (copy passes.site, passes.writer)
+  family = processes.family_of(writer, processes.everyone())
+  target = Target { path: site.tree.display(), scan: latest.source }
+  if wait_for_gap(family, target) is some(obstacle) { return :backed_off(obstacle) }
+  if forecast_obstacle(passes, latest, pause.time_left()) is some(obstacle) {
+    return :backed_off(obstacle)
+  }
+
+  if not pause.freeze(writer) { return :backed_off(:would_not_stop) }
+  frozen_at = Clock.now()
+
+  // This is the usual way for a try to fail, so look before spending the time on a scan.
+  if first_hold(family, target) is some(hold) { return :backed_off(:held(hold)) }
+  look = passes.look()
+  if look.holds.first_where(hold => hold.forbids_switch()) is some(hold) {
+    return :backed_off(:held(hold))
+  }
+
+  if not forecast.fits(passes.expected_rest(look), pause.time_left()) {
+    return :backed_off(:burst(look.bytes()))
+  }
+
+  if passes.catch_up(look, forever) is some(difference) {
+    return :backed_off(:incomplete(difference.path(look.source)))
+  }
+
+  seal =
+    Seal.of(passes.mirror.workspace.image, passes.mirror.replicas[look.source.top].id, frozen_at)
+  if site.link_state() != :to_original {
+    fail Refusal { reason: "something else has changed the link" }
+  }
+
+  journal.write(site, writer, :switching(seal))
+  site.publish_copy()
+  if pause.holds(writer) and switch.commit(site.link) { return :switched(Switched { seal, look }) }
+
+  site.take_back_copy()
+  :backed_off(:cut_short)
+}

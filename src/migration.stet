@@ -1,0 +1,161 @@
+// A whole move: recover from any earlier run, copy in passes until a try at the switch works, and
+// tidy up.
+import io
+import tasks
+import unix
+import ./cutover { Obstacle, Switched }
+import ./journal { Entry, Seal }
+import ./mirror { Ledger, Mirror }
+import ./passes { Passes, size_text }
+import ./processes { Pid, ProcessId }
+import ./site { Refusal, Site }
+import ./watchdog
+
+pub data Policy { max_pause: Duration, max_tries: Int, patience: Duration }
+
+// The time between passes, once they've stopped gaining on the writer.
+const rest = 200ms
+
+pub type Ending = moved(Switched) | already_moved | blocked(Obstacle) | writer_exited
+
+pub fn run(site: Site, pid: Pid, policy: Policy) -> Ending {
+  // A first run that's refused leaves nothing behind.
+  if not io.exists(site.state_folder()) {
+    _ = next_step(site, none)
+    _ = find_writer(pid)
+  }
+
+  io.make_private_folders(site.state_folder())
+  _lock = io.lock("{site.state_folder()}/", 0s) catch io.Error { reason: :busy, .. } {
+    fail Refusal { reason: "another move to {site.destination.display()} is running" }
+  }
+
+  earlier = read_journal(site)
+  if earlier is some(entry) and entry.phase is :pausing | :switching(_) {
+    wake_family(site, entry.writer)
+  }
+
+  match next_step(site, earlier?.phase) {
+    :copy_on => {}
+    :take_back => site.take_back_copy()
+    :finish => {
+      entry = earlier else panic("only a journal can show that the destination is ours")
+      finish(site, entry.writer, entry.phase.seal() else panic("and only by its seal"))
+      return :already_moved
+    }
+    :refuse(_) => panic("next_step fails instead")
+  }
+
+  writer = find_writer(pid)
+  journal.write(site, writer, :copying)
+  ending = copy_and_switch(site, writer, policy)
+  if ending is :moved(switched) { finish(site, writer, switched.seal) }
+  ending
+}
+
+fn read_journal(site: Site) -> Entry? {
+  folder = site.state_folder().display()
+  entry = journal.read(site.state_folder()) else {
+    if io.exists(site.workspace()) {
+      fail Refusal { reason: "{folder} has a workspace but no journal" }
+    }
+
+    return none
+  }
+
+  if entry.tree != site.tree.display() or entry.link != site.link.display() {
+    fail Refusal { reason: "{folder} belongs to a move of {entry.tree}, by the link {entry.link}" }
+  }
+
+  entry
+}
+
+fn next_step(site: Site, phase: journal.Phase?) -> journal.NextStep {
+  link = site.link_state()
+  step = journal.next_step(link, journal.destination_state(site, phase, link))
+  if step is :refuse(objection) { fail Refusal { reason: objection.message } }
+  step
+}
+
+// The last run died during a pause, and its watchdog may have been killed with it.
+fn wake_family(site: Site, writer: ProcessId) {
+  _lock = site.lock_link()
+  watchdog.release(
+    site.link,
+    processes.family_of(writer, processes.everyone()).map(member => member.id),
+  )
+}
+
+fn find_writer(pid: Pid) -> ProcessId {
+  writer = processes.find(pid) else fail Refusal { reason: "no process has the pid {pid}" }
+  if processes.family_of(writer, processes.everyone())
+      .any(member => member.id.pid == Process.pid()) {
+    fail Refusal { reason: "process {pid} started this program, which would be frozen with it" }
+  }
+
+  writer
+}
+
+fn copy_and_switch(site: Site, writer: ProcessId, policy: Policy) -> Ending {
+  var passes = Passes.open(site, writer), tries = 0, reported = ""
+  var least_backlog = Int.max_value(), last_gain = Clock.monotonic()
+  loop {
+    number = passes.count + 1
+    look = passes.run(look => if look.bytes() < least_backlog {
+      Console.print("pass {number}: about {size_text(look.bytes())} to copy")
+    })
+
+    is_gaining = look.bytes() < least_backlog
+    if is_gaining {
+      (least_backlog, last_gain) = (look.bytes(), Clock.monotonic())
+    }
+
+    // If it has been restarted, the new process wouldn't be frozen.
+    if writer.state() == :exited {
+      passes.save_ledger()
+      return :writer_exited
+    }
+
+    cutover.Attempt { outcome, paused_for } = cutover.attempt(edit passes, look, policy.max_pause)
+    obstacle = match take outcome {
+      :switched(switched) => {
+        Console.print("switched: the writer was paused for {(paused_for else 0s).round_up(1ms)}")
+        return :moved(switched)
+      }
+      :backed_off(:unmeasured) => continue
+      :backed_off(obstacle) => obstacle
+    }
+
+    if paused_for is some(length) {
+      tries += 1
+      Console.line(
+        "woke the writer within {min(length, policy.max_pause).round_up(1ms)}: {obstacle}"
+      )
+    } else if obstacle.topic() != reported {
+      Console.line("waiting: {obstacle}")
+    }
+
+    reported = obstacle.topic()
+    if tries >= policy.max_tries
+        or (not is_gaining and Clock.monotonic() - last_gain >= policy.patience) {
+      journal.write(site, writer, :copying)
+      passes.save_ledger()
+      return :blocked(obstacle)
+    }
+
+    // After a wasted pause, the writer gets at least as long to catch up.
+    if not is_gaining or paused_for is not none { _ = tasks.sleep(max(rest, paused_for else 0s)) }
+  }
+}
+
+// Records the switch, and removes all but the journal.
+fn finish(site: Site, writer: ProcessId, seal: Seal) {
+  io.sync_parent(site.link)  // The run that switched it may not have got that far.
+  journal.write(site, writer, :switched(seal))
+  journal.remove_ledger(site)
+  if io.exists(site.workspace()) {
+    var leftovers = Mirror.open(site.workspace(), Ledger {})
+    leftovers.discard(leftovers.workspace.shelved_names())
+    _ = io.remove_folder_if_empty(site.workspace())
+  }
+}

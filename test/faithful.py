@@ -1,0 +1,57 @@
+#!/usr/bin/env python3
+"""Moves a tree of awkward things on a real disk, and compares the copy with the original."""
+import os
+import socket
+import sys
+
+sys.dont_write_bytecode = True
+from helpers import PROGRAM, describe, expect, is_switched, move_command, new_lab, start, write
+
+writer = start(["sleep", "600"])
+
+new_lab("awkward")
+for folder in ["old/day1/stack", "old/empty", "old/shared", "old/sealed"]:
+    os.makedirs(folder)
+write("old/day1/stack/z0.tif", os.urandom(3_000_001))
+write(b"old/not utf-8 \xff\xfe", b"a")
+write("old/new\nline", b"b")
+write("old/" + "n" * 255, b"c")
+write("old/nothing")
+write("old/zeros", bytes(1 << 20))
+write("old/sealed/tool", b"d")
+write("old/shared/first", b"e")
+with open("old/mosaic.raw", "wb") as mosaic:
+    mosaic.truncate(200 << 20)
+    mosaic.seek(100 << 20)
+    mosaic.write(b"tile")
+os.link("old/day1/stack/z0.tif", "old/best.tif")
+os.link("old/shared/first", "old/shared/second")
+os.symlink("day1/./stack/", "old/latest")
+os.symlink(b"nowhere \xff", b"old/dangling")
+os.link("old/latest", "old/latest too", follow_symlinks=False)
+os.mkfifo("old/trigger", 0o662)
+if os.getuid() == 0:
+    for path in ["old/sealed/tool", "old/shared", "old/shared/first", "old/dangling"]:
+        os.chown(path, 1234, 4321, follow_symlinks=False)
+os.utime("old/nothing", ns=(1, -86_400_000_000_001))
+os.utime("old/dangling", ns=(5, 123_456_789), follow_symlinks=False)
+for path, mode in [("old/sealed/tool", 0o6555), ("old/sealed", 0o555), ("old/shared", 0o3777), ("old", 0o555)]:
+    os.chmod(path, mode)
+
+original = describe("old")
+expect(0, move_command(writer), "moved")
+assert is_switched() and describe("new") == original and describe("old") == original
+assert os.stat("new/mosaic.raw").st_blocks < 100
+assert os.stat("new/zeros").st_blocks * 512 >= os.stat("old/zeros").st_blocks * 512
+assert sorted(os.listdir(".")) == ["link", "new", "new.relocation", "old"]
+expect(0, move_command(writer), "moved")
+for top in ["old", "new"]:  # So that the test's folder can be removed.
+    os.chmod(top, 0o755)
+    os.chmod(f"{top}/sealed", 0o755)
+
+new_lab("socket")
+socket.socket(socket.AF_UNIX).bind("old/control")
+expect(2, move_command(writer), '"control" is a socket')
+assert not is_switched()
+
+expect(0, [PROGRAM, "--help"], "usage")

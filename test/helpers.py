@@ -1,0 +1,86 @@
+"""What the scripts share. Each runs in an empty folder, with the built program in $PROGRAM."""
+import atexit
+import hashlib
+import os
+import stat
+import subprocess
+import time
+
+PROGRAM = os.environ["PROGRAM"]
+
+
+def start(command, **options):
+    """Starts a process that's killed when the script ends."""
+    process = subprocess.Popen(command, text=True, **options)
+    atexit.register(process.kill)
+    return process
+
+
+def new_lab(name):
+    """Enters a new folder that has an empty tree, old/, and a link to it."""
+    os.chdir(new_lab.home)
+    os.makedirs(f"{name}/old")
+    os.chdir(name)
+    os.symlink("old", "link")
+
+
+new_lab.home = os.getcwd()
+
+
+def move_command(writer, *options):
+    # The default limit is generous, since a busy test machine can take seconds to sync.
+    limit = [] if "--max-pause" in options else ["--max-pause", "60s"]
+    return [PROGRAM, "move", "old", "new", "--link", "link", "--pid", str(writer.pid), *limit, *options]
+
+
+def expect(code, command, text="", **options):
+    """Runs a command, and checks its exit code and that it printed the text."""
+    result = subprocess.run(command, capture_output=True, text=True, errors="replace", timeout=300, **options)
+    output = result.stdout + result.stderr
+    assert result.returncode == code and text in output, (command, result.returncode, output)
+    return output
+
+
+def is_switched():
+    return os.path.realpath("link") == os.path.realpath("new")
+
+
+def is_stopped(pid):
+    with open(f"/proc/{pid}/stat") as file:
+        return file.read().rpartition(")")[2].split()[0] == "T"
+
+
+def wait_until(condition, seconds=60):
+    deadline = time.monotonic() + seconds
+    while not condition():
+        assert time.monotonic() < deadline, "timed out"
+        time.sleep(0.001)
+
+
+def write(path, data=b""):
+    with open(path, "wb") as file:
+        file.write(data)
+
+
+def describe(top):
+    """Maps each path to all that a faithful copy has to keep."""
+    found, first_names = {}, {}
+
+    def visit(relative):
+        path = os.path.join(os.fsencode(top), relative)
+        about = os.lstat(path)
+        contents = None
+        if stat.S_ISREG(about.st_mode):
+            with open(path, "rb") as file:
+                contents = hashlib.file_digest(file, "md5").hexdigest()
+        elif stat.S_ISLNK(about.st_mode):
+            contents = os.readlink(path)
+        same_as = first_names.setdefault(about.st_ino, relative)
+        links = None if stat.S_ISDIR(about.st_mode) else about.st_nlink
+        found[relative] = (about.st_mode, about.st_uid, about.st_gid, about.st_mtime_ns, links, same_as, contents)
+        if stat.S_ISDIR(about.st_mode):
+            for name in sorted(os.listdir(path)):
+                visit(os.path.join(relative, name))
+
+    visit(b"")
+    return found
