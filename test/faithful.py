@@ -51,7 +51,7 @@ for top in ["old", "new"]:  # So that the test's folder can be removed.
 
 new_lab("socket")
 socket.socket(socket.AF_UNIX).bind("old/control")
-expect(2, move_command(writer), '"control" is a socket')
+expect(2, move_command(writer), "control is a socket")
 assert not is_switched()
 
 expect(0, [PROGRAM, "--help"], "usage")

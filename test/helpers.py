@@ -33,10 +33,24 @@ def move_command(writer, *options):
     return [PROGRAM, "move", "old", "new", "--link", "link", "--pid", str(writer.pid), *limit, *options]
 
 
+def start_microscope(*options, **more):
+    command = [PROGRAM, "microscope", "link", "--interval", "10ms", "--frame-kib", "16", *options]
+    microscope = start(command, stdout=subprocess.PIPE, stderr=subprocess.STDOUT, **more)
+    assert microscope.stdout.readline().startswith("acquiring")
+    return microscope
+
+
+def stop_microscope(microscope, code=0):
+    """Ends the acquisition. The microscope exits with 0 if it finds every frame through the link."""
+    microscope.terminate()
+    output = microscope.communicate(timeout=120)[0]
+    assert microscope.returncode == code, output
+
+
 def expect(code, command, text="", **options):
     """Runs a command, and checks its exit code and that it printed the text."""
     result = subprocess.run(command, capture_output=True, text=True, errors="replace", timeout=300, **options)
-    output = result.stdout + result.stderr
+    output = (result.stdout + result.stderr).replace('"', "")  # A path is only quoted if it's long or odd.
     assert result.returncode == code and text in output, (command, result.returncode, output)
     return output
 
