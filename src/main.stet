@@ -1,6 +1,8 @@
 // relocate moves a data tree to another disk while a process keeps writing to it.
 import cli
 import io
+import tasks
+import ./aftermath
 import ./microscope { Habit }
 import ./migration { Policy }
 import ./processes { Pid }
@@ -13,6 +15,8 @@ data Relocate { command: Command }
 type Command =
   // copy the tree, and switch the link to the copy
   | move(tree: cli.File, destination: cli.File, Move)
+  // say how far a move has got, and whether the old tree has changed since
+  | status(destination: cli.File)
   | microscope(link: cli.File, Microscope)       // write pretend images through a link, to rehearse
   | watchdog(link: cli.File, microseconds: Int)  // (started by move, to wake the writer)
 
@@ -22,6 +26,7 @@ data Move {
   max_pause: Limit = 2s,     // the longest that the writer may be frozen at a time
   max_tries: Count = 5,      // give up after this many pauses that end without a switch
   patience: Patience = 10m,  // give up after this long without gaining on the writer
+  watch: Patience = 3s,      // how long after the switch to look for late writes to the old tree
 }
 
 data Microscope {
@@ -43,13 +48,15 @@ Move is cli.Cli {
   pid as "--pid PID"
   max_pause as "--max-pause DURATION"
   patience as "--patience DURATION"
+  watch as "--watch DURATION"
 }
 
 Microscope is cli.Cli { interval as "--interval DURATION", habit as "--habit" }
 
 const failed = 1
 const refused = 2
-const backed_off = 3
+const not_switched = 3
+const left_behind = 4
 
 fn move(tree: Path, destination: Path, options: Move) -> u8 {
   site = Site.new(tree, destination, options.link.path())
@@ -60,19 +67,55 @@ fn move(tree: Path, destination: Path, options: Move) -> u8 {
   }
 
   reason: LogLine = match migration.run(site, options.pid, policy) {
-    :moved(_) | :already_moved => {
+    :moved(switched) => {
       Console.line("moved: {site.link.display()} leads to {site.destination.display()}")
-      return 0
+      _ = tasks.sleep(options.watch)
+      return report_late_changes(aftermath.changed_since_scan(site.tree, switched.look.source))
     }
+    :already_moved => return status(destination)
     :blocked(obstacle) => "{obstacle}"
     :writer_exited => "the writer has exited"
   }
 
   Log.line("relocate: backed off: {reason}")
   io.report(
-    backed_off,
+    not_switched,
     "The link is unchanged. The copy so far is kept, and the next move carries on from it.",
   )
+}
+
+fn report_late_changes(paths: [Text]) -> u8 {
+  if paths.is_empty() {
+    Console.print("The original is kept, and hasn't changed since the switch.")
+    return 0
+  }
+
+  for path in paths { Console.line("changed in the old tree: {path}") }
+  io.report(
+    left_behind,
+    "relocate: something has written to the old tree by its real path, and those changes aren't in the new one",
+  )
+}
+
+fn status(destination: Path) -> u8 {
+  match aftermath.progress(site.absolute(destination)) {
+    :copying => Console.print(
+      "not switched: the link hasn't been touched, and a move carries on from the copy so far"
+    )
+    :in_pause(pid) => Console.print(
+      "not switched: a pause began. If no move is running, run it again, which wakes process {pid} if need be"
+    )
+    :switched(at, late_changes) => {
+      Console.print("moved: the writer was paused for the switch at {at}")
+      return report_late_changes(late_changes else {
+        Console.print("The original is no longer there.")
+        return 0
+      })
+    }
+    :link_changed => Console.print("switched once, but the link no longer leads to the destination")
+  }
+
+  not_switched
 }
 
 fn rehearse(link: Path, options: Microscope) -> u8 {
@@ -96,6 +139,7 @@ fn rehearse(link: Path, options: Microscope) -> u8 {
 fn run(command: Command) -> u8 {
   match command {
     :move(tree, destination, options) => return move(tree.path(), destination.path(), options)
+    :status(destination) => return status(destination.path())
     :microscope(link, options) => return rehearse(link.path(), options)
     :watchdog(link, microseconds) => watchdog.serve(link.path(), 1us * microseconds)
   }

@@ -13,7 +13,7 @@ import ./lab
 
 with scenarios, Process, ProcessControl = FakeProcess { live_pids: [50] }
 
-const move_command = "move data new --link link --pid 50 --patience 2s"
+const move_command = "move data new --link link --pid 50 --patience 2s --watch 200ms"
 
 fn on_machine<R>(f: fn() -> R fails io.Error) -> R {
   main_host().run_function(() => f() catch e { panic("the test's own file call failed: {e}") })
@@ -121,4 +121,70 @@ test "if either process is killed, or a disk fails, the writer wakes and no fram
 test "if both are killed, or the power fails, no frame is lost, and the next run wakes the writer" {
   set_time_limit(120s)
   with_lab(() => check_recovery([:crash, :power_loss], () => {}))
+}
+
+test "status follows a move, and names what's written to the old tree afterward" {
+  with_lab(() => {
+    expect run_command("status new").exit_code == 2
+    expect move_beside_writer("--max-pause 1ms").exit_code == 3
+    expect run_command("status new") is CommandResult { exit_code: 3, stdout, .. }
+      and stdout.starts_with("not switched")
+    expect move_beside_writer().exit_code == 0 and run_command("status new").exit_code == 0
+
+    on_machine(() => io.open_to_write("data/a/a/a").add("late"))
+    late = run_command("status new")
+    expect late.exit_code == 4 and late.stdout.ends_with("changed in the old tree: a/a/a\n")
+
+    on_machine(() => io.remove_tree("data"))
+    expect run_command("status new").stdout.ends_with("The original is no longer there.\n")
+  })
+}
+
+test "a link that's been switched back never costs the frames that were saved meanwhile" {
+  with_lab(() => {
+    expect move_beside_writer().exit_code == 0
+    before = on_machine(() => {
+      io.remove("link")
+      file_details.make_symlink("data", "link")
+      lab.describe("new")
+    })
+
+    again = run_command(move_command)
+    expect again.exit_code == 2 and again.stderr.contains("merge the two by hand")
+    expect run_command("status new").stdout.starts_with("switched once")
+    expect on_machine(() => lab.describe("new")) == before
+  })
+}
+
+test "a move that can't begin says why, and leaves nothing behind" {
+  (command, reason) = each(
+    ("move data taken --link link --pid 50", "already exists"),
+    ("move taken new --link link --pid 50", "doesn't lead to the tree"),
+    ("move data new --link link --pid 51", "no process has the pid 51"),
+    ("move data new --link link --pid 1", "--pid"),
+    ("move data new --link link --pid 50 --max-pause 0s", "more than 0s"),
+  )
+  with_lab(() => {
+    before = on_machine(() => {
+      io.make_folders("taken")
+      io.list_names(".")
+    })
+
+    result = run_command(command)
+    expect result.exit_code == 2 and result.stderr.contains(reason)
+    expect on_machine(() => io.list_names(".")) == before
+  })
+}
+
+test "of two moves of one link at once, only one switches it" {
+  other = each("new", "other")
+  with_lab(() => {
+    var saved = List<Int>()
+    codes = beside_writer(edit saved, () => tasks.map(["new", other], destination => {
+      run_command(move_command.replace("new", destination)).exit_code
+    }))
+
+    expect codes.sorted() == [0, 2] and not is_frozen()
+    expect_nothing_lost(saved)
+  })
 }

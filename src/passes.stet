@@ -81,7 +81,7 @@ fn Passes.check_copyable(self, source: Tree) {
     fail Refusal { reason: "the destination is inside the tree, by way of a mount" }
   }
 
-  specials = source.paths_where((node, _) => node.id.kind is not :file | :folder | :link | :pipe)
+  specials = source.paths_where(node => node.id.kind is not :file | :folder | :link | :pipe)
   if specials.first() is some(path) {
     fail Refusal { reason: "{path} is a socket or a device, which can't be copied" }
   }

@@ -16,8 +16,8 @@ pub Refusal is Shown {
   fn text(self) -> LogLine { @reason }
 }
 
-// Every path here comes from the command line, or is the real path of one that did.
-fn operator_path(text: Str) -> Path { system.any_path(text) }
+// For a path that came from the command line, or the real path of one that did.
+pub fn operator_path(text: Str) -> Path { system.any_path(text) }
 
 // Resolves the links above a path's last name, which needn't exist and isn't followed.
 pub fn absolute(path: Path) -> Path {

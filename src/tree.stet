@@ -165,13 +165,13 @@ pub fn Tree.open(self, top: io.Folder, folder: Id) -> io.Folder? {
   open_subfolder(try @open(top, place.folder), place.name, folder)
 }
 
-// Returns every path whose node passes the test.
-pub fn Tree.paths_where(self, test: fn(Node, Place) -> Bool) -> List<Text> {
+// Returns every path whose node passes the test. The top's is ".".
+pub fn Tree.paths_where(self, test: fn(Node) -> Bool) -> List<Text> {
   var paths = List<Text>()
+  if test(@nodes[@top]) { paths.push(".") }
   for folder, listing in @folders {
     for name, id in listing.entries {
-      place = Place { folder, name }
-      if test(@nodes[id], place) { paths.push(@path_to(place)) }
+      if test(@nodes[id]) { paths.push(@path_to(Place { folder, name })) }
     }
   }
 

@@ -16,8 +16,8 @@ fn Tree.at(self, path: Str) -> Id { @find(path) else panic("the test made it") }
 
 test "a scan finds every name, and follows no link" {
   tree = scan(sample())
-  expect tree.paths_where((_, _) => true).sorted().join(" ")
-    == "best.tif day1 day1/stack day1/stack/z0.tif latest"
+  expect tree.paths_where(_ => true).sorted().join(" ")
+    == ". best.tif day1 day1/stack day1/stack/z0.tif latest"
   expect tree.nodes[tree.at("latest")].link_target == "day1"
   expect tree.disturbed_at is none
 }

@@ -65,7 +65,7 @@ pub fn first_difference(source: Tree, image: Tree, replicas: Map<Id, Replica>) -
   if image.folders.get(image.top)?.entries.get(copy_name) != top.id { return :node(source.top) }
 
   if first_stale_node(source, image, replicas) is some(id) { return :node(id) }
-  if first_shared_replica(replicas) is some(id) { return :node(id) }
+  if has_shared_replica(replicas) { return :node(source.top) }
   for id, listing in source.folders {
     if not has_same_entries(id, listing.entries, replicas, image) { return :entries(id) }
   }
@@ -96,8 +96,8 @@ fn first_stale_node(source: Tree, image: Tree, replicas: Map<Id, Replica>) -> Id
   none
 }
 
-fn first_shared_replica(replicas: Map<Id, Replica>) -> Id? {
-  claim if result is none {
+fn has_shared_replica(replicas: Map<Id, Replica>) -> Bool {
+  claim if not result {
     every one, first in replicas {
       every other, second in replicas { one == other or first.id != second.id }
     }
@@ -107,11 +107,11 @@ fn first_shared_replica(replicas: Map<Id, Replica>) -> Id? {
   for id, replica in replicas {
     invariant every done, known in replicas { _rest.has(done) or originals.get(known.id) == done }
 
-    if originals.has(replica.id) { return id }
+    if originals.has(replica.id) { return true }
     originals[replica.id] = id
   }
 
-  none
+  false
 }
 
 fn has_same_entries(
@@ -134,6 +134,7 @@ fn has_same_entries(
 pub fn Difference.path(self, source: Tree) -> Text {
   match self {
     :disturbed(path) => path
-    :entries(id) | :node(id) => source.paths_where((node, _) => node.id == id).first() else "."
+    :entries(id) | :node(id) =>
+      source.paths_where(node => node.id == id).first() else panic("the id came from this tree")
   }
 }

@@ -23,7 +23,7 @@ fn Workspace.at(self, path: Str) -> Id { @image.find(path) else panic("the test 
 fn Workspace.paths(self) -> Text {
   on_disk = tree.scan(@top)
   expect on_disk.folders == @image.folders
-  on_disk.paths_where((_, _) => true).sorted().join(" ")
+  on_disk.paths_where(node => node.id != on_disk.top).sorted().join(" ")
 }
 
 test "a shelved folder comes back under another name, with all that it holds" {

@@ -30,7 +30,8 @@ new_lab.home = os.getcwd()
 def move_command(writer, *options):
     # The default limit is generous, since a busy test machine can take seconds to sync.
     limit = [] if "--max-pause" in options else ["--max-pause", "60s"]
-    return [PROGRAM, "move", "old", "new", "--link", "link", "--pid", str(writer.pid), *limit, *options]
+    watch = [] if "--watch" in options else ["--watch", "100ms"]
+    return [PROGRAM, "move", "old", "new", "--link", "link", "--pid", str(writer.pid), *limit, *watch, *options]
 
 
 def start_microscope(*options, **more):

@@ -95,3 +95,10 @@ idle.send_signal(signal.SIGCONT)
 # Once the obstacles are gone, the copy that was kept needs no more work.
 expect(0, move_command(idle), "pass 1: about 0 B to copy")
 assert describe("new") == describe("old")
+
+# /proc can't show this habit, so it's reported after the switch.
+new_lab("remembered")
+microscope = start_microscope("--habit", "remembers-real-path")
+expect(4, move_command(microscope, "--watch", "2s"), "changed in the old tree")
+expect(4, [PROGRAM, "status", "new"], "frames.csv")
+stop_microscope(microscope, code=1)

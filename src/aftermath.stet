@@ -1,0 +1,41 @@
+// Looks back on a move. A writer that has remembered the old tree's real path shows nothing in
+// /proc between two images, so only a later look at that tree can find it out.
+import io
+import system { FileTime }
+import ./journal
+import ./site { Refusal }
+import ./tree { Tree }
+
+// Compares the original with the scan that the switch was based on. A removal shows as a change to
+// its folder.
+pub fn changed_since_scan(original: Path, frozen: Tree) -> List<Text> {
+  tree.scan(io.Folder.open_to_read(original))
+    .paths_where(node => frozen.nodes.get(node.id)?.version != node.version)
+}
+
+// A later run has only the time to go by.
+fn changed_since(original: Path, frozen_at: Moment) -> List<Text>? {
+  top = io.Folder.open_to_read(original) catch io.Error { reason: :missing, .. } { return none }
+  tree.scan(top).paths_where(node => node.version.changed > FileTime.of(frozen_at))
+}
+
+pub type Progress =
+  | copying
+  | in_pause(writer: Int)
+  | switched(frozen_at: Moment, late_changes: List<Text>?)  // none if the original is gone
+  | link_changed
+
+pub fn progress(destination: Path) -> Progress {
+  entry = journal.read(site.state_folder_of(destination))
+    else fail Refusal { reason: "no move to {destination.display()} has begun" }
+  if entry.phase.seal() is some(seal)
+      and io.is_same_file(site.operator_path(entry.link), destination) {
+    return :switched(seal.frozen_at, changed_since(site.operator_path(entry.tree), seal.frozen_at))
+  }
+
+  match entry.phase {
+    :copying => :copying
+    :pausing | :switching(_) => :in_pause(entry.writer.pid)
+    :switched(_) => :link_changed
+  }
+}
