@@ -2,8 +2,9 @@
 import bytes { Bytes }
 import file_details
 import io
-import system { FileTime }
+import system { FileTime, OpenFile }
 import ./contents { Copier }
+import ./extended_attributes
 import ./tree { Id, Node, Tree, Version }
 import ./workspace { Unlocked, Workspace, copy_name }
 
@@ -15,6 +16,8 @@ pub type Mirror {
   pub readonly replicas: Map<Id, Replica> = Map(),  // by the original's id
   // Originals that could change again with no new version, so the next pass reads them again.
   unsettled: Set<Id> = Set(),
+  // Replicas that can't be mended, so the next pass makes new ones.
+  spoiled: Set<Id> = Set(),
   // Files that have been written and not yet read back, with the checksums of their originals.
   unchecked: List<(Id, u64)> = [],
   copier: Copier,
@@ -63,7 +66,7 @@ pub fn Mirror.ledger(self) -> Ledger {
     own_version: @workspace.image.nodes[replica.id].version,
   })
 
-  Ledger { records }
+  Ledger { records: records.filter(record => not @spoiled.has(record.replica.id)) }
 }
 
 // Whether a change made after `now` is sure to get a later ctime than `changed`. The kernel's clock
@@ -85,6 +88,11 @@ fn Mirror.replica_of(self, original: Node) -> Replica? {
 pub fn Mirror.plan(edit self, source: Tree, began: Moment, being_written: Set<Id>) -> Plan {
   for id in replace(edit @unsettled, Set()) {
     if edit @replicas.get(id) is some(replica) { replica.version = none }
+  }
+
+  if not @spoiled.is_empty() {
+    spoiled = replace(edit @spoiled, Set())
+    @replicas.retain((_, replica) => not spoiled.has(replica.id))
   }
 
   var plan = Plan {}
@@ -169,7 +177,10 @@ pub fn Mirror.apply(
       }
     }
 
-    @replicas[id].version = source.nodes[id].version
+    if original is some(from)
+        and @copy_extended_attributes(from.handle, folder.folder.handle, folder.id, from.name) {
+      @replicas[id].version = source.nodes[id].version
+    }
   }
 
   // A folder's time changes with its entries, so this comes last.
@@ -209,14 +220,35 @@ fn Mirror.refresh(edit self, from: io.Folder, to: Unlocked, name: Str, original:
     if tree.id_of(file_details.metadata_of(file)) != original.id { return false }
     target = @workspace.open_to_write(to, name)
     checksum = @copier.update(file, target, original.version.size, original.is_sparse)
+    replica = @replicas[original.id].id
+    if not @copy_extended_attributes(file.handle, target.handle, replica, file.name) {
+      version = none
+    }
+
     target.close()
-    @unchecked.push((@replicas[original.id].id, checksum))
+    @unchecked.push((replica, checksum))
     if tree.version_of(file_details.metadata_of(file)) != original.version { version = none }
   }
 
   @workspace.set_attributes(to.folder, name, original)
   @replicas[original.id].version = version
   true
+}
+
+// Returns false if the replica has to be made again.
+fn Mirror.copy_extended_attributes(
+  edit self,
+  from: OpenFile,
+  to: OpenFile,
+  replica: Id,
+  path: Str,
+) -> Bool {
+  is_same = extended_attributes.mirror(from, to) catch reason {
+    fail io.Error { path: "the ACL or extended attributes of {path}", reason }
+  }
+
+  if not is_same { @spoiled.add(replica) }
+  is_same
 }
 
 pub data Corrupted { path: Text }

@@ -152,3 +152,22 @@ test "a checkpoint only vouches for what a power cut leaves" {
   expect mirror.pass().new_bytes == node_cost + "first frame".size
   expect describe("work/tree") == describe("data")
 }
+
+fn tag(path: Str, name: Str) {
+  :ok(file) = Disk.open(:path(system.any_path(path)), :manage, :default) else panic("it exists")
+  expect FileControl.set_attribute(file, name, "63x") is :done
+}
+
+test "extended attributes are copied, and a replica with a stray one is replaced" {
+  path = each("a", "a/b")
+  var mirror = new_mirror()
+  _ = mirror.pass()
+  tag("work/tree/{path}", "user.stray")
+  tag("data/{path}", "user.objective")
+  _ = mirror.pass()
+  if each(false, true) { mirror = Mirror.open("work", mirror.ledger()) }
+  _ = mirror.pass()
+  expect file_details.attributes(io.open(system.any_path("work/tree/{path}")))
+    == ["user.objective".bytes]
+  expect describe("work/tree") == describe("data")
+}

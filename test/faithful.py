@@ -2,6 +2,7 @@
 """Moves a tree of awkward things on a real disk, and compares the copy with the original."""
 import os
 import socket
+import struct
 import sys
 
 sys.dont_write_bytecode = True
@@ -48,6 +49,28 @@ expect(0, move_command(writer), "moved")
 for top in ["old", "new"]:  # So that the test's folder can be removed.
     os.chmod(top, 0o755)
     os.chmod(f"{top}/sealed", 0o755)
+
+new_lab("attributes")
+os.mkdir("old/day1")
+for name in ["old/day1/plain", "old/day1/tagged", "old/day1/untagged"]:
+    write(name, b"pixels")
+entries = [(1, 7, -1), (2, 6, 1234), (4, 0, -1), (16, 6, -1), (32, 0, -1)]  # User 1234 may write.
+acl = struct.pack("<I", 2) + b"".join(struct.pack("<HHi", *entry) for entry in entries)
+try:
+    for path in ["old/day1", "old/day1/tagged", "old/day1/untagged"]:
+        os.setxattr(path, "user.objective", b"63x")
+        os.setxattr(path, "system.posix_acl_access", acl)
+    os.setxattr(".", "system.posix_acl_default", acl)  # The copy mustn't inherit this.
+    os.setxattr("old/day1", "system.posix_acl_default", acl)
+except OSError as error:
+    print("this disk has no extended attributes:", error)
+else:
+    expect(3, move_command(writer, "--max-pause", "1us", "--patience", "0s"))
+    for path in ["old/day1", "old/day1/untagged"]:
+        os.removexattr(path, "user.objective")
+    os.removexattr("old/day1/tagged", "system.posix_acl_access")
+    expect(0, move_command(writer))
+    assert describe("new") == describe("old")
 
 new_lab("socket")
 socket.socket(socket.AF_UNIX).bind("old/control")

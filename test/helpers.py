@@ -92,7 +92,9 @@ def describe(top):
             contents = os.readlink(path)
         same_as = first_names.setdefault(about.st_ino, relative)
         links = None if stat.S_ISDIR(about.st_mode) else about.st_nlink
-        found[relative] = (about.st_mode, about.st_uid, about.st_gid, about.st_mtime_ns, links, same_as, contents)
+        names = sorted(os.listxattr(path, follow_symlinks=False))
+        extended = [(name, os.getxattr(path, name)) for name in names if not name.startswith("security.")]
+        found[relative] = (extended, about.st_mode, about.st_uid, about.st_gid, about.st_mtime_ns, links, same_as, contents)
         if stat.S_ISDIR(about.st_mode):
             for name in sorted(os.listdir(path)):
                 visit(os.path.join(relative, name))
