@@ -3,6 +3,7 @@
 import io
 import tasks
 import unix
+import ./advice
 import ./cutover { Obstacle, Switched }
 import ./journal { Entry, Seal }
 import ./mirror { Ledger, Mirror }
@@ -101,8 +102,14 @@ fn copy_and_switch(site: Site, writer: ProcessId, policy: Policy) -> Ending {
   var least_backlog = Int.max_value(), last_gain = Clock.monotonic()
   loop {
     number = passes.count + 1
-    look = passes.run(look => if look.bytes() < least_backlog {
-      Console.print("pass {number}: about {size_text(look.bytes())} to copy")
+    look = passes.run(look => {
+      if number == 1 {
+        for warning in advice.warnings(site, look) { Log.line("warning: {warning}") }
+      }
+
+      if look.bytes() < least_backlog {
+        Console.line("pass {number}: about {size_text(look.bytes())} to copy")
+      }
     })
 
     is_gaining = look.bytes() < least_backlog
@@ -119,7 +126,7 @@ fn copy_and_switch(site: Site, writer: ProcessId, policy: Policy) -> Ending {
     cutover.Attempt { outcome, paused_for } = cutover.attempt(edit passes, look, policy.max_pause)
     obstacle = match take outcome {
       :switched(switched) => {
-        Console.print("switched: the writer was paused for {(paused_for else 0s).round_up(1ms)}")
+        Console.line("switched: the writer was paused for {(paused_for else 0s).round_up(1ms)}")
         return :moved(switched)
       }
       :backed_off(:unmeasured) => continue
