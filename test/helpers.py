@@ -60,9 +60,13 @@ def is_switched():
     return os.path.realpath("link") == os.path.realpath("new")
 
 
+def status_of(pid):
+    with open(f"/proc/{pid}/stat", errors="replace") as file:
+        return file.read().rpartition(")")[2].split()
+
+
 def is_stopped(pid):
-    with open(f"/proc/{pid}/stat") as file:
-        return file.read().rpartition(")")[2].split()[0] == "T"
+    return status_of(pid)[0] == "T"
 
 
 def wait_until(condition, seconds=60):
