@@ -2,7 +2,8 @@
 // that time can be used to put them right.
 import system
 import unix
-import ./passes { Look, size_text }
+import ./mirror { size_text }
+import ./passes { Look }
 import ./site { Site }
 import ./tree { Tree }
 
@@ -25,7 +26,7 @@ pub fn warnings(site: Site, look: Look) -> List<LogLine> {
   }
 
   if FileInfo.disk_space(site.state_folder()) is :ok(space) and space.total > 0 {
-    needed = min(look.bytes(), dense_size(look.source))
+    needed = min(look.plan.workload().bytes, dense_size(look.source))
     if needed > space.available {
       found.push(
         "the copy needs about {size_text(needed)}, and the destination has {size_text(space.available)} free"

@@ -3,7 +3,8 @@ import tasks
 import ./forecast
 import ./holds { Hold, Target }
 import ./journal { Seal }
-import ./passes { Look, Passes, size_text }
+import ./mirror { Workload }
+import ./passes { Look, Passes }
 import ./pause { Pause }
 import ./processes { Running }
 import ./site { Refusal }
@@ -16,11 +17,11 @@ const gap_poll_interval = 2ms
 // Why the link wasn't switched this time.
 pub type Obstacle =
   | unmeasured
-  | too_slow(expected: Duration, bytes: Int)
+  | too_slow(expected: Duration, last_pass: Workload)
   | held(Hold)
   | already_stopped(Running)
   | would_not_stop
-  | burst(bytes: Int)
+  | burst(Workload)
   | incomplete(path: Text)
   | cut_short
 
@@ -28,11 +29,11 @@ pub Obstacle is Shown {
   fn text(self) -> LogLine {
     match self {
       :unmeasured => "the rate of change hasn't been measured yet"
-      :too_slow(expected, bytes) => "a pause would take about {expected.round_up(1ms)}, which is too near the limit or over it (the last pass had {size_text(bytes)} to copy)"
+      :too_slow(expected, last_pass) => "a pause would take about {expected.round_up(1ms)}, and --max-pause has to allow about 1.6 times that (the last pass copied {last_pass})"
       :held(hold) => "{hold}, and would go on using the old tree"
       :already_stopped(process) => "someone else has stopped process {process.id.pid} ({process.name}), and the switch would wake it"
       :would_not_stop => "the writer didn't stop within the limit"
-      :burst(bytes) => "there wasn't time left in the pause to copy the last {size_text(bytes)}"
+      :burst(workload) => "there wasn't time left in the pause to copy {workload}"
       :incomplete(path) => "{path} changed while the writer was frozen"
       :cut_short => "the pause ran out, or the writer was woken, before the link could be switched"
     }
@@ -82,7 +83,11 @@ pub fn attempt(edit passes: Passes, latest: Look, limit: Duration) -> Attempt {
 
 fn forecast_obstacle(passes: Passes, latest: Look, time_limit: Duration) -> Obstacle? {
   expected = passes.expected_pause() else return :unmeasured
-  if forecast.fits(expected, time_limit) { none } else { :too_slow(expected, latest.bytes()) }
+  if forecast.fits(expected, time_limit) {
+    none
+  } else {
+    :too_slow(expected, latest.plan.workload())
+  }
 }
 
 fn first_hold(family: [Running], target: Target) -> Hold? {
@@ -124,7 +129,7 @@ fn freeze_and_switch(edit passes: Passes, edit pause: Pause, latest: Look) -> Ou
   }
 
   if not forecast.fits(passes.expected_rest(look), pause.time_left()) {
-    return :backed_off(:burst(look.bytes()))
+    return :backed_off(:burst(look.plan.workload()))
   }
 
   if passes.catch_up(look, forever) is some(difference) {

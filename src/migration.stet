@@ -7,7 +7,7 @@ import ./advice
 import ./cutover { Obstacle, Switched }
 import ./journal { Entry, Seal }
 import ./mirror { Ledger, Mirror }
-import ./passes { Passes, size_text }
+import ./passes { Passes }
 import ./processes { Pid, ProcessId }
 import ./site { Refusal, Site }
 import ./watchdog
@@ -108,7 +108,7 @@ fn copy_and_switch(site: Site, writer: ProcessId, policy: Policy) -> Ending {
       }
 
       if look.bytes() < least_backlog {
-        Console.line("pass {number}: about {size_text(look.bytes())} to copy")
+        Console.line("pass {number}: {look.plan.workload()} to copy")
       }
     })
 

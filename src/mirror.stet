@@ -2,6 +2,7 @@
 import bytes { Bytes }
 import file_details
 import io
+import printf
 import system { FileTime, OpenFile }
 import ./contents { Copier }
 import ./extended_attributes
@@ -29,13 +30,27 @@ pub data Ledger { records: List<Record> = [] }
 pub data Record { original: Id, replica: Replica, own_version: Version }
 pub Ledger is Bytes { is_saved = true }
 
-// What a pass has to do. A node counts as `node_cost` bytes more than it holds.
+// What a pass has to do. For timing, a node counts as `node_cost` bytes more than it holds.
 pub type Plan {
   pub readonly new_bytes: Size = 0,     // in nodes that have no replica yet
   pub readonly reread_bytes: Size = 0,  // in those that may have changed
   stale: Set<Id> = Set(),
   folders: Set<Id> = Set(),  // those that are stale, or have an entry that's stale or misplaced
   unsettled: Set<Id> = Set(),
+}
+
+pub data Workload { nodes: Int, bytes: Int }
+
+pub fn Plan.workload(self) -> Workload {
+  Workload { nodes: @stale.size, bytes: @new_bytes + @reread_bytes - @stale.size * node_cost }
+}
+
+pub fn size_text(bytes: Int) -> LogLine { system.unquoted_line(printf.format_size(bytes, :binary)) }
+
+pub Workload is Shown {
+  fn text(self) -> LogLine {
+    "{size_text(@bytes)} in {system.unquoted_line(@nodes.with_noun("entry", "entries"))}"
+  }
 }
 
 // Creating a file takes about as long as copying this much.

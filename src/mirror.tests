@@ -43,7 +43,9 @@ test "whatever happened in earlier passes, a quiet one makes a faithful copy" (
 
 test "a pass after no change has nothing to do" {
   var mirror = new_mirror()
-  expect mirror.pass().new_bytes == 7 * node_cost + "first framesecond frame".size
+  first = mirror.pass()
+  expect first.new_bytes == 7 * node_cost + "first framesecond frame".size
+  expect "{first.workload()}" == "23 B in 7 entries"
   expect mirror.pass() == Plan {}
 }
 

@@ -1,11 +1,9 @@
 // Runs the passes of one move, and times them.
 import io
-import printf
-import system
 import ./forecast { Measurement, Rates }
 import ./holds { Hold, Target }
 import ./journal
-import ./mirror { Mirror, Plan }
+import ./mirror { Mirror, Plan, size_text }
 import ./processes { ProcessId }
 import ./site { Refusal, Site }
 import ./tree { Tree }
@@ -40,9 +38,8 @@ pub type Look {
   took: Duration,
 }
 
+// The work to do, as the forecast counts it.
 pub fn Look.bytes(self) -> Size { @plan.new_bytes + @plan.reread_bytes }
-
-pub fn size_text(bytes: Int) -> LogLine { system.unquoted_line(printf.format_size(bytes, :binary)) }
 
 pub fn Passes.open(site: Site, writer: ProcessId) -> Passes {
   io.make_private_folders(site.workspace())
@@ -103,7 +100,7 @@ pub fn Passes.catch_up(edit self, look: Look, checkpoint_every: Duration) -> ver
   began = Clock.monotonic()
   @mirror.apply(look.top, look.source, look.plan, checkpoint_every, (ledger, copied) => {
     journal.write_ledger(@site, ledger)
-    Console.line("  {size_text(copied)} of about {size_text(look.bytes())} copied")
+    Console.line("  {size_text(copied)} copied so far")
   })
 
   copied_at = Clock.monotonic()

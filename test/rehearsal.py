@@ -84,7 +84,7 @@ stranger = start_python("os.open('link/stack.raw', os.O_WRONLY)")
 expect_backing_off(idle, f"process {stranger.pid}")
 stranger.kill()
 stranger.wait()
-expect_backing_off(idle, "too near the limit", "--max-pause", "10us")
+expect_backing_off(idle, "--max-pause has to allow", "--max-pause", "10us")
 
 idle.send_signal(signal.SIGSTOP)
 wait_until(lambda: is_stopped(idle.pid))
@@ -93,7 +93,7 @@ assert is_stopped(idle.pid)
 idle.send_signal(signal.SIGCONT)
 
 # Once the obstacles are gone, the copy that was kept needs no more work.
-expect(0, move_command(idle), "pass 1: about 0 B to copy")
+expect(0, move_command(idle), "pass 1: 0 B in 0 entries to copy")
 assert describe("new") == describe("old")
 
 # /proc can't show this habit, so it's reported after the switch.
