@@ -281,6 +281,21 @@ fn Mirror.commit(edit self) {
   }
 }
 
+// Frees the files that stand for nothing in the source. After a crash that may be all of them, and
+// the disk may not have room for a second copy.
+pub fn Mirror.discard_strays(edit self, source: Tree) {
+  @replicas.retain((original, _) => source.nodes.has(original))
+  in_use = Set.of(@replicas.map((_, replica) => replica.id))
+  for id in @workspace.image.folders.keys() {
+    strays = @workspace.image.folders[id].entries.filter_map(
+      (name, child) => if child.kind == :folder or in_use.has(child) { none } else { copy name }
+    )
+    if strays.is_empty() { continue }
+    folder = @workspace.unlock(id)
+    for name in strays { @workspace.remove(folder, name) }
+  }
+}
+
 // Frees these shelved entries, unless they've been brought back.
 pub fn Mirror.discard(edit self, names: [Text]) {
   if names.is_empty() { return }

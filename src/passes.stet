@@ -60,6 +60,7 @@ pub fn Passes.run(edit self, preview: fn(Look)) -> Look {
   shelved = @mirror.workspace.shelved_names()
   look = @look()
   @check_copyable(look.source)
+  if @count == 0 { @mirror.discard_strays(look.source) }
   preview(look)
   _ = @catch_up(look, checkpoint_interval)
 

@@ -61,3 +61,16 @@ test "a file that /proc shows to be open for writing is never taken as settled" 
   open_file(50, 3, system.any_path(io.real_path("data/a/a/a")), "1")
   expect passes.next() > 0 and passes.next() > 0
 }
+
+test "a run that has lost its ledger needs no room for a second copy" {
+  _ = after_one_pass()
+  io.remove("new.relocation/ledger")
+  var passes = open_passes()
+  _ = passes.run(_ => {
+    expect (io.walk("new.relocation/workspace", _ => true) catch _ { panic("it's there") }).all(
+      entry => entry.stat.kind == :folder
+    )
+  })
+
+  expect describe(copy_path) == describe("data")
+}
