@@ -26,6 +26,7 @@ fn with_lab(scene: fn()) {
       file_details.make_symlink("data", "link")
       fake_proc.set_process(50, ["S"])
       io.sync_tree(".")
+      io.sync_tree("/proc")
     })
 
     scene()

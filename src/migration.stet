@@ -9,6 +9,7 @@ import ./journal { Entry, Seal }
 import ./mirror { Ledger, Mirror }
 import ./passes { Passes }
 import ./processes { Pid, ProcessId }
+import ./reach
 import ./site { Refusal, Site }
 import ./watchdog
 
@@ -23,7 +24,7 @@ pub fn run(site: Site, pid: Pid, policy: Policy) -> Ending {
   // A first run that's refused leaves nothing behind.
   if not io.exists(site.state_folder()) {
     _ = next_step(site, none)
-    _ = find_writer(pid)
+    _ = find_writer(site, pid)
   }
 
   io.make_private_folders(site.state_folder())
@@ -47,7 +48,7 @@ pub fn run(site: Site, pid: Pid, policy: Policy) -> Ending {
     :refuse(_) => panic("next_step fails instead")
   }
 
-  writer = find_writer(pid)
+  writer = find_writer(site, pid)
   journal.write(site, writer, :copying)
   ending = copy_and_switch(site, writer, policy)
   if ending is :moved(switched) { finish(site, writer, switched.seal) }
@@ -87,13 +88,14 @@ fn wake_family(site: Site, writer: ProcessId) {
   )
 }
 
-fn find_writer(pid: Pid) -> ProcessId {
+fn find_writer(site: Site, pid: Pid) -> ProcessId {
   writer = processes.find(pid) else fail Refusal { reason: "no process has the pid {pid}" }
   if processes.family_of(writer, processes.everyone())
       .any(member => member.id.pid == Process.pid()) {
     fail Refusal { reason: "process {pid} started this program, which would be frozen with it" }
   }
 
+  reach.check(pid, site.destination)
   writer
 }
 
