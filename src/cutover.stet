@@ -1,4 +1,5 @@
 // One try at the switch: freeze the writer, copy the last changes, switch the link and wake it.
+import error
 import tasks
 import ./forecast
 import ./holds { Hold, Target }
@@ -69,7 +70,6 @@ pub fn attempt(edit passes: Passes, latest: Look, limit: Duration) -> Attempt {
 
   _lock = passes.site.lock_link()
   journal.write(passes.site, passes.writer, :pausing)
-  switch.stage(passes.site.link, passes.site.destination)
   var pause = Pause.arm(passes.site.link, time_limit)
   outcome = freeze_and_switch(edit passes, edit pause, latest) catch e {
     _ = pause.end()
@@ -111,6 +111,7 @@ fn wait_for_gap(family: [Running], target: Target) -> Obstacle? {
 // Nothing in here prints, since a stalled terminal would use up the pause.
 fn freeze_and_switch(edit passes: Passes, edit pause: Pause, latest: Look) -> Outcome {
   (site, writer) = (copy passes.site, passes.writer)
+  switch.stage(site.link, site.destination)
   family = processes.family_of(writer, processes.everyone())
   target = Target { path: site.tree.display(), scan: latest.source }
   if wait_for_gap(family, target) is some(obstacle) { return :backed_off(obstacle) }
@@ -145,6 +146,11 @@ fn freeze_and_switch(edit passes: Passes, edit pause: Pause, latest: Look) -> Ou
   journal.write(site, writer, :switching(seal))
   site.publish_copy()
   if pause.holds(writer) and switch.commit(site.link) { return :switched(Switched { seal, look }) }
+
+  // Over a network, a rename that has worked may still be reported as missing.
+  if site.link_state() != :to_original {
+    fail error.other("the link changed unexpectedly, so run the move again")
+  }
 
   site.take_back_copy()
   :backed_off(:cut_short)

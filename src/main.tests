@@ -189,3 +189,21 @@ test "of two moves of one link at once, only one switches it" {
     expect_nothing_lost(saved)
   })
 }
+
+test "if the switch turns out to be canceled, the copy is taken back and the move tries again" {
+  with_lab(() => {
+    var saved = List<Int>()
+    (result, _) = beside_writer(
+      edit saved,
+      () => tasks.all(
+        () => run_command(move_command),
+        () => {
+          while not is_frozen() { _ = tasks.sleep(5ms) }
+          on_machine(() => io.remove("link.relocating"))
+        },
+      ),
+    )
+    expect result.exit_code == 0 and result.stdout.contains("the pause ran out") and freezes() == 2
+    expect_nothing_lost(saved)
+  })
+}
