@@ -7,3 +7,7 @@ limits src/main.stet
   // The journal and the staged link are beside the paths that the command line names.
   may edit anything
   may run /proc/self/exe watchdog *
+  only src/watchdog may use ProcessControl
+  only src/cutover may use src/switch.commit, src/site.Site.publish_copy, src/pause.Pause.freeze
+  only src/holds may use Path.any_links
+  only src/site, src/microscope may use system.any_path

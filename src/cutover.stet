@@ -8,7 +8,7 @@ import ./mirror { Workload }
 import ./passes { Look, Passes }
 import ./pause { Pause }
 import ./processes { Running }
-import ./site { Refusal }
+import ./site { Refusal, Site }
 import ./switch
 
 // How long to wait for the writer to close its files, before another pass is due.
@@ -58,6 +58,10 @@ pub data Attempt { outcome: Outcome, paused_for: Duration? = none }
 
 // `latest` is the look of the pass that has just ended.
 pub fn attempt(edit passes: Passes, latest: Look, limit: Duration) -> Attempt {
+  // However the try ends, the pause is ended.
+  claim after Pause.arm(_, _) returned _ { Pause.end called }
+  claim before Pause.arm(_, time_limit) { time_limit <= max(limit, 0s) }
+
   time_limit = pause.usable_time(limit)
   if forecast_obstacle(passes, latest, time_limit) is some(obstacle) {
     return Attempt { outcome: :backed_off(obstacle) }
@@ -110,6 +114,27 @@ fn wait_for_gap(family: [Running], target: Target) -> Obstacle? {
 
 // Nothing in here prints, since a stalled terminal would use up the pause.
 fn freeze_and_switch(edit passes: Passes, edit pause: Pause, latest: Look) -> Outcome {
+  claim before Pause.freeze(_, _) { last forecast.fits returned true }
+
+  // The last look is taken of a frozen writer, and it's what the copy is checked against.
+  claim before Passes.look(_) { Pause.freeze returned true }
+  claim before Passes.catch_up(_, checked, _) {
+    any Passes.look(_) returned look {
+      identical(look.source, checked.source) and identical(look.holds, checked.holds)
+    } and every hold in checked.holds { not hold.in_family and not hold.is_writing }
+  }
+
+  claim before switch.commit(_) {
+    last Passes.catch_up returned none
+      and Site.publish_copy returned _
+      and last Pause.holds returned true
+  }
+
+  // The copy isn't taken from under the link.
+  claim before Site.take_back_copy(_) {
+    last Site.link_state returned :to_original and not switch.commit returned true
+  }
+
   (site, writer) = (copy passes.site, passes.writer)
   switch.stage(site.link, site.destination)
   family = processes.family_of(writer, processes.everyone())

@@ -98,6 +98,14 @@ pub fn Passes.look(edit self) -> Look {
 
 // The second half of a pass. Returns none if the copy is now durable and complete as of the look.
 pub fn Passes.catch_up(edit self, look: Look, checkpoint_every: Duration) -> verify.Difference? {
+  claim if succeeds {
+    last verify.first_difference returned found and found == result
+  }
+
+  claim before verify.first_difference(source, _, _) {
+    identical(source, look.source) and Mirror.apply returned _
+  }
+
   began = Clock.monotonic()
   @mirror.apply(look.top, look.source, look.plan, checkpoint_every, (ledger, copied) => {
     journal.write_ledger(@site, ledger)

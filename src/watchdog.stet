@@ -33,9 +33,16 @@ pub fn serve(link: Path, time_limit: Duration) {
 
 // The time limit runs from the first order.
 fn guard(link: Path, time_limit: Duration, next_line: fn() -> List<u8>? fails io.Error) {
+  // Whatever it's told, and whatever fails, all that it stops is woken.
+  claim after signal(process, kind) returned _ {
+    if kind == :stop { signal(process, :cont) called }
+  }
+
   var stopped = List<ProcessId>(), deadline = MonotonicTime.distant_future()
   var problem: LogLine? = none
   while problem is none {
+    invariant every signal(process, _) returned _ { stopped.has(process) }
+
     // Whatever ends the wait, be it the time limit or a broken pipe, the answer is to wake them.
     line = (tasks.limit_waits(deadline - Clock.monotonic(), next_line) catch _ { none }) else break
     process = parse_order(line) else break
@@ -52,6 +59,9 @@ fn guard(link: Path, time_limit: Duration, next_line: fn() -> List<u8>? fails io
 // Cancels the switch if it hasn't been made, and wakes the processes. Children go first, so that no
 // parent sees them stopped. Problems are only printed afterward, since printing can block.
 pub fn release(link: Path, family: [ProcessId]) {
+  claim before signal(_, _) { switch.cancel called }
+  claim every process in family { signal(process, :cont) called }
+
   var problems = List<LogLine>()
   switch.cancel(link) catch e { problems.push("couldn't cancel the switch: {e}") }
   for _, process in reverse family {
