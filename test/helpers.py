@@ -1,5 +1,6 @@
 """What the scripts share. Each runs in an empty folder, with the built program in $PROGRAM."""
 import atexit
+import collections
 import hashlib
 import os
 import stat
@@ -81,6 +82,9 @@ def write(path, data=b""):
         file.write(data)
 
 
+Facts = collections.namedtuple("Facts", "extended mode user group modified links same_as contents")
+
+
 def describe(top):
     """Maps each path to all that a faithful copy has to keep."""
     found, first_names = {}, {}
@@ -98,7 +102,9 @@ def describe(top):
         links = None if stat.S_ISDIR(about.st_mode) else about.st_nlink
         names = sorted(os.listxattr(path, follow_symlinks=False))
         extended = [(name, os.getxattr(path, name)) for name in names if not name.startswith("security.")]
-        found[relative] = (extended, about.st_mode, about.st_uid, about.st_gid, about.st_mtime_ns, links, same_as, contents)
+        found[relative] = Facts(
+            extended, about.st_mode, about.st_uid, about.st_gid, about.st_mtime_ns, links, same_as, contents
+        )
         if stat.S_ISDIR(about.st_mode):
             for name in sorted(os.listdir(path)):
                 visit(os.path.join(relative, name))
