@@ -18,3 +18,19 @@
    times, however folders were renamed meanwhile.
 6. **The microscope is only frozen when the measurements say that the pause will fit.** If the move
    can't be made, I'm told why.
+
+## Other rules that a user would notice
+- A socket or a device in the tree refuses the move, since the copy couldn't be complete.
+- A move is refused if the writer's user couldn't enter the destination, or has other mounts there.
+- A disk that rounds times, or can't keep a mode, an owner or an ACL, fails the move.
+- Other disks that are mounted inside the tree are copied as ordinary folders.
+- A hard link to a file outside the tree becomes a separate file.
+- Access times are copied as the scan saw them, and aren't checked. Reading may update the original's.
+- The new link has an absolute target, and the old link's owner.
+- If the writer exits, the move backs off, since a restarted one wouldn't be frozen.
+- If someone else has stopped the writer, the move backs off and leaves it stopped.
+- An unnamed file (O_TMPFILE) that the writer has open on the old tree's disk counts as in the tree,
+  since we can't tell which folder it was made in.
+- A pause that finds an obstacle ends at once, and counts towards `--max-tries`.
+- If the link has been switched back by hand, a later move refuses to touch the destination.
+- Running a move that has finished does what `status` does.
