@@ -82,8 +82,8 @@ These are about the order of the program's own calls and its decisions, in calls
   its family and no writer in the tree, the copy passed the check against that look, and the pause
   was seen to be still in force. Reading /proc and scanning the trees are only tested.
 - If that check passes, then in what was read back from the destination, every folder has the scan's
-  names and as many of them, every entry has its kind, size, mode, owner, modification time and link
-  target, and hard links are shared as in the original. The bytes aren't part of this proof.
+  names and as many of them, every entry has its kind, mode, owner, modification time and link target,
+  every file has its size, and hard links are shared as in the original. The bytes aren't part of this proof.
 - The rule for recovery only takes a published copy back if it was found unused and the link doesn't
   lead to it, and only calls a move done if the link leads to our copy. Finding those facts is only
   tested.

@@ -38,6 +38,9 @@ fn guard(link: Path, time_limit: Duration, next_line: fn() -> List<u8>? fails io
     if kind == :stop { signal(process, :cont) called }
   }
 
+  // The writer is never woken while a late switch could still follow, unless canceling failed.
+  claim before signal(_, kind) { kind == :stop or switch.cancel called }
+
   var stopped = List<ProcessId>(), deadline = MonotonicTime.distant_future()
   var problem: LogLine? = none
   while problem is none {
@@ -73,6 +76,8 @@ pub fn release(link: Path, family: [ProcessId]) {
 
 // Returns what went wrong, if the process is there and didn't get the signal.
 fn signal(process: ProcessId, kind: unix.SignalKind) -> LogLine? {
+  claim ProcessControl.signal_exact(process.pid, process.start_time, kind) called
+
   match ProcessControl.signal_exact(process.pid, process.start_time, kind) {
     :done | :failed(:missing) => none
     :failed(reason) => "couldn't send {kind} to process {process.pid}: {reason}"
