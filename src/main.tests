@@ -6,7 +6,7 @@ import system
 import tasks
 import unix { FakeProcess }
 import server/scenarios {
-  CommandResult, current_failure, main_host, read_file, run_command, wait, write_file,
+  CommandResult, current_failure, main_host, read_file, run_command, wait, wait_for, write_file,
 }
 import ./fake_proc
 import ./lab
@@ -99,29 +99,43 @@ test "a busy tree is moved with one short pause" {
 }
 
 // Runs a move under faults, and then again without them.
-fn check_recovery(faults: [sim.FaultKind], check: fn()) {
+fn check_recovery(faults: [sim.FaultKind], check: fn(CommandResult)) {
   var saved = List<Int>()
-  beside_writer(edit saved, () => {
-    _ = simulate(only: faults, () => run_command(move_command))
-    wait(2s)  // A simulated kill leaves the watchdog's pipe open, so it waits for its limit.
-  })
+
+  // The writer is inside, since `simulate` ends with a quiet minute. A writer that filled it with
+  // frames would make each run so slow that most faults were left out.
+  first_run = simulate(only: faults, () => beside_writer(edit saved, () => {
+    result = run_command(move_command)
+    wait_for(3s, () => not is_frozen())  // A simulated kill leaves the watchdog's pipe open.
+    wait(200ms)
+    result
+  }))
 
   expect_nothing_lost(saved)
-  check()
+  check(first_run)
 
   expect beside_writer(edit saved, () => run_command(move_command)).exit_code == 0
   expect is_switched() and not is_frozen()
   expect_nothing_lost(saved)
 }
 
-test "if either process is killed, or a disk fails, the writer wakes and no frame is lost" {
+test "if either process is killed, the writer wakes and no frame is lost" {
   set_time_limit(120s)
-  with_lab(() => check_recovery([:process_crash, :error], () => { expect not is_frozen() }))
+  with_lab(() => check_recovery([:process_crash], migrator => {
+    // A few runs kill one after the other, which leaves nobody to wake it until the next move.
+    were_both_killed = migrator.exit_code == 137 and Sim.fault_count() > 1
+    expect were_both_killed or not is_frozen()
+  }))
+}
+
+test "if a disk or a call fails, the writer wakes and no frame is lost" {
+  set_time_limit(120s)
+  with_lab(() => check_recovery([:error], _ => { expect not is_frozen() }))
 }
 
 test "if both are killed, or the power fails, no frame is lost, and the next run wakes the writer" {
   set_time_limit(120s)
-  with_lab(() => check_recovery([:crash, :power_loss], () => {}))
+  with_lab(() => check_recovery([:crash, :power_loss], _ => {}))
 }
 
 test "status follows a move, and names what's written to the old tree afterward" {
