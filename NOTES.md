@@ -23,6 +23,8 @@
 - A socket or a device in the tree refuses the move, since the copy couldn't be complete.
 - A move is refused if the writer's user couldn't enter the destination, or has other mounts there.
 - A disk that rounds times, or can't keep a mode, an owner or an ACL, fails the move.
+- On a disk that can't be synced whole, such as a FUSE mount, a power cut just after the move may
+  cost a symbolic link or a named pipe its own times or owner.
 - Other disks that are mounted inside the tree are copied as ordinary folders.
 - A hard link to a file outside the tree becomes a separate file.
 - Access times are copied as the scan saw them, and aren't checked. Reading may update the original's.

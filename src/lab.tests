@@ -90,3 +90,12 @@ pub fn describe(top: Path) -> List<Text> {
     "/{path} = /{same_as}: {about.kind} {about.mode} {about.user} {about.modified} {codec.hex(contents)}"
   })
 }
+
+// One line for each path, which differs after any change to it, even one that was undone.
+pub fn change_times(top: Path) -> List<Text> {
+  folder = io.Folder.open_to_read(top)
+  ([Text()] + folder.walk(_ => true).map(entry => entry.name)).map(path => {
+    about = file_details.metadata_in(folder, path) else panic("it was just listed")
+    "/{path} = {about.inode}: {about.changed}"
+  })
+}

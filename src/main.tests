@@ -6,7 +6,8 @@ import system
 import tasks
 import unix { FakeProcess }
 import server/scenarios {
-  CommandResult, current_failure, main_host, read_file, run_command, wait, wait_for, write_file,
+  CommandResult, current_failure, main_host, read_file, power_loss, run_command, wait, wait_for,
+  write_file,
 }
 import ./fake_proc
 import ./lab
@@ -44,6 +45,11 @@ fn is_switched() -> Bool { on_machine(() => io.is_same_file("link", "new")) }
 fn show_state(state: Str) {
   line = fake_proc.stat_line(50, state, 1)
   main_host().edit_disk(disk => { disk.files["/proc/50/task/50/stat"] = line.bytes })
+}
+
+fn cut_power() {
+  power_loss()
+  main_host().start()
 }
 
 // Saves a frame through the link, and returns whether that worked.
@@ -98,9 +104,43 @@ test "a busy tree is moved with one short pause" {
   })
 }
 
-// Runs a move under faults, and then again without them.
+// Leaves out the frames and their folder, which are all that the writer changes.
+fn without_frames(lines: [Text]) -> List<Text> {
+  lines.filter(line => not line.starts_with("/b = ") and not line.contains(".tif"))
+}
+
+data Trees { original_changes: List<Text>, behind_link: List<Text> }
+
+// Neither of these may differ after a move, however it ends.
+fn trees() -> Trees {
+  on_machine(() => Trees {
+    original_changes: without_frames(lab.change_times("data")),
+    behind_link: without_frames(lab.describe("link")),
+  })
+}
+
+fn Trees.without_link_times(self) -> Trees {
+  behind_link = @behind_link.map(line => match line.words().list() {
+    [path, _, _, kind, mode, user, _, target] if kind == "link" => "{path} {mode} {user} {target}"
+    else => copy line
+  })
+
+  Trees { ..self, behind_link }
+}
+
+fn expect_same_trees(before: Trees) {
+  // No call saves a symbolic link's own time on a disk that can't be synced whole.
+  if current_failure() is some(:unsupported) {
+    expect trees().without_link_times() == before.without_link_times()
+  } else {
+    expect trees() == before
+  }
+}
+
+// Runs a move under faults, and then again without them. Last, it cuts the power.
 fn check_recovery(faults: [sim.FaultKind], check: fn(CommandResult)) {
   var saved = List<Int>()
+  before = trees()
 
   // The writer is inside, since `simulate` ends with a quiet minute. A writer that filled it with
   // frames would make each run so slow that most faults were left out.
@@ -111,12 +151,15 @@ fn check_recovery(faults: [sim.FaultKind], check: fn(CommandResult)) {
     result
   }))
 
-  expect_nothing_lost(saved)
   check(first_run)
+  expect_nothing_lost(saved)
+  expect_same_trees(before)
 
   expect beside_writer(edit saved, () => run_command(move_command)).exit_code == 0
+  cut_power()
   expect is_switched() and not is_frozen()
   expect_nothing_lost(saved)
+  expect_same_trees(before)
 }
 
 test "if either process is killed, the writer wakes and no frame is lost" {
@@ -126,6 +169,11 @@ test "if either process is killed, the writer wakes and no frame is lost" {
     were_both_killed = migrator.exit_code == 137 and Sim.fault_count() > 1
     expect were_both_killed or not is_frozen()
   }))
+}
+
+test "what the writer saves after the migrator is killed outlasts a power cut" {
+  set_time_limit(120s)
+  with_lab(() => check_recovery([:process_crash], _ => cut_power()))
 }
 
 test "if a disk or a call fails, the writer wakes and no frame is lost" {
