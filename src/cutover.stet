@@ -130,6 +130,14 @@ fn freeze_and_switch(edit passes: Passes, edit pause: Pause, latest: Look) -> Ou
       and last Pause.holds returned true
   }
 
+  // Only a complete copy gets the destination's name, and after a crash the journal shows whose it
+  // is.
+  claim before Site.publish_copy(_) {
+    last Passes.catch_up returned none
+      and last journal.write(_, _, phase) returned _
+      and phase is :switching(_)
+  }
+
   // The copy isn't taken from under the link.
   claim before Site.take_back_copy(_) {
     last Site.link_state returned :to_original and not switch.commit returned true

@@ -159,7 +159,10 @@ fn copy_and_switch(site: Site, writer: ProcessId, policy: Policy) -> Ending {
 
 // Records the switch, and removes all but the journal.
 fn finish(site: Site, writer: ProcessId, seal: Seal) {
-  io.sync_parent(site.link)  // The run that switched it may not have got that far.
+  // The run that switched the link may not have got as far as syncing it.
+  claim before journal.write(_, _, _) { io.sync_parent(site.link) returned _ }
+
+  io.sync_parent(site.link)
   journal.write(site, writer, :switched(seal))
   journal.remove_ledger(site)
   if io.exists(site.workspace()) {

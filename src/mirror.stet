@@ -160,6 +160,10 @@ pub fn Mirror.apply(
   checkpoint_interval: Duration,
   checkpoint: fn(Ledger, Int) fails io.Error,
 ) {
+  // Nothing is vouched for, by returning or in a ledger, until it's been synced and read back.
+  claim if succeeds { @is_committed() }
+  claim before Mirror.ledger(mirror) { mirror.is_committed() }
+
   @unsettled = plan.unsettled
   var stale = copy plan.stale
   var copied_bytes = 0, next_checkpoint = Clock.monotonic() + checkpoint_interval
@@ -272,8 +276,12 @@ pub Corrupted is Shown {
   fn text(self) -> LogLine { "{@path} doesn't read back as it was written" }
 }
 
+spec fn Mirror.is_committed(self) -> Bool { @workspace.is_synced() and @unchecked.is_empty() }
+
 // Makes the work so far durable, and reads back each file that it wrote.
 fn Mirror.commit(edit self) {
+  claim if succeeds { @is_committed() }
+
   @workspace.sync()
   for (id, checksum) in replace(edit @unchecked, []) {
     file = @workspace.open_to_read(id)

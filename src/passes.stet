@@ -42,9 +42,10 @@ pub type Look {
 pub fn Look.bytes(self) -> Size { @plan.new_bytes + @plan.reread_bytes }
 
 pub fn Passes.open(site: Site, writer: ProcessId) -> Passes {
-  io.make_private_folders(site.workspace())
-
   // A run that was killed may have left changes that look done, and aren't on the disk yet.
+  claim before Mirror.open(path, _) { io.sync_tree(path) returned _ }
+
+  io.make_private_folders(site.workspace())
   io.sync_tree(site.workspace())
   Passes { site, writer, mirror: Mirror.open(site.workspace(), journal.read_ledger(site)) }
 }

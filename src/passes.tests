@@ -74,3 +74,12 @@ test "a run that has lost its ledger needs no room for a second copy" {
 
   expect describe(copy_path) == describe("data")
 }
+
+test "what a killed run left unsynced is made durable before it's relied on" {
+  _ = after_one_pass()
+  io.rename("{copy_path}/a/a", "{copy_path}/b/a", durable: false)
+  found = describe(copy_path)
+  _ = open_passes()
+  Disk.restart(each(0..3))
+  expect describe(copy_path) == found
+}

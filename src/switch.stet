@@ -27,6 +27,12 @@ pub fn cancel(link: Path) {
 
 // Returns false if the switch has been canceled.
 pub fn commit(link: Path) -> Bool {
+  // It reports a switch exactly when it has made one, and then that outlasts a power cut.
+  claim if succeeds { result == io.rename(to: link) returned _ }
+  claim if succeeds {
+    after io.rename(_, _, _) returned _ { io.sync_parent(link) returned _ }
+  }
+
   io.rename(staged(link), link, durable: false) catch io.Error { reason: :missing, .. } {
     return false
   }

@@ -20,6 +20,12 @@ fn parse_order(line: [u8]) -> ProcessId? {
 }
 
 pub fn serve(link: Path, time_limit: Duration) {
+  // The migrator may have died between its rename and its sync. A power cut would then take the
+  // link back to a tree that lacks the newest images.
+  claim if succeeds {
+    after guard(_, _, _) returned _ { io.sync_parent(link) returned _ }
+  }
+
   // A shutdown may signal both processes at once. This one has to outlive the other.
   sockets.ignore_signals([:term, :int, :hup, :quit], () => {
     io.write_stdout(greeting)
@@ -27,7 +33,6 @@ pub fn serve(link: Path, time_limit: Duration) {
     guard(link, time_limit, () => input.read_line())
   })
 
-  // The migrator may have died between its rename and its sync.
   io.sync_parent(link)
 }
 

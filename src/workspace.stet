@@ -191,8 +191,15 @@ pub AttributesLost is Shown {
   }
 }
 
+pub spec fn Workspace.is_synced(self) -> Bool { @unsynced.is_empty() }
+
 // Makes every change so far durable.
 pub fn Workspace.sync(edit self) {
+  claim if succeeds { @is_synced() }
+  claim if succeeds {
+    FileControl.sync_filesystem returned :done or io.Folder.sync_all returned _
+  }
+
   // A link or a pipe can't be opened to sync, so its owner and times are only saved with its disk.
   if not (@unsynced.any(id => id.kind is :link | :pipe) and @sync_whole_disk()) {
     @top.sync_all(@unsynced.filter_map(id => match id.kind {
