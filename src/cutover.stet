@@ -114,7 +114,22 @@ fn wait_for_gap(family: [Running], target: Target) -> Obstacle? {
 
 // Nothing in here prints, since a stalled terminal would use up the pause.
 fn freeze_and_switch(edit passes: Passes, edit pause: Pause, latest: Look) -> Outcome {
-  claim before Pause.freeze(_, _) { last forecast.fits returned true }
+  proved require not pause.has_begun()
+
+  // The latest forecast has to fit the time that this pause was given.
+  claim before Pause.freeze(_, _) {
+    last forecast.fits returned true
+      and last Passes.expected_pause returned expected
+      and forecast.has_margin(expected, (old pause).time_limit)
+  }
+
+  // The same goes for the last changes, and the time that's left by then.
+  claim before Passes.catch_up(_, checked, _) {
+    last Passes.expected_rest(_, look) returned expected
+      and identical(look.plan, checked.plan)
+      and last Pause.time_left returned left
+      and forecast.has_margin(expected, left)
+  }
 
   // The last look is taken of a frozen writer, and it's what the copy is checked against.
   claim before Passes.look(_) { Pause.freeze returned true }

@@ -53,9 +53,15 @@ pub fn Rates.expected_pause(self, since_scan: Duration) -> Duration? {
   pass.overhead + new_time + try @time_to_copy(pass.reread_bytes)
 }
 
+// The pause would end in time, even if it took half as long again as expected.
+pub spec fn has_margin(expected: Duration?, limit: Duration) -> Bool {
+  expected is some(time) and time.micros() + time.micros() / 2 <= limit.micros()
+}
+
 // Disks are uneven, so a pause has to fit even if it takes half as long again as expected.
 pub fn fits(expected: Duration?, limit: Duration) -> Bool {
   claim if result { expected is some(time) and time <= max(limit, 0s) }
+  claim if result { has_margin(expected, limit) }
   claim if expected is some(time) and 0 <= 2 * time.micros() <= limit.micros() { result }
 
   expected is some(time) and 3 * time.micros() <= 2 * limit.micros()

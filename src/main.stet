@@ -3,8 +3,11 @@ import cli
 import io
 import tasks
 import ./aftermath
+import ./forecast
 import ./microscope { Habit }
 import ./migration { Policy }
+import ./passes { Passes }
+import ./pause { Pause }
 import ./processes { Pid }
 import ./site { Refusal, Site }
 import ./watchdog
@@ -59,6 +62,14 @@ const not_switched = 3
 const left_behind = 4
 
 fn move(tree: Path, destination: Path, options: Move) -> u8 {
+  // The writer is only frozen if the latest forecast fits the limit that the manager gave.
+  claim before Pause.freeze(_, _) {
+    last Passes.expected_pause returned expected
+      and forecast.has_margin(expected, options.max_pause)
+  }
+
+  claim before Pause.arm(_, time_limit) { time_limit <= options.max_pause }
+
   site = Site.new(tree, destination, options.link.path())
   policy = Policy {
     max_pause: options.max_pause,

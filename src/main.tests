@@ -6,8 +6,8 @@ import system
 import tasks
 import unix { FakeProcess }
 import server/scenarios {
-  CommandResult, current_failure, main_host, read_file, power_loss, run_command, wait, wait_for,
-  write_file,
+  CommandResult, current_failure, main_host, read_file, power_loss, run_command, set_disk_fault,
+  wait, wait_for, write_file,
 }
 import ./fake_proc
 import ./lab
@@ -101,6 +101,55 @@ test "a busy tree is moved with one short pause" {
     expect result.exit_code == 0 and is_switched() and freezes() == 1
     expect on_machine(() => io.list_names("new.relocation")) == ["journal.json"]
     expect move_beside_writer().exit_code == 0 and freezes() == 1
+  })
+}
+
+test "whatever the limit, no pause is begun that then runs out" {
+  limit = 20ms * each(1..=20)
+  with_lab(() => {
+    result = move_beside_writer("--max-pause {limit}")
+    expect not result.stdout.contains("the pause ran out")
+    if limit <= 80ms { expect result.exit_code == 3 and freezes() == 0 }
+    if limit >= 300ms { expect result.exit_code == 0 and freezes() == 1 }
+  })
+}
+
+test "a disk that's too slow for the limit never costs the writer a pause" {
+  with_lab(() => {
+    set_disk_fault(:slow(200ms))
+    result = move_beside_writer()
+    expect result.exit_code == 3 and freezes() == 0 and not is_switched()
+    expect result.stderr.contains("a pause would take about")
+  })
+}
+
+// Runs a move, and does `act` just as the writer is first sent SIGSTOP.
+fn move_with_surprise(options: Str, act: concurrent fn()) -> CommandResult {
+  var saved = List<Int>()
+  (result, _) = beside_writer(
+    edit saved,
+    () => tasks.all(
+      () => run_command("{move_command} {options}".trim()),
+      () => {
+        while not is_frozen() { _ = tasks.sleep(1ms) }
+        act()
+      },
+    ),
+  )
+
+  expect_nothing_lost(saved)
+  expect not is_frozen()
+  result
+}
+
+test "a burst just before the freeze ends the pause at once, and is copied by a pass" {
+  with_lab(() => {
+    result = move_with_surprise("--max-pause 500ms", () => main_host().edit_disk(disk => {
+      for number in 0..60 { disk.files["data/a/burst{number}"] = "pixels".bytes }
+    }))
+
+    expect result.stdout.contains("there wasn't time left in the pause")
+    expect result.exit_code == 0 and freezes() == 2 and read_file("new/a/burst59") == "pixels"
   })
 }
 
@@ -254,18 +303,7 @@ test "of two moves of one link at once, only one switches it" {
 
 test "if the switch turns out to be canceled, the copy is taken back and the move tries again" {
   with_lab(() => {
-    var saved = List<Int>()
-    (result, _) = beside_writer(
-      edit saved,
-      () => tasks.all(
-        () => run_command(move_command),
-        () => {
-          while not is_frozen() { _ = tasks.sleep(5ms) }
-          on_machine(() => io.remove("link.relocating"))
-        },
-      ),
-    )
+    result = move_with_surprise("", () => on_machine(() => io.remove("link.relocating")))
     expect result.exit_code == 0 and result.stdout.contains("the pause ran out") and freezes() == 2
-    expect_nothing_lost(saved)
   })
 }

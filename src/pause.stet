@@ -18,7 +18,7 @@ pub fn usable_time(limit: Duration) -> Duration { limit - limit / 20 }
 
 pub type Pause {
   link: Path,
-  time_limit: Duration,
+  pub readonly time_limit: Duration,
   watchdog: exec.ChildId,  // not a Child, which would be killed if this were dropped
   orders: net.ConnId,
   family: List<ProcessId> = [],
@@ -27,6 +27,8 @@ pub type Pause {
 
 // Starts a watchdog, and waits until it's ready. Nothing is stopped yet.
 pub fn Pause.arm(link: Path, time_limit: Duration) -> Pause {
+  claim if succeeds { result.time_limit == time_limit and not result.has_begun() }
+
   // With its own session and name, it's spared by Ctrl-C, a hangup and `pkill relocate`.
   options = exec.Start {
     input: :pipe,
@@ -58,7 +60,15 @@ fn Pause.elapsed(self) -> Duration {
 }
 
 // This runs out before the watchdog's time does, since that starts when it gets the first order.
-pub fn Pause.time_left(self) -> Duration { @time_limit - @elapsed() }
+pub fn Pause.time_left(self) -> Duration {
+  claim if @began is some(began) {
+    last Clock.monotonic returned now and result == @time_limit - (now - began)
+  } else {
+    result == @time_limit
+  }
+
+  @time_limit - @elapsed()
+}
 
 // Stops the writer and its descendants. Returns false if they haven't all stopped in time.
 pub fn Pause.freeze(edit self, writer: ProcessId) -> Bool {
