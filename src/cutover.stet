@@ -62,6 +62,12 @@ pub fn attempt(edit passes: Passes, latest: Look, limit: Duration) -> Attempt {
   claim after Pause.arm(_, _) returned _ { Pause.end called }
   claim before Pause.arm(_, time_limit) { time_limit <= max(limit, 0s) }
 
+  // Every freeze is reported, so that it counts towards `--max-tries`.
+  claim Pause.freeze.calls.size <= 1
+  claim if succeeds and Pause.freeze called {
+    result.paused_for is not none and result.outcome is not :backed_off(:unmeasured)
+  }
+
   time_limit = pause.usable_time(limit)
   if forecast_obstacle(passes, latest, time_limit) is some(obstacle) {
     return Attempt { outcome: :backed_off(obstacle) }

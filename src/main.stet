@@ -70,6 +70,11 @@ fn move(tree: Path, destination: Path, options: Move) -> u8 {
 
   claim before Pause.arm(_, time_limit) { time_limit <= options.max_pause }
 
+  // It's one run that limits the number of freezes.
+  claim before migration.run(_, pid, policy) {
+    not migration.run called and pid == options.pid and policy.max_tries == options.max_tries
+  }
+
   site = Site.new(tree, destination, options.link.path())
   policy = Policy {
     max_pause: options.max_pause,

@@ -7,7 +7,7 @@ import tasks
 import unix { FakeProcess }
 import server/scenarios {
   CommandResult, current_failure, main_host, read_file, power_loss, run_command, set_disk_fault,
-  wait, wait_for, write_file,
+  start_command, wait, wait_for, write_file,
 }
 import ./fake_proc
 import ./lab
@@ -305,5 +305,39 @@ test "if the switch turns out to be canceled, the copy is taken back and the mov
   with_lab(() => {
     result = move_with_surprise("", () => on_machine(() => io.remove("link.relocating")))
     expect result.exit_code == 0 and result.stdout.contains("the pause ran out") and freezes() == 2
+  })
+}
+
+// Has the writer's file open whenever it's frozen, and never otherwise.
+fn open_file_just_in_time() {
+  descriptor: Path = "/proc/50/task/50/fd/3"
+  while tasks.sleep(1ms) is :woke {
+    tasks.uncanceled(1m, () => on_machine(() => if not is_frozen() {
+      io.remove(descriptor, durable: false)
+    } else if not io.exists(descriptor) {
+      fake_proc.open_file(50, 3, "/here/data/a/b", "1")
+    }))
+  }
+}
+
+test "a writer that's always caught with a file open is frozen no more often than --max-tries" {
+  tries = each(1, 3)
+  with_lab(() => {
+    result =
+      tasks.cancel_when(() => move_beside_writer("--max-tries {tries}"), open_file_just_in_time)
+
+    expect result.exit_code == 3 and freezes() == tries and not is_switched()
+    expect result.stderr.contains("a/b open, and would go on using the old tree")
+  })
+}
+
+test "if the writer exits at any point before its freeze, the move backs off and says so" {
+  delay = 10ms * each(5..=26)
+  with_lab(() => {
+    mover = start_command("{move_command} --max-tries {each(1, 100)}")
+    wait(delay)
+    show_state("Z")
+    expect mover.wait_for_exit(1s) == 3 and mover.stderr().contains("the writer has exited")
+    expect not is_switched() and not is_frozen()
   })
 }

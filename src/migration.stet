@@ -8,6 +8,7 @@ import ./cutover { Obstacle, Switched }
 import ./journal { Entry, Seal }
 import ./mirror { Ledger, Mirror }
 import ./passes { Passes }
+import ./pause { Pause }
 import ./processes { Pid, ProcessId }
 import ./reach
 import ./site { Refusal, Site }
@@ -21,6 +22,8 @@ const rest = 200ms
 pub type Ending = moved(Switched) | already_moved | blocked(Obstacle) | writer_exited
 
 pub fn run(site: Site, pid: Pid, policy: Policy) -> Ending {
+  claim Pause.freeze.calls.size <= max(policy.max_tries, 1)
+
   // A first run that's refused leaves nothing behind.
   if not io.exists(site.state_folder()) {
     _ = next_step(site, none)
@@ -100,9 +103,18 @@ fn find_writer(site: Site, pid: Pid) -> ProcessId {
 }
 
 fn copy_and_switch(site: Site, writer: ProcessId, policy: Policy) -> Ending {
+  claim Pause.freeze.calls.size <= max(policy.max_tries, 1)
+
+  // If it has been restarted, the new process wouldn't be frozen.
+  claim before cutover.attempt(_, _, _) {
+    last ProcessId.state(writer) returned :running | :stopped
+  }
+
   var passes = Passes.open(site, writer), tries = 0, reported = ""
   var least_backlog = Int.max_value(), last_gain = Clock.monotonic()
   loop {
+    invariant Pause.freeze.calls.size <= tries < max(policy.max_tries, 1)
+
     number = passes.count + 1
     look = passes.run(look => {
       if number == 1 {
@@ -119,7 +131,6 @@ fn copy_and_switch(site: Site, writer: ProcessId, policy: Policy) -> Ending {
       (least_backlog, last_gain) = (look.bytes(), Clock.monotonic())
     }
 
-    // If it has been restarted, the new process wouldn't be frozen.
     if writer.state() == :exited {
       passes.save_ledger()
       return :writer_exited
@@ -149,7 +160,9 @@ fn copy_and_switch(site: Site, writer: ProcessId, policy: Policy) -> Ending {
         or (not is_gaining and Clock.monotonic() - last_gain >= policy.patience) {
       journal.write(site, writer, :copying)
       passes.save_ledger()
-      return :blocked(obstacle)
+
+      // A writer that exits during a try would otherwise be blamed for not stopping.
+      return if writer.state() == :exited { :writer_exited } else { :blocked(obstacle) }
     }
 
     // After a wasted pause, the writer gets at least as long to catch up.

@@ -72,13 +72,16 @@ pub fn Pause.time_left(self) -> Duration {
 
 // Stops the writer and its descendants. Returns false if they haven't all stopped in time.
 pub fn Pause.freeze(edit self, writer: ProcessId) -> Bool {
+  claim if succeeds { @has_begun() }
+  claim if succeeds and result { last Pause.holds(_, writer) returned true }
+
   loop {
     // One of them may have forked just before it stopped, so look until there's nobody new.
     family = processes.family_of(writer, processes.everyone()).map(member => member.id)
     newcomers = family.filter(member => not @family.has(member))
+    @began = @began else Clock.monotonic()
     if newcomers.is_empty() { return @holds(writer) }
 
-    @began = @began else Clock.monotonic()
     @family.extend(newcomers)
     if @time_left() <= 0s { return false }
     @orders.add(newcomers.map(member => watchdog.order_to_stop(member)).join(""))
