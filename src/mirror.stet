@@ -229,6 +229,19 @@ fn Mirror.place(edit self, folder: Unlocked, name: Str, original: Node) {
 
 // Updates the replica of a file, a link or a pipe. Returns false if `name` no longer leads to it.
 fn Mirror.refresh(edit self, from: io.Folder, to: Unlocked, name: Str, original: Node) -> Bool {
+  // A file only counts as copied if it's still the one that was scanned, once its bytes are read.
+  claim if succeeds
+      and result
+      and original.id.kind == :file
+      and @replicas.get(original.id)?.version is not none {
+    Copier.update(size: original.version.size, keeps_holes: original.is_sparse) returned _
+      and after Copier.update(_, _, _, _, _) returned _ {
+        any file_details.metadata_of<io.File>(_) returned now {
+          now.size == original.version.size and now.changed == original.version.changed
+        }
+      }
+  }
+
   var version: Version? = original.version
   if original.id.kind == :file {
     file = from.open(name) catch e {

@@ -37,6 +37,40 @@ test "a copy passes after a quiet pass, and not once it's out of date" (steps: L
   }
 }
 
+// Checks a pass against its own scan, as a pause does. Returns whether the copy passed.
+fn Mirror.passes_despite(edit self, meanwhile: [Step]) -> Bool {
+  lab.let_time_pass()
+  (source, as_scanned) = (scan_data(), describe("data"))
+  plan = @plan(source, Clock.now(), Set())
+  for step in meanwhile { step.perform() }
+  @apply(io.Folder.open_to_read("data"), source, plan, 1m, (_, _) => {})
+  has_passed = first_difference(source, @workspace.image, @replicas) is none
+  if has_passed { expect describe("work/tree") == as_scanned }
+  has_passed
+}
+
+test "whatever changes during a pass, a copy that passes is the tree as it was scanned" (
+  before: List<Step>,
+  meanwhile: List<Step>,
+) {
+  var mirror = mirrored()
+  for step in before { step.perform() }
+  _ = mirror.passes_despite(meanwhile)
+}
+
+test "a file that changes between the scan and its copy never passes" {
+  file = lab.Spot.inner(:a, :b)
+  var mirror = mirrored()
+  Step.write(file, 1).perform()
+  expect not mirror.passes_despite([
+    each(
+      Step.overwrite_keeping_time(file, 2),
+      Step.write(file, 2),
+      Step.rename(:deep(:a, :a, :a), file),
+    ),
+  ])
+}
+
 test "a difference is reported by its path" {
   mirror = mirrored()
   io.open_to_write("data/a/a/a").add("!")
