@@ -26,6 +26,8 @@
 - On a disk that can't be synced whole, such as a FUSE mount, a power cut just after the move may
   cost a symbolic link or a named pipe its own times or owner.
 - Other disks that are mounted inside the tree are copied as ordinary folders.
+- Holes are found by reading zeros, so all of a sparse file's zeros become holes. Some may still take
+  up space if the file loses all its holes during the move, and then gets new ones.
 - A hard link to a file outside the tree becomes a separate file.
 - Access times are copied as the scan saw them, and aren't checked. Reading may update the original's.
 - The new link has an absolute target, and the old link's owner.

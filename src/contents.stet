@@ -1,6 +1,8 @@
 // Copies and checks the bytes of one file.
+import file_details
 import io
 import xxh
+import ./tree
 
 const chunk_size = 1 << 20
 const block_size = 4096  // the smallest hole that Linux's usual file systems keep
@@ -24,6 +26,10 @@ pub fn Copier.update(
   keeps_holes: Bool,
 ) -> u64 {
   var checksum = xxh.Xxh64.new(), at = 0, old_size = target.size()
+
+  // If the source had no holes when it was last copied, its zeros were written out.
+  has_written_zeros =
+    keeps_holes and old_size > 0 and not tree.is_sparse(file_details.metadata_of(target))
   while at < size {
     count = source.read_at(at, edit @wanted[..min(chunk_size, size - at)])
     if count == 0 { break }
@@ -31,7 +37,7 @@ pub fn Copier.update(
     checksum.add(wanted)
 
     var present_size = if at < old_size { target.read_at(at, edit @present[..count]) } else { 0 }
-    if keeps_holes and needs_new_hole(wanted, @present[..present_size]) {
+    if keeps_holes and needs_new_hole(wanted, @present[..present_size], has_written_zeros) {
       // A hole can't be punched, so cut the copy off here and write the rest again.
       target.resize(at)
       (old_size, present_size) = (at, 0)
@@ -61,9 +67,11 @@ fn block_at(bytes: [u8], at: Size) -> [u8] { bytes[min(at, bytes.size)..].first_
 
 fn is_zero(block: [u8]) -> Bool { block == zero_block[..block.size] }
 
-fn needs_new_hole(wanted: [u8], present: [u8]) -> Bool {
+fn needs_new_hole(wanted: [u8], present: [u8], has_written_zeros: Bool) -> Bool {
   for at in 0..present.size by block_size {
-    if is_zero(block_at(wanted, at)) and not is_zero(block_at(present, at)) { return true }
+    if is_zero(block_at(wanted, at)) and (has_written_zeros or not is_zero(block_at(present, at))) {
+      return true
+    }
   }
 
   false

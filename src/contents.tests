@@ -46,6 +46,12 @@ test "a hole that's punched in a later chunk isn't written, and nor is the first
   expect check_update(first + bytes_of([:hole, :block]), present, true) == [block_size]
 }
 
+test "zeros that were written out become a hole once the source has one there" {
+  contents = bytes_of([:block, :hole, :hole])
+  expect check_update(contents, contents, true) == [block_size]
+  expect Disk.resize.calls.map(call => call.args.size) == [0, contents.size]
+}
+
 test "a source that has shrunk or grown since the scan is copied no further than either size" {
   Fs.files["source"] = "12345".bytes
   (size, expected) = each((3, "123"), (9, "12345"))

@@ -49,6 +49,8 @@ pub fn version_of(metadata: unix.Metadata) -> Version {
   Version { size: metadata.size, changed: metadata.changed }
 }
 
+pub fn is_sparse(metadata: unix.Metadata) -> Bool { metadata.blocks < metadata.size.ceil_div(512) }
+
 fn node_of(metadata: unix.Metadata) -> Node {
   Node {
     id: id_of(metadata),
@@ -60,7 +62,7 @@ fn node_of(metadata: unix.Metadata) -> Node {
       modified: metadata.modified,
     },
     accessed: metadata.accessed,
-    is_sparse: metadata.blocks < metadata.size.ceil_div(512),
+    is_sparse: is_sparse(metadata),
   }
 }
 

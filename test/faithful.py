@@ -72,6 +72,15 @@ else:
     expect(0, move_command(writer))
     assert describe("new") == describe("old")
 
+# A file that was laid out in zeros gets its holes after it has been copied.
+new_lab("punched")
+write("old/stack.raw", b"frame" + bytes(8 << 20))
+expect(3, move_command(writer, "--max-pause", "1us", "--patience", "0s"))
+os.truncate("old/stack.raw", 5)
+os.truncate("old/stack.raw", 8 << 20)
+expect(0, move_command(writer))
+assert describe("new") == describe("old") and os.stat("new/stack.raw").st_blocks < 100
+
 new_lab("socket")
 socket.socket(socket.AF_UNIX).bind("old/control")
 expect(2, move_command(writer), "control is a socket")
