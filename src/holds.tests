@@ -52,6 +52,40 @@ test "any thread's working folder counts, but not a stranger's" {
   expect obstacles(scan) == "50 working_folder /data"
 }
 
+test "a working or a root folder counts at any depth, in any of the family's threads" {
+  scan = scanned_lab()
+  io.make_folders("/data/newer_than_scan")
+  (pid, thread) = each((50, 50), (50, 51), (60, 60))
+  (link, grip) = each(("cwd", Grip.working_folder), ("root", Grip.root_folder))
+  folder = each("/data", "/data/day1", "/data/newer_than_scan", "/data2", "/")
+  file_details.make_symlink(
+    system.any_path(folder),
+    system.any_path("/proc/{pid}/task/{thread}/{link}"),
+  )
+  expect obstacles(scan) == if folder is "/data2" | "/" { "" } else { "{pid} {grip} {folder}" }
+}
+
+test "files are found through a later thread once the first has exited" {
+  scan = scanned_lab()
+  set_process(50, ["Z", "S"])
+  io.save("/proc/50/task/51/maps", "1000-2000 r--p 00000000 fe:07 99 /data/day1/z0.tif")
+  expect obstacles(scan) == "50 mapping /data/day1/z0.tif"
+}
+
+test "a mapping is found by its inode, under a name outside the tree" {
+  scan = scanned_lab()
+  file = scan.find("day1/z0.tif") else panic("the test made it")
+  device = "{(file.device / 256).hex(2)}:{(file.device % 256).hex(2)}"
+  io.save("/proc/60/task/60/maps", "1000-2000 r--p 00000000 {device} {file.inode} /mnt/alias")
+  expect obstacles(scan) == "60 mapping /mnt/alias"
+}
+
+test "an open file whose flags can't be read isn't taken to be closed" {
+  scan = scanned_lab()
+  open_file(50, 3, "/data/day1/z0.tif", "unknown")
+  expect obstacles(scan) == "50 hidden /proc/50/task/50/fdinfo/3"
+}
+
 test "a mapping counts unless its file has been deleted" {
   scan = scanned_lab()
   io.save(

@@ -88,6 +88,16 @@ fn Passes.check_copyable(self, source: Tree) {
 }
 
 pub fn Passes.look(edit self) -> Look {
+  // It has a fresh scan, and all the holds that were found after it.
+  claim if succeeds {
+    last tree.scan returned source
+      and identical(source, result.source)
+      and last holds.survey(@writer, _) returned found
+      and identical(found, result.holds)
+  }
+
+  claim before holds.survey(_, _) { tree.scan returned _ }
+
   (began, date) = (Clock.monotonic(), Clock.now())
   top = io.Folder.open_to_read(@site.tree)
   source = tree.scan(top)

@@ -97,6 +97,13 @@ pub fn Pause.freeze(edit self, writer: ProcessId) -> Bool {
 // Whether the pause is still in force. Someone else may have woken the writer, as a shell's `fg`
 // does.
 pub fn Pause.holds(self, writer: ProcessId) -> Bool {
+  claim if succeeds and result {
+    ProcessId.state(writer) returned :stopped
+      and every member in @family { ProcessId.state(member) returned :stopped | :exited }
+      and last Pause.time_left returned left
+      and left > 0s
+  }
+
   writer.state() == :stopped
     and @family.all(member => member.state() != :running)
     and @time_left() > 0s
@@ -104,6 +111,8 @@ pub fn Pause.holds(self, writer: ProcessId) -> Bool {
 
 // Wakes the family, whether or not the watchdog is still there to. Returns the length of the pause.
 pub fn Pause.end(take self) -> Duration {
+  claim every member in (old self).family { watchdog.signal(member, :cont) called }
+
   Net.close(@orders)
   watchdog.release(@link, @family)
   length = @elapsed()

@@ -63,6 +63,11 @@ pub fn ProcessId.threads(self) -> List<(Int, State)> {
 
 // A process is only stopped once all its threads are. One that's in a write finishes it first.
 pub fn ProcessId.state(self) -> State {
+  claim if succeeds and result != :running {
+    last ProcessId.threads(self) returned threads
+      and every thread in threads { thread.1 != :running }
+  }
+
   states = @threads().map(((_, state)) => state)
   if states.has(:running) { :running } else if states.has(:stopped) { :stopped } else { :exited }
 }
@@ -82,10 +87,23 @@ pub fn everyone() -> List<Running> {
   })
 }
 
+spec fn family_has_parent(family: [Running], process: Running) -> Bool {
+  any member in family { member.id.pid == process.parent }
+}
+
 // Returns a process and its descendants, each after its parent.
 pub fn family_of(head: ProcessId, everyone: [Running]) -> List<Running> {
+  // No descendant is left out, to go on writing during the pause.
+  claim every process in everyone {
+    if process.id == head or family_has_parent(result, process) { result.has(process) }
+  }
+
   var family = everyone.filter(process => process.id == head), at = 0
   while at < family.size {
+    invariant every process in everyone {
+      if process.id == head or family_has_parent(family[..at], process) { family.has(process) }
+    }
+
     parent = family[at].id.pid
     family.append(everyone.filter(process => process.parent == parent and process.id != head))
     at += 1
