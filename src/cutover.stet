@@ -62,6 +62,15 @@ pub fn attempt(edit passes: Passes, latest: Look, limit: Duration) -> Attempt {
   claim after Pause.arm(_, _) returned _ { Pause.end called }
   claim before Pause.arm(_, time_limit) { time_limit <= max(limit, 0s) }
 
+  // For as long as the writer may be frozen, the journal tells the next run to wake it.
+  claim before Pause.arm(_, _) {
+    last journal.write(_, writer, phase) returned _
+      and writer == (old passes).writer
+      and phase == :pausing
+  }
+
+  claim before journal.write(_, _, phase) { phase is :pausing | :switching(_) or Pause.end called }
+
   // Every freeze is reported, so that it counts towards `--max-tries`.
   claim Pause.freeze.calls.size <= 1
   claim if succeeds and Pause.freeze called {
@@ -79,6 +88,12 @@ pub fn attempt(edit passes: Passes, latest: Look, limit: Duration) -> Attempt {
   }
 
   _lock = passes.site.lock_link()
+
+  // The next run wakes the family if the journal shows a pause, so that has to be one of ours.
+  if someone_stopped(processes.family_of(passes.writer, processes.everyone())) is some(obstacle) {
+    return Attempt { outcome: :backed_off(obstacle) }
+  }
+
   journal.write(passes.site, passes.writer, :pausing)
   var pause = Pause.arm(passes.site.link, time_limit)
   outcome = freeze_and_switch(edit passes, edit pause, latest) catch e {
@@ -88,6 +103,7 @@ pub fn attempt(edit passes: Passes, latest: Look, limit: Duration) -> Attempt {
 
   has_begun = pause.has_begun()
   length = pause.end()
+  if outcome is :backed_off(_) { journal.write(passes.site, passes.writer, :copying) }
   Attempt { outcome, paused_for: if has_begun { length } else { none } }
 }
 
@@ -104,11 +120,13 @@ fn first_hold(family: [Running], target: Target) -> Hold? {
   family.flat_map(member => holds.holds_of(member, true, target)).first()
 }
 
+fn someone_stopped(family: [Running]) -> Obstacle? {
+  :already_stopped(try family.first_where(member => member.id.state() == :stopped))
+}
+
 // Waits for a moment between two images, so that a freeze is seldom wasted.
 fn wait_for_gap(family: [Running], target: Target) -> Obstacle? {
-  if family.first_where(member => member.id.state() == :stopped) is some(member) {
-    return :already_stopped(member)
-  }
+  if someone_stopped(family) is some(obstacle) { return obstacle }
 
   deadline = Clock.monotonic() + gap_patience
   loop {

@@ -341,3 +341,50 @@ test "if the writer exits at any point before its freeze, the move backs off and
     expect not is_switched() and not is_frozen()
   })
 }
+
+test "a writer that someone else has stopped isn't woken, even after a move is killed" {
+  delay = 20ms * each(1..=25)
+  with_lab(() => {
+    show_state("T")
+    mover = start_command(move_command)
+    wait(delay)
+    mover.signal(:kill)
+    wait(1s)
+
+    again = run_command("move data new --link link --pid 50 --patience 0s")
+    expect again.exit_code == 3 and again.stderr.contains("someone else has stopped process 50")
+    expect ProcessControl.sent_signals.is_empty()
+  })
+}
+
+test "between two tries, status shows no pause, and the writer is left to catch up" {
+  with_lab(() => {
+    mover = start_command("{move_command} --max-pause 1s")  // This writer never obeys SIGSTOP.
+    while not mover.stdout().contains("woke the writer") { wait(10ms) }
+    wait(800ms)
+    expect freezes() == 1 and run_command("status new").stdout.contains("hasn't been touched")
+    mover.signal(:kill)
+  })
+}
+
+test "wherever the migrator hangs in a pause, the writer wakes within the limit, and loses nothing" {
+  delay = 5ms * each(0..=30)
+  with_lab(() => {
+    var saved = List<Int>()
+    beside_writer(edit saved, () => {
+      mover = start_command("{move_command} --max-pause 1s")
+      while not is_frozen() { _ = tasks.sleep(1ms) }
+      _ = tasks.sleep(delay)
+      mover.signal(:stop)
+      _ = tasks.sleep(1s - delay)
+      expect not is_frozen()
+
+      wait(300ms)
+      mover.signal(:cont)
+      expect mover.wait_for_exit(1m) == 0
+    })
+
+    expect is_switched() and not is_frozen()
+    expect_nothing_lost(saved)
+  })
+}

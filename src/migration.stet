@@ -24,6 +24,15 @@ pub type Ending = moved(Switched) | already_moved | blocked(Obstacle) | writer_e
 pub fn run(site: Site, pid: Pid, policy: Policy) -> Ending {
   claim Pause.freeze.calls.size <= max(policy.max_tries, 1)
 
+  // If the last run died during a pause, its writer is woken before the journal forgets that.
+  claim before journal.write(_, _, _) {
+    every read_journal(_) returned earlier {
+      if earlier is some(entry) and entry.phase is :pausing | :switching(_) {
+        wake_family(_, entry.writer) returned _
+      }
+    }
+  }
+
   // A first run that's refused leaves nothing behind.
   if not io.exists(site.state_folder()) {
     _ = next_step(site, none)
@@ -158,7 +167,6 @@ fn copy_and_switch(site: Site, writer: ProcessId, policy: Policy) -> Ending {
     reported = obstacle.topic()
     if tries >= policy.max_tries
         or (not is_gaining and Clock.monotonic() - last_gain >= policy.patience) {
-      journal.write(site, writer, :copying)
       passes.save_ledger()
 
       // A writer that exits during a try would otherwise be blamed for not stopping.
