@@ -388,3 +388,24 @@ test "wherever the migrator hangs in a pause, the writer wakes within the limit,
     expect_nothing_lost(saved)
   })
 }
+
+test "a link in the place of the move's own folder can't lead it into the original" {
+  (target, name) = each(
+    ("/here/data", "new.relocation"),
+    ("/here/data/a", "new.relocation"),
+    ("/here/data/a", "new.relocation/workspace"),
+    ("/here", "new.relocation/workspace"),
+  )
+  with_lab(() => {
+    expect run_command("move data new --link link --pid 50 --max-pause 1ms --patience 0s").exit_code
+      == 3
+    on_machine(() => {
+      io.remove_tree(system.any_path(name))
+      file_details.make_symlink(system.any_path(target), system.any_path(name))
+    })
+
+    before = trees()
+    result = run_command(move_command)
+    expect trees() == before and result.exit_code == 2
+  })
+}

@@ -61,6 +61,15 @@ pub fn Site.new(tree: Path, destination: Path, link: Path) -> Site {
     }
   }
 
+  // A pass deletes whatever it finds in its workspace, so no link may lead that to the original.
+  for folder in [site.state_folder(), site.workspace()] {
+    if io.is_within(folder, site.tree) or io.is_within(site.tree, folder) {
+      fail Refusal {
+        reason: "{folder.display()} is a link to the tree, or to a folder in it or above it",
+      }
+    }
+  }
+
   site
 }
 
