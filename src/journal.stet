@@ -52,8 +52,8 @@ pub fn Phase.seal(self) -> Seal? {
   }
 }
 
-fn journal_path(state_folder: Path) -> Path { "{state_folder}/journal.json" }
-fn ledger_path(site: Site) -> Path { "{site.state_folder()}/ledger" }
+pub fn journal_path(state_folder: Path) -> Path { "{state_folder}/journal.json" }
+pub fn ledger_path(site: Site) -> Path { "{site.state_folder()}/ledger" }
 
 pub fn read(state_folder: Path) -> Entry? {
   path = journal_path(state_folder)

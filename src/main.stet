@@ -163,6 +163,9 @@ fn run(command: Command) -> u8 {
   0
 }
 
+// Nothing else changes a file. The first two have claims about which files those are.
+claim never uses files except [files.read, migration.run, watchdog.serve, rehearse]
+
 fn main() -> u8 {
   options = cli.read<Relocate>("relocate") catch e { return cli.report(e) }
   run(options.command) catch e {

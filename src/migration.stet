@@ -1,5 +1,7 @@
 // A whole move: recover from any earlier run, copy in passes until a try at the switch works, and
 // tidy up.
+import exec
+import file_details
 import io
 import tasks
 import unix
@@ -12,6 +14,8 @@ import ./pause { Pause }
 import ./processes { Pid, ProcessId }
 import ./reach
 import ./site { Refusal, Site }
+import ./switch
+import ./tree
 import ./watchdog
 
 pub data Policy { max_pause: Duration, max_tries: Int, patience: Duration }
@@ -21,8 +25,74 @@ const rest = 200ms
 
 pub type Ending = moved(Switched) | already_moved | blocked(Obstacle) | writer_exited
 
+// The only names that a move may create, replace, remove or change. The original isn't among them.
+spec fn is_own_name(site: Site, path: Path) -> Bool {
+  identical(path, site.state_folder())
+    or identical(path, journal.journal_path(site.state_folder()))
+    or identical(path, journal.ledger_path(site))
+    or identical(path, site.workspace())
+    or identical(path, site.unfinished_copy())
+    or identical(path, site.destination)
+    or identical(path, site.link)
+    or identical(path, switch.staged(site.link))
+}
+
 pub fn run(site: Site, pid: Pid, policy: Policy) -> Ending {
   claim Pause.freeze.calls.size <= max(policy.max_tries, 1)
+
+  // The original is never changed or deleted. These are all the calls that could do it.
+  claim never uses files except [
+    // These leave a file as it is, or start the watchdog.
+    files.read,
+    io.sync,
+    io.sync_parent,
+    io.sync_tree,
+    io.Folder.sync_all,
+    FileControl.sync_filesystem,
+    tree.reopen,
+    exec.start_detached,
+
+    // These take an open file or folder, and the runtime denies them unless it was opened to edit.
+    io.Folder.create_new,
+    io.Folder.make_folders,
+    io.Folder.open_to_write,
+    io.Folder.remove,
+    io.Folder.rename,
+    io.File.resize,
+    io.File.write_at,
+    file_details.set_metadata,
+    FileControl.any_link_in,
+    FileControl.link_in,
+    FileControl.make_pipe_in,
+    FileControl.set_attribute,
+
+    // These take a path, and each has a claim below.
+    io.Folder.open_to_edit,
+    io.lock,
+    io.make_private_folders,
+    io.save,
+    io.remove,
+    io.remove_folder_if_empty,
+    io.rename,
+    io.rename_new,
+    file_details.chmod,
+    file_details.chown,
+    file_details.make_symlink,
+  ]
+
+  claim before io.Folder.open_to_edit(path) { identical(path, site.workspace()) }
+  claim before io.make_private_folders(path, _) { is_own_name(site, path) }
+  claim before io.save(path, _, _) { is_own_name(site, path) }
+  claim before io.remove(path, _) { is_own_name(site, path) }
+  claim before io.remove_folder_if_empty(path, _) { is_own_name(site, path) }
+  claim before io.rename(from, to, _) { is_own_name(site, from) and is_own_name(site, to) }
+  claim before io.rename_new(from, to, _) { is_own_name(site, from) and is_own_name(site, to) }
+  claim before file_details.chmod(path, _) { is_own_name(site, path) }
+  claim before file_details.chown(path, _, _) { is_own_name(site, path) }
+  claim before file_details.make_symlink(_, path) { is_own_name(site, path) }
+
+  // A lock on a folder creates no file, and nor does one on an invalid path.
+  claim before io.lock(path, _, _) { path.bytes.ends_with("/") or not path.is_valid() }
 
   // If the last run died during a pause, its writer is woken before the journal forgets that.
   claim before journal.write(_, _, _) {

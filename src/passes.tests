@@ -83,3 +83,22 @@ test "what a killed run left unsynced is made durable before it's relied on" {
   Disk.restart(each(0..3))
   expect describe(copy_path) == found
 }
+
+// The proof that the original is left alone rests on this.
+test "nothing can be changed through the handles that a pass has on the original" {
+  var passes = after_one_pass()
+  look = passes.look()
+  id = each(look.source.top, look.source.find("a/a") else panic("the lab has it"))
+  folder = look.source.open(look.top, id) else panic("nothing has moved")
+  name = if id == look.source.top { "a/b" } else { "a" }
+  before = lab.change_times("data")
+
+  expect folder.remove(name) fails io.Error { reason: :denied, .. }
+  expect folder.rename(name, "other") fails io.Error { reason: :denied, .. }
+  expect folder.create_new("other", none) fails io.Error { reason: :denied, .. }
+  expect folder.open_to_write(name) fails io.Error { reason: :denied, .. }
+  expect file_details.set_metadata(folder, name, mode: 0o600) fails io.Error { reason: :denied, .. }
+  expect folder.open(name).write_at(0, "?") fails
+  expect FileControl.set_attribute(folder.open(name).handle, "user.x", "?") is :failed(:denied)
+  expect lab.change_times("data") == before
+}

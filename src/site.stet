@@ -37,7 +37,23 @@ pub fn absolute(path: Path) -> Path {
 
 pub fn state_folder_of(destination: Path) -> Path { "{destination}.relocation" }
 
+spec fn is_below(inner: Path, outer: Path) -> Bool {
+  (inner.display() + "/").starts_with(outer.display().trim_suffix("/") + "/")
+}
+
 pub fn Site.new(tree: Path, destination: Path, link: Path) -> Site {
+  // None of the places that a move changes is in the original, or has the original in it.
+  claim if succeeds {
+    every place in [result.destination, result.state_folder(), result.link] {
+      not is_below(place, result.tree) and not is_below(result.tree, place)
+    }
+  }
+
+  claim if succeeds {
+    io.is_within(result.workspace(), result.tree) returned false
+      and io.is_within(result.tree, result.workspace()) returned false
+  }
+
   site = Site {
     tree: operator_path(io.real_path(tree)),
     destination: absolute(destination),
@@ -75,7 +91,7 @@ pub fn Site.new(tree: Path, destination: Path, link: Path) -> Site {
 
 pub fn Site.state_folder(self) -> Path { state_folder_of(@destination) }
 pub fn Site.workspace(self) -> Path { "{@state_folder()}/workspace" }
-fn Site.unfinished_copy(self) -> Path { "{@workspace()}/{workspace.copy_name}" }
+pub fn Site.unfinished_copy(self) -> Path { "{@workspace()}/{workspace.copy_name}" }
 
 pub type LinkState = to_original | to_destination | elsewhere
 
@@ -92,7 +108,10 @@ pub fn Site.link_state(self) -> LinkState {
 // Keeps another move of the same link from pausing the writer at the same time. The lock is on the
 // link's folder, so it's only held for the pause.
 pub fn Site.lock_link(self) -> io.Lock {
-  io.lock(operator_path("{@link.display().cut_last('/').0}/"), 1m)
+  link = @link.display()
+  above = link.cut_last('/').0
+  folder = operator_path(if above.is_empty() { "/" } else { above })
+  io.lock("{folder}/", 1m)
 }
 
 pub fn Site.publish_copy(self) { move_folder(@unfinished_copy(), @destination) }

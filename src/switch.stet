@@ -7,7 +7,7 @@ import file_details
 import io
 import unix
 
-fn staged(link: Path) -> Path { "{link}.relocating" }
+pub fn staged(link: Path) -> Path { "{link}.relocating" }
 
 pub fn stage(link: Path, target: Path) {
   current = file_details.metadata(link, false) else fail io.error(link, :missing)

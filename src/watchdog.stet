@@ -26,6 +26,10 @@ pub fn serve(link: Path, time_limit: Duration) {
     after guard(_, _, _) returned _ { io.sync_parent(link) returned _ }
   }
 
+  // All that it changes on the disk is the staged link.
+  claim never uses files except [files.read, io.remove, io.sync_parent]
+  claim before io.remove(path, _) { identical(path, switch.staged(link)) }
+
   // A shutdown may signal both processes at once. This one has to outlive the other.
   sockets.ignore_signals([:term, :int, :hup, :quit], () => {
     io.write_stdout(greeting)

@@ -6,7 +6,7 @@ import struct
 import sys
 
 sys.dont_write_bytecode = True
-from helpers import PROGRAM, describe, expect, is_switched, move_command, new_lab, start, write
+from helpers import PROGRAM, change_times, describe, expect, is_switched, move_command, new_lab, start, write
 
 writer = start(["sleep", "600"])
 
@@ -39,13 +39,14 @@ os.utime("old/dangling", ns=(5, 123_456_789), follow_symlinks=False)
 for path, mode in [("old/sealed/tool", 0o6555), ("old/sealed", 0o555), ("old/shared", 0o3777), ("old", 0o555)]:
     os.chmod(path, mode)
 
-original = describe("old")
+original, untouched = describe("old"), change_times("old")
 expect(0, move_command(writer), "moved")
 assert is_switched() and describe("new") == original and describe("old") == original
 assert os.stat("new/mosaic.raw").st_blocks < 100
 assert os.stat("new/zeros").st_blocks * 512 >= os.stat("old/zeros").st_blocks * 512
 assert sorted(os.listdir(".")) == ["link", "new", "new.relocation", "old"]
 expect(0, move_command(writer), "moved")
+assert change_times("old") == untouched
 for top in ["old", "new"]:  # So that the test's folder can be removed.
     os.chmod(top, 0o755)
     os.chmod(f"{top}/sealed", 0o755)

@@ -82,6 +82,12 @@ def write(path, data=b""):
         file.write(data)
 
 
+def change_times(top):
+    """Maps each path to a time that differs after any change to it, even one that was undone."""
+    paths = [top] + [os.path.join(folder, name) for folder, folders, files in os.walk(top) for name in folders + files]
+    return {path: os.lstat(path).st_ctime_ns for path in paths}
+
+
 Facts = collections.namedtuple("Facts", "extended mode user group modified links same_as contents")
 
 
