@@ -177,6 +177,12 @@ fn freeze_and_switch(edit passes: Passes, edit pause: Pause, latest: Look) -> Ou
       and phase is :switching(_)
   }
 
+  // The link that's switched is the manager's, and it's switched to the published copy.
+  claim before switch.commit(link) {
+    identical(link, (old passes).site.link)
+      and last switch.stage(link, (old passes).site.destination) returned _
+  }
+
   // The copy isn't taken from under the link.
   claim before Site.take_back_copy(_) {
     last Site.link_state returned :to_original and not switch.commit returned true

@@ -94,15 +94,6 @@ pub fn run(site: Site, pid: Pid, policy: Policy) -> Ending {
   // A lock on a folder creates no file, and nor does one on an invalid path.
   claim before io.lock(path, _, _) { path.bytes.ends_with("/") or not path.is_valid() }
 
-  // If the last run died during a pause, its writer is woken before the journal forgets that.
-  claim before journal.write(_, _, _) {
-    every read_journal(_) returned earlier {
-      if earlier is some(entry) and entry.phase is :pausing | :switching(_) {
-        wake_family(_, entry.writer) returned _
-      }
-    }
-  }
-
   // A first run that's refused leaves nothing behind.
   if not io.exists(site.state_folder()) {
     _ = next_step(site, none)
@@ -112,6 +103,42 @@ pub fn run(site: Site, pid: Pid, policy: Policy) -> Ending {
   io.make_private_folders(site.state_folder())
   _lock = io.lock("{site.state_folder()}/", 0s) catch io.Error { reason: :busy, .. } {
     fail Refusal { reason: "another move to {site.destination.display()} is running" }
+  }
+
+  recover_and_move(site, pid, policy)
+}
+
+fn recover_and_move(site: Site, pid: Pid, policy: Policy) -> Ending {
+  claim Pause.freeze.calls.size <= max(policy.max_tries, 1)
+
+  // If the last run died during a pause, its writer is woken before the journal forgets that.
+  claim before journal.write(_, _, _) {
+    every read_journal(_) returned earlier {
+      if earlier is some(entry) and entry.phase is :pausing | :switching(_) {
+        wake_family(_, entry.writer) returned _
+      }
+    }
+  }
+
+  // Nothing that's written after the switch is lost. Passes only run on a copy that the link
+  // doesn't lead to and nobody has used, and the destination keeps its name from then on.
+  claim before Mirror.apply(_, _, _, _, _, _) {
+    not switch.commit returned true
+      and last journal.next_step(link, destination) returned _
+      and link == :to_original
+      and destination is :absent | :unused_copy
+  }
+
+  claim before Site.take_back_copy(_) {
+    not switch.commit returned true
+      and last journal.next_step(link, destination) returned _
+      and link == :to_original
+      and destination is :absent | :unused_copy
+  }
+
+  // A move is only recorded as made if the link was switched, or was found to lead to the copy.
+  claim before finish(_, _, _) {
+    switch.commit returned true or last journal.next_step returned :finish
   }
 
   earlier = read_journal(site)

@@ -61,10 +61,9 @@ fn Pause.elapsed(self) -> Duration {
 
 // This runs out before the watchdog's time does, since that starts when it gets the first order.
 pub fn Pause.time_left(self) -> Duration {
+  claim @has_begun() or result == @time_limit
   claim if @began is some(began) {
     last Clock.monotonic returned now and result == @time_limit - (now - began)
-  } else {
-    result == @time_limit
   }
 
   @time_limit - @elapsed()
