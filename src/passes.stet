@@ -117,6 +117,15 @@ pub fn Passes.catch_up(edit self, look: Look, checkpoint_every: Duration) -> ver
     identical(source, look.source) and Mirror.apply returned _
   }
 
+  // The forecast learns of all the work, and of the time between the two scans in which it arose.
+  claim before Rates.record(_, measured) {
+    measured.new_bytes == look.plan.new_bytes
+      and measured.reread_bytes == look.plan.reread_bytes
+      and measured.window == (old @last_scan).map(scan => look.began - scan)
+  }
+
+  claim if succeeds { Rates.record called and @last_scan == look.began }
+
   began = Clock.monotonic()
   @mirror.apply(look.top, look.source, look.plan, checkpoint_every, (ledger, copied) => {
     journal.write_ledger(@site, ledger)

@@ -1,6 +1,7 @@
 import file_details
 import io
 import system { FakeDisk, FakeStdout }
+import tasks
 import ./fake_proc { open_file, set_process, start_time }
 import ./lab { describe, let_time_pass }
 
@@ -101,4 +102,31 @@ test "nothing can be changed through the handles that a pass has on the original
   expect folder.open(name).write_at(0, "?") fails
   expect FileControl.set_attribute(folder.open(name).handle, "user.x", "?") is :failed(:denied)
   expect lab.change_times("data") == before
+}
+
+type Writing = new_frames | same_tiles
+
+// Plays a writer that saves a new frame each second, or that keeps rewriting ten tiles.
+fn write_steadily(writing: Writing, first: Int, seconds: Int) {
+  for second in first..first + seconds {
+    number = if writing == :new_frames { second } else { second % 10 }
+    io.open_to_write("data/b/{number}.tif").write_at(0, "frame {second}")
+    _ = tasks.sleep(1s)
+  }
+}
+
+test "under a steady writer, the last changes take about as long as was forecast" {
+  (writing, seconds) = (each(Writing.all), each(20, 100))
+  var passes = after_one_pass()
+  for round in 0..3 {
+    write_steadily(writing, round * 20, 20)
+    _ = passes.next()
+  }
+
+  write_steadily(writing, 60, seconds)
+  expected = passes.expected_pause() else panic("there have been several passes")
+  began = Clock.monotonic()
+  expect passes.catch_up(passes.look(), forever) is none
+  took = Clock.monotonic() - began + passes.switch_time
+  expect took > 0s and expected * 3 / 4 <= took <= expected * 5 / 4
 }
