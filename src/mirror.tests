@@ -173,3 +173,32 @@ test "extended attributes are copied, and a replica with a stray one is replaced
     == ["user.objective".bytes]
   expect describe("work/tree") == describe("data")
 }
+
+test "whatever a pass has changed in the copy outlasts a power cut" (
+  rounds: List<List<Step>>,
+  seed: u8,
+) {
+  var mirror = new_mirror()
+  _ = mirror.pass()
+  for steps in rounds {
+    for step in steps { step.perform() }
+    _ = mirror.pass()
+  }
+
+  original = describe("data")
+  Disk.restart(seed)
+  expect describe("work/tree") == original
+}
+
+// The shelf is emptied after the switch, so it mustn't have a second name for what's in use.
+test "what's been brought back from the shelf isn't there again after a power cut" {
+  path = system.any_path(each("data/a/a", "data/a/a/a"))
+  var mirror = new_mirror()
+  _ = mirror.pass()
+  io.rename(path, "elsewhere")
+  _ = mirror.pass()
+  io.rename("elsewhere", "data/b/a")
+  _ = mirror.pass()
+  Disk.restart(each(0..5))
+  expect io.list_names("work") == ["tree"]
+}

@@ -50,3 +50,16 @@ test "publishing replaces nothing, not even an empty folder" {
   io.make_folders("/new/data")
   expect site.publish_copy() fails io.Error { reason: :exists, .. }
 }
+
+// The link is on another disk, so syncing it does nothing for the name that it leads to.
+test "a published copy keeps its name and its mode through a power cut" {
+  mode = each(0o755, 0o555)
+  site = site_of("/old/data", "/new/data", "/lab/current")
+  io.make_folders(site.unfinished_copy())
+  file_details.chmod(site.unfinished_copy(), mode)
+  io.sync_tree("/new")
+  site.publish_copy()
+  Disk.restart(each(0..10))
+  expect file_details.metadata("/new/data", false)?.mode == mode
+  expect not io.exists(site.unfinished_copy())
+}
