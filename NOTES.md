@@ -36,6 +36,8 @@
 - If someone else has stopped the writer, the move backs off and leaves it stopped.
 - An unnamed file (O_TMPFILE) that the writer has open on the old tree's disk counts as in the tree,
   since we can't tell which folder it was made in.
+- If someone else changes a folder during the last scan, that pause ends without a switch. A change
+  after the scan isn't in the copy, and is reported.
 - A pause that finds an obstacle ends at once, and counts towards `--max-tries`.
 - If the link has been switched back by hand, a later move refuses to touch the destination.
 - Running a move that has finished does what `status` does.

@@ -409,3 +409,21 @@ test "a link in the place of the move's own folder can't lead it into the origin
     expect trees() == before and result.exit_code == 2
   })
 }
+
+test "a folder that someone else moves during the pause is never missing from the new tree" {
+  delay = 4ms * each(0..=30)
+  with_lab(() => {
+    write_file("data/d/stack/z0.tif", "pixels")
+    result = move_with_surprise("", () => {
+      _ = tasks.sleep(delay)
+      on_machine(() => io.rename("data/d/stack", "data/a/stack"))
+    })
+
+    // A rename that comes after the last scan isn't repeated in the copy, and is reported.
+    if read_file("new/a/stack/z0.tif") == "pixels" {
+      expect result.exit_code == 0
+    } else {
+      expect read_file("new/d/stack/z0.tif") == "pixels" and result.exit_code == 4
+    }
+  })
+}

@@ -99,7 +99,24 @@ pub fn scan(top: io.Folder) -> Tree uses files.read {
   node = node_of(file_details.metadata_of(top))
   var tree = Tree { top: node.id }
   tree.add_folder(top, node, none)
+
+  // What's moved from a folder that's still to be read into one that has been is in neither
+  // listing. Only a second look at the folders can show that.
+  if tree.folders.keys().first_where(id => tree.has_changed(top, id)) is some(id) {
+    tree.disturbed_at = tree.path_of(id)
+  }
+
   tree
+}
+
+fn Tree.has_changed(self, top: io.Folder, folder: Id) -> Bool {
+  found = file_details.metadata_in(top, @path_of(folder)) catch e {
+    if is_gone(e) { return true }
+    fail e
+  }
+
+  now = found else return true
+  id_of(now) != folder or version_of(now) != @nodes[folder].version
 }
 
 // Each folder is held open while it's read, so renaming it or one above it disturbs nothing.

@@ -1,6 +1,7 @@
 import file_details
 import io
 import system { FakeDisk }
+import tasks
 
 with Fs, Disk, FileInfo, FileControl = FakeDisk.new()
 
@@ -50,4 +51,31 @@ test "a folder that can't be read fails the scan, and isn't taken for empty" {
   top = sample()
   file_details.chmod("data/day1", 0)
   expect scan(top) fails io.Error { reason: :denied, .. }
+}
+
+test "whenever a folder is moved during a scan, it's found once or the scan says it was disturbed" {
+  (from, to) = each(
+    ("day1/stack", "day2/stack"),
+    ("day2/tiles", "day1/tiles"),
+    ("day2/tiles", "tiles"),
+    ("day2", "tuesday"),
+  )
+
+  top = sample()
+  io.make_folders("data/day2/tiles")
+  began = Clock.monotonic()
+  path_count = scan(top).paths_where(_ => true).size
+  delay = (Clock.monotonic() - began) * each(0..=60) / 60
+  _ = tasks.sleep(1s)
+
+  (tree, _) = tasks.all(
+    () => scan(top),
+    () => {
+      _ = tasks.sleep(delay)
+      io.rename(system.any_path("data/{from}"), system.any_path("data/{to}"), durable: false)
+    },
+  )
+
+  found_count = tree.paths_where(_ => true).size
+  expect found_count == path_count or (found_count < path_count and tree.disturbed_at is not none)
 }

@@ -60,7 +60,6 @@ pub fn first_difference(source: Tree, image: Tree, replicas: Map<Id, Replica>) -
     }
   }
 
-  if source.disturbed_at is some(path) { return :disturbed(path) }
   top = replicas.get(source.top) else return :node(source.top)
   if image.folders.get(image.top)?.entries.get(copy_name) != top.id { return :node(source.top) }
 
@@ -70,6 +69,8 @@ pub fn first_difference(source: Tree, image: Tree, replicas: Map<Id, Replica>) -
     if not has_same_entries(id, listing.entries, replicas, image) { return :entries(id) }
   }
 
+  // This comes last, so that a pass under a busy writer still times the check for the forecast.
+  if source.disturbed_at is some(path) { return :disturbed(path) }
   none
 }
 
@@ -133,7 +134,7 @@ fn has_same_entries(
 // Returns the path in the source where the difference is.
 pub fn Difference.path(self, source: Tree) -> Text {
   match self {
-    :disturbed(path) => path
+    :disturbed(path) => if path.is_empty() { "." } else { path }
     :entries(id) | :node(id) =>
       source.paths_where(node => node.id == id).first() else panic("the id came from this tree")
   }

@@ -82,3 +82,8 @@ test "a scan that was disturbed never passes" {
   source = Tree { ..scan_data(), disturbed_at: "a/b" }
   expect first_difference(source, mirror.workspace.image, mirror.replicas) == :disturbed("a/b")
 }
+
+test "a change to the top folder is reported by a name" {
+  lab.make_data()
+  expect Difference.disturbed("").path(scan_data()) == "."
+}
