@@ -288,6 +288,19 @@ test "a move that can't begin says why, and leaves nothing behind" {
   })
 }
 
+test "a move that the writer itself has started is refused, since it would freeze its own watchdog" {
+  with_lab(() => {
+    on_machine(() => {
+      fake_proc.set_process(60, ["S"], parent: 50)
+      fake_proc.set_process(Process.pid(), ["R"], parent: each(50, 60))
+    })
+
+    result = run_command(move_command)
+    expect result.exit_code == 2 and result.stderr.contains("process 50 started this program")
+    expect freezes() == 0
+  })
+}
+
 test "of two moves of one link at once, only one switches it" {
   other = each("new", "other")
   with_lab(() => {

@@ -63,6 +63,14 @@ test "if the watchdog dies, the migrator wakes the writer" {
   expect pause.end() < 100ms and woken().has(50)
 }
 
+test "a watchdog that hangs may yet stop the writer, so it's woken again once that's been killed" {
+  set_process(50, ["S"])
+  Exec.register("/proc/self/exe", Script { steps: [:stdout(watchdog.greeting), :sleep(1h)] })
+  var pause = Pause.arm("link", 2s)
+  expect not pause.freeze(writer)
+  expect pause.end() < 2010ms and woken() == [50, 50]
+}
+
 test "there's no pause without a watchdog" {
   Exec.register("/proc/self/exe", each(Script { code: 2 }, Script { steps: [:sleep(1h)] }))
   expect Pause.arm("link", 2s) fails

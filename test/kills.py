@@ -29,7 +29,7 @@ def hung_in_pause(limit):
     """Returns a frozen microscope, a migrator that's been stopped before the switch, and its watchdog."""
     for _ in range(20):
         microscope = busy_lab()
-        migrator = start(move_command(microscope, "--max-pause", limit), stdout=subprocess.PIPE)
+        migrator = start(move_command(microscope, "--max-pause", limit), stdout=subprocess.PIPE, process_group=0)
         wait_until(lambda: is_stopped(microscope.pid) or migrator.poll() is not None)
         migrator.send_signal(signal.SIGSTOP)
         wait_until(lambda: migrator.poll() is not None or is_stopped(migrator.pid))
@@ -59,10 +59,18 @@ def finish(microscope):
 # A killed migrator's writer is woken at once, and not at the limit. That holds even when a shutdown
 # signals the watchdog too.
 microscope, migrator, watchdog = hung_in_pause("600s")
-os.kill(watchdog, signal.SIGTERM)
+for kind in [signal.SIGTERM, signal.SIGHUP, signal.SIGINT, signal.SIGQUIT]:
+    os.kill(watchdog, kind)
 migrator.kill()
 wait_until(lambda: not is_stopped(microscope.pid), 10)
 assert not is_switched()
+finish(microscope)
+
+# A shell's `kill -9 %1` goes to the migrator's whole group, which the watchdog mustn't be in.
+microscope, migrator, _ = hung_in_pause("600s")
+os.killpg(migrator.pid, signal.SIGKILL)
+wait_until(lambda: not is_stopped(microscope.pid), 10)
+migrator.wait()
 finish(microscope)
 
 # A hung migrator's writer is woken at the limit, and the late migrator has to start its pause over.
