@@ -440,3 +440,25 @@ test "a folder that someone else moves during the pause is never missing from th
     }
   })
 }
+
+test "a state folder that isn't this move's is refused, and nothing in it is changed" {
+  (tree, link, reason) = each(
+    ("other", "link", "belongs to a move of"),
+    ("data", "other_link", "belongs to a move of"),
+    ("data", "link", "has a workspace but no journal"),
+  )
+  with_lab(() => {
+    expect move_beside_writer("--max-pause 1ms").exit_code == 3
+    before = on_machine(() => {
+      io.make_folders("other")
+      io.remove("link")
+      file_details.make_symlink(system.any_path(tree), system.any_path(link))
+      if reason.contains("no journal") { io.remove("new.relocation/journal.json") }
+      lab.change_times("new.relocation")
+    })
+
+    result = run_command("move {tree} new --link {link} --pid 50")
+    expect result.exit_code == 2 and result.stderr.contains(reason)
+    expect on_machine(() => lab.change_times("new.relocation")) == before
+  })
+}
