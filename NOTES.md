@@ -7,6 +7,8 @@
   file is open. We look at the old tree again after the switch, and report what has changed there.
 - **What about a symbolic link that names the old tree, or climbs out of it?** The spec says to
   preserve links, so we copy its text as it is, and warn.
+- **Do "times" include access times?** We take it to mean modification times. Reading a copy back
+  updates its access time on most disks, and restoring that would add a second sync to the pause.
 
 ## What must always hold
 1. **The microscope always wakes up,** within my limit, even if the migrator is killed or hangs.
@@ -30,7 +32,8 @@
 - Holes are found by reading zeros, so all of a sparse file's zeros become holes. Some may still take
   up space if the file loses all its holes during the move, and then gets new ones.
 - A hard link to a file outside the tree becomes a separate file.
-- Access times are copied as the scan saw them, and aren't checked. Reading may update the original's.
+- Access times are copied as the scan saw them, and aren't checked. Unless a disk is mounted with
+  `noatime`, the move's own reading may update them, in the original and in the copy.
 - The new link has an absolute target, and the old link's owner.
 - If the writer exits, the move backs off, since a restarted one wouldn't be frozen.
 - If someone else has stopped the writer, the move backs off and leaves it stopped.

@@ -242,6 +242,13 @@ fn Mirror.refresh(edit self, from: io.Folder, to: Unlocked, name: Str, original:
       }
   }
 
+  // Two frames may well have one size and one ctime, so the name has to lead to the same inode too.
+  claim before Copier.update(_, _, _, _, _) {
+    last file_details.metadata_of<io.File>(_) returned opened
+      and opened.device == original.id.device
+      and opened.inode == original.id.inode
+  }
+
   var version: Version? = original.version
   if original.id.kind == :file {
     file = from.open(name) catch e {

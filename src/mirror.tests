@@ -202,3 +202,10 @@ test "what's been brought back from the shelf isn't there again after a power cu
   Disk.restart(each(0..5))
   expect io.list_names("work") == ["tree"]
 }
+
+test "on a disk that doesn't record reads, a file keeps its access time" {
+  var mirror = new_mirror()
+  file_details.set_times("data/a/b", FileTime.from_seconds(200), FileTime.from_seconds(100))
+  _ = mirror.pass()
+  expect file_details.metadata("work/tree/a/b", false)?.accessed == FileTime.from_seconds(100)
+}

@@ -33,3 +33,13 @@ test "someone's file with the staged link's name is left alone" {
   expect stage("link", "new") fails io.Error { reason: :exists, .. }
   expect io.read("link.relocating") == "mine"
 }
+
+// In a sticky folder, the writer couldn't follow a link that had become root's.
+test "the new link has the old one's owner" {
+  file_details.make_symlink("old", "link")
+  file_details.chown("link", 1234, 4321)
+  stage("link", "new")
+  expect commit("link")
+  expect file_details.metadata("link", false).map(about => (about.user, about.group))
+    == (1234, 4321)
+}
