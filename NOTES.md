@@ -25,6 +25,7 @@
 - A socket or a device in the tree refuses the move, since the copy couldn't be complete.
 - A move is refused if the writer's user couldn't enter the destination, or has other mounts there.
 - A move is refused if DESTINATION.relocation, or the workspace in it, is a link that overlaps the tree.
+- So is one whose DESTINATION.relocation is for another tree or link, or has a copy but no journal.
 - A disk that rounds times, or can't keep a mode, an owner or an ACL, fails the move.
 - On a disk that can't be synced whole, such as a FUSE mount, a power cut just after the move may
   cost a symbolic link or a named pipe its own times or owner.
@@ -36,7 +37,8 @@
   `noatime`, the move's own reading may update them, in the original and in the copy.
 - The new link has an absolute target, and the old link's owner.
 - If the writer exits, the move backs off, since a restarted one wouldn't be frozen.
-- If someone else has stopped the writer, the move backs off and leaves it stopped.
+- If someone else has stopped the writer, the move backs off and leaves it stopped. But if the last
+  move died or failed during a pause, the next one wakes it, since it can't tell whose stop that is.
 - An unnamed file (O_TMPFILE) that the writer has open on the old tree's disk counts as in the tree,
   since we can't tell which folder it was made in.
 - If someone else changes a folder during the last scan, that pause ends without a switch. A change

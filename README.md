@@ -59,8 +59,9 @@ or an error. **Before you delete the original,** let a few more images arrive an
 ## What to expect
 
 On one SSD-backed virtual machine, 500,000 files and 8 GB moved in 80 s and 600 MB of memory, under
-a writer of 40 MB/s. The pause was 2.5 s. It includes a scan, at about 3 µs a file, so a tree that
-large needs more than the default limit. A small tree's pause is some tens of milliseconds.
+a writer of 40 MB/s. The pause was 2.5 s. It includes a scan, at about 3 µs a file and 10 µs a
+folder, so a tree that large needs more than the default limit. A small tree's pause is some tens of
+milliseconds.
 
 - A file that changes is read again in full, holes included. So the move backs off from a single
   huge file that never rests.
@@ -73,25 +74,70 @@ large needs more than the default limit. A small tree's pause is some tens of mi
 ## What's proved
 
 These are about the order of the program's own calls and its decisions, in calls that don't panic.
+They take the kernel and the disks on trust. The numbers are those of the rules in NOTES.md.
 
+**1. The writer wakes up.**
 - The watchdog sends SIGCONT to every process that it has sent SIGSTOP, whatever it's told. It tries
   to cancel the switch first. The migrator also ends every pause that it arms.
-- A try only freezes the writer if the forecast has just been found to fit, and a forecast over the
-  limit never fits. Making the forecast is only tested.
+- No pause is armed with more time than `--max-pause`. That the watchdog keeps to it is only tested.
+- The journal shows a pause before it's armed, and until it's ended. A run that finds one there starts
+  by waking the writer's family, though that this reaches them is only tested.
+
+**2. The link leads to a complete tree.**
+- The link is only switched after the copy has passed the check in 5 and taken the destination's name.
+- A pass syncs before it ends or saves a checkpoint, and a resumed run syncs what it finds before it
+  trusts it. The switch syncs the link, and so does the watchdog, in case the migrator has died.
+- That those syncs cover all that was changed is only tested, and so is the tree after a crash.
+
+**3. No image is left behind.**
 - A try only switches the link after the writer was frozen, a look taken after that found no hold by
-  its family and no writer in the tree, the copy passed the check against that look, and the pause
-  was seen to be still in force. Reading /proc and scanning the trees are only tested.
-- If that check passes, then in what was read back from the destination, every folder has the scan's
-  names and as many of them, every entry has its kind, mode, owner, modification time and link target,
-  every file has its size, and hard links are shared as in the original. The bytes aren't part of this proof.
-- The rule for recovery only takes a published copy back if it was found unused and the link doesn't
-  lead to it, and only calls a move done if the link leads to our copy. Finding those facts is only
-  tested.
+  its family and no writer in the tree, and the pause was seen to be still in force.
+- The family has every descendant that /proc listed. A pause only counts as in force if time is left,
+  and no thread of a process that it froze was seen running.
+- Reading /proc, which includes finding each kind of hold, is only tested.
 
-**Checked as it runs:** each written file's checksum, and that the destination kept each mode, owner
-and time. The read-back may come from the kernel's cache, so it isn't a test of the disk's surface.
+**4. The original isn't changed or deleted, and nor is what's written after the switch.**
+- The only paths that a move changes are the destination, the link, the staged link beside it, and
+  DESTINATION.relocation with its own names inside. The only folder that it opens to edit is its
+  workspace there. The watchdog only removes the staged link, and `status` changes nothing.
+- A move only begins if the destination, its state folder and the link are neither in the original nor
+  above it. Resolving those paths, and spelling the move's own names, is only tested.
+- A run only changes or takes back a copy if it found the link on the original and the destination
+  absent or unused, and hasn't switched the link since. It only records a move as made if it switched
+  the link, or found it leading to our copy. Finding those facts is only tested.
+- The proof is about names. It doesn't cover a mount or a link that someone plants in the state
+  folder, or the access times that reading updates.
 
-**Only tested:** all the rest, including that the original is left alone, that the pause keeps to
-its limit, and that the link leads to a complete tree after a crash. The tests in src/ compare trees
-after random changes, and run the whole program through simulated kills, power cuts and disk errors.
-The scripts in test/ use real disks, processes and signals.
+**5. The copy is faithful.**
+- If the last check passes, then in what was read back from the destination, every folder has the last
+  scan's names and as many of them, every entry has its kind, mode, owner, modification time and link
+  target, every file has its size, and hard links are shared as in the original.
+- A file only counts as copied if it's the inode that was scanned, and still had the scan's size and
+  change time once it had been read.
+- The bytes, holes, ACLs and attributes aren't part of this proof. Nor is the scan, or its noticing a
+  folder that moved under it.
+
+**6. The writer is only frozen when the pause should fit.**
+- It's only frozen if the latest forecast, and half as much again, fits in `--max-pause`. The last
+  changes are only copied if their forecast fits the time that's left, with the same margin.
+- A move freezes it at most `--max-tries` times, and each try begins with seeing that it's alive.
+- The forecast is told each pass's planned bytes, and the time between its scan and the one before.
+  Timing the work and making the forecast are only tested, as is that a move ever succeeds.
+
+## What's checked as it runs
+
+- Each written file's checksum, and that the destination kept each mode, owner and time. The read-back
+  may come from the kernel's cache, so it isn't a test of the disk's surface.
+- The original is only opened to read, and the runtime denies any change through such a handle. The
+  limits in package.stet still say `may edit anything`, since they can't name DESTINATION.relocation.
+
+## What's only tested
+
+All the rest. The tests in src/ compare trees after random changes, move folders during a scan, and
+hold the forecast to the time that a pass takes. They run the whole program through simulated kills,
+hangs, power cuts and disk errors, and `stet test --thorough` tries every single fault in one small
+move.
+
+The scripts in test/ use real disks, processes and signals. test/unprivileged.py moves trees without
+root's powers. If root starts it, it gives up every capability but keeps its user id, so run the
+scripts as an ordinary user to try another id. Nothing has been tried on a network disk.
