@@ -1,0 +1,58 @@
+#!/usr/bin/env python3
+"""Moves a tree under a writer that was started from an interactive shell, and reads the keyboard."""
+import atexit
+import contextlib
+import os
+import pty
+import signal
+import sys
+
+sys.dont_write_bytecode = True
+from helpers import *
+
+WRITER = b"""
+import os, sys, threading, time
+threading.Thread(target=sys.stdin.readline).start()  # "Press Enter to stop"
+os.symlink(str(os.getpid()), "pid")
+for frame in range(6000):
+    open(f"link/{frame}", "w").close()
+    time.sleep(0.02)
+os._exit(0)
+"""
+
+
+class Terminal:
+    """An interactive shell, and the writer that a line typed into it starts."""
+
+    def __init__(self, line):
+        write("writer.py", WRITER)
+        self.shell, self.keyboard = pty.fork()
+        if self.shell == 0:
+            os.execvpe("bash", ["bash", "--norc", "-i"], {**os.environ, "HISTFILE": ""})
+        self.started = [self.shell]
+        atexit.register(self.close)
+        self.type(line.replace("WRITER", f"{sys.executable} writer.py") + "\n")
+        wait_until(lambda: os.path.islink("pid"))
+        self.pid = int(os.readlink("pid"))
+        self.started.append(self.pid)
+
+    def type(self, keys):
+        os.write(self.keyboard, keys.encode())
+
+    def close(self):
+        while self.started:
+            with contextlib.suppress(ProcessLookupError):
+                os.kill(self.started.pop(), signal.SIGKILL)
+
+
+def expect_more_frames():
+    count = len(os.listdir("link"))
+    wait_until(lambda: len(os.listdir("link")) > count + 5, 10)
+
+
+new_lab("foreground")
+writer = Terminal("WRITER")
+expect(3, move_command(writer, "--patience", "0s"), "foreground")
+expect_more_frames()
+assert not is_switched()
+writer.close()
