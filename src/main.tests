@@ -462,3 +462,18 @@ test "a state folder that isn't this move's is refused, and nothing in it is cha
     expect on_machine(() => lab.change_times("new.relocation")) == before
   })
 }
+
+test "a move never reports plain success while any of the writer's family is stopped" {
+  pid = each(50, 60)
+  with_lab(() => {
+    mover = start_command(move_command)
+    var saved = List<Int>()
+    beside_writer(edit saved, () => {
+      while not mover.stdout().contains("switched:") { wait(10ms) }
+    })
+
+    on_machine(() => fake_proc.set_process(pid, ["T"], parent: if pid == 50 { 1 } else { 50 }))
+    expect mover.wait_for_exit(1m) == 5 and mover.stderr().contains("process {pid}")
+    expect is_switched()
+  })
+}

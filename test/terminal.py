@@ -50,9 +50,31 @@ def expect_more_frames():
     wait_until(lambda: len(os.listdir("link")) > count + 5, 10)
 
 
-new_lab("foreground")
-writer = Terminal("WRITER")
-expect(3, move_command(writer, "--patience", "0s"), "foreground")
+# However it was started, the microscope is still taking frames after a move.
+for number, (line, code) in enumerate(
+    [
+        ("WRITER", 3),
+        ("sh -c 'exec WRITER'", 3),
+        ("bash --norc -i\nWRITER", 3),
+        ("WRITER < /dev/null &", 0),
+        ("sh -c 'WRITER; true'", 0),  # The shell only watches the wrapper, which isn't frozen.
+        ("exec WRITER", 0),
+    ]
+):
+    new_lab(f"lab{number}")
+    writer = Terminal(line)
+    expect(code, move_command(writer, "--patience", "0s" if code else "1m"), "foreground" if code else "")
+    expect_more_frames()
+    assert is_switched() == (code == 0), line
+    writer.close()
+
+# The way out that the message gives.
+new_lab("sent to the background")
+writer = Terminal("WRITER < /dev/null")
+expect(3, move_command(writer, "--patience", "0s"), "Ctrl-Z")
+writer.type("\x1a")
+wait_until(lambda: is_stopped(writer.pid))
+writer.type("bg\n")
 expect_more_frames()
-assert not is_switched()
-writer.close()
+expect(0, move_command(writer))
+expect_more_frames()
