@@ -40,6 +40,7 @@ or an error. **Before you delete the original,** let a few more images arrive an
 | 2 | Refused, for the reason that it prints. |
 | 3 | Not switched. A move has backed off, and says why. |
 | 4 | Moved, but something has written to the old tree since. |
+| 5 | Moved, but the writer had stopped again by the end of `--watch`. |
 
 ## How it works
 
@@ -69,7 +70,9 @@ milliseconds.
   next `move`, or `kill -CONT`. The watchdog is also held up if the link's own disk hangs.
 - Writers on other machines, and other users' processes unless you're root, can't be seen in /proc.
   Their late writes are only reported.
-- A writer that's in the foreground of an interactive shell carries on as a background job.
+- A move backs off from a writer that's in the foreground of a shell. A pause would cost it the
+  terminal, and its next read of the keyboard would stop it for good. Send it to the background with
+  Ctrl-Z and `bg`, and see that it goes on taking images.
 
 ## What's proved
 

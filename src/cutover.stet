@@ -7,7 +7,7 @@ import ./journal { Seal }
 import ./mirror { Workload }
 import ./passes { Look, Passes }
 import ./pause { Pause }
-import ./processes { Running }
+import ./processes { ProcessId, Running }
 import ./site { Refusal, Site }
 import ./switch
 
@@ -21,6 +21,7 @@ pub type Obstacle =
   | too_slow(expected: Duration, last_pass: Workload)
   | held(Hold)
   | already_stopped(Running)
+  | foreground_job
   | would_not_stop
   | burst(Workload)
   | incomplete(path: Text)
@@ -33,6 +34,7 @@ pub Obstacle is Shown {
       :too_slow(expected, last_pass) => "a pause would take about {expected.round_up(1ms)}, and --max-pause has to allow about 1.6 times that (the last pass copied {last_pass})"
       :held(hold) => "{hold}, and would go on using the old tree"
       :already_stopped(process) => "someone else has stopped process {process.id.pid} ({process.name}), and the switch would wake it"
+      :foreground_job => "the writer is in the foreground of a shell, which would take the terminal from it in a pause. Press Ctrl-Z there, type bg, and check that it goes on taking images. If it doesn't, type fg"
       :would_not_stop => "the writer didn't stop within the limit"
       :burst(workload) => "there wasn't time left in the pause to copy {workload}"
       :incomplete(path) => "{path} changed while the writer was frozen"
@@ -50,7 +52,7 @@ pub fn Obstacle.topic(self) -> Text {
   }
 }
 
-pub data Switched { seal: Seal, look: Look }
+pub data Switched { writer: ProcessId, seal: Seal, look: Look }
 pub type Outcome = switched(Switched) | backed_off(Obstacle)
 
 // `paused_for` is none if the writer wasn't disturbed.
@@ -87,6 +89,11 @@ pub fn attempt(edit passes: Passes, latest: Look, limit: Duration) -> Attempt {
     return Attempt { outcome: :backed_off(:held(hold)) }
   }
 
+  // Once it had lost its terminal, its next read of the keyboard would stop it for good.
+  if processes.is_foreground_job(passes.writer, processes.everyone()) {
+    return Attempt { outcome: :backed_off(:foreground_job) }
+  }
+
   _lock = passes.site.lock_link()
 
   // The next run wakes the family if the journal shows a pause, so that has to be one of ours.
@@ -121,7 +128,7 @@ fn first_hold(family: [Running], target: Target) -> Hold? {
 }
 
 fn someone_stopped(family: [Running]) -> Obstacle? {
-  :already_stopped(try family.first_where(member => member.id.state() == :stopped))
+  :already_stopped(try processes.first_stopped(family))
 }
 
 // Waits for a moment between two images, so that a freeze is seldom wasted.
@@ -223,7 +230,9 @@ fn freeze_and_switch(edit passes: Passes, edit pause: Pause, latest: Look) -> Ou
 
   journal.write(site, writer, :switching(seal))
   site.publish_copy()
-  if pause.holds(writer) and switch.commit(site.link) { return :switched(Switched { seal, look }) }
+  if pause.holds(writer) and switch.commit(site.link) {
+    return :switched(Switched { writer, seal, look })
+  }
 
   // Over a network, a rename that has worked may still be reported as missing.
   if site.link_state() != :to_original {

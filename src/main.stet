@@ -60,6 +60,7 @@ const failed = 1
 const refused = 2
 const not_switched = 3
 const left_behind = 4
+const left_stopped = 5
 
 fn move(tree: Path, destination: Path, options: Move) -> u8 {
   // The writer is only frozen if the latest forecast fits the limit that the manager gave.
@@ -86,7 +87,13 @@ fn move(tree: Path, destination: Path, options: Move) -> u8 {
     :moved(switched) => {
       Console.line("moved: {site.link.display()} leads to {site.destination.display()}")
       _ = tasks.sleep(options.watch)
-      return report_late_changes(aftermath.changed_since_scan(site.tree, switched.look.source))
+      code = report_late_changes(aftermath.changed_since_scan(site.tree, switched.look.source))
+      family = processes.family_of(switched.writer, processes.everyone())
+      stopped = processes.first_stopped(family) else return code
+      return io.report(
+        left_stopped,
+        "relocate: process {stopped.id.pid} ({stopped.name}) has stopped since the switch. Type fg in its shell, or send it SIGCONT",
+      )
     }
     :already_moved => return status(destination)
     :blocked(obstacle) => "{obstacle}"

@@ -8,7 +8,10 @@ pub type Pid = Int where it > 1
 pub data ProcessId { pid: Pid, start_time: Int }
 
 pub type State = running | stopped | exited
-pub data Status { name: Text, state: State, parent: Int, start_time: Int }
+pub data Status { name: Text, state: State, parent: Int, job: Job, start_time: Int }
+
+// A process's group and session, and the group that has its terminal, which is -1 if there's none.
+pub data Job { group: Int, session: Int, foreground: Int }
 
 // Reads /proc/PID/stat. The name may hold spaces and parentheses, so the last `)` ends it.
 fn parse_status(line: [u8]) -> Status? {
@@ -24,6 +27,11 @@ fn parse_status(line: [u8]) -> Status? {
     name: system.decode_file_name(try head.cut('(').1),
     state,
     parent: try fields.get(1)?.to_int(),
+    job: Job {
+      group: try fields.get(2)?.to_int(),
+      session: try fields.get(3)?.to_int(),
+      foreground: try fields.get(5)?.to_int(),
+    },
     start_time: try fields.get(19)?.to_int(),
   }
 }
@@ -72,7 +80,7 @@ pub fn ProcessId.state(self) -> State {
   if states.has(:running) { :running } else if states.has(:stopped) { :stopped } else { :exited }
 }
 
-pub data Running { id: ProcessId, name: Text, parent: Int }
+pub data Running { id: ProcessId, name: Text, parent: Int, job: Job }
 
 // Leaves out the processes that the system hides from this user.
 pub fn everyone() -> List<Running> {
@@ -83,6 +91,7 @@ pub fn everyone() -> List<Running> {
       id: ProcessId { pid, start_time: status.start_time },
       name: status.name,
       parent: status.parent,
+      job: status.job,
     }
   })
 }
@@ -110,4 +119,18 @@ pub fn family_of(head: ProcessId, everyone: [Running]) -> List<Running> {
   }
 
   family
+}
+
+pub fn first_stopped(family: [Running]) -> Running? {
+  family.first_where(member => member.id.state() == :stopped)
+}
+
+// Whether a shell is waiting for the writer, and would take the terminal back if it saw it stop.
+pub fn is_foreground_job(writer: ProcessId, everyone: [Running]) -> Bool {
+  family = family_of(writer, everyone)
+  head = family.first() else return false
+  parent = everyone.first_where(process => process.id.pid == head.parent) else return false
+  parent.job.session == head.job.session
+    and parent.job.group != head.job.group
+    and family.any(member => member.job.group == head.job.foreground)
 }
