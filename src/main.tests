@@ -477,3 +477,15 @@ test "a move never reports plain success while any of the writer's family is sto
     expect is_switched()
   })
 }
+
+test "a link in the place of the ledger doesn't get an image overwritten" {
+  with_lab(() => {
+    on_machine(() => {
+      io.make_private_folders("new.relocation")
+      file_details.make_symlink("/here/data/a/b", "new.relocation/ledger")
+    })
+
+    _ = move_beside_writer()
+    expect read_file("data/a/b") == "second frame"
+  })
+}
