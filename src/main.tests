@@ -489,3 +489,25 @@ test "a link in the place of the ledger doesn't get an image overwritten" {
     expect read_file("data/a/b") == "second frame"
   })
 }
+
+test "whichever of a move's own names is a link, and wherever it leads, nothing there is changed" {
+  name = each("", "/workspace", "/journal.json", "/ledger")
+  target = each("data/a", "data/a/b", "data/unused", "other", "other/ledger", "other/unused")
+  with_lab(() => {
+    expect run_command("move data new --link link --pid 50 --max-pause 1ms --patience 0s").exit_code
+      == 3
+    before = on_machine(() => {
+      io.make_folders("other")
+      io.save("other/ledger", "the grant's accounts")
+      link = system.any_path("new.relocation{name}")
+      io.remove_tree(link)
+      if name == "/journal.json" { io.remove_tree("new.relocation/workspace") }
+      file_details.make_symlink(system.any_path("/here/{target}"), link)
+      lab.change_times("data") + lab.change_times("other")
+    })
+
+    result = run_command(move_command)
+    expect on_machine(() => lab.change_times("data") + lab.change_times("other")) == before
+    expect result.exit_code == 2
+  })
+}

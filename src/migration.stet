@@ -91,6 +91,19 @@ pub fn run(site: Site, pid: Pid, policy: Policy) -> Ending {
   claim before file_details.chown(path, _, _) { is_own_name(site, path) }
   claim before file_details.make_symlink(_, path) { is_own_name(site, path) }
 
+  // Those that would follow a link only get a name that was seen not to be one.
+  claim before io.Folder.open_to_edit(path) {
+    any io.stat_no_follow(seen) returned found { identical(seen, path) and found?.kind != :link }
+  }
+
+  claim before io.make_private_folders(path, _) {
+    any io.stat_no_follow(seen) returned found { identical(seen, path) and found?.kind != :link }
+  }
+
+  claim before io.save(path, _, _) {
+    any io.stat_no_follow(seen) returned found { identical(seen, path) and found?.kind != :link }
+  }
+
   // A lock on a folder creates no file, and nor does one on an invalid path.
   claim before io.lock(path, _, _) { path.bytes.ends_with("/") or not path.is_valid() }
 
