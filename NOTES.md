@@ -24,7 +24,7 @@
 ## Other rules that a user would notice
 - A socket or a device in the tree refuses the move, since the copy couldn't be complete.
 - A move is refused if the writer's user couldn't enter the destination, or has other mounts there.
-- A move is refused if DESTINATION.relocation, or the workspace in it, is a link that overlaps the tree.
+- A move is refused if DESTINATION.relocation, or its workspace, journal or ledger, is a link.
 - So is one whose DESTINATION.relocation is for another tree or link, or has a copy but no journal.
 - A disk that rounds times, or can't keep a mode, an owner or an ACL, fails the move.
 - On a disk that can't be synced whole, such as a FUSE mount, a power cut just after the move may

@@ -108,8 +108,10 @@ They take the kernel and the disks on trust. The numbers are those of the rules 
 - A run only changes or takes back a copy if it found the link on the original and the destination
   absent or unused, and hasn't switched the link since. It only records a move as made if it switched
   the link, or found it leading to our copy. Finding those facts is only tested.
-- The proof is about names. It doesn't cover a mount or a link that someone plants in the state
-  folder, or the access times that reading updates.
+- The state folder, the workspace, the journal and the ledger were seen not to be symbolic links
+  before a move writes to them.
+- The proof is about names. It doesn't cover a mount in the state folder, a link that someone plants
+  there while a move runs, or the access times that reading updates.
 
 **5. The copy is faithful.**
 - If the last check passes, then in what was read back from the destination, every folder has the last

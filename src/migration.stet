@@ -107,6 +107,11 @@ pub fn run(site: Site, pid: Pid, policy: Policy) -> Ending {
   // A lock on a folder creates no file, and nor does one on an invalid path.
   claim before io.lock(path, _, _) { path.bytes.ends_with("/") or not path.is_valid() }
 
+  refuse_link(site.state_folder())
+  refuse_link(site.workspace())
+  refuse_link(journal.journal_path(site.state_folder()))
+  refuse_link(journal.ledger_path(site))
+
   // A first run that's refused leaves nothing behind.
   if not io.exists(site.state_folder()) {
     _ = next_step(site, none)
@@ -119,6 +124,13 @@ pub fn run(site: Site, pid: Pid, policy: Policy) -> Ending {
   }
 
   recover_and_move(site, pid, policy)
+}
+
+// A save replaces the file that a link leads to, and a pass empties the folder.
+fn refuse_link(path: Path) {
+  if io.stat_no_follow(path)?.kind == :link {
+    fail Refusal { reason: "{path.display()} is a symbolic link, which a move won't write through" }
+  }
 }
 
 fn recover_and_move(site: Site, pid: Pid, policy: Policy) -> Ending {

@@ -49,11 +49,6 @@ pub fn Site.new(tree: Path, destination: Path, link: Path) -> Site {
     }
   }
 
-  claim if succeeds {
-    io.is_within(result.workspace(), result.tree) returned false
-      and io.is_within(result.tree, result.workspace()) returned false
-  }
-
   site = Site {
     tree: operator_path(io.real_path(tree)),
     destination: absolute(destination),
@@ -73,15 +68,6 @@ pub fn Site.new(tree: Path, destination: Path, link: Path) -> Site {
     for j, inner in places {
       if i != j and "{inner}/".starts_with("{outer.trim_suffix("/")}/") {
         fail Refusal { reason: "{inner} can't be {outer}, or be inside it" }
-      }
-    }
-  }
-
-  // A pass deletes whatever it finds in its workspace, so no link may lead that to the original.
-  for folder in [site.state_folder(), site.workspace()] {
-    if io.is_within(folder, site.tree) or io.is_within(site.tree, folder) {
-      fail Refusal {
-        reason: "{folder.display()} is a link to the tree, or to a folder in it or above it",
       }
     }
   }
