@@ -130,3 +130,21 @@ test "under a steady writer, the last changes take about as long as was forecast
   took = Clock.monotonic() - began + passes.switch_time
   expect took > 0s and expected * 3 / 4 <= took <= expected * 5 / 4
 }
+
+fn save_stack() {
+  io.make_folders("data/stack")
+  for number in 0..4 {
+    Fs.files["data/stack/{number}.tif"] = List.filled(8 << 20, u8(7))
+  }
+}
+
+test "a stack that's renamed before it's copied doesn't make copying look fast" {
+  var passes = after_one_pass()
+  save_stack()
+  _ = passes.run(_ => io.rename("data/stack", "data/done") catch _ { panic("it's there") })
+  look = passes.look()
+  expected = passes.rates.time_to_copy(look.bytes()) else panic("a copy has been timed")
+  began = Clock.monotonic()
+  expect passes.catch_up(look, forever) is none
+  expect expected >= Clock.monotonic() - began
+}
