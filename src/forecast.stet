@@ -12,7 +12,7 @@ pub data Measurement {
 pub type Rates {
   latest: Measurement? = none,
   // Each pass that copies something halves these first, so recent passes count the most.
-  copied_bytes: Size = 0,
+  pub readonly copied_bytes: Size = 0,
   copy_time: Duration = 0s,
 }
 

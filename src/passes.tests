@@ -3,7 +3,7 @@ import io
 import system { FakeDisk, FakeStdout }
 import tasks
 import ./fake_proc { open_file, set_process, start_time }
-import ./lab { describe, let_time_pass }
+import ./lab { Step, describe, let_time_pass }
 
 with Fs, Disk, FileInfo, FileControl = FakeDisk.new(), Stdout, Console = FakeStdout.new()
 
@@ -13,11 +13,15 @@ fn open_passes() -> Passes {
   Passes.open(Site.new("data", "new", "link"), ProcessId { pid: 50, start_time })
 }
 
-fn after_one_pass() -> Passes {
+fn before_first_pass() -> Passes {
   lab.make_data()
   file_details.make_symlink("data", "link")
   set_process(50, ["S"])
-  var passes = open_passes()
+  open_passes()
+}
+
+fn after_one_pass() -> Passes {
+  var passes = before_first_pass()
   _ = passes.next()
   passes
 }
@@ -147,4 +151,15 @@ test "a stack that's renamed before it's copied doesn't make copying look fast" 
   began = Clock.monotonic()
   expect passes.catch_up(look, forever) is none
   expect expected >= Clock.monotonic() - began
+}
+
+test "whatever changes under a pass, the copy rate only counts what reached the copy" (
+  meanwhile: List<Step>,
+) {
+  var passes = before_first_pass()
+  _ = passes.run(_ => for step in meanwhile { step.perform() })
+  made = tree.scan(io.Folder.open_to_read(copy_path)).nodes.values()
+  expect passes.rates.copied_bytes == made.sum(
+    node => mirror.node_cost + if node.id.kind == :file { node.version.size } else { 0 }
+  )
 }
