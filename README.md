@@ -126,8 +126,9 @@ They take the kernel and the disks on trust. The numbers are those of the rules 
 - It's only frozen if the latest forecast, and half as much again, fits in `--max-pause`. The last
   changes are only copied if their forecast fits the time that's left, with the same margin.
 - A move freezes it at most `--max-tries` times, and each try begins with seeing that it's alive.
-- The forecast is told each pass's planned bytes, and the time between its scan and the one before.
-  Timing the work and making the forecast are only tested, as is that a move ever succeeds.
+- The forecast is told what each pass planned, what it reports as copied, and the time between its
+  scan and the one before. Counting and timing the work and making the forecast are only tested, as
+  is that a move ever succeeds.
 
 ## What's checked as it runs
 

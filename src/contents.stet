@@ -9,7 +9,11 @@ const block_size = 4096  // the smallest hole that Linux's usual file systems ke
 const zero_block: [u8; block_size] = [0; block_size]
 
 // Holds the buffers, so that a million small files don't each allocate their own.
-pub type Copier { wanted: List<u8>, present: List<u8> }
+pub type Copier {
+  wanted: List<u8>,
+  present: List<u8>,
+  pub readonly bytes_read: Size = 0,  // from all the sources so far
+}
 
 pub fn Copier.new() -> Copier {
   Copier { wanted: List.filled(chunk_size, 0), present: List.filled(chunk_size, 0) }
@@ -45,6 +49,7 @@ pub fn Copier.update(
 
     write_differences(target, at, wanted, @present[..present_size], keeps_holes)
     at += count
+    @bytes_read += count
   }
 
   if target.size() != at { target.resize(at) }

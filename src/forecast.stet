@@ -5,6 +5,7 @@ pub data Measurement {
   new_bytes: Size,      // what had appeared since the scan before
   reread_bytes: Size,   // what had to be read again, in files that were already copied
   window: Duration?,    // the time since that scan, if there was one
+  copied_bytes: Size,   // how much of those two was still there to copy
   copy_time: Duration,  // copying, syncing and reading back
   overhead: Duration,   // all else that a pause has to do, such as the scan
 }
@@ -20,8 +21,8 @@ pub fn Rates.new() -> Rates { Rates {} }
 
 pub fn Rates.record(edit self, pass: Measurement) {
   @latest = pass
-  if pass.new_bytes + pass.reread_bytes > 0 {
-    @copied_bytes = @copied_bytes / 2 + pass.new_bytes + pass.reread_bytes
+  if pass.copied_bytes > 0 {
+    @copied_bytes = @copied_bytes / 2 + pass.copied_bytes
     @copy_time = @copy_time / 2 + pass.copy_time
   }
 }

@@ -7,6 +7,7 @@ fn after_first_pass() -> Rates {
     new_bytes: 1000 * mb,
     reread_bytes: 0,
     window: none,
+    copied_bytes: 1000 * mb,
     copy_time: 10s,
     overhead: 100ms,
   })
@@ -16,8 +17,17 @@ fn after_first_pass() -> Rates {
 
 fn after_second_pass(new_bytes: Size, reread_bytes: Size) -> Rates {
   var rates = after_first_pass()
-  copy_time = 10ms * ((new_bytes + reread_bytes) / mb)
-  rates.record(Measurement { new_bytes, reread_bytes, window: 10s, copy_time, overhead: 100ms })
+  copied_bytes = new_bytes + reread_bytes
+  copy_time = 10ms * (copied_bytes / mb)
+  rates.record(Measurement {
+    new_bytes,
+    reread_bytes,
+    window: 10s,
+    copied_bytes,
+    copy_time,
+    overhead: 100ms,
+  })
+
   rates
 }
 
@@ -49,6 +59,7 @@ test "a disk that slows down soon outweighs a fast first pass" {
       new_bytes: 10 * mb,
       reread_bytes: 0,
       window: 1s,
+      copied_bytes: 10 * mb,
       copy_time: 1s,
       overhead: 0s,
     })
@@ -63,6 +74,7 @@ test "an absurd backlog never wraps around into a short pause" {
     new_bytes: 1,
     reread_bytes: 0,
     window: 0s,
+    copied_bytes: 1,
     copy_time: 24h,
     overhead: 1s,
   })

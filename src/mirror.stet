@@ -147,8 +147,9 @@ fn Mirror.has_entries(self, folder: Id, entries: Map<Text, Id>, stale: Set<Id>) 
     and entries.all((name, id) => not stale.has(id) and present.get(name) == @replicas[id].id)
 }
 
-// Carries out a plan. What has moved or changed since the scan is left for the next pass. At each
-// interval, `checkpoint` is given a ledger of the durable work, and the bytes copied so far.
+// Carries out a plan, and returns the work that it did, counted as the plan's is. What has moved or
+// changed since the scan is left for the next pass. At each interval, `checkpoint` is given a
+// ledger of the durable work, and the bytes copied so far.
 //
 // Folders are visited from the top down. So each one that gains an entry is already in its final
 // place, and no folder is ever moved into itself.
@@ -159,14 +160,15 @@ pub fn Mirror.apply(
   plan: Plan,
   checkpoint_interval: Duration,
   checkpoint: fn(Ledger, Int) fails io.Error,
-) {
+) -> Size {
   // Nothing is vouched for, by returning or in a ledger, until it's been synced and read back.
   claim if succeeds { @is_committed() }
   claim before Mirror.ledger(mirror) { mirror.is_committed() }
 
   @unsettled = plan.unsettled
   var stale = copy plan.stale
-  var copied_bytes = 0, next_checkpoint = Clock.monotonic() + checkpoint_interval
+  read_before = @copier.bytes_read
+  var next_checkpoint = Clock.monotonic() + checkpoint_interval
   shelf = @workspace.unlock(@workspace.image.top)
   @place(shelf, copy_name, source.nodes[source.top])
 
@@ -186,12 +188,11 @@ pub fn Mirror.apply(
           and original is some(from)
           and @refresh(from, folder, name, node) {
         stale.swap_remove(child)
-        copied_bytes += node.version.size
       }
 
       if Clock.monotonic() >= next_checkpoint {
         @commit()
-        checkpoint(@ledger(), copied_bytes)
+        checkpoint(@ledger(), @copier.bytes_read - read_before)
         next_checkpoint = Clock.monotonic() + checkpoint_interval
       }
     }
@@ -210,6 +211,7 @@ pub fn Mirror.apply(
   }
 
   @commit()
+  plan.stale.size * node_cost + @copier.bytes_read - read_before
 }
 
 // Makes `name` the replica of `original`, which is created empty if there's none.

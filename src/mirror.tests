@@ -18,7 +18,7 @@ fn Mirror.pass(edit self, meanwhile: [Step] = [], being_written: Set<Id> = Set()
   source = tree.scan(top)
   plan = @plan(source, began, being_written)
   for step in meanwhile { step.perform() }
-  @apply(top, source, plan, 1m, (_, _) => {})
+  _ = @apply(top, source, plan, 1m, (_, _) => {})
   plan
 }
 

@@ -124,13 +124,24 @@ pub fn Passes.catch_up(edit self, look: Look, checkpoint_every: Duration) -> ver
       and measured.window == (old @last_scan).map(scan => look.began - scan)
   }
 
+  // The copy rate comes from the work that was done, which may be less.
+  claim before Rates.record(_, measured) {
+    last Mirror.apply returned done and measured.copied_bytes == done
+  }
+
   claim if succeeds { Rates.record called and @last_scan == look.began }
 
   began = Clock.monotonic()
-  @mirror.apply(look.top, look.source, look.plan, checkpoint_every, (ledger, copied) => {
-    journal.write_ledger(@site, ledger)
-    Console.line("  {size_text(copied)} copied so far")
-  })
+  copied_bytes = @mirror.apply(
+    look.top,
+    look.source,
+    look.plan,
+    checkpoint_every,
+    (ledger, copied) => {
+      journal.write_ledger(@site, ledger)
+      Console.line("  {size_text(copied)} copied so far")
+    },
+  )
 
   copied_at = Clock.monotonic()
   difference = verify.first_difference(look.source, @mirror.workspace.image, @mirror.replicas)
@@ -139,6 +150,7 @@ pub fn Passes.catch_up(edit self, look: Look, checkpoint_every: Duration) -> ver
     new_bytes: look.plan.new_bytes,
     reread_bytes: look.plan.reread_bytes,
     window: @last_scan.map(last => look.began - last),
+    copied_bytes,
     copy_time: copied_at - began,
     overhead: look.took + @check_time + @switch_time,
   })

@@ -10,7 +10,7 @@ fn scan_data() -> Tree { tree.scan(io.Folder.open_to_read("data")) }
 fn Mirror.pass(edit self) {
   source = scan_data()
   plan = @plan(source, Clock.now(), Set())
-  @apply(io.Folder.open_to_read("data"), source, plan, 1m, (_, _) => {})
+  _ = @apply(io.Folder.open_to_read("data"), source, plan, 1m, (_, _) => {})
 }
 
 fn mirrored() -> Mirror {
@@ -43,7 +43,7 @@ fn Mirror.passes_despite(edit self, meanwhile: [Step]) -> Bool {
   (source, as_scanned) = (scan_data(), describe("data"))
   plan = @plan(source, Clock.now(), Set())
   for step in meanwhile { step.perform() }
-  @apply(io.Folder.open_to_read("data"), source, plan, 1m, (_, _) => {})
+  _ = @apply(io.Folder.open_to_read("data"), source, plan, 1m, (_, _) => {})
   has_passed = first_difference(source, @workspace.image, @replicas) is none
   if has_passed { expect describe("work/tree") == as_scanned }
   has_passed
