@@ -65,7 +65,8 @@ folder, so a tree that large needs more than the default limit. A small tree's p
 milliseconds.
 
 - A file that changes is read again in full, holes included. So the move backs off from a single
-  huge file that never rests.
+  huge file that never rests. Files on a RAM disk (tmpfs) are all read again in the pause, since
+  their change times can't be relied on.
 - If the migrator and the watchdog are both killed in a pause, the writer stays frozen until the
   next `move`, or `kill -CONT`. The watchdog is also held up if the link's own disk hangs.
 - Writers on other machines, and other users' processes unless you're root, can't be seen in /proc.

@@ -25,6 +25,12 @@ pub fn warnings(site: Site, look: Look) -> List<LogLine> {
     }
   }
 
+  if look.has_files_in_ram {
+    found.push(
+      "a RAM disk doesn't show which files have changed, so the pause has to read all that are on one"
+    )
+  }
+
   if FileInfo.disk_space(site.state_folder()) is :ok(space) and space.total > 0 {
     needed = min(look.plan.workload().bytes, dense_size(look.source))
     if needed > space.available {

@@ -20,6 +20,8 @@ pub fn set_process(pid: Int, states: [Str], parent: Int = 1) {
 
   io.save("/proc/{pid}/stat", stat_line(pid, states[0], parent))
   io.save("/proc/{pid}/status", "Uid:\t0\t0\t0\t0\nGid:\t0\t0\t0\t0\n")
+  io.make_folders("/proc/self")
+  io.save("/proc/self/mountinfo", "")
   root = system.any_path("/proc/{pid}/root")
   if not io.exists(root) { file_details.make_symlink("/", root) }
 }

@@ -148,12 +148,8 @@ data Mapping { file: Id, path: Text, is_writing: Bool }
 fn parse_mapping(line: [u8]) -> Mapping? {
   path = line[try line.find('/')..]
   [_, rights, _, device, inode, ..] = line.words().list() else return none
-  (major, minor) = device.cut(':')
   file = Id {
-    device: device_number(
-      try u16.of(try major.parse_digits(16)),
-      try u32.of(try minor?.parse_digits(16)),
-    ),
+    device: try tree.parse_device(device, 16),
     inode: Int.wrap(try inode.to_u64()),  // as stat's numbers are
     kind: :file,
   }
@@ -163,11 +159,6 @@ fn parse_mapping(line: [u8]) -> Mapping? {
     path: system.decode_file_name(path),
     is_writing: rights.has('w') and rights.has('s'),
   }
-}
-
-// As makedev does.
-fn device_number(major: Int, minor: Int) -> Int {
-  minor % 256 + major * 256 + (minor / 256) * (1 << 20)
 }
 
 // On btrfs and overlays, this file gives another device number than stat does, so try the path too.

@@ -98,8 +98,9 @@ fn Mirror.replica_of(self, original: Node) -> Replica? {
   if is_usable { replica } else { none }
 }
 
-// `began` is when the scan began. `being_written` has the files that were open for writing after
-// it: a write sets the ctime before it stores its bytes, and one through a mapping may not set it.
+// `began` is when the scan began. `being_written` has the files that may have been open for writing
+// since: a write sets the ctime before it stores its bytes, and one through a mapping may not set
+// it.
 pub fn Mirror.plan(edit self, source: Tree, began: Moment, being_written: Set<Id>) -> Plan {
   for id in replace(edit @unsettled, Set()) {
     if edit @replicas.get(id) is some(replica) { replica.version = none }

@@ -5,6 +5,7 @@ import ./holds { Hold, Target }
 import ./journal
 import ./mirror { Mirror, Plan, size_text }
 import ./processes { ProcessId }
+import ./ram_disks
 import ./site { Refusal, Site }
 import ./tree { Tree }
 import ./verify
@@ -20,6 +21,7 @@ pub type Passes {
   pub readonly site: Site,
   pub readonly writer: ProcessId,
   pub readonly mirror: Mirror,
+  ram_devices: Set<Int>,
   rates: Rates = Rates.new(),
   pub readonly count: Int = 0,
   last_scan: MonotonicTime? = none,  // when the scan began that the copy was last brought up to
@@ -33,6 +35,7 @@ pub type Look {
   pub readonly source: Tree,
   pub readonly holds: List<Hold>,
   pub readonly plan: Plan,
+  pub readonly has_files_in_ram: Bool,
   top: io.Folder,
   began: MonotonicTime,
   took: Duration,
@@ -47,7 +50,12 @@ pub fn Passes.open(site: Site, writer: ProcessId) -> Passes {
 
   io.make_private_folders(site.workspace())
   io.sync_tree(site.workspace())
-  Passes { site, writer, mirror: Mirror.open(site.workspace(), journal.read_ledger(site)) }
+  Passes {
+    site,
+    writer,
+    mirror: Mirror.open(site.workspace(), journal.read_ledger(site)),
+    ram_devices: ram_disks.find(),
+  }
 }
 
 // Runs a pass while the writer works. `preview` sees what it's about to copy.
@@ -102,9 +110,25 @@ pub fn Passes.look(edit self) -> Look {
   top = io.Folder.open_to_read(@site.tree)
   source = tree.scan(top)
   found = holds.survey(@writer, Target { path: @site.tree.display(), scan: source })
-  being_written = Set.of(found.filter(hold => hold.is_writing).filter_map(hold => hold.file))
+  in_ram = Set.of(
+    source.nodes.filter_map((id, _) => if id.kind == :file and @ram_devices.has(id.device) {
+      id
+    } else {
+      none
+    })
+  )
+  var being_written = Set.of(found.filter(hold => hold.is_writing).filter_map(hold => hold.file))
+  being_written.add_all(in_ram)
   plan = @mirror.plan(source, date, being_written)
-  Look { source, holds: found, plan, top, began, took: Clock.monotonic() - began }
+  Look {
+    source,
+    holds: found,
+    plan,
+    has_files_in_ram: not in_ram.is_empty(),
+    top,
+    began,
+    took: Clock.monotonic() - began,
+  }
 }
 
 // The second half of a pass. Returns none if the copy is now durable and complete as of the look.

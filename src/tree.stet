@@ -45,6 +45,14 @@ pub fn id_of(metadata: unix.Metadata) -> Id {
   Id { device: metadata.device, inode: metadata.inode, kind: metadata.kind }
 }
 
+// Turns /proc's MAJOR:MINOR into the number that stat gives, as makedev does.
+pub fn parse_device(text: [u8], radix: Int) -> Int? {
+  (before, after) = text.cut(':')
+  major: Int = try u16.of(try before.parse_digits(radix))
+  minor: Int = try u32.of(try after?.parse_digits(radix))
+  minor % 256 + major * 256 + (minor / 256) * (1 << 20)
+}
+
 pub fn version_of(metadata: unix.Metadata) -> Version {
   Version { size: metadata.size, changed: metadata.changed }
 }
