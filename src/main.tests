@@ -511,3 +511,13 @@ test "whichever of a move's own names is a link, and wherever it leads, nothing 
     expect result.exit_code == 2
   })
 }
+
+test "a link to the old tree is warned of even if it's made after the first pass" {
+  with_lab(() => {
+    result = move_with_surprise(
+      "",
+      () => on_machine(() => file_details.make_symlink("/here/data/a", "data/latest")),
+    )
+    expect result.exit_code == 0 and result.stderr.contains("the symbolic link latest")
+  })
+}
