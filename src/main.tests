@@ -521,3 +521,40 @@ test "a link to the old tree is warned of even if it's made after the first pass
     expect result.exit_code == 0 and result.stderr.contains("the symbolic link latest")
   })
 }
+
+test "a move and its status name each link that needs the original, however it's spelled" {
+  target = system.any_path(
+    each(
+      "/here/data/a",
+      "/here//data/a",
+      "/here/alias/a",
+      "/here/datasheets/../data/a",
+      "../data/a",
+      "../alias/a",
+      "/here/link/a",
+      "/here/datasheets",
+      "a",
+      "latest",
+    )
+  )
+
+  with_lab(() => {
+    on_machine(() => {
+      io.make_folders("datasheets")
+      file_details.make_symlink("data", "alias")
+      file_details.make_symlink(target, "data/latest")
+    })
+
+    results = [move_beside_writer(), run_command("status new")]
+    needs_original = on_machine(() => {
+      did_work = (io.stat("new/latest") catch _ { none }) is not none
+      io.remove_tree("data")
+      did_work and io.stat("new/latest") is none
+    })
+
+    for result in results {
+      expect result.exit_code == 0
+      expect result.stderr.contains("the symbolic link latest") == needs_original
+    }
+  })
+}
