@@ -31,7 +31,8 @@ a disk mounted at /mnt/big, give /mnt/big/data. `relocate move --help` lists the
 
 It's safe to interrupt at any time. Run it again to carry on, which is also what to do after a crash
 or an error. **Before you delete the original,** let a few more images arrive and run
-`relocate status DESTINATION`, which lists whatever has been written to the old tree since.
+`relocate status DESTINATION`, which lists whatever has been written to the old tree since, and warns
+of symbolic links that still lead there.
 
 | Exit code | Meaning |
 |-|-|

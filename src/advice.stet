@@ -1,12 +1,17 @@
-// Warnings for the start of a move. None of them stops it, but the first pass can take hours, and
-// that time can be used to put them right.
+// Warnings, none of which stops a move.
+import io
 import system
 import unix
 import ./mirror { size_text }
 import ./passes { Look }
-import ./site { Site }
+import ./site { Site, operator_path }
 import ./tree { Tree }
 
+pub fn print(found: [LogLine]) {
+  for warning in found { Log.line("warning: {warning}") }
+}
+
+// For the start of a move. The first pass can take hours, which can be used to put them right.
 pub fn warnings(site: Site, look: Look) -> List<LogLine> {
   var found = List<LogLine>()
   for hold in look.holds {
@@ -15,16 +20,7 @@ pub fn warnings(site: Site, look: Look) -> List<LogLine> {
     }
   }
 
-  for path in look.source.paths_where(node => node.id.kind == :link) {
-    id = look.source.find(path) else panic("the path came from this tree")
-    target = system.decode_file_name(look.source.nodes[id].link_target)
-    if "{target}/".starts_with("{site.tree.display()}/") {
-      found.push("the symbolic link {path} names the old tree, and will still lead there")
-    } else if climbs_out(path, target) {
-      found.push("the symbolic link {path} climbs out of the tree, and will lead somewhere else")
-    }
-  }
-
+  found.append(stray_links(look.source, site.tree, none))
   if look.has_files_in_ram {
     found.push(
       "a RAM disk doesn't show which files have changed, so the pause has to read all that are on one"
@@ -41,6 +37,35 @@ pub fn warnings(site: Site, look: Look) -> List<LogLine> {
   }
 
   found
+}
+
+// The symbolic links in a scan that don't follow the move. Until there's a `switched_copy`, this
+// goes by their text, since those that go through the writer's link still lead to the original.
+pub fn stray_links(scan: Tree, original: Path, switched_copy: Path?) -> List<LogLine> {
+  var found = List<LogLine>()
+  for path in scan.paths_where(node => node.id.kind == :link) {
+    id = scan.find(path) else panic("the path came from this tree")
+    target = system.decode_file_name(scan.nodes[id].link_target)
+    if not target.starts_with("/") and not climbs_out(path, target) { continue }
+    if "{target}/".starts_with("{original.display()}/")
+        or (switched_copy is some(top)
+          and leads_into(operator_path("{top.display()}/{path}"), original)) {
+      found.push(
+        "the symbolic link {path} leads into the old tree, and will break when that's deleted"
+      )
+    } else if climbs_out(path, target) {
+      found.push(
+        "the symbolic link {path} climbs out of the tree, so the copy's may lead somewhere else"
+      )
+    }
+  }
+
+  found
+}
+
+// A link that can't be followed, such as one in a loop, leads nowhere.
+fn leads_into(link: Path, folder: Path) -> Bool {
+  io.is_within(link, folder) catch _ { false }
 }
 
 // Whether the text of a link at `path` goes above the top of the tree.

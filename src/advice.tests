@@ -35,8 +35,8 @@ test "links that won't follow the move, a working folder and a small disk are wa
   })
     == [
       "process 50 (\"scope 50\") has /here/data as its working folder. The link can't be switched while that lasts",
-      "the symbolic link absolute names the old tree, and will still lead there",
-      "the symbolic link up climbs out of the tree, and will lead somewhere else",
+      "the symbolic link absolute leads into the old tree, and will break when that's deleted",
+      "the symbolic link up climbs out of the tree, so the copy's may lead somewhere else",
       "the copy needs about 23 B, and the destination has 10 B free",
     ]
 }

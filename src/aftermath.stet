@@ -2,6 +2,7 @@
 // /proc between two images, so only a later look at that tree can find it out.
 import io
 import system { FileTime }
+import ./advice
 import ./journal
 import ./site { Refusal }
 import ./tree { Tree }
@@ -22,7 +23,8 @@ fn changed_since(original: Path, frozen_at: Moment) -> List<Text>? {
 pub type Progress =
   | copying
   | in_pause(writer: Int)
-  | switched(frozen_at: Moment, late_changes: List<Text>?)  // none if the original is gone
+  // `late_changes` is none if the original is gone.
+  | switched(frozen_at: Moment, late_changes: List<Text>?, stray_links: List<LogLine>)
   | link_changed
 
 pub fn progress(destination: Path) -> Progress {
@@ -30,7 +32,10 @@ pub fn progress(destination: Path) -> Progress {
     else fail Refusal { reason: "no move to {destination.display()} has begun" }
   if entry.phase.seal() is some(seal)
       and io.is_same_file(site.operator_path(entry.link), destination) {
-    return :switched(seal.frozen_at, changed_since(site.operator_path(entry.tree), seal.frozen_at))
+    original = site.operator_path(entry.tree)
+    stray_links =
+      advice.stray_links(tree.scan(io.Folder.open_to_read(destination)), original, destination)
+    return :switched(seal.frozen_at, changed_since(original, seal.frozen_at), stray_links)
   }
 
   match entry.phase {

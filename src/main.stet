@@ -2,6 +2,7 @@
 import cli
 import io
 import tasks
+import ./advice
 import ./aftermath
 import ./forecast
 import ./microscope { Habit }
@@ -86,6 +87,7 @@ fn move(tree: Path, destination: Path, options: Move) -> u8 {
   reason: LogLine = match migration.run(site, options.pid, policy) {
     :moved(switched) => {
       Console.line("moved: {site.link.display()} leads to {site.destination.display()}")
+      advice.print(advice.stray_links(switched.look.source, site.tree, site.destination))
       _ = tasks.sleep(options.watch)
       code = report_late_changes(aftermath.changed_since_scan(site.tree, switched.look.source))
       family = processes.family_of(switched.writer, processes.everyone())
@@ -128,8 +130,9 @@ fn status(destination: Path) -> u8 {
     :in_pause(pid) => Console.print(
       "not switched: a pause began. If no move is running, run it again, which wakes process {pid} if need be"
     )
-    :switched(at, late_changes) => {
+    :switched(at, late_changes, stray_links) => {
       Console.print("moved: the writer was paused for the switch at {at}")
+      advice.print(stray_links)
       return report_late_changes(late_changes else {
         Console.print("The original is no longer there.")
         return 0

@@ -248,9 +248,7 @@ fn copy_and_switch(site: Site, writer: ProcessId, policy: Policy) -> Ending {
 
     number = passes.count + 1
     look = passes.run(look => {
-      if number == 1 {
-        for warning in advice.warnings(site, look) { Log.line("warning: {warning}") }
-      }
+      if number == 1 { advice.print(advice.warnings(site, look)) }
 
       if look.bytes() < least_backlog {
         Console.line("pass {number}: {look.plan.workload()} to copy")
