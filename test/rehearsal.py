@@ -79,6 +79,12 @@ for code, reason in [
     writer.kill()
     writer.wait()
 
+# /proc answers for a thread's id too, and htop shows those as if they were pids.
+threaded = start_python("import threading; threading.Thread(target=time.sleep, args=[600]).start()")
+(thread,) = set(os.listdir(f"/proc/{threaded.pid}/task")) - {str(threaded.pid)}
+expect(2, [PROGRAM, "move", "old", "other", "--link", "link", "--pid", thread], "thread")
+assert not os.path.exists("other.relocation")
+
 idle = start(["sleep", "600"])
 stranger = start_python("os.open('link/stack.raw', os.O_WRONLY)")
 expect_backing_off(idle, f"process {stranger.pid}")
