@@ -96,6 +96,9 @@ pub fn Pause.freeze(edit self, writer: ProcessId) -> Bool {
 // Whether the pause is still in force. Someone else may have woken the writer, as a shell's `fg`
 // does.
 pub fn Pause.holds(self, writer: ProcessId) -> Bool {
+  // It's our own stop that holds the writer, so nobody else's can pass for a pause.
+  claim if succeeds and result { @family.has(writer) }
+
   claim if succeeds and result {
     ProcessId.state(writer) returned :stopped
       and every member in @family { ProcessId.state(member) returned :stopped | :exited }
