@@ -223,7 +223,8 @@ fn wake_family(site: Site, writer: ProcessId) {
 }
 
 fn find_writer(site: Site, pid: Pid) -> ProcessId {
-  writer = processes.find(pid) else fail Refusal { reason: "no process has the pid {pid}" }
+  writer = processes.find(pid)
+    else fail Refusal { reason: "no process has the pid {pid}, and a thread's id won't do" }
   if processes.family_of(writer, processes.everyone())
       .any(member => member.id.pid == Process.pid()) {
     fail Refusal { reason: "process {pid} started this program, which would be frozen with it" }

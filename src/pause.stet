@@ -106,7 +106,8 @@ pub fn Pause.holds(self, writer: ProcessId) -> Bool {
       and left > 0s
   }
 
-  writer.state() == :stopped
+  @family.has(writer)
+    and writer.state() == :stopped
     and @family.all(member => member.state() != :running)
     and @time_left() > 0s
 }

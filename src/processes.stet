@@ -58,8 +58,9 @@ pub fn numbers_in(folder: Path) -> List<Int> {
   names.filter_map(name => name.to_int())
 }
 
+// It has to be listed, since /proc also has an unlisted folder for each thread.
 pub fn find(pid: Pid) -> ProcessId? {
-  process = ProcessId { pid, start_time: (try status_in("/proc/{pid}")).start_time }
+  process = (try everyone().first_where(listed => listed.id.pid == pid)).id
   if process.state() == :exited { none } else { process }
 }
 
