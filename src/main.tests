@@ -558,3 +558,12 @@ test "a move and its status name each link that needs the original, however it's
     }
   })
 }
+
+test "a move whose tree was given as the link can be run again" {
+  command = move_command.replace("data", "link")
+  with_lab(() => {
+    var saved = List<Int>()
+    expect beside_writer(edit saved, () => run_command(command)).exit_code == 0
+    expect run_command(command) == run_command("status new")
+  })
+}
