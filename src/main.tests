@@ -567,3 +567,21 @@ test "a move whose tree was given as the link can be run again" {
     expect run_command(command) == run_command("status new")
   })
 }
+
+test "however its paths are spelled, the same command finishes a move that died after the switch" {
+  tree = each("data", "link", "link/", "/here/alias")
+  command = "move {tree} {each("new", "./new/")} --link {each("link", "/here/link/")} --pid 50"
+  with_lab(() => {
+    on_machine(() => file_details.make_symlink("link", "alias"))
+    var saved = List<Int>()
+    expect beside_writer(edit saved, () => run_command(command)).exit_code == 0
+    on_machine(() => {
+      text = io.read_text("new.relocation/journal.json")
+      io.save("new.relocation/journal.json", text.replace("switched", "switching"))
+    })
+
+    signals = ProcessControl.sent_signals.size
+    expect run_command(command).exit_code == 0
+    expect ProcessControl.sent_signals[signals..].map(sent => sent.what) == [:cont]
+  })
+}
