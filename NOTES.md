@@ -46,4 +46,4 @@
   after the scan isn't in the copy, and is reported.
 - A pause that finds an obstacle ends at once, and counts towards `--max-tries`.
 - If the link has been switched back by hand, a later move refuses to touch the destination.
-- Running a move that has finished does what `status` does.
+- Running a move that has finished does what `status` does, as long as the original is there.

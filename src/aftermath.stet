@@ -20,6 +20,14 @@ fn changed_since(original: Path, frozen_at: Moment) -> List<Text>? {
   tree.scan(top).paths_where(node => node.version.changed > FileTime.of(frozen_at))
 }
 
+// TREE may have been spelled by way of the link. Once that's switched, only the journal knows which
+// folder was meant.
+pub fn original_of(given: Path, destination: Path) -> Path {
+  if not io.is_same_file(given, destination) { return given }
+  entry = journal.read(site.state_folder_of(site.absolute(destination))) else return given
+  site.operator_path(entry.tree)
+}
+
 pub type Progress =
   | copying
   | in_pause(writer: Int)

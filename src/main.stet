@@ -77,7 +77,7 @@ fn move(tree: Path, destination: Path, options: Move) -> u8 {
     not migration.run called and pid == options.pid and policy.max_tries == options.max_tries
   }
 
-  site = Site.new(tree, destination, options.link.path())
+  site = Site.new(aftermath.original_of(tree, destination), destination, options.link.path())
   policy = Policy {
     max_pause: options.max_pause,
     max_tries: options.max_tries,
