@@ -10,6 +10,21 @@
   and the exit code is still 0.
 - **Do "times" include access times?** We take it to mean modification times. Reading a copy back
   updates its access time on most disks, and restoring that would add a second sync to the pause.
+- **What if the writer saves an image beside the tree, and then renames it in?** On another disk that
+  rename fails, so such a writer breaks after the switch. /proc doesn't show the habit, so we don't
+  warn. The manager could be asked to confirm that it has no such folder.
+- **May a shell's foreground job be frozen?** One that reads the keyboard would stay stopped, and we
+  can't tell which do, so we back off from all of them. An option could allow it.
+- **Must the writer wake if the watchdog is killed too?** We take the spec to cover the migrator
+  alone, so it then waits for the next move. A service manager could be a third guard.
+- **Is a RAM disk worth a longer pause?** A write through a mapping may leave no trace there, so the
+  pause reads every file on one again. A warning alone would be quicker, and could lose such a write.
+- **Are there very large sparse files?** Stet can't ask where the holes are, so a 20 GiB hole takes
+  about a minute to read. On a slow destination, holes also make the copy rate look better than it
+  is, which can waste a pause. Skipping them would take a helper in C.
+- **Can other users write to the destination's parent, or to DESTINATION.relocation?** We trust them,
+  and only warn if that folder isn't private. They could swap in a link while root runs a move.
+  Refusing would also stop root from carrying on a move that a user began.
 
 ## What must always hold
 1. **The microscope always wakes up,** within my limit, even if the migrator is killed or hangs.
@@ -28,6 +43,9 @@
 - A move is refused if DESTINATION.relocation, or its workspace, journal or ledger, is a link.
 - So is one whose DESTINATION.relocation is for another tree or link, or has a copy but no journal.
 - A disk that rounds times, or can't keep a mode, an owner or an ACL, fails the move.
+- A named pipe loses its own ACL, and may inherit a folder's. An attribute whose name isn't UTF-8 is
+  left out. Stet can't read either, and there's no warning.
+- A thread's id is refused as `--pid`.
 - On a disk that can't be synced whole, such as a FUSE mount, a power cut just after the move may
   cost a symbolic link or a named pipe its own times or owner.
 - Other disks that are mounted inside the tree are copied as ordinary folders.

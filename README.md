@@ -46,8 +46,9 @@ of symbolic links that still lead there.
 ## How it works
 
 - **Passes** follow files by inode, so a renamed folder costs one rename. They keep hard and symbolic
-  links, holes, named pipes, modes, owners, times, ACLs and `user.*` attributes. Each file that's
-  written is synced, read back and checked against a checksum of the original.
+  links, holes, named pipes, modes, owners and times, and the ACLs and `user.*` attributes of files
+  and folders. Each file that's written is synced, read back and checked against a checksum of the
+  original.
 - **The journal** and the unfinished copy are in DESTINATION.relocation. The copy takes its real name
   once it's complete. Only the journal stays, for `status`.
 - **The forecast** adds the time to scan, to copy new data at the measured rates, and to read changing
@@ -70,6 +71,8 @@ milliseconds.
   their change times can't be relied on.
 - If the migrator and the watchdog are both killed in a pause, the writer stays frozen until the
   next `move`, or `kill -CONT`. The watchdog is also held up if the link's own disk hangs.
+- A writer that saves images outside the tree, and then renames them into it, can't do that across
+  two disks. Nothing warns of this, so check how it saves before you move.
 - Writers on other machines, and other users' processes unless you're root, can't be seen in /proc.
   Their late writes are only reported.
 - A move backs off from a writer that's in the foreground of a shell. A pause would cost it the
@@ -87,6 +90,7 @@ They take the kernel and the disks on trust. The numbers are those of the rules 
 - No pause is armed with more time than `--max-pause`. That the watchdog keeps to it is only tested.
 - The journal shows a pause before it's armed, and until it's ended. A run that finds one there starts
   by waking the writer's family, though that this reaches them is only tested.
+- That the writer then stays awake is only tested, as is noticing a shell's foreground job.
 
 **2. The link leads to a complete tree.**
 - The link is only switched after the copy has passed the check in 5 and taken the destination's name.
@@ -98,7 +102,7 @@ They take the kernel and the disks on trust. The numbers are those of the rules 
 - A try only switches the link after the writer was frozen, a look taken after that found no hold by
   its family and no writer in the tree, and the pause was seen to be still in force.
 - The family has every descendant that /proc listed. A pause only counts as in force if time is left,
-  and no thread of a process that it froze was seen running.
+  the writer is among the processes that it froze, and no thread of those was seen running.
 - Reading /proc, which includes finding each kind of hold, is only tested.
 
 **4. The original isn't changed or deleted, and nor is what's written after the switch.**
@@ -122,7 +126,7 @@ They take the kernel and the disks on trust. The numbers are those of the rules 
 - A file only counts as copied if it's the inode that was scanned, and still had the scan's size and
   change time once it had been read.
 - The bytes, holes, ACLs and attributes aren't part of this proof. Nor is the scan, or its noticing a
-  folder that moved under it.
+  folder that moved under it or a file that has changed.
 
 **6. The writer is only frozen when the pause should fit.**
 - It's only frozen if the latest forecast, and half as much again, fits in `--max-pause`. The last
