@@ -6,8 +6,8 @@
 - **What if the writer has remembered the old tree's real path?** /proc can't show that while no
   file is open. We look at the old tree again after the switch, and report what has changed there.
 - **What about a symbolic link that names the old tree, or climbs out of it?** The spec says to
-  preserve links, so we copy its text as it is. We warn at the start, after the switch and in `status`,
-  and the exit code is still 0.
+  preserve links, so we copy its text as it is. We warn at the start, after the switch and in
+  `status`, and the exit code is still 0.
 - **Do "times" include access times?** We take it to mean modification times. Reading a copy back
   updates its access time on most disks, and restoring that would add a second sync to the pause.
 - **What if the writer saves an image beside the tree, and then renames it in?** On another disk that
