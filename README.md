@@ -69,6 +69,8 @@ milliseconds.
 - A file that changes is read again in full, holes included. So the move backs off from a single
   huge file that never rests. Files on a RAM disk (tmpfs) are all read again in the pause, since
   their change times can't be relied on.
+- A folder that's renamed between a scan and its copy waits for the next pass. So the move may back
+  off from a large one that's renamed again during every pass.
 - If the migrator and the watchdog are both killed in a pause, the writer stays frozen until the
   next `move`, or `kill -CONT`. The watchdog is also held up if the link's own disk hangs.
 - A writer that saves images outside the tree, and then renames them into it, can't do that across
