@@ -29,6 +29,9 @@ To see a move back off, give it `--habit keeps-log-open`, and give the move `--p
 Run it as root, or as the user who owns the files and the writer. DESTINATION is a new name, so for
 a disk mounted at /mnt/big, give /mnt/big/data. `relocate move --help` lists the options.
 
+Anyone who can write to DESTINATION's parent, or to DESTINATION.relocation, is trusted. They could
+swap in a link while a move runs, and have it write somewhere else.
+
 It's safe to interrupt at any time. Run it again to carry on, which is also what to do after a crash
 or an error. **Before you delete the original,** let a few more images arrive and run
 `relocate status DESTINATION`, which lists whatever has been written to the old tree since, and warns
@@ -69,6 +72,8 @@ milliseconds.
 - A file that changes is read again in full, holes included. So the move backs off from a single
   huge file that never rests. Files on a RAM disk (tmpfs) are all read again in the pause, since
   their change times can't be relied on.
+- Holes are found by reading, so one of 20 GiB takes about a minute. On a slow destination they also
+  make the copy rate look better than it is, which can waste a pause.
 - A folder that's renamed between a scan and its copy waits for the next pass. So the move may back
   off from a large one that's renamed again during every pass.
 - If the migrator and the watchdog are both killed in a pause, the writer stays frozen until the
