@@ -6,8 +6,8 @@ import system
 import tasks
 import unix { FakeProcess }
 import server/scenarios {
-  CommandResult, current_failure, main_host, read_file, power_loss, run_command, set_disk_fault,
-  start_command, wait, wait_for, write_file,
+  CommandResult, HostProcess, current_failure, main_host, read_file, power_loss, run_command,
+  set_disk_fault, start_command, wait, wait_for, write_file,
 }
 import ./fake_proc
 import ./lab
@@ -463,15 +463,32 @@ test "a state folder that isn't this move's is refused, and nothing in it is cha
   })
 }
 
+// Returns a move that has just switched the link. The writer's state is now up to the test.
+fn start_and_switch() -> HostProcess {
+  mover = start_command(move_command)
+  var saved = List<Int>()
+  beside_writer(edit saved, () => {
+    while not mover.stdout().contains("switched:") { wait(10ms) }
+  })
+
+  mover
+}
+
+const exit_report = "relocate: the writer (process 50) has exited since the switch. If the acquisition wasn't due to end, start it again\n"
+
+test "a writer that dies just after the switch is reported" {
+  with_lab(() => {
+    mover = start_and_switch()
+    show_state("Z")
+    expect mover.wait_for_exit(1m) == 5 and mover.stderr() == exit_report
+    expect is_switched()
+  })
+}
+
 test "a move never reports plain success while any of the writer's family is stopped" {
   pid = each(50, 60)
   with_lab(() => {
-    mover = start_command(move_command)
-    var saved = List<Int>()
-    beside_writer(edit saved, () => {
-      while not mover.stdout().contains("switched:") { wait(10ms) }
-    })
-
+    mover = start_and_switch()
     on_machine(() => fake_proc.set_process(pid, ["T"], parent: if pid == 50 { 1 } else { 50 }))
     expect mover.wait_for_exit(1m) == 5 and mover.stderr().contains("process {pid}")
     expect is_switched()

@@ -1,0 +1,39 @@
+#!/usr/bin/env python3
+"""Moves a tree under writers that may not outlive the switch, and checks what the manager is told."""
+import os
+import subprocess
+import sys
+import tempfile
+import threading
+
+sys.dont_write_bytecode = True
+from helpers import *
+
+# Saves each frame beside the tree, and then renames it in.
+RENAMES_IN = """
+for frame in range(6000):
+    open("incoming", "w").close()
+    os.rename("incoming", f"link/{frame}.tif")
+    time.sleep(0.1)
+"""
+
+
+def start_writer(code):
+    return start([sys.executable, "-c", f"import os, time\n{code}"], stderr=subprocess.DEVNULL)
+
+
+def move_to_other_disk(is_collected):
+    new_lab(f"other disk {is_collected}")
+    writer = start_writer(RENAMES_IN)
+    if is_collected:
+        threading.Thread(target=writer.wait, daemon=True).start()
+    with tempfile.TemporaryDirectory(dir="/dev/shm") as disk:
+        new = f"{disk}/new"
+        command = [new if word == "new" else word for word in move_command(writer, "--watch", "3s")]
+        output = expect(5, command, f"the writer (process {writer.pid}) has exited since the switch")
+        assert os.path.realpath("link") == os.path.realpath(new), output
+
+
+if os.access("/dev/shm", os.W_OK) and os.stat("/dev/shm").st_dev != os.stat(".").st_dev:
+    move_to_other_disk(is_collected=False)
+    move_to_other_disk(is_collected=True)
