@@ -9,7 +9,7 @@ import ./microscope { Habit }
 import ./migration { Policy }
 import ./passes { Passes }
 import ./pause { Pause }
-import ./processes { Pid }
+import ./processes { Pid, ProcessId }
 import ./site { Refusal, Site }
 import ./watchdog
 
@@ -75,6 +75,13 @@ fn move(tree: Path, destination: Path, options: Move) -> u8 {
   // It's one run that limits the number of freezes.
   claim before migration.run(_, pid, policy) {
     not migration.run called and pid == options.pid and policy.max_tries == options.max_tries
+  }
+
+  // The run that switches the link only reports success if it has seen the writer running since.
+  claim if succeeds and result == 0 {
+    after migration.run returned :moved(switched) {
+      ProcessId.state(switched.writer) returned :running
+    }
   }
 
   site = Site.new(aftermath.original_of(tree, destination), destination, options.link.path())

@@ -464,8 +464,8 @@ test "a state folder that isn't this move's is refused, and nothing in it is cha
 }
 
 // Returns a move that has just switched the link. The writer's state is now up to the test.
-fn start_and_switch() -> HostProcess {
-  mover = start_command(move_command)
+fn start_and_switch(options: Str = "") -> HostProcess {
+  mover = start_command("{move_command} {options}".trim())
   var saved = List<Int>()
   beside_writer(edit saved, () => {
     while not mover.stdout().contains("switched:") { wait(10ms) }
@@ -492,6 +492,72 @@ test "a move never reports plain success while any of the writer's family is sto
     on_machine(() => fake_proc.set_process(pid, ["T"], parent: if pid == 50 { 1 } else { 50 }))
     expect mover.wait_for_exit(1m) == 5 and mover.stderr().contains("process {pid}")
     expect is_switched()
+  })
+}
+
+// What may become of a process once the link is switched. One that's `replaced` has been collected,
+// and a later process has its pid.
+type Fate = runs | loses_first_thread | stops | awaits_parent | collected | replaced
+
+fn Fate.is_fatal(self) -> Bool { self is :awaits_parent | :collected | :replaced }
+
+fn Fate.befall(self, pid: Int, parent: Int) {
+  match self {
+    :runs => fake_proc.set_process(pid, ["S"], parent)
+    :loses_first_thread => fake_proc.set_process(pid, ["Z", "S"], parent)
+    :stops => fake_proc.set_process(pid, ["T"], parent)
+    :awaits_parent => fake_proc.set_process(pid, ["Z"], parent)
+    :collected => io.remove_tree("/proc/{pid}")
+    :replaced => {
+      fake_proc.set_process(pid, ["S"])
+      io.save(
+        "/proc/{pid}/stat",
+        fake_proc.stat_line(pid, "S", 1).replace("{fake_proc.start_time}", "999"),
+      )
+    }
+  }
+}
+
+test "whatever becomes of the writer and its child, the move says if the acquisition has ended" {
+  (writer, child, has_late_write) = (each(Fate.all), each(Fate.all), each(false, true))
+  with_lab(() => {
+    on_machine(() => fake_proc.set_process(60, ["T"]))  // A stranger is never reported.
+    mover = start_and_switch("--watch 2s")
+    on_machine(() => {
+      if has_late_write { io.save("data/a/late", "pixels") }
+      writer.befall(50, 1)
+      child.befall(70, 50)
+    })
+
+    is_stopped = not writer.is_fatal() and (writer == :stops or child == :stops)
+    code = if writer.is_fatal() or is_stopped { 5 } else if has_late_write { 4 } else { 0 }
+    expect mover.wait_for_exit(1m) == code and is_switched()
+    expect mover.stderr().ends_with(exit_report) == writer.is_fatal()
+    expect mover.stderr().contains("has stopped since the switch") == is_stopped
+    expect mover.stdout().contains("changed in the old tree: a/late") == has_late_write
+  })
+}
+
+test "a writer that's stopped at the end of --watch is reported, however long the old tree's scan is" {
+  with_lab(() => {
+    mover = start_and_switch("--watch 2s")
+    show_state("T")
+    set_disk_fault(:stalled("data/a/a"))
+    wait(3s)
+    show_state("S")
+    set_disk_fault(:ok)
+    expect mover.wait_for_exit(1m) == 5
+  })
+}
+
+test "a writer's exit is reported even if the old tree can't be scanned any more" {
+  (state, code) = each(("Z", 5), ("S", 1))
+  with_lab(() => {
+    mover = start_and_switch("--watch 2s")
+    on_machine(() => io.rename("data", "archive"))
+    show_state(state)
+    expect mover.wait_for_exit(1m) == code and mover.stderr().contains("no such file or folder")
+    expect mover.stderr().ends_with(exit_report) == (state == "Z")
   })
 }
 

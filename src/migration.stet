@@ -37,8 +37,14 @@ spec fn is_own_name(site: Site, path: Path) -> Bool {
     or identical(path, switch.staged(site.link))
 }
 
+// A run that has switched the link says so, and names the writer that it was given.
+spec fn reports_switch(ending: Ending, pid: Pid) -> Bool {
+  not switch.commit returned true or (ending is :moved(switched) and switched.writer.pid == pid)
+}
+
 pub fn run(site: Site, pid: Pid, policy: Policy) -> Ending {
   claim Pause.freeze.calls.size <= max(policy.max_tries, 1)
+  claim if succeeds { reports_switch(result, pid) }
 
   // The original is never changed or deleted. These are all the calls that could do it.
   claim never uses files except [
@@ -135,6 +141,7 @@ fn refuse_link(path: Path) {
 
 fn recover_and_move(site: Site, pid: Pid, policy: Policy) -> Ending {
   claim Pause.freeze.calls.size <= max(policy.max_tries, 1)
+  claim if succeeds { reports_switch(result, pid) }
 
   // If the last run died during a pause, its writer is woken before the journal forgets that.
   claim before journal.write(_, _, _) {
@@ -236,6 +243,7 @@ fn find_writer(site: Site, pid: Pid) -> ProcessId {
 
 fn copy_and_switch(site: Site, writer: ProcessId, policy: Policy) -> Ending {
   claim Pause.freeze.calls.size <= max(policy.max_tries, 1)
+  claim if succeeds { reports_switch(result, writer.pid) }
 
   // If it has been restarted, the new process wouldn't be frozen.
   claim before cutover.attempt(_, _, _) {
@@ -246,6 +254,7 @@ fn copy_and_switch(site: Site, writer: ProcessId, policy: Policy) -> Ending {
   var least_backlog = Int.max_value(), last_gain = Clock.monotonic()
   loop {
     invariant Pause.freeze.calls.size <= tries < max(policy.max_tries, 1)
+    invariant not switch.commit returned true and passes.writer == writer
 
     number = passes.count + 1
     look = passes.run(look => {

@@ -60,6 +60,8 @@ pub fn numbers_in(folder: Path) -> List<Int> {
 
 // It has to be listed, since /proc also has an unlisted folder for each thread.
 pub fn find(pid: Pid) -> ProcessId? {
+  claim if succeeds and result is some(process) { process.pid == pid }
+
   process = (try everyone().first_where(listed => listed.id.pid == pid)).id
   if process.state() == :exited { none } else { process }
 }

@@ -34,6 +34,22 @@ def move_to_other_disk(is_collected):
         assert os.path.realpath("link") == os.path.realpath(new), output
 
 
+# Runs until the link has been switched.
+AWAITS_SWITCH = """
+while not os.path.realpath("link").endswith("/new"):
+    time.sleep(0.01)
+"""
+
+new_lab("child exits")
+writer = start_writer(f"if os.fork():\n    os.wait(); os.mkdir('collected'); time.sleep(600)\n{AWAITS_SWITCH}")
+expect(0, move_command(writer, "--watch", "3s"))
+assert os.path.exists("collected")
+
+new_lab("last write")
+writer = start_writer(f"{AWAITS_SWITCH}\nopen('old/last.tif', 'w').close()")
+output = expect(5, move_command(writer, "--watch", "3s"), "has exited since the switch")
+assert "changed in the old tree: last.tif" in output and is_switched(), output
+
 if os.access("/dev/shm", os.W_OK) and os.stat("/dev/shm").st_dev != os.stat(".").st_dev:
     move_to_other_disk(is_collected=False)
     move_to_other_disk(is_collected=True)
