@@ -14,6 +14,8 @@ None.
    times, however folders were renamed meanwhile.
 6. **The microscope is only frozen when the measurements say that the pause will fit.** If the move
    can't be made, I'm told why.
+7. **I'm told if the microscope hasn't survived.** The run that switches the link never exits with 0
+   if the writer has exited or is stopped at the end of `--watch`.
 
 ## Other rules that a user would notice
 - The writer's descendants are frozen and checked with it.
@@ -44,7 +46,11 @@ None.
 - Access times are copied as the scan saw them, and aren't checked. Unless a disk is mounted with
   `noatime`, the move's own reading may update them, in the original and in the copy.
 - The new link has an absolute target, and the old link's owner.
-- If the writer exits, the move backs off, since a restarted one wouldn't be frozen.
+- If the writer exits before the switch, the move backs off, since a restarted one wouldn't be frozen.
+- If it has exited by the end of `--watch`, the move says so, without guessing why, and exits with 5.
+  The link stays switched, and late writes are still listed. 5 also outranks an error in finding them.
+- A writer that its parent hasn't collected has exited, and a later process with its pid isn't the
+  writer. A living one counts as stopped if it or a descendant is. A descendant's exit isn't reported.
 - If someone else has stopped the writer, the move backs off and leaves it stopped. But if the last
   move died or failed during a pause, the next one wakes it, since it can't tell whose stop that is.
 - An unnamed file (O_TMPFILE) that the writer has open on the old tree's disk counts as in the tree,

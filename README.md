@@ -44,7 +44,7 @@ of symbolic links that still lead there.
 | 2 | Refused, for the reason that it prints. |
 | 3 | Not switched. A move has backed off, and says why. |
 | 4 | Moved, but something has written to the old tree since. |
-| 5 | Moved, but the writer had stopped again by the end of `--watch`. |
+| 5 | Moved, but the writer had exited or was stopped at the end of `--watch`. This outranks 4. |
 
 ## How it works
 

@@ -4,6 +4,7 @@ import io
 import tasks
 import ./advice
 import ./aftermath
+import ./cutover { Switched }
 import ./forecast
 import ./microscope { Habit }
 import ./migration { Policy }
@@ -61,7 +62,7 @@ const failed = 1
 const refused = 2
 const not_switched = 3
 const left_behind = 4
-const left_stopped = 5
+const not_running = 5
 
 fn move(tree: Path, destination: Path, options: Move) -> u8 {
   // The writer is only frozen if the latest forecast fits the limit that the manager gave.
@@ -95,14 +96,7 @@ fn move(tree: Path, destination: Path, options: Move) -> u8 {
     :moved(switched) => {
       Console.line("moved: {site.link.display()} leads to {site.destination.display()}")
       advice.print(advice.stray_links(switched.look.source, site.tree, site.destination))
-      _ = tasks.sleep(options.watch)
-      code = report_late_changes(aftermath.changed_since_scan(site.tree, switched.look.source))
-      family = processes.family_of(switched.writer, processes.everyone())
-      stopped = processes.first_stopped(family) else return code
-      return io.report(
-        left_stopped,
-        "relocate: process {stopped.id.pid} ({stopped.name}) has stopped since the switch. Type fg in its shell, or send it SIGCONT",
-      )
+      return watch(site, switched, options.watch)
     }
     :already_moved => return status(destination)
     :blocked(obstacle) => "{obstacle}"
@@ -114,6 +108,32 @@ fn move(tree: Path, destination: Path, options: Move) -> u8 {
     not_switched,
     "The link is unchanged. The copy so far is kept, and the next move carries on from it.",
   )
+}
+
+// Waits, and then reports on the old tree and the writer. Trouble with the writer outranks the
+// rest.
+fn watch(site: Site, switched: Switched, length: Duration) -> u8 {
+  _ = tasks.sleep(length)
+
+  // The scan may be slow or fail. By coming second, it also finds all that a dead writer wrote.
+  health = processes.health_of(switched.writer)
+  code = report_late_changes(
+    aftermath.changed_since_scan(site.tree, switched.look.source)
+  ) catch e {
+    io.report(failed, "relocate: {e}")
+  }
+
+  match health {
+    :running => code
+    :stopped(process) => io.report(
+      not_running,
+      "relocate: process {process.id.pid} ({process.name}) has stopped since the switch. Type fg in its shell, or send it SIGCONT",
+    )
+    :exited => io.report(
+      not_running,
+      "relocate: the writer (process {switched.writer.pid}) has exited since the switch. If the acquisition wasn't due to end, start it again",
+    )
+  }
 }
 
 fn report_late_changes(paths: [Text]) -> u8 {

@@ -128,6 +128,21 @@ pub fn first_stopped(family: [Running]) -> Running? {
   family.first_where(member => member.id.state() == :stopped)
 }
 
+// A living writer counts as stopped if it or a descendant is. A descendant's exit is normal.
+pub type Health = running | stopped(Running) | exited
+
+pub fn health_of(writer: ProcessId) -> Health {
+  claim if succeeds and result is :running { ProcessId.state(writer) returned :running }
+
+  family = family_of(writer, everyone())
+  head = family.first() else return :exited
+  match writer.state() {
+    :exited => :exited
+    :stopped => :stopped(head)
+    :running => :stopped(first_stopped(family) else return :running)
+  }
+}
+
 // Whether a shell is waiting for the writer, and would take the terminal back if it saw it stop.
 pub fn is_foreground_job(writer: ProcessId, everyone: [Running]) -> Bool {
   family = family_of(writer, everyone)
