@@ -16,6 +16,7 @@ None.
    can't be made, I'm told why.
 7. **I'm told if the microscope hasn't survived.** The run that switches the link never exits with 0
    if the writer has exited or is stopped at the end of `--watch`.
+8. **`status` changes nothing, and signals nobody.**
 
 ## Other rules that a user would notice
 - The writer's descendants are frozen and checked with it.
@@ -51,6 +52,9 @@ None.
   The link stays switched, and late writes are still listed. 5 also outranks an error in finding them.
 - A writer that its parent hasn't collected has exited, and a later process with its pid isn't the
   writer. A living one counts as stopped if it or a descendant is. A descendant's exit isn't reported.
+- Straight after its `moved:` line, and only there, `status` says whether the writer is running, is
+  stopped or has exited. That doesn't change its exit code. It's about the process that was frozen for
+  the switch, so it still says "has exited" once the acquisition has been started again.
 - If someone else has stopped the writer, the move backs off and leaves it stopped. But if the last
   move died or failed during a pause, the next one wakes it, since it can't tell whose stop that is.
 - An unnamed file (O_TMPFILE) that the writer has open on the old tree's disk counts as in the tree,

@@ -37,6 +37,10 @@ or an error. **Before you delete the original,** let a few more images arrive an
 `relocate status DESTINATION`, which lists whatever has been written to the old tree since, and warns
 of symbolic links that still lead there.
 
+A move only watches the writer for `--watch`, and frames may be minutes apart. So **run `status` once
+the next image is due,** and read its second line, which says whether the writer is running, is
+stopped or has exited. An acquisition ends sooner or later, so that doesn't change its exit code.
+
 | Exit code | Meaning |
 |-|-|
 | 0 | Moved. |

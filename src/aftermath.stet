@@ -4,6 +4,7 @@ import io
 import system { FileTime }
 import ./advice
 import ./journal
+import ./processes { ProcessId }
 import ./site { Refusal }
 import ./tree { Tree }
 
@@ -32,7 +33,12 @@ pub type Progress =
   | copying
   | in_pause(writer: Int)
   // `late_changes` is none if the original is gone.
-  | switched(frozen_at: Moment, late_changes: List<Text>?, stray_links: List<LogLine>)
+  | switched(
+    frozen_at: Moment,
+    writer: ProcessId,
+    late_changes: List<Text>?,
+    stray_links: List<LogLine>,
+  )
   | link_changed
 
 pub fn progress(destination: Path) -> Progress {
@@ -43,7 +49,8 @@ pub fn progress(destination: Path) -> Progress {
     original = site.operator_path(entry.tree)
     stray_links =
       advice.stray_links(tree.scan(io.Folder.open_to_read(destination)), original, destination)
-    return :switched(seal.frozen_at, changed_since(original, seal.frozen_at), stray_links)
+    late_changes = changed_since(original, seal.frozen_at)
+    return :switched(seal.frozen_at, entry.writer, late_changes, stray_links)
   }
 
   match entry.phase {

@@ -20,7 +20,7 @@ data Relocate { command: Command }
 type Command =
   // copy the tree, and switch the link to the copy
   | move(tree: cli.File, destination: cli.File, Move)
-  // say how far a move has got, and whether the old tree has changed since
+  // say how far a move has got, and what has become of the writer and the old tree since
   | status(destination: cli.File)
   | microscope(link: cli.File, Microscope)       // write pretend images through a link, to rehearse
   | watchdog(link: cli.File, microseconds: Int)  // (started by move, to wake the writer)
@@ -150,6 +150,11 @@ fn report_late_changes(paths: [Text]) -> u8 {
 }
 
 fn status(destination: Path) -> u8 {
+  // It changes nothing and signals nobody, so a stopped writer stays stopped.
+  claim never uses files except [files.read]
+  claim never uses ProcessControl
+  claim never uses programs
+
   match aftermath.progress(site.absolute(destination)) {
     :copying => Console.print(
       "not switched: the link hasn't been touched, and a move carries on from the copy so far"
@@ -157,8 +162,15 @@ fn status(destination: Path) -> u8 {
     :in_pause(pid) => Console.print(
       "not switched: a pause began. If no move is running, run it again, which wakes process {pid} if need be"
     )
-    :switched(at, late_changes, stray_links) => {
+    :switched(at, writer, late_changes, stray_links) => {
+      health = match processes.health_of(writer) {
+        :running => "is running"
+        :stopped(_) => "is stopped"
+        :exited => "has exited"
+      }
+
       Console.print("moved: the writer was paused for the switch at {at}")
+      Console.print("the writer (process {writer.pid}) {health}")
       advice.print(stray_links)
       return report_late_changes(late_changes else {
         Console.print("The original is no longer there.")

@@ -538,6 +538,106 @@ test "whatever becomes of the writer and its child, the move says if the acquisi
   })
 }
 
+test "status says what has become of the writer, with the same exit code and no signal" {
+  (writer, child, has_late_write) = (each(Fate.all), each(Fate.all), each(false, true))
+  with_lab(() => {
+    expect move_beside_writer().exit_code == 0
+    on_machine(() => {
+      if has_late_write { io.save("data/a/late", "pixels") }
+      fake_proc.set_process(60, ["T"])
+      writer.befall(50, 1)
+      child.befall(70, 50)
+    })
+
+    health = if writer.is_fatal() {
+      "has exited"
+    } else if writer == :stops or child == :stops {
+      "is stopped"
+    } else {
+      "is running"
+    }
+
+    signals = ProcessControl.sent_signals.size
+    result = run_command("status new")
+    expect result.stdout.lines() is [first, second, ..]
+      and first.starts_with("moved: ")
+      and second == "the writer (process 50) {health}"
+    expect result.exit_code == if has_late_write { 4 } else { 0 }
+    expect run_command(move_command) == result and ProcessControl.sent_signals.size == signals
+  })
+}
+
+test "status isn't failed by a hidden process that has the writer's old pid" {
+  with_lab(() => {
+    expect move_beside_writer().exit_code == 0
+    on_machine(() => Fate.replaced.befall(50, 1))
+    main_host().edit_disk(disk => { disk.denied = ["/proc/50/stat"] })
+    result = run_command("status new")
+    expect result.exit_code == 0 and result.stdout.contains("the writer (process 50) has exited")
+  })
+}
+
+fn switched_phase(frozen_at: Str) -> Text {
+  `{"switched": {"inode": 1, "modified": "0", "newest_change": "0", "frozen_at": "AT"}}`.replace(
+    "AT",
+    frozen_at,
+  )
+}
+
+// Runs status on a journal whose writer is long gone.
+fn status_of_journal(link: Str, pid: Int, phase: Str, files: [Str]) -> CommandResult {
+  writer = `{"pid": PID, "start_time": 999999999999}`.replace("PID", "{pid}")
+  journal = "\{\"tree\": \"old\", \"link\": \"{link}\", \"writer\": {writer}, \"phase\": {phase}}"
+  var result = CommandResult {}
+  scenarios.run(main, autostart: false, () => {
+    write_file("new.relocation/journal.json", journal)
+    for file in files { write_file(file, "frame") }
+    result = run_command("status new")
+  })
+
+  result
+}
+
+test "status names a writer that has exited, even once the original is gone" {
+  phase = switched_phase("2026-03-01T12:00:00.123456Z")
+  expect status_of_journal("new", 2, phase, ["new/1.tif"]) == CommandResult {
+    exit_code: 0,
+    stdout: """
+      moved: the writer was paused for the switch at 2026-03-01T12:00:00.123456Z
+      the writer (process 2) has exited
+      The original is no longer there.
+
+      """,
+  }
+}
+
+test "status names the writer before it lists the late writes" {
+  phase = switched_phase("2020-03-01T12:00:00.123456Z")
+  result = status_of_journal("new", 4321, phase, ["new/1.tif", "old/2.tif"])
+  expect result.exit_code == 4 and result.stderr.contains("written")
+  expect result.stdout.lines() == [
+    "moved: the writer was paused for the switch at 2020-03-01T12:00:00.123456Z",
+    "the writer (process 4321) has exited",
+    "changed in the old tree: .",
+    "changed in the old tree: 2.tif",
+  ]
+}
+
+test "status says nothing of the writer before the switch" {
+  expect status_of_journal("current", 4321, `"copying"`, ["old/1.tif"]) == CommandResult {
+    exit_code: 3,
+    stdout: "not switched: the link hasn't been touched, and a move carries on from the copy so far\n",
+  }
+}
+
+test "status says nothing of the writer once the link has been switched back" {
+  phase = switched_phase("2026-03-01T12:00:00.123456Z")
+  expect status_of_journal("current", 4321, phase, ["new/1.tif", "old/1.tif"]) == CommandResult {
+    exit_code: 3,
+    stdout: "switched once, but the link no longer leads to the destination\n",
+  }
+}
+
 test "a writer that's stopped at the end of --watch is reported, however long the old tree's scan is" {
   with_lab(() => {
     mover = start_and_switch("--watch 2s")

@@ -1,6 +1,7 @@
 #!/usr/bin/env python3
 """Moves a tree under writers that may not outlive the switch, and checks what the manager is told."""
 import os
+import signal
 import subprocess
 import sys
 import tempfile
@@ -17,9 +18,20 @@ for frame in range(6000):
     time.sleep(0.1)
 """
 
+# Runs until the link has been switched.
+AWAITS_SWITCH = """
+while not os.path.realpath("link").endswith("/new"):
+    time.sleep(0.01)
+"""
+
 
 def start_writer(code):
     return start([sys.executable, "-c", f"import os, time\n{code}"], stderr=subprocess.DEVNULL)
+
+
+def expect_status(destination, writer, health):
+    lines = expect(0, [PROGRAM, "status", destination]).splitlines()
+    assert lines[0].startswith("moved:") and lines[1] == f"the writer (process {writer.pid}) {health}", lines
 
 
 def move_to_other_disk(is_collected):
@@ -32,13 +44,17 @@ def move_to_other_disk(is_collected):
         command = [new if word == "new" else word for word in move_command(writer, "--watch", "3s")]
         output = expect(5, command, f"the writer (process {writer.pid}) has exited since the switch")
         assert os.path.realpath("link") == os.path.realpath(new), output
+        expect_status(new, writer, "has exited")
 
 
-# Runs until the link has been switched.
-AWAITS_SWITCH = """
-while not os.path.realpath("link").endswith("/new"):
-    time.sleep(0.01)
-"""
+new_lab("same disk")
+writer = start_writer(RENAMES_IN)
+expect(0, move_command(writer, "--watch", "1s"))
+expect_status("new", writer, "is running")
+writer.send_signal(signal.SIGSTOP)
+wait_until(lambda: is_stopped(writer.pid))
+expect_status("new", writer, "is stopped")
+assert is_stopped(writer.pid)
 
 new_lab("child exits")
 writer = start_writer(f"if os.fork():\n    os.wait(); os.mkdir('collected'); time.sleep(600)\n{AWAITS_SWITCH}")
