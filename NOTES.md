@@ -55,6 +55,8 @@ None.
 - Straight after its `moved:` line, and only there, `status` says whether the writer is running, is
   stopped or has exited. That doesn't change its exit code. It's about the process that was frozen for
   the switch, so it still says "has exited" once the acquisition has been started again.
+- If the top of the tree and the destination are on different file systems, each run that copies
+  warns once, before its first pass, that a writer which renames or links images in will fail.
 - If someone else has stopped the writer, the move backs off and leaves it stopped. But if the last
   move died or failed during a pause, the next one wakes it, since it can't tell whose stop that is.
 - An unnamed file (O_TMPFILE) that the writer has open on the old tree's disk counts as in the tree,

@@ -82,8 +82,10 @@ milliseconds.
   off from a large one that's renamed again during every pass.
 - If the migrator and the watchdog are both killed in a pause, the writer stays frozen until the
   next `move`, or `kill -CONT`. The watchdog is also held up if the link's own disk hangs.
-- A writer that saves images outside the tree, and then renames them into it, can't do that across
-  two disks. Nothing warns of this, so check how it saves before you move.
+- A writer that saves images outside the tree, and then renames or links them in, will fail after a
+  switch to another disk. Nothing shows how a writer saves, so every move to another file system
+  warns of this, and goes on. Check how yours saves, and run `status` once the next image is due.
+  Two mounts of one file system, such as a bind mount, fail in the same way, and get no warning.
 - Writers on other machines, and other users' processes unless you're root, can't be seen in /proc.
   Their late writes are only reported.
 - A move backs off from a writer that's in the foreground of a shell. A pause would cost it the

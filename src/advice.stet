@@ -21,6 +21,12 @@ pub fn warnings(site: Site, look: Look) -> List<LogLine> {
   }
 
   found.append(stray_links(look.source, site.tree, none))
+  if io.stat(site.state_folder())?.device != look.source.top.device {
+    found.push(
+      "the destination is on another disk. A writer that saves images outside the tree, and then renames or links them in, will fail after the switch"
+    )
+  }
+
   if look.has_files_in_ram {
     found.push(
       "a RAM disk doesn't show which files have changed, so the pause has to read all that are on one"

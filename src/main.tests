@@ -768,3 +768,24 @@ test "however its paths are spelled, the same command finishes a move that died 
     expect ProcessControl.sent_signals[signals..].map(sent => sent.what) == [:cont]
   })
 }
+
+test "each run that copies to another disk warns of it once, and goes on" {
+  (mount, is_other_disk) = each(("big", true), ("data", true), ("data/a", false), ("spare", false))
+  warning = "warning: the destination is on another disk. A writer that saves images outside the tree, and then renames or links them in, will fail after the switch"
+  command = move_command.replace("new", "big/new")
+  with_lab(() => {
+    on_machine(() => {
+      io.make_folders("big")
+      io.make_folders("spare")
+    })
+
+    main_host().edit_disk(disk => disk.mount(mount))
+    var saved = List<Int>()
+    for (options, code, copies) in [(" --max-pause 1ms", 3, true), ("", 0, true), ("", 0, false)] {
+      result = beside_writer(edit saved, () => run_command(command + options))
+      expect result.exit_code == code
+      expect result.stderr.lines().count(line => line == warning)
+        == if is_other_disk and copies { 1 } else { 0 }
+    }
+  })
+}

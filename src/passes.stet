@@ -59,7 +59,7 @@ pub fn Passes.open(site: Site, writer: ProcessId) -> Passes {
 }
 
 // Runs a pass while the writer works. `preview` sees what it's about to copy.
-pub fn Passes.run(edit self, preview: fn(Look)) -> Look {
+pub fn Passes.run(edit self, preview: fn(Look) fails io.Error) -> Look {
   began = Clock.monotonic()
   journal.write(@site, @writer, :copying)
   @switch_time = (Clock.monotonic() - began) * saves_in_a_switch

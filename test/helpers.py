@@ -50,9 +50,10 @@ def stop_microscope(microscope, code=0):
 
 
 def expect(code, command, text="", **options):
-    """Runs a command, and checks its exit code and that it printed the text."""
-    result = subprocess.run(command, capture_output=True, text=True, errors="replace", timeout=300, **options)
-    output = (result.stdout + result.stderr).replace('"', "")  # A path is only quoted if it's long or odd.
+    """Runs a command, and checks its exit code and that it printed the text. Returns both streams, in order."""
+    streams = {"stdout": subprocess.PIPE, "stderr": subprocess.STDOUT}
+    result = subprocess.run(command, **streams, text=True, errors="replace", timeout=300, **options)
+    output = result.stdout.replace('"', "")  # A path is only quoted if it's long or odd.
     assert result.returncode == code and text in output, (command, result.returncode, output)
     return output
 

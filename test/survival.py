@@ -10,6 +10,8 @@ import threading
 sys.dont_write_bytecode = True
 from helpers import *
 
+OTHER_DISK = "warning: the destination is on another disk"
+
 # Saves each frame beside the tree, and then renames it in.
 RENAMES_IN = """
 for frame in range(6000):
@@ -44,12 +46,13 @@ def move_to_other_disk(is_collected):
         command = [new if word == "new" else word for word in move_command(writer, "--watch", "3s")]
         output = expect(5, command, f"the writer (process {writer.pid}) has exited since the switch")
         assert os.path.realpath("link") == os.path.realpath(new), output
+        assert output.count(OTHER_DISK) == 1 and output.index(OTHER_DISK) < output.index("pass 1"), output
         expect_status(new, writer, "has exited")
 
 
 new_lab("same disk")
 writer = start_writer(RENAMES_IN)
-expect(0, move_command(writer, "--watch", "1s"))
+assert OTHER_DISK not in expect(0, move_command(writer, "--watch", "1s"))
 expect_status("new", writer, "is running")
 writer.send_signal(signal.SIGSTOP)
 wait_until(lambda: is_stopped(writer.pid))
