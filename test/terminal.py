@@ -5,6 +5,7 @@ import contextlib
 import os
 import pty
 import signal
+import subprocess
 import sys
 
 sys.dont_write_bytecode = True
@@ -50,6 +51,11 @@ def expect_more_frames():
     wait_until(lambda: len(os.listdir("link")) > count + 5, 10)
 
 
+def is_warned(output):
+    before_copy = output[: output.index("pass 1")]
+    return any(line.startswith("warning:") and "Ctrl-Z" in line for line in before_copy.splitlines())
+
+
 # However it was started, the microscope is still taking frames after a move.
 for number, (line, code) in enumerate(
     [
@@ -63,7 +69,9 @@ for number, (line, code) in enumerate(
 ):
     new_lab(f"lab{number}")
     writer = Terminal(line)
-    expect(code, move_command(writer, "--patience", "0s" if code else "1m"), "foreground" if code else "")
+    output = expect(code, move_command(writer, "--patience", "0s" if code else "1m"), "foreground" if code else "")
+    assert is_warned(output) == (code == 3), (line, output)
+    assert code == 0 or "woke the writer" not in output, (line, output)
     expect_more_frames()
     assert is_switched() == (code == 0), line
     writer.close()
@@ -77,4 +85,15 @@ wait_until(lambda: is_stopped(writer.pid))
 writer.type("bg\n")
 expect_more_frames()
 expect(0, move_command(writer))
+expect_more_frames()
+
+# A move that's waiting takes that way out too.
+new_lab("sent there during the move")
+writer = Terminal("WRITER < /dev/null")
+migrator = start(move_command(writer, "--patience", "1m"), stdout=subprocess.PIPE)
+assert any(line.startswith("waiting: the writer is in the foreground") for line in migrator.stdout)
+writer.type("\x1a")
+wait_until(lambda: is_stopped(writer.pid))
+writer.type("bg\n")
+assert migrator.wait(timeout=120) == 0 and is_switched()
 expect_more_frames()
