@@ -2,11 +2,14 @@
 import file_details
 import io
 import system
+import ./processes { Job }
 
 pub const start_time = 777
 
-pub fn stat_line(pid: Int, state: Str, parent: Int) -> Text {
-  "{pid} (scope {pid}) {state} {parent} 0 0 0 -1 0 0 0 0 0 0 0 0 0 20 0 1 0 {start_time} 0 0\n"
+const no_terminal = Job { group: 0, session: 0, foreground: -1 }
+
+pub fn stat_line(pid: Int, state: Str, parent: Int, job: Job = no_terminal) -> Text {
+  "{pid} (scope {pid}) {state} {parent} {job.group} {job.session} 0 {job.foreground} 0 0 0 0 0 0 0 0 0 20 0 1 0 {start_time} 0 0\n"
 }
 
 // Adds a process or changes it. `states` has a letter for each thread, such as S or T.
@@ -24,6 +27,14 @@ pub fn set_process(pid: Int, states: [Str], parent: Int = 1) {
   io.save("/proc/self/mountinfo", "")
   root = system.any_path("/proc/{pid}/root")
   if not io.exists(root) { file_details.make_symlink("/", root) }
+}
+
+// Makes a process the job of a shell, and gives the terminal to one of the two.
+pub fn set_job(pid: Int, shell: Int, is_foreground: Bool) {
+  job = Job { group: pid, session: shell, foreground: if is_foreground { pid } else { shell } }
+  io.make_folders("/proc/{shell}")
+  io.save("/proc/{shell}/stat", stat_line(shell, "S", 0, Job { ..job, group: shell }))
+  io.save("/proc/{pid}/stat", stat_line(pid, "S", shell, job))
 }
 
 // `flags` is in octal, as /proc has it: 0 to read, and 1 to write.

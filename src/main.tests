@@ -789,3 +789,53 @@ test "each run that copies to another disk warns of it once, and goes on" {
     }
   })
 }
+
+// How the processes may stand when a move begins, whether or not that holds it back.
+type Situation =
+  | foreground_job
+  | background_job
+  | stopped_writer
+  | stopped_child
+  | stopped_stranger
+  | working_folder
+  | open_log
+  | writing_stranger
+  | reading_stranger
+
+fn Situation.arrange(self) {
+  fake_proc.set_process(60, ["S"])
+  match self {
+    :foreground_job | :background_job => fake_proc.set_job(50, 40, self == :foreground_job)
+    :stopped_writer => fake_proc.set_process(50, ["T"])
+    :stopped_child => fake_proc.set_process(60, ["T"], parent: 50)
+    :stopped_stranger => fake_proc.set_process(60, ["T"])
+    :working_folder => file_details.make_symlink("/here/data", "/proc/50/task/50/cwd")
+    :open_log => fake_proc.open_file(50, 3, "/here/data/a/b", "1")
+    :writing_stranger => fake_proc.open_file(60, 3, "/here/data/a/b", "1")
+    :reading_stranger => fake_proc.open_file(60, 3, "/here/data/a/b", "0")
+  }
+}
+
+test "a move warns before its first pass of just what it would otherwise back off from at the end" {
+  situation = each(Situation.all)
+  with_lab(() => {
+    on_machine(() => situation.arrange())
+    mover = start_command(move_command)
+    while not mover.stdout().contains("pass 1") { wait(1ms) }
+    before_copy = mover.stderr()
+
+    var saved = List<Int>()
+    code = if situation == :stopped_writer {
+      mover.wait_for_exit(1m)
+    } else {
+      beside_writer(edit saved, () => mover.wait_for_exit(1m))
+    }
+
+    if mover.stderr().cut_text("backed off: ").1 is some(reason) {
+      expect code == 3 and freezes() == 0
+      expect before_copy.starts_with("warning: {reason.cut(',').0}")
+    } else {
+      expect code == 0 and before_copy == ""
+    }
+  })
+}
