@@ -20,7 +20,8 @@ None.
 
 ## Other rules that a user would notice
 - The writer's descendants are frozen and checked with it.
-- A shell's foreground job is never frozen, and no option allows it.
+- A shell's foreground job is never frozen, and no option allows it. It's warned of before the first
+  pass. The move goes on copying, and switches if the writer is in the background by then.
 - A writer that has remembered the old tree's real path is reported after the switch, by what has
   changed there.
 - A symbolic link keeps its text. One that names the old tree, or climbs out of it, gets a warning at
@@ -57,8 +58,9 @@ None.
   the switch, so it still says "has exited" once the acquisition has been started again.
 - If the top of the tree and the destination are on different file systems, each run that copies
   warns once, before its first pass, that a writer which renames or links images in will fail.
-- If someone else has stopped the writer, the move backs off and leaves it stopped. But if the last
-  move died or failed during a pause, the next one wakes it, since it can't tell whose stop that is.
+- If someone else has stopped the writer, the move warns before its first pass. If that lasts, it
+  backs off and leaves the writer stopped. But if the last move died or failed during a pause, the
+  next one wakes it, since it can't tell whose stop that is.
 - An unnamed file (O_TMPFILE) that the writer has open on the old tree's disk counts as in the tree,
   since we can't tell which folder it was made in.
 - If someone else changes a folder during the last scan, that pause ends without a switch. A change

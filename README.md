@@ -88,9 +88,10 @@ milliseconds.
   Two mounts of one file system, such as a bind mount, fail in the same way, and get no warning.
 - Writers on other machines, and other users' processes unless you're root, can't be seen in /proc.
   Their late writes are only reported.
-- A move backs off from a writer that's in the foreground of a shell. A pause would cost it the
-  terminal, and its next read of the keyboard would stop it for good. Send it to the background with
-  Ctrl-Z and `bg`, and see that it goes on taking images.
+- A move won't freeze a writer that's in the foreground of a shell. A pause would cost it the
+  terminal, and its next read of the keyboard would stop it for good. The move warns of this before
+  its first pass, and goes on copying. Send the writer to the background with Ctrl-Z and `bg`, and
+  see that it goes on taking images. Otherwise the move backs off in the end.
 
 ## What's proved
 

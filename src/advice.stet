@@ -2,8 +2,10 @@
 import io
 import system
 import unix
+import ./cutover { Obstacle }
 import ./mirror { size_text }
 import ./passes { Look }
+import ./processes { ProcessId }
 import ./site { Site, operator_path }
 import ./tree { Tree }
 
@@ -12,8 +14,14 @@ pub fn print(found: [LogLine]) {
 }
 
 // For the start of a move. The first pass can take hours, which can be used to put them right.
-pub fn warnings(site: Site, look: Look) -> List<LogLine> {
+pub fn warnings(site: Site, writer: ProcessId, look: Look) -> List<LogLine> {
   var found = List<LogLine>()
+  everyone = processes.everyone()
+  if processes.is_foreground_job(writer, everyone) { found.push("{Obstacle.foreground_job}") }
+  if cutover.someone_stopped(processes.family_of(writer, everyone)) is some(obstacle) {
+    found.push("{obstacle}. The link can't be switched while that lasts")
+  }
+
   for hold in look.holds {
     if hold.forbids_switch() {
       found.push("{hold}. The link can't be switched while that lasts")

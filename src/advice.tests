@@ -18,7 +18,7 @@ fn warnings_after(change: fn() fails io.Error) -> List<Text> {
   site = Site.new("data", "new", "link")
   var passes = Passes.open(site, ProcessId { pid: 50, start_time })
   change()
-  warnings(site, passes.look()).map(warning => "{warning}")
+  warnings(site, passes.writer, passes.look()).map(warning => "{warning}")
 }
 
 test "an ordinary move has no warnings" {

@@ -127,7 +127,7 @@ fn first_hold(family: [Running], target: Target) -> Hold? {
   family.flat_map(member => holds.holds_of(member, true, target)).first()
 }
 
-fn someone_stopped(family: [Running]) -> Obstacle? {
+pub fn someone_stopped(family: [Running]) -> Obstacle? {
   :already_stopped(try processes.first_stopped(family))
 }
 

@@ -258,7 +258,7 @@ fn copy_and_switch(site: Site, writer: ProcessId, policy: Policy) -> Ending {
 
     number = passes.count + 1
     look = passes.run(look => {
-      if number == 1 { advice.print(advice.warnings(site, look)) }
+      if number == 1 { advice.print(advice.warnings(site, writer, look)) }
 
       if look.bytes() < least_backlog {
         Console.line("pass {number}: {look.plan.workload()} to copy")
