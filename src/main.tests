@@ -839,3 +839,23 @@ test "a move warns before its first pass of just what it would otherwise back of
     }
   })
 }
+
+test "a writer that's brought to the foreground while the move waits for a gap isn't frozen" {
+  with_lab(() => {
+    on_machine(() => {
+      fake_proc.set_job(50, 40, false)
+      fake_proc.open_file(50, 3, "/here/data/a/b", "1")
+    })
+
+    mover = start_command(move_command)
+    while not on_machine(() => io.stat_no_follow("link.relocating") is not none) { wait(10ms) }
+    wait(100ms)
+    on_machine(() => {
+      fake_proc.set_job(50, 40, true)
+      io.remove("/proc/50/task/50/fd/3")
+    })
+
+    expect mover.wait_for_exit(1m) == 3 and freezes() == 0
+    expect mover.stderr().contains("backed off: the writer is in the foreground")
+  })
+}
