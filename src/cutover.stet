@@ -162,6 +162,12 @@ fn freeze_and_switch(edit passes: Passes, edit pause: Pause, latest: Look) -> Ou
       and forecast.has_margin(expected, left)
   }
 
+  // A foreground job is never frozen, even if it has become one while the try was waiting.
+  claim before Pause.freeze(_, _) {
+    last processes.is_foreground_job returned false
+      and after wait_for_gap returned _ { processes.is_foreground_job called }
+  }
+
   // The last look is taken of a frozen writer, and it's what the copy is checked against.
   claim before Passes.look(_) { Pause.freeze returned true }
   claim before Passes.catch_up(_, checked, _) {

@@ -859,3 +859,24 @@ test "a writer that's brought to the foreground while the move waits for a gap i
     expect mover.stderr().contains("backed off: the writer is in the foreground")
   })
 }
+
+// The shell is process 1 in a container.
+test "whenever a writer comes to the foreground, and whichever shell it has, it isn't frozen there" {
+  (delay, shell) = (50ms * each(0..=24), each(40, 1))
+  with_lab(() => {
+    on_machine(() => {
+      fake_proc.set_job(50, shell, false)
+      fake_proc.open_file(50, 3, "/here/data/a/b", "1")
+    })
+
+    mover = start_command(move_command)
+    wait(delay)
+    on_machine(() => {
+      fake_proc.set_job(50, shell, true)
+      io.remove("/proc/50/task/50/fd/3")
+    })
+
+    expect mover.wait_for_exit(1m) == 3 and freezes() == 0
+    expect mover.stderr().contains("backed off: the writer is in the foreground")
+  })
+}
