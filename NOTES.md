@@ -21,7 +21,8 @@ None.
 ## Other rules that a user would notice
 - The writer's descendants are frozen and checked with it.
 - A shell's foreground job is never frozen, and no option allows it. It's warned of before the first
-  pass. The move goes on copying, and switches if the writer is in the background by then.
+  pass. The move goes on copying, and switches if the writer is in the background by then. A writer
+  that a foreground script has started isn't such a job, since the shell only watches the script.
 - A writer that has remembered the old tree's real path is reported after the switch, by what has
   changed there.
 - A symbolic link keeps its text. One that names the old tree, or climbs out of it, gets a warning at

@@ -16,9 +16,9 @@ pub fn print(found: [LogLine]) {
 // For the start of a move. The first pass can take hours, which can be used to put them right.
 pub fn warnings(site: Site, writer: ProcessId, look: Look) -> List<LogLine> {
   var found = List<LogLine>()
-  everyone = processes.everyone()
-  if processes.is_foreground_job(writer, everyone) { found.push("{Obstacle.foreground_job}") }
-  if cutover.someone_stopped(processes.family_of(writer, everyone)) is some(obstacle) {
+  family = processes.family_of(writer, processes.everyone())
+  if processes.is_foreground_job(family) { found.push("{Obstacle.foreground_job}") }
+  if cutover.someone_stopped(family) is some(obstacle) {
     found.push("{obstacle}. The link can't be switched while that lasts")
   }
 

@@ -90,7 +90,7 @@ pub fn attempt(edit passes: Passes, latest: Look, limit: Duration) -> Attempt {
   }
 
   // Once it had lost its terminal, its next read of the keyboard would stop it for good.
-  if processes.is_foreground_job(passes.writer, processes.everyone()) {
+  if processes.is_foreground_job(processes.family_of(passes.writer, processes.everyone())) {
     return Attempt { outcome: :backed_off(:foreground_job) }
   }
 
@@ -206,6 +206,7 @@ fn freeze_and_switch(edit passes: Passes, edit pause: Pause, latest: Look) -> Ou
   family = processes.family_of(writer, processes.everyone())
   target = Target { path: site.tree.display(), scan: latest.source }
   if wait_for_gap(family, target) is some(obstacle) { return :backed_off(obstacle) }
+  if processes.is_foreground_job(family) { return :backed_off(:foreground_job) }
   if forecast_obstacle(passes, latest, pause.time_left()) is some(obstacle) {
     return :backed_off(obstacle)
   }

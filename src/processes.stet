@@ -46,6 +46,11 @@ fn status_in(folder: Path) -> Status? {
   parse_status(line) else fail io.error("{folder}/stat", :invalid)
 }
 
+// The same, and also none if the system hides the process from this user.
+fn visible_status(pid: Int) -> Status? {
+  status_in("/proc/{pid}") catch io.Error { reason: :denied, .. } { none }
+}
+
 pub fn is_alive(thread: Path) -> Bool { status_in(thread)?.state is some(:running | :stopped) }
 
 // Lists a folder whose names are numbers. It's empty once its process is gone.
@@ -89,7 +94,7 @@ pub data Running { id: ProcessId, name: Text, parent: Int, job: Job }
 pub fn everyone() -> List<Running> {
   numbers_in("/proc").filter_map(number => {
     pid = try Pid.of(number)
-    status = try (status_in("/proc/{pid}") catch io.Error { reason: :denied, .. } { none })
+    status = try visible_status(pid)
     Running {
       id: ProcessId { pid, start_time: status.start_time },
       name: status.name,
@@ -144,11 +149,12 @@ pub fn health_of(writer: ProcessId) -> Health {
 }
 
 // Whether a shell is waiting for the writer, and would take the terminal back if it saw it stop.
-pub fn is_foreground_job(writer: ProcessId, everyone: [Running]) -> Bool {
-  family = family_of(writer, everyone)
+// It reads just those two afresh, which is quick enough to do between a gap and the freeze.
+pub fn is_foreground_job(family: [Running]) -> Bool {
   head = family.first() else return false
-  parent = everyone.first_where(process => process.id.pid == head.parent) else return false
-  parent.job.session == head.job.session
-    and parent.job.group != head.job.group
-    and family.any(member => member.job.group == head.job.foreground)
+  writer = visible_status(head.id.pid) else return false
+  parent = visible_status(writer.parent) else return false
+  parent.job.session == writer.job.session
+    and parent.job.group != writer.job.group
+    and family.any(member => member.job.group == writer.job.foreground)
 }
