@@ -880,3 +880,21 @@ test "whenever a writer comes to the foreground, and whichever shell it has, it 
     expect mover.stderr().contains("backed off: the writer is in the foreground")
   })
 }
+
+// Returns why a move first waits for a writer that has a/b open throughout. A frame is opened too,
+// once the move has waited a while for a gap.
+fn reason_with_late_frame(log_number: Int, frame_number: Int, delay: Duration) -> Text {
+  on_machine(() => fake_proc.open_file(50, log_number, "/here/data/a/b", "1"))
+  mover = start_command("move data new --link link --pid 50 --patience 0s")
+  while not on_machine(() => io.stat_no_follow("link.relocating") is not none) { wait(10ms) }
+  wait(delay)
+  on_machine(() => fake_proc.open_file(50, frame_number, "/here/data/a/a/a", "1"))
+  expect mover.wait_for_exit(1m) == 3
+  mover.stdout().lines().first_where(line => line.starts_with("waiting: ")) else panic("no reason")
+}
+
+test "a log that stays open is blamed, and not a frame that's being saved" {
+  with_lab(() => {
+    expect reason_with_late_frame(4, 3, 900ms).contains("data/a/b open")
+  })
+}
