@@ -881,20 +881,43 @@ test "whenever a writer comes to the foreground, and whichever shell it has, it 
   })
 }
 
-// Returns why a move first waits for a writer that has a/b open throughout. A frame is opened too,
-// once the move has waited a while for a gap.
-fn reason_with_late_frame(log_number: Int, frame_number: Int, delay: Duration) -> Text {
-  on_machine(() => fake_proc.open_file(50, log_number, "/here/data/a/b", "1"))
+// Returns why a move first waits for a writer that has a/b open throughout. It runs `change` once
+// the move has waited a while for a gap.
+fn reason_with_open_log(number: Int, change: fn() fails io.Error) -> Text {
+  on_machine(() => fake_proc.open_file(50, number, "/here/data/a/b", "1"))
   mover = start_command("move data new --link link --pid 50 --patience 0s")
   while not on_machine(() => io.stat_no_follow("link.relocating") is not none) { wait(10ms) }
-  wait(delay)
-  on_machine(() => fake_proc.open_file(50, frame_number, "/here/data/a/a/a", "1"))
+  wait(500ms)
+  on_machine(change)
   expect mover.wait_for_exit(1m) == 3
   mover.stdout().lines().first_where(line => line.starts_with("waiting: ")) else panic("no reason")
 }
 
 test "a log that stays open is blamed, and not a frame that's being saved" {
   with_lab(() => {
-    expect reason_with_late_frame(4, 3, 900ms).contains("data/a/b open")
+    reason = reason_with_open_log(4, () => fake_proc.open_file(50, 3, "/here/data/a/a/a", "1"))
+    expect reason.contains("data/a/b open")
+  })
+}
+
+test "whatever else the family takes up or lets go, the hold that lasted is the one that's blamed" {
+  (log, is_let_go) = (each(3, 5, 10), each(true, false))
+  (pid, name) = (each(50, 60), each("fd/4", "cwd"))
+  passing = system.any_path("/proc/{pid}/task/{pid}/{name}")
+  with_lab(() => {
+    on_machine(() => {
+      fake_proc.set_process(60, ["S"], parent: 50)
+      fake_proc.open_file(pid, 4, "/here/data/a/a", "0")
+      if name == "cwd" { io.rename("/proc/{pid}/task/{pid}/fd/4", passing) }
+      if not is_let_go { io.rename(passing, "aside") }
+    })
+
+    reason = reason_with_open_log(log, () => if is_let_go {
+      io.rename(passing, "aside")
+    } else {
+      io.rename("aside", passing)
+    })
+
+    expect reason.contains("data/a/b open")
   })
 }
