@@ -123,8 +123,8 @@ fn forecast_obstacle(passes: Passes, latest: Look, time_limit: Duration) -> Obst
   }
 }
 
-fn first_hold(family: [Running], target: Target) -> Hold? {
-  family.flat_map(member => holds.holds_of(member, true, target)).first()
+fn family_holds(family: [Running], target: Target) -> List<Hold> {
+  family.flat_map(member => holds.holds_of(member, true, target))
 }
 
 pub fn someone_stopped(family: [Running]) -> Obstacle? {
@@ -136,10 +136,17 @@ fn wait_for_gap(family: [Running], target: Target) -> Obstacle? {
   if someone_stopped(family) is some(obstacle) { return obstacle }
 
   deadline = Clock.monotonic() + gap_patience
+  var held = family_holds(family, target), lasting = Set.of(held)
   loop {
-    hold = try first_hold(family, target)
-    if Clock.monotonic() >= deadline { return :held(hold) }
+    first = try held.first()
+    if Clock.monotonic() >= deadline {
+      // An image that's only open for a moment isn't what the manager has to put right.
+      return :held(held.first_where(hold => lasting.has(hold)) else first)
+    }
+
     _ = tasks.sleep(gap_poll_interval)
+    held = family_holds(family, target)
+    lasting = lasting.intersection(Set.of(held))
   }
 }
 
@@ -215,7 +222,7 @@ fn freeze_and_switch(edit passes: Passes, edit pause: Pause, latest: Look) -> Ou
   frozen_at = Clock.now()
 
   // This is the usual way for a try to fail, so look before spending the time on a scan.
-  if first_hold(family, target) is some(hold) { return :backed_off(:held(hold)) }
+  if family_holds(family, target).first() is some(hold) { return :backed_off(:held(hold)) }
   look = passes.look()
   if look.holds.first_where(hold => hold.forbids_switch()) is some(hold) {
     return :backed_off(:held(hold))
