@@ -113,6 +113,8 @@ fn move(tree: Path, destination: Path, options: Move) -> u8 {
 // Waits, and then reports on the old tree and the writer. Trouble with the writer outranks the
 // rest.
 fn watch(site: Site, switched: Switched, length: Duration) -> u8 {
+  claim if succeeds and result == 0 { ProcessId.state(switched.writer) returned :running }
+
   _ = tasks.sleep(length)
 
   // The scan may be slow or fail. By coming second, it also finds all that a dead writer wrote.
