@@ -54,6 +54,7 @@ None.
   The link stays switched, and late writes are still listed. 5 also outranks an error in finding them.
 - A writer that its parent hasn't collected has exited, and a later process with its pid isn't the
   writer. A living one counts as stopped if it or a descendant is. A descendant's exit isn't reported.
+- A process that a debugger holds counts as running, since the debugger can resume it at any time.
 - Straight after its `moved:` line, and only there, `status` says whether the writer is running, is
   stopped or has exited. That doesn't change its exit code. It's about the process that was frozen for
   the switch, so it still says "has exited" once the acquisition has been started again.
@@ -66,6 +67,7 @@ None.
   since we can't tell which folder it was made in.
 - If someone else changes a folder during the last scan, that pause ends without a switch. A change
   after the scan isn't in the copy, and is reported.
+- If the writer has several things open in the old tree, the move names one that it never let go of.
 - A pause that finds an obstacle ends at once, and counts towards `--max-tries`.
 - If the link has been switched back by hand, a later move refuses to touch the destination.
 - Running a move that has finished does what `status` does, as long as the original is there.

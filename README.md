@@ -86,6 +86,8 @@ milliseconds.
   switch to another disk. Nothing shows how a writer saves, so every move to another file system
   warns of this, and goes on. Check how yours saves, and run `status` once the next image is due.
   Two mounts of one file system, such as a bind mount, fail in the same way, and get no warning.
+- The writer is known by its pid and the time from boot to its start. After a reboot, `status` would
+  take another process for it if both happened to match.
 - Writers on other machines, and other users' processes unless you're root, can't be seen in /proc.
   Their late writes are only reported.
 - A move won't freeze a writer that's in the foreground of a shell. A pause would cost it the
@@ -104,7 +106,9 @@ They take the kernel and the disks on trust. The numbers are those of the rules 
 - No pause is armed with more time than `--max-pause`. That the watchdog keeps to it is only tested.
 - The journal shows a pause before it's armed, and until it's ended. A run that finds one there starts
   by waking the writer's family, though that this reaches them is only tested.
-- That the writer then stays awake is only tested, as is noticing a shell's foreground job.
+- The writer is only frozen if it wasn't found to be a shell's foreground job, by a look that's taken
+  after the try has waited for a gap. Telling such a job is only tested, and so is that the writer
+  stays awake. An `fg` in the few milliseconds between that look and the freeze isn't seen.
 
 **2. The link leads to a complete tree.**
 - The link is only switched after the copy has passed the check in 5 and taken the destination's name.
@@ -122,7 +126,7 @@ They take the kernel and the disks on trust. The numbers are those of the rules 
 **4. The original isn't changed or deleted, and nor is what's written after the switch.**
 - The only paths that a move changes are the destination, the link, the staged link beside it, and
   DESTINATION.relocation with its own names inside. The only folder that it opens to edit is its
-  workspace there. The watchdog only removes the staged link, and `status` changes nothing.
+  workspace there. The watchdog only removes the staged link.
 - A move only begins if the destination, its state folder and the link are neither in the original nor
   above it. Resolving those paths, and spelling the move's own names, is only tested.
 - A run only changes or takes back a copy if it found the link on the original and the destination
@@ -149,6 +153,13 @@ They take the kernel and the disks on trust. The numbers are those of the rules 
 - The forecast is told what each pass planned, what it reports as copied, and the time between its
   scan and the one before. Counting and timing the work and making the forecast are only tested, as
   is that a move ever succeeds.
+
+**7. A writer that hasn't survived is reported.**
+- The run that switches the link only exits with 0 if it has found the manager's writer running since.
+- That it looks at the end of `--watch`, and at the descendants too, is only tested. So are reading
+  their states from /proc, the messages and the warnings.
+
+**8. `status` only looks.** It changes no file, sends no signal and runs no program.
 
 ## What's checked as it runs
 
