@@ -817,6 +817,7 @@ fn Situation.arrange(self) {
 }
 
 test "a move warns before its first pass of just what it would otherwise back off from at the end" {
+  set_time_limit(120s)
   situation = each(Situation.all)
   with_lab(() => {
     on_machine(() => situation.arrange())
