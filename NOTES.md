@@ -1,7 +1,10 @@
 # Notes
 
 ## Open questions
-None.
+- Before the switch, a running move gives `rescue` two answers: refused with 2, or `status`'s "not
+  switched" with 3. It's refused. Once that move has ended, it answers as `status` does.
+- If the original's folders never keep still for a whole scan, a file may have been missed. `verify`
+  then exits with 4 and says why, even if every file that it saw is safe. Rule 9 outranks the 0.
 
 ## What must always hold
 1. **The microscope always wakes up,** within my limit, even if the migrator is killed or hangs. If the
@@ -16,7 +19,13 @@ None.
    can't be made, I'm told why.
 7. **I'm told if the microscope hasn't survived.** The run that switches the link never exits with 0
    if the writer has exited or is stopped at the end of `--watch`.
-8. **`status` changes nothing, and signals nobody.**
+8. **`status` and `verify` change nothing, and neither they nor `rescue` signal anybody.**
+9. **`verify` only exits with 0 if the new tree has the bytes of every file of the original,** except
+   those that it lists as edited.
+10. **`rescue` only adds.** It never changes the original, and never replaces, changes or removes a
+    file in the new tree, even one that the writer creates at that moment.
+11. **No image's name holds part of a file,** even if `rescue` is killed or the disk fills. Running it
+    again finishes the job, and rescues nothing twice.
 
 ## Other rules that a user would notice
 - The writer's descendants are frozen and checked with it.
@@ -71,3 +80,18 @@ None.
 - A pause that finds an obstacle ends at once, and counts towards `--max-tries`.
 - If the link has been switched back by hand, a later move refuses to touch the destination.
 - Running a move that has finished does what `status` does, as long as the original is there.
+- A move's or `status`'s message for exit code 4 points to `verify`. `status` goes on listing late
+  writes after they've been rescued.
+- "The switch", for `verify`, is the time in `status`'s `moved:` line.
+- A file is judged from the start of `verify` or `rescue` to the end of its comparisons. One that
+  appears, changes or is renamed in that time is late by the first rule, and so busy.
+- `verify` and `rescue` print paths without quotes. Control characters, and bytes that aren't UTF-8,
+  are escaped. `busy:` lines are on standard output, in order among the `rescued:` lines.
+- Both refuse if one tree is the other or is inside it, as by a link or a mount.
+- A move counts as running until the end of `--watch`. A move is refused while a rescue runs.
+- A folder that's already called NAME.rescued is only used if a rescue made it for that folder.
+- If NAME.rescued would be longer than 255 bytes, the end of NAME is cut off to fit.
+- Names that are rescued together stay one file. They're never linked to a file that was already in
+  the new tree, since that would change it.
+- A folder that `rescue` makes gets its original's mode, owner, time and attributes. A read-only
+  folder that it adds to is writable by its owner until it ends, or after a kill, until the next ends.
