@@ -57,7 +57,8 @@ stopped or has exited. An acquisition ends sooner or later, so that doesn't chan
   and folders. Each file that's written is synced, read back and checked against a checksum of the
   original.
 - **The journal** and the unfinished copy are in DESTINATION.relocation. The copy takes its real name
-  once it's complete. Only the journal stays, for `status`.
+  once it's complete. The journal stays, for `status`, and so does the ledger of which copy was made
+  for each file, for `verify`.
 - **The forecast** adds the time to scan, to copy new data at the measured rates, and to read changing
   files again. The writer is only frozen if half as much again would fit in `--max-pause`.
 - **The /proc check** looks for open files, mappings, and working and root folders in the old tree.

@@ -78,7 +78,6 @@ pub fn read_ledger(site: Site) -> Ledger {
 }
 
 pub fn write_ledger(site: Site, ledger: Ledger) { io.save(ledger_path(site), bytes.encode(ledger)) }
-pub fn remove_ledger(site: Site) { io.remove(ledger_path(site)) }
 
 pub type DestinationState =
   | absent

@@ -1,4 +1,5 @@
 // These tests run the real main, and its real watchdog, on a simulated machine with a busy writer.
+import bytes
 import file_details
 import io
 import sim
@@ -6,11 +7,12 @@ import system
 import tasks
 import unix { FakeProcess }
 import server/scenarios {
-  CommandResult, HostProcess, current_failure, main_host, read_file, power_loss, run_command,
-  set_disk_fault, start_command, wait, wait_for, write_file,
+  CommandResult, HostProcess, current_failure, main_host, read_file, power_loss, read_file_bytes,
+  run_command, set_disk_fault, start_command, wait, wait_for, write_file,
 }
 import ./fake_proc
 import ./lab
+import ./mirror { Ledger }
 
 with scenarios, Process, ProcessControl = FakeProcess { live_pids: [50] }
 
@@ -99,8 +101,44 @@ test "a busy tree is moved with one short pause" {
   with_lab(() => {
     result = move_beside_writer()
     expect result.exit_code == 0 and is_switched() and freezes() == 1
-    expect on_machine(() => io.list_names("new.relocation")) == ["journal.json"]
+    expect on_machine(() => io.list_names("new.relocation")) == ["journal.json", "ledger"]
     expect move_beside_writer().exit_code == 0 and freezes() == 1
+  })
+}
+
+test "the ledger that stays has every copy, and isn't saved while the writer is frozen" {
+  with_lab(() => {
+    result = move_with_surprise("", () => {
+      write_file("data/a/last", "pixels")
+      before = read_file_bytes("new.relocation/ledger")
+      while is_frozen() {
+        expect read_file_bytes("new.relocation/ledger") == before
+        _ = tasks.sleep(1ms)
+      }
+    })
+
+    expect result.exit_code == 0
+    on_machine(() => {
+      ledger = bytes.try_decode<Ledger>(io.read("new.relocation/ledger")) else panic("it's damaged")
+      (original, replica) = (io.stat("data/a/last")?.inode, io.stat("new/a/last")?.inode)
+      expect ledger.records.any(
+        record => record.original.inode == original and record.replica.id.inode == replica
+      )
+    })
+  })
+}
+
+test "a ledger that's left from a finished move doesn't mislead the next" {
+  with_lab(() => {
+    expect move_beside_writer().exit_code == 0
+    on_machine(() => {
+      io.remove_tree("new")
+      io.remove("link")
+      file_details.make_symlink("data", "link")
+    })
+
+    before = trees()
+    expect move_beside_writer().exit_code == 0 and is_switched() and trees() == before
   })
 }
 

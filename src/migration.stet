@@ -279,6 +279,7 @@ fn copy_and_switch(site: Site, writer: ProcessId, policy: Policy) -> Ending {
     obstacle = match take outcome {
       :switched(switched) => {
         Console.line("switched: the writer was paused for {(paused_for else 0s).round_up(1ms)}")
+        save_last_ledger(edit passes)
         return :moved(switched)
       }
       :backed_off(:unmeasured) => continue
@@ -308,14 +309,21 @@ fn copy_and_switch(site: Site, writer: ProcessId, policy: Policy) -> Ending {
   }
 }
 
-// Records the switch, and removes all but the journal.
+// The ledger tells `verify` which copy was made for each file. It's saved once the writer is awake,
+// so that the pause is no longer. The move has been made by then, so a failure doesn't end it.
+fn save_last_ledger(edit passes: Passes) {
+  passes.save_ledger() catch e {
+    advice.print(["verify may take some renamed files for missing: {e}"])
+  }
+}
+
+// Records the switch, and removes the workspace.
 fn finish(site: Site, writer: ProcessId, seal: Seal) {
   // The run that switched the link may not have got as far as syncing it.
   claim before journal.write(_, _, _) { io.sync_parent(site.link) returned _ }
 
   io.sync_parent(site.link)
   journal.write(site, writer, :switched(seal))
-  journal.remove_ledger(site)
   if io.exists(site.workspace()) {
     var leftovers = Mirror.open(site.workspace(), Ledger {})
     leftovers.discard(leftovers.workspace.shelved_names())

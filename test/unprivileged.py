@@ -87,7 +87,7 @@ set_modes(0o550, *folders)
 untouched = change_times("old")
 expect(0, move_command(writer), "moved")
 assert is_switched() and describe("new") == describe("old") and change_times("old") == untouched
-assert os.listdir("new.relocation") == ["journal.json"]
+assert sorted(os.listdir("new.relocation")) == ["journal.json", "ledger"]
 set_modes(0o750, *folders, *(folder.replace("old", "new") for folder in folders))  # To remove them.
 
 # What can't be read is never left out quietly, and its mode isn't changed to get at it.
