@@ -1,7 +1,6 @@
 // Looks back on a move. A writer that has remembered the old tree's real path shows nothing in
 // /proc between two images, so only a later look at that tree can find it out.
 import io
-import system { FileTime }
 import ./advice
 import ./journal
 import ./processes { ProcessId }
@@ -15,10 +14,17 @@ pub fn changed_since_scan(original: Path, frozen: Tree) -> List<Text> {
     .paths_where(node => frozen.nodes.get(node.id)?.version != node.version)
 }
 
-// A later run has only the time to go by.
-fn changed_since(original: Path, frozen_at: Moment) -> List<Text>? {
-  top = io.Folder.open_to_read(original) catch io.Error { reason: :missing, .. } { return none }
-  tree.scan(top).paths_where(node => node.version.changed > FileTime.of(frozen_at))
+// A move whose link leads to the destination.
+pub data Moved { original: Path, destination: Path, writer: ProcessId, frozen_at: Moment }
+
+// A later run has only the time to go by. Returns none if the original is gone.
+pub fn Moved.late_changes(self) -> List<Text>? {
+  top = io.Folder.open_to_read(@original) catch io.Error { reason: :missing, .. } { return none }
+  tree.scan(top).paths_where(node => node.has_changed_since(@frozen_at))
+}
+
+pub fn Moved.stray_links(self, copied: Tree) -> List<LogLine> {
+  advice.stray_links(copied, @original, @destination)
 }
 
 // TREE may have been spelled by way of the link. Once that's switched, only the journal knows which
@@ -29,17 +35,7 @@ pub fn original_of(given: Path, destination: Path) -> Path {
   site.operator_path(entry.tree)
 }
 
-pub type Progress =
-  | copying
-  | in_pause(writer: Int)
-  // `late_changes` is none if the original is gone.
-  | switched(
-    frozen_at: Moment,
-    writer: ProcessId,
-    late_changes: List<Text>?,
-    stray_links: List<LogLine>,
-  )
-  | link_changed
+pub type Progress = copying | in_pause(writer: Int) | switched(Moved) | link_changed
 
 pub fn progress(destination: Path) -> Progress {
   entry = journal.read(site.state_folder_of(destination))
@@ -47,10 +43,12 @@ pub fn progress(destination: Path) -> Progress {
   if entry.phase.seal() is some(seal)
       and io.is_same_file(site.operator_path(entry.link), destination) {
     original = site.operator_path(entry.tree)
-    stray_links =
-      advice.stray_links(tree.scan(io.Folder.open_to_read(destination)), original, destination)
-    late_changes = changed_since(original, seal.frozen_at)
-    return :switched(seal.frozen_at, entry.writer, late_changes, stray_links)
+    return :switched(Moved {
+      original,
+      destination,
+      writer: entry.writer,
+      frozen_at: seal.frozen_at,
+    })
   }
 
   match entry.phase {

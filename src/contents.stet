@@ -67,6 +67,18 @@ pub fn Copier.checksum(edit self, file: io.File) -> u64 {
   }
 }
 
+// Whether `file` begins with all the bytes of `prefix`.
+pub fn Copier.begins_with(edit self, file: io.File, prefix: io.File) -> Bool {
+  var at = 0
+  loop {
+    count = prefix.read_at(at, edit @wanted)
+    if file.read_at(at, edit @present[..count]) < count { return false }
+    if @present[..count] != @wanted[..count] { return false }
+    if count < chunk_size { return true }
+    at += count
+  }
+}
+
 // The block that starts at `at`, which is short or empty at the end of `bytes`.
 fn block_at(bytes: [u8], at: Size) -> [u8] { bytes[min(at, bytes.size)..].first_items(block_size) }
 

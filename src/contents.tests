@@ -59,3 +59,22 @@ test "a source that has shrunk or grown since the scan is copied no further than
   _ = copier.update(io.open("source"), io.open_to_write("target"), size, false)
   expect Fs.files["target"] == expected
 }
+
+test "a file begins with another only if it has every byte" (start: List<Run>, other: List<Run>) {
+  prefix = bytes_of(start)
+  whole = each(prefix + bytes_of(other), bytes_of(other), copy prefix[..prefix.size / 2])
+  (Fs.files["prefix"], Fs.files["whole"]) = (prefix, whole)
+  var copier = Copier.new()
+  expect copier.begins_with(io.open("whole"), io.open("prefix")) == whole.starts_with(prefix)
+}
+
+test "a difference is found on either side of the end of a chunk" {
+  size = chunk_size + each(0, 1)
+  var whole = List.filled(size, u8(7)), copier = Copier.new()
+  (Fs.files["prefix"], Fs.files["same"]) = (whole, whole)
+  expect copier.begins_with(io.open("same"), io.open("prefix"))
+
+  if each(true, false) { whole[size - 1] = 9 } else { _ = whole.pop() }
+  Fs.files["other"] = whole
+  expect not copier.begins_with(io.open("other"), io.open("prefix"))
+}

@@ -1,9 +1,11 @@
 // relocate moves a data tree to another disk while a process keeps writing to it.
 import cli
 import io
+import system
 import tasks
 import ./advice
-import ./aftermath
+import ./aftermath { Moved }
+import ./audit
 import ./cutover { Switched }
 import ./forecast
 import ./microscope { Habit }
@@ -12,6 +14,8 @@ import ./passes { Passes }
 import ./pause { Pause }
 import ./processes { Pid, ProcessId }
 import ./site { Refusal, Site }
+import ./tree as trees
+import ./verdict { Verdict }
 import ./watchdog
 
 // Moves a data tree while images are still arriving in it.
@@ -22,6 +26,8 @@ type Command =
   | move(tree: cli.File, destination: cli.File, Move)
   // say how far a move has got, and what has become of the writer and the old tree since
   | status(destination: cli.File)
+  // compare the original with the new tree, and say whether it can be deleted
+  | verify(destination: cli.File)
   | microscope(link: cli.File, Microscope)       // write pretend images through a link, to rehearse
   | watchdog(link: cli.File, microseconds: Int)  // (started by move, to wake the writer)
 
@@ -147,7 +153,7 @@ fn report_late_changes(paths: [Text]) -> u8 {
   for path in paths { Console.line("changed in the old tree: {path}") }
   io.report(
     left_behind,
-    "relocate: something has written to the old tree by its real path, and those changes aren't in the new one",
+    "relocate: something has written to the old tree by its real path, and the new one may lack those changes. Run relocate verify to find out",
   )
 }
 
@@ -157,33 +163,74 @@ fn status(destination: Path) -> u8 {
   claim never uses ProcessControl
   claim never uses programs
 
+  moved = switched_move(destination) else return not_switched
+  stray_links = moved.stray_links(trees.scan(io.Folder.open_to_read(moved.destination)))
+  late_changes = moved.late_changes()
+  health = match processes.health_of(moved.writer) {
+    :running => "is running"
+    :stopped(_) => "is stopped"
+    :exited => "has exited"
+  }
+
+  Console.print("moved: the writer was paused for the switch at {moved.frozen_at}")
+  Console.print("the writer (process {moved.writer.pid}) {health}")
+  advice.print(stray_links)
+  report_late_changes(late_changes else {
+    Console.print("The original is no longer there.")
+    return 0
+  })
+}
+
+// If the link doesn't lead to the destination, this says how far the move has got, and returns
+// none.
+fn switched_move(destination: Path) -> Moved? {
   match aftermath.progress(site.absolute(destination)) {
+    :switched(moved) => return moved
     :copying => Console.print(
       "not switched: the link hasn't been touched, and a move carries on from the copy so far"
     )
     :in_pause(pid) => Console.print(
       "not switched: a pause began. If no move is running, run it again, which wakes process {pid} if need be"
     )
-    :switched(at, writer, late_changes, stray_links) => {
-      health = match processes.health_of(writer) {
-        :running => "is running"
-        :stopped(_) => "is stopped"
-        :exited => "has exited"
-      }
-
-      Console.print("moved: the writer was paused for the switch at {at}")
-      Console.print("the writer (process {writer.pid}) {health}")
-      advice.print(stray_links)
-      return report_late_changes(late_changes else {
-        Console.print("The original is no longer there.")
-        return 0
-      })
-    }
     :link_changed => Console.print("switched once, but the link no longer leads to the destination")
   }
 
-  not_switched
+  none
 }
+
+fn verify(destination: Path) -> u8 {
+  claim never uses files except [files.read]
+  claim never uses ProcessControl
+  claim never uses programs
+
+  moved = switched_move(destination) else return not_switched
+  found = audit.run(moved)
+  advice.print(moved.stray_links(found.copied))
+  if found.original.nodes.any((_, node) => node.has_changed_since(moved.frozen_at)) {
+    advice.print(["the original has been written to since the switch. Check that this has stopped"])
+  }
+
+  verdicts = found.findings.map(finding => finding.verdict(moved.frozen_at))
+  for at, verdict in verdicts {
+    if verdict != :safe { print_escaped("{verdict.name}: {found.findings[at].path}") }
+  }
+
+  Console.print(
+    Verdict.all.map(kind => "{verdicts.count(one => one == kind)} {kind.name}").join(", ")
+  )
+  if verdicts.any(verdict => verdict.needs_original()) {
+    return io.report(
+      left_behind,
+      "relocate: keep the original. Run relocate rescue, which copies what only it has, and then verify again",
+    )
+  }
+
+  Console.print("The original can be deleted.")
+  0
+}
+
+// A file's name can't break the line, and isn't quoted or cut short.
+fn print_escaped(line: Str) { Console.line(system.unquoted_line(line)) }
 
 fn rehearse(link: Path, options: Microscope) -> u8 {
   Microscope { interval, frame_kib, frames, habit } = options
@@ -207,6 +254,7 @@ fn run(command: Command) -> u8 {
   match command {
     :move(tree, destination, options) => return move(tree.path(), destination.path(), options)
     :status(destination) => return status(destination.path())
+    :verify(destination) => return verify(destination.path())
     :microscope(link, options) => return rehearse(link.path(), options)
     :watchdog(link, microseconds) => watchdog.serve(link.path(), 1us * microseconds)
   }

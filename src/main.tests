@@ -622,13 +622,17 @@ fn switched_phase(frozen_at: Str) -> Text {
   )
 }
 
-// Runs status on a journal whose writer is long gone.
-fn status_of_journal(link: Str, pid: Int, phase: Str, files: [Str]) -> CommandResult {
+// Its writer is long gone.
+fn write_journal(link: Str, pid: Int, phase: Str) {
   writer = `{"pid": PID, "start_time": 999999999999}`.replace("PID", "{pid}")
   journal = "\{\"tree\": \"old\", \"link\": \"{link}\", \"writer\": {writer}, \"phase\": {phase}}"
+  write_file("new.relocation/journal.json", journal)
+}
+
+fn status_of_journal(link: Str, pid: Int, phase: Str, files: [Str]) -> CommandResult {
   var result = CommandResult {}
   scenarios.run(main, autostart: false, () => {
-    write_file("new.relocation/journal.json", journal)
+    write_journal(link, pid, phase)
     for file in files { write_file(file, "frame") }
     result = run_command("status new")
   })
@@ -653,6 +657,7 @@ test "status names the writer before it lists the late writes" {
   phase = switched_phase("2020-03-01T12:00:00.123456Z")
   result = status_of_journal("new", 4321, phase, ["new/1.tif", "old/2.tif"])
   expect result.exit_code == 4 and result.stderr.contains("written")
+  expect result.stderr.contains("relocate verify")
   expect result.stdout.lines() == [
     "moved: the writer was paused for the switch at 2020-03-01T12:00:00.123456Z",
     "the writer (process 4321) has exited",
@@ -958,5 +963,108 @@ test "whatever else the family takes up or lets go, the hold that lasted is the 
     })
 
     expect reason.contains("data/a/b open")
+  })
+}
+
+// Sets up a move that has no ledger. If its switch was in 2099, nothing has changed since, and if
+// it was in 2020, everything has.
+fn with_old_move(year: Int, files: [(Str, Str)], scene: fn()) {
+  scenarios.run(main, autostart: false, () => {
+    write_journal("new", 4321, switched_phase("{year}-03-01T12:00:00.123456Z"))
+    for (path, contents) in files { write_file(path, contents) }
+    scene()
+  })
+}
+
+fn with_spoiled_copy(scene: fn()) {
+  with_old_move(
+    2099,
+    [
+      ("old/a.tif", "frame a"),
+      ("new/a.tif", "frame a"),
+      ("old/b.tif", "frame b"),
+      ("new/b.tif", "frame X"),
+      ("old/cut.tif", "frame cut"),
+      ("new/cut.tif", "frame"),
+      ("old/log.csv", "1\n"),
+      ("new/log.csv", "1\n2\n"),
+      ("old/run/c.tif", "frame c"),
+      ("old/run.txt", ""),
+      ("new/later.tif", "frame d"),
+    ],
+    scene,
+  )
+}
+
+test "verify lists what's damaged or missing, and changes nothing" {
+  with_spoiled_copy(() => {
+    before = on_machine(() => lab.change_times("."))
+    result = run_command("verify new")
+    expect result.exit_code == 4
+      and result.stdout.lines() == [
+        "damaged: b.tif",
+        "damaged: cut.tif",
+        "missing: run.txt",
+        "missing: run/c.tif",
+        "2 safe, 0 edited, 0 late, 2 damaged, 2 missing",
+      ]
+    expect result.stderr.contains("keep the original") and result.stderr.contains("rescue")
+    expect not result.stderr.contains("warning")
+    expect on_machine(() => lab.change_times(".")) == before
+  })
+}
+
+test "verify warns of late writes, even if the new tree has them" {
+  with_old_move(2020, [("old/1.tif", "frame"), ("new/1.tif", "frame")], () => {
+    expect run_command("verify new") == CommandResult {
+      stdout: "1 safe, 0 edited, 0 late, 0 damaged, 0 missing\nThe original can be deleted.\n",
+      stderr: "warning: the original has been written to since the switch. Check that this has stopped\n",
+    }
+  })
+}
+
+test "where status has no moved: line, verify answers as it does" {
+  phase = each(`"copying"`, `"pausing"`, switched_phase("2026-03-01T12:00:00Z"), "damaged")
+  with_old_move(2099, [("old/1.tif", "frame")], () => {
+    write_journal("current", 4321, phase)
+    for destination in ["new", "other"] {
+      expected = run_command("status {destination}")
+      expect expected.exit_code == if phase == "damaged" or destination == "other" { 2 } else { 3 }
+      expect run_command("verify {destination}") == expected
+    }
+  })
+}
+
+test "verify refuses if the original is gone, or if either tree leads into the other" {
+  (link, target) = each(("old", "nowhere"), ("old", "new"), ("old", "new/run"), ("new", "old"))
+  with_old_move(2099, [("old/run/1.tif", "frame"), ("new/run/1.tif", "frame")], () => {
+    on_machine(() => {
+      io.remove_tree(system.any_path(link))
+      file_details.make_symlink(system.any_path(target), system.any_path(link))
+    })
+
+    expect run_command("verify new") is CommandResult { exit_code: 2, stdout: "", .. }
+  })
+}
+
+test "a file that's only reached through a link is missing, and the link is warned of" {
+  name = each("run", "run/1.tif")
+  with_old_move(2099, [("old/run/1.tif", "frame"), ("new/run/1.tif", "frame")], () => {
+    on_machine(() => {
+      io.remove_tree(system.any_path("new/{name}"))
+      file_details.make_symlink(system.any_path("/here/old/{name}"), system.any_path("new/{name}"))
+    })
+
+    result = run_command("verify new")
+    expect result.exit_code == 4 and result.stdout.starts_with("missing: run/1.tif\n")
+    expect result.stderr.contains("leads into the old tree")
+  })
+}
+
+test "a file that can't be read is an error, even if there's nothing to compare it with" {
+  path = each("old/a.tif", "new/a.tif", "old/run.txt", "old/run")
+  with_spoiled_copy(() => {
+    on_machine(() => file_details.chmod(system.any_path(path), 0))
+    expect run_command("verify new") is CommandResult { exit_code: 1, stdout: "", .. }
   })
 }

@@ -27,6 +27,8 @@ pub data Node {
   link_target: List<u8> = [],
 }
 
+pub fn Node.has_changed_since(self, time: Moment) -> Bool { @version.changed > FileTime.of(time) }
+
 // One name of a node.
 pub data Place { folder: Id, name: Text }
 
