@@ -4,6 +4,7 @@ import io
 import system
 import ./aftermath { Moved }
 import ./contents { Copier }
+import ./live_tree
 import ./site { Refusal }
 import ./tree { Node, Place, Tree }
 import ./verdict { Counterpart, Finding }
@@ -30,7 +31,7 @@ pub fn run(moved: Moved) -> Audit {
   var copier = Copier.new(), findings = names_in(original)
   for edit finding in findings {
     file = old_top.open(finding.path)
-    if open_regular(new_top, finding.path) is some(found) {
+    if live_tree.open_regular(new_top, finding.path) is some(found) {
       finding.counterparts.push(compare(edit copier, found, file, true))
     }
   }
@@ -51,16 +52,6 @@ fn names_in(original: Tree) -> List<Finding> {
 
   findings.sort_by(finding => system.raw_name_bytes(finding.path))
   findings
-}
-
-// Follows no link. It looks first, since opening a named pipe would wake whoever waits on it.
-fn open_regular(top: io.Folder, path: Str) -> io.File? {
-  {
-    if file_details.metadata_in(top, path)?.kind == :file { top.open(path) } else { none }
-  } catch e {
-    if not tree.is_gone(e) { fail e }
-    none
-  }
 }
 
 fn compare(

@@ -96,7 +96,7 @@ pub fn read_node(folder: io.Folder, name: Str) -> Node? {
 }
 
 // Opens a subfolder, if that name still belongs to the folder `id`.
-fn open_subfolder(parent: io.Folder, name: Str, id: Id) -> io.Folder? {
+pub fn open_subfolder(parent: io.Folder, name: Str, id: Id) -> io.Folder? {
   folder = parent.subfolder(name) catch e {
     if is_gone(e) { return none }
     fail e
@@ -105,10 +105,11 @@ fn open_subfolder(parent: io.Folder, name: Str, id: Id) -> io.Folder? {
   if id_of(file_details.metadata_of(folder)) == id { folder } else { none }
 }
 
-pub fn scan(top: io.Folder) -> Tree uses files.read {
+// A folder is listed up to `max_listings` times, to find what was renamed before it could be read.
+pub fn scan(top: io.Folder, max_listings: Int = 1) -> Tree uses files.read {
   node = node_of(file_details.metadata_of(top))
   var tree = Tree { top: node.id }
-  tree.add_folder(top, node, none)
+  tree.add_folder(top, node, none, max_listings)
 
   // What's moved from a folder that's still to be read into one that has been is in neither
   // listing. Only a second look at the folders can show that.
@@ -130,28 +131,35 @@ fn Tree.has_changed(self, top: io.Folder, folder: Id) -> Bool {
 }
 
 // Each folder is held open while it's read, so renaming it or one above it disturbs nothing.
-fn Tree.add_folder(edit self, folder: io.Folder, node: Node, place: Place?) {
+fn Tree.add_folder(edit self, folder: io.Folder, node: Node, place: Place?, max_listings: Int) {
   @nodes[node.id] = node
   @folders[node.id] = Listing { place }
-  names = folder.list_names() catch e {
-    if not is_gone(e) { fail e }
-    @disturbed_at = @path_of(node.id)
-    return
-  }
-
   var entries = Map<Text, Id>()
-  for name in names {
-    if @add_entry(folder, Place { folder: node.id, name }) is some(id) {
-      entries[name] = id
-    } else {
-      @disturbed_at = @path_to(Place { folder: node.id, name })
+  for round in 0..max_listings {
+    names = folder.list_names() catch e {
+      if not is_gone(e) { fail e }
+      @disturbed_at = @path_of(node.id)
+      break
     }
+
+    var is_complete = true
+    for name in names {
+      if round > 0 and entries.has(name) { continue }
+      if @add_entry(folder, Place { folder: node.id, name }, max_listings) is some(id) {
+        entries[name] = id
+      } else {
+        @disturbed_at = @path_to(Place { folder: node.id, name })
+        is_complete = false
+      }
+    }
+
+    if is_complete { break }
   }
 
   @folders[node.id].entries = entries
 }
 
-fn Tree.add_entry(edit self, parent: io.Folder, place: Place) -> Id? {
+fn Tree.add_entry(edit self, parent: io.Folder, place: Place, max_listings: Int) -> Id? {
   node = try read_node(parent, place.name)
   if node.id.kind != :folder {
     @nodes[node.id] = node
@@ -160,7 +168,7 @@ fn Tree.add_entry(edit self, parent: io.Folder, place: Place) -> Id? {
 
   // A folder that was moved during the scan may be met twice. It keeps its first place.
   if @folders.has(node.id) { return none }
-  @add_folder(try open_subfolder(parent, place.name, node.id), node, place)
+  @add_folder(try open_subfolder(parent, place.name, node.id), node, place, max_listings)
   node.id
 }
 
@@ -181,7 +189,7 @@ pub fn Tree.find(self, path: Str) -> Id? {
 }
 
 // Returns a second handle on a folder, with the same rights.
-fn reopen(folder: io.Folder) -> io.Folder {
+pub fn reopen(folder: io.Folder) -> io.Folder {
   match Disk.open(folder.handle.below([]), :read, :default) {
     :ok(handle) => file_details.folder_of(io.File.of(handle, folder.name))
     :failed(reason) => fail folder.error("", reason)

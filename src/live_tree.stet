@@ -1,0 +1,97 @@
+// A tree that's in use. Its files and folders are opened by their ids, even if they've been renamed
+// since it was scanned.
+import file_details
+import io
+import system { FileTime }
+import unix
+import ./tree { Id, Place, Tree }
+
+// How often a folder is listed, if its entries keep being renamed before they can be opened.
+const max_listings = 20
+
+pub type LiveTree {
+  pub readonly top: io.Folder,
+  pub readonly scan: Tree,
+  places: Map<Id, Place>,  // the latest that's known of one name of each node
+}
+
+pub fn LiveTree.new(take top: io.Folder) -> LiveTree {
+  scan = tree.scan(top, max_listings)
+  LiveTree { top, places: places_in(scan), scan }
+}
+
+pub fn LiveTree.rescan(edit self) {
+  @scan = tree.scan(@top, max_listings)
+  @places = places_in(@scan)
+}
+
+fn places_in(scan: Tree) -> Map<Id, Place> {
+  var places = Map<Id, Place>()
+  for folder, listing in scan.folders {
+    for name, id in listing.entries { places[id] = Place { folder, name } }
+  }
+
+  places
+}
+
+// Returns where a folder that has just been opened is.
+pub fn LiveTree.path_of(self, folder: Id) -> Text {
+  if @places.get(folder) is some(place) { @path_to(place) } else { "" }
+}
+
+pub fn LiveTree.path_to(self, place: Place) -> Text {
+  above = @path_of(place.folder)
+  if above.is_empty() { place.name } else { "{above}/{place.name}" }
+}
+
+// Returns none if it's gone, or has moved to another folder, which takes a new scan to find.
+pub fn LiveTree.open_folder(edit self, id: Id) -> io.Folder? {
+  if id == @scan.top { return tree.reopen(@top) }
+  @follow(id, (parent, name) => tree.open_subfolder(parent, name, id))
+}
+
+// The same for a regular file, which is opened to read.
+pub fn LiveTree.open_file(edit self, id: Id) -> io.File? {
+  @follow(id, (parent, name) => {
+    file = try open_regular(parent, name)
+    if tree.id_of(file_details.metadata_of(file)) == id { file } else { none }
+  })
+}
+
+fn LiveTree.follow<T: Owned>(edit self, id: Id, open: fn(io.Folder, Str) -> T? fails io.Error) -> T?
+    fails io.Error {
+  folder = (try @places.get(id)).folder
+  parent = try @open_folder(folder)
+  for _ in 0..max_listings {
+    if open(parent, (try @places.get(id)).name) is some(opened) { return opened }
+    @update_names(folder, parent)
+  }
+
+  none
+}
+
+// It updates the whole folder, so that many renames or removals there don't each cost a listing.
+fn LiveTree.update_names(edit self, folder: Id, opened: io.Folder) {
+  before = tree.version_of(file_details.metadata_of(opened))
+  var present = Set<Id>()
+  for name in opened.list_names() catch io.Error { reason: :missing, .. } { [] } {
+    id = tree.id_of(file_details.metadata_in(opened, name) else continue)
+    present.add(id)
+    if @places.get(id)?.folder == folder { @places[id].name = name }
+  }
+
+  if tree.version_of(file_details.metadata_of(opened)) != before { return }
+  for _, id in (@scan.folders.get(folder) else return).entries {
+    if not present.has(id) and @places.get(id)?.folder == folder { @places.swap_remove(id) }
+  }
+}
+
+// Follows no link. It looks first, since opening a named pipe would wake whoever waits on it.
+pub fn open_regular(folder: io.Folder, path: Str) -> io.File? {
+  {
+    if file_details.metadata_in(folder, path)?.kind == :file { folder.open(path) } else { none }
+  } catch e {
+    if not tree.is_gone(e) { fail e }
+    none
+  }
+}
