@@ -53,7 +53,7 @@ pub fn Phase.seal(self) -> Seal? {
 }
 
 pub fn journal_path(state_folder: Path) -> Path { "{state_folder}/journal.json" }
-pub fn ledger_path(site: Site) -> Path { "{site.state_folder()}/ledger" }
+pub fn ledger_path(state_folder: Path) -> Path { "{state_folder}/ledger" }
 
 pub fn read(state_folder: Path) -> Entry? {
   path = journal_path(state_folder)
@@ -70,14 +70,19 @@ pub fn write(site: Site, writer: ProcessId, phase: Phase) {
 
 // Without a ledger, everything is copied again, which is slow but safe.
 pub fn read_ledger(site: Site) -> Ledger {
-  saved = io.read(ledger_path(site)) catch io.Error { reason: :missing, .. } { return Ledger {} }
+  saved = io.read(ledger_path(site.state_folder())) catch io.Error { reason: :missing, .. } {
+    return Ledger {}
+  }
+
   bytes.try_decode<Ledger>(saved) else {
     Log.line("the ledger is damaged, so everything will be copied again")
     Ledger {}
   }
 }
 
-pub fn write_ledger(site: Site, ledger: Ledger) { io.save(ledger_path(site), bytes.encode(ledger)) }
+pub fn write_ledger(site: Site, ledger: Ledger) {
+  io.save(ledger_path(site.state_folder()), bytes.encode(ledger))
+}
 
 pub type DestinationState =
   | absent

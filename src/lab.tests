@@ -1,10 +1,15 @@
 // Helpers for tests: a data tree, random changes to it, and a plain way to compare two trees that
 // shares no code with the program.
+import bytes
 import codec
 import file_details
 import io
 import system
 import tasks
+import ./aftermath { Moved }
+import ./mirror { Ledger, Mirror }
+import ./processes { ProcessId }
+import ./tree
 
 // With so few names, random steps often meet the same ones.
 pub type Name = a | b | c
@@ -22,11 +27,11 @@ pub type Step =
   | set_read_only(Spot, Bool)
   | wait
 
-fn Spot.path(self) -> Path {
+fn Spot.path(self, top: Path) -> Path {
   match self {
-    :top(x) => "data/{x.name}"
-    :inner(x, y) => "data/{x.name}/{y.name}"
-    :deep(x, y, z) => "data/{x.name}/{y.name}/{z.name}"
+    :top(x) => "{top}/{x.name}"
+    :inner(x, y) => "{top}/{x.name}/{y.name}"
+    :deep(x, y, z) => "{top}/{x.name}/{y.name}/{z.name}"
   }
 }
 
@@ -44,31 +49,31 @@ pub fn make_data() {
 // Waits until the latest changes count as settled.
 pub fn let_time_pass() { _ = tasks.sleep(3s) }
 
-fn is_file(spot: Spot) -> Bool { io.stat_no_follow(spot.path())?.kind == :file }
+fn is_file(spot: Spot, top: Path) -> Bool { io.stat_no_follow(spot.path(top))?.kind == :file }
 
 // A step that the system refuses, such as a rename of nothing, does nothing.
-pub fn Step.perform(self) {
-  @try_to_perform() catch _ {}
+pub fn Step.perform(self, top: Path = "data") {
+  @try_to_perform(top) catch _ {}
 }
 
-fn Step.try_to_perform(self) {
+fn Step.try_to_perform(self, top: Path) {
   match self {
-    :write(spot, byte) => if is_file(spot) or not io.exists(spot.path()) {
-      io.open_to_write(spot.path()).add([byte])
+    :write(spot, byte) => if is_file(spot, top) or not io.exists(spot.path(top)) {
+      io.open_to_write(spot.path(top)).add([byte])
     }
-    :overwrite_keeping_time(spot, byte) => if is_file(spot) {
-      before = file_details.metadata(spot.path(), false) else return
-      io.open_to_write(spot.path()).write_at(0, [byte])
-      file_details.set_times(spot.path(), before.modified, before.accessed)
+    :overwrite_keeping_time(spot, byte) => if is_file(spot, top) {
+      before = file_details.metadata(spot.path(top), false) else return
+      io.open_to_write(spot.path(top)).write_at(0, [byte])
+      file_details.set_times(spot.path(top), before.modified, before.accessed)
     }
-    :make_folder(spot) => io.make_folders(spot.path())
-    :rename(from, to) => io.rename(from.path(), to.path())
-    :hard_link(from, to) => file_details.make_hard_link(from.path(), to.path())
-    :symlink(spot, name) => file_details.make_symlink(system.any_path(name.name), spot.path())
-    :make_pipe(spot) => file_details.make_pipe(spot.path(), 0o640)
-    :remove(spot) => io.remove_tree(spot.path())
+    :make_folder(spot) => io.make_folders(spot.path(top))
+    :rename(from, to) => io.rename(from.path(top), to.path(top))
+    :hard_link(from, to) => file_details.make_hard_link(from.path(top), to.path(top))
+    :symlink(spot, name) => file_details.make_symlink(system.any_path(name.name), spot.path(top))
+    :make_pipe(spot) => file_details.make_pipe(spot.path(top), 0o640)
+    :remove(spot) => io.remove_tree(spot.path(top))
     :set_read_only(spot, is_on) =>
-      file_details.chmod(spot.path(), if is_on { 0o555 } else { 0o750 })
+      file_details.chmod(spot.path(top), if is_on { 0o555 } else { 0o750 })
     :wait => let_time_pass()
   }
 }
@@ -98,4 +103,37 @@ pub fn change_times(top: Path) -> List<Text> {
     about = file_details.metadata_in(folder, path) else panic("it was just listed")
     "/{path} = {about.inode}: {about.changed}"
   })
+}
+
+// Copies data/ to new/ as a move would, with its ledger, and returns just after the switch.
+pub fn move_data() -> Moved {
+  io.make_folders("new.relocation/workspace")
+  var mirror = Mirror.open("new.relocation/workspace", Ledger {})
+  (top, frozen_at) = (io.Folder.open_to_read("data"), Clock.now())
+  source = tree.scan(top)
+  _ = mirror.apply(top, source, mirror.plan(source, frozen_at, Set()), forever, (_, _) => {})
+  io.save("new.relocation/ledger", bytes.encode(mirror.ledger()))
+  io.rename("new.relocation/workspace/tree", "new")
+  io.remove("new.relocation/workspace")
+  let_time_pass()
+  writer = ProcessId { pid: 50, start_time: 0 }
+  Moved { original: "/here/data", destination: "/here/new", writer, frozen_at }
+}
+
+// Changes a file's first byte, as a bad disk would.
+pub fn damage(path: Path) {
+  before = file_details.metadata(path, false) else panic("the test made it")
+  io.open_to_write(path).write_at(0, "?")
+  file_details.set_times(path, before.modified, before.accessed)
+}
+
+// The bytes of each regular file, by path.
+pub fn files_in(top: Path) -> Map<Text, List<u8>> {
+  folder = io.Folder.open_to_read(top)
+  paths = folder.walk(_ => true).map(entry => entry.name)
+  Map.of_pairs(paths.filter_map(path => if file_details.metadata_in(folder, path)?.kind == :file {
+    (copy path, folder.read(path))
+  } else {
+    none
+  }))
 }

@@ -2,27 +2,19 @@
 // since it was scanned.
 import file_details
 import io
-import system { FileTime }
-import unix
 import ./tree { Id, Place, Tree }
 
 // How often a folder is listed, if its entries keep being renamed before they can be opened.
 const max_listings = 20
 
 pub type LiveTree {
-  pub readonly top: io.Folder,
   pub readonly scan: Tree,
   places: Map<Id, Place>,  // the latest that's known of one name of each node
 }
 
-pub fn LiveTree.new(take top: io.Folder) -> LiveTree {
+pub fn LiveTree.new(top: io.Folder) -> LiveTree {
   scan = tree.scan(top, max_listings)
-  LiveTree { top, places: places_in(scan), scan }
-}
-
-pub fn LiveTree.rescan(edit self) {
-  @scan = tree.scan(@top, max_listings)
-  @places = places_in(@scan)
+  LiveTree { places: places_in(scan), scan }
 }
 
 fn places_in(scan: Tree) -> Map<Id, Place> {
@@ -44,24 +36,29 @@ pub fn LiveTree.path_to(self, place: Place) -> Text {
   if above.is_empty() { place.name } else { "{above}/{place.name}" }
 }
 
-// Returns none if it's gone, or has moved to another folder, which takes a new scan to find.
-pub fn LiveTree.open_folder(edit self, id: Id) -> io.Folder? {
-  if id == @scan.top { return tree.reopen(@top) }
-  @follow(id, (parent, name) => tree.open_subfolder(parent, name, id))
+// Opens a folder below the top. Returns none if it's gone, or has moved to another folder, which
+// takes a new scan to find.
+pub fn LiveTree.open_folder(edit self, top: io.Folder, id: Id) -> io.Folder? {
+  @follow(top, id, (parent, name) => tree.open_subfolder(parent, name, id))
 }
 
 // The same for a regular file, which is opened to read.
-pub fn LiveTree.open_file(edit self, id: Id) -> io.File? {
-  @follow(id, (parent, name) => {
+pub fn LiveTree.open_file(edit self, top: io.Folder, id: Id) -> io.File? {
+  @follow(top, id, (parent, name) => {
     file = try open_regular(parent, name)
     if tree.id_of(file_details.metadata_of(file)) == id { file } else { none }
   })
 }
 
-fn LiveTree.follow<T: Owned>(edit self, id: Id, open: fn(io.Folder, Str) -> T? fails io.Error) -> T?
-    fails io.Error {
+fn LiveTree.follow<T: Owned>(
+  edit self,
+  top: io.Folder,
+  id: Id,
+  open: fn(io.Folder, Str) -> T? fails io.Error,
+) -> T? fails io.Error {
   folder = (try @places.get(id)).folder
-  parent = try @open_folder(folder)
+  below = if folder == @scan.top { none } else { try @open_folder(top, folder) }
+  parent = if below is some(opened) { opened } else { top }
   for _ in 0..max_listings {
     if open(parent, (try @places.get(id)).name) is some(opened) { return opened }
     @update_names(folder, parent)

@@ -205,8 +205,8 @@ fn verify(destination: Path) -> u8 {
 
   moved = switched_move(destination) else return not_switched
   found = audit.run(moved)
-  advice.print(moved.stray_links(found.copied))
-  if found.original.nodes.any((_, node) => node.has_changed_since(moved.frozen_at)) {
+  advice.print(moved.stray_links(found.copied.scan))
+  if found.original.scan.nodes.any((_, node) => node.has_changed_since(moved.frozen_at)) {
     advice.print(["the original has been written to since the switch. Check that this has stopped"])
   }
 

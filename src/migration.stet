@@ -29,7 +29,7 @@ pub type Ending = moved(Switched) | already_moved | blocked(Obstacle) | writer_e
 spec fn is_own_name(site: Site, path: Path) -> Bool {
   identical(path, site.state_folder())
     or identical(path, journal.journal_path(site.state_folder()))
-    or identical(path, journal.ledger_path(site))
+    or identical(path, journal.ledger_path(site.state_folder()))
     or identical(path, site.workspace())
     or identical(path, site.unfinished_copy())
     or identical(path, site.destination)
@@ -116,7 +116,7 @@ pub fn run(site: Site, pid: Pid, policy: Policy) -> Ending {
   refuse_link(site.state_folder())
   refuse_link(site.workspace())
   refuse_link(journal.journal_path(site.state_folder()))
-  refuse_link(journal.ledger_path(site))
+  refuse_link(journal.ledger_path(site.state_folder()))
 
   // A first run that's refused leaves nothing behind.
   if not io.exists(site.state_folder()) {
