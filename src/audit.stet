@@ -2,15 +2,18 @@
 import file_details
 import io
 import system
+import tasks
 import ./aftermath { Moved }
 import ./contents { Copier }
+import ./holds { Target }
 import ./lineage { Lineage }
 import ./live_tree { LiveTree }
+import ./mirror
 import ./site { Refusal }
 import ./tree { Id, Place, Tree }
 import ./verdict { Counterpart, Finding }
 
-// How often the new tree is scanned for a copy that may be moving from folder to folder.
+// How often a tree is scanned, if what's in it may be moving from folder to folder.
 const max_scans = 10
 
 pub data Audit {
@@ -37,8 +40,51 @@ pub fn run(moved: Moved) -> Audit {
 
   lineage = Lineage.read(site.state_folder_of(moved.destination), original.scan, copied.scan)
   var audit = Audit { old_top, new_top, original, copied, lineage }
-  audit.findings = audit.examine_all()
+  wait_to_settle(audit.original.scan)
+  var being_written = files_being_written(moved, audit.original.scan)
+  examined = audit.examine_all()
+
+  // The comparisons can take hours, so it's a last scan that says which files there are to judge.
+  for _ in 0..max_scans {
+    audit.original = LiveTree.new(audit.old_top)
+    if audit.original.scan.disturbed_at is none { break }
+  }
+
+  being_written.add_all(files_being_written(moved, audit.original.scan))
+  audit.findings = names_in(audit.original.scan)
+  carry_over(edit audit.findings, examined, being_written)
   audit
+}
+
+// After this, any change to a file gives it another version than the scan has.
+fn wait_to_settle(scan: Tree) {
+  now = Clock.now()
+  var longest = 0s
+  for _, node in scan.nodes {
+    if not mirror.has_settled(node.version.changed, now) {
+      longest = max(longest, mirror.settling_time(node.version.changed))
+    }
+  }
+
+  _ = tasks.sleep(longest)
+}
+
+fn files_being_written(moved: Moved, scan: Tree) -> Set<Id> {
+  holds.being_written(holds.survey(moved.writer, Target { path: moved.original.display(), scan }))
+}
+
+// A name keeps what was found for it if it's still the same file, unchanged. Any other is busy.
+fn carry_over(edit findings: List<Finding>, examined: [Finding], being_written: Set<Id>) {
+  positions = Map.of_pairs(List.filled_by(examined.size, at => (copy examined[at].place, at)))
+  for edit finding in findings {
+    finding.is_busy = true
+    earlier = examined[positions.get(finding.place) else continue]
+    if earlier.original.id == finding.original.id
+        and earlier.original.version == finding.original.version
+        and not being_written.has(finding.original.id) {
+      (finding.is_busy, finding.counterparts) = (earlier.is_busy, earlier.counterparts)
+    }
+  }
 }
 
 fn Audit.examine_all(edit self) -> List<Finding> {

@@ -2,6 +2,7 @@ import bytes
 import system { FakeDisk, FileTime }
 import tasks
 import unix { FileIdentity }
+import ./fake_proc
 import ./lab { Step }
 import ./mirror { Ledger }
 
@@ -112,4 +113,35 @@ test "whatever is done to either tree, a file is only safe if the new tree has i
     if is_safe { expect copies.any((_, bytes) => bytes.starts_with(contents)) }
     if copies.get(found.path)?.starts_with(contents) == true { expect is_safe }
   }
+}
+
+test "a file is late while anyone has it open for writing, under any of its names" {
+  (pid, flags) = (each(50, 70), each("0", "1", "2"))
+  moved = moved_lab()
+  fake_proc.set_process(pid, ["S"])
+  fake_proc.open_file(pid, 3, "/here/data/a/b", flags)
+  fake_proc.open_file(pid, 4, "/here/new/a/a/a", "1")  // The new tree is the writer's to use.
+  expect verdicts(moved) == if flags == "0" { all_safe } else { "a/a/a safe, a/b late, b/c late" }
+}
+
+test "a write to the original at any time until its last comparison makes the file late" {
+  (path, is_new) = each(("a/a/a", false), ("a/a/0", true), ("z", true))
+  moved = moved_lab()
+  reads = Disk.read_at_yielding.calls.size
+  _ = verdicts(moved)
+  (first_read, read_count) =
+    (Disk.read_at_yielding.calls.size, Disk.read_at_yielding.calls.size - reads)
+  wanted = first_read + read_count * each(1..=4) / 4
+  (audit, _) = tasks.all(
+    () => run(moved),
+    () => {
+      while Disk.read_at_yielding.calls.size < wanted { _ = tasks.sleep(100us) }
+
+      // as it was
+      io.open_to_write(system.any_path("data/{path}"), durable: false).write_at(0, "f")
+    },
+  )
+
+  expect audit.findings.filter(found => found.is_busy).map(found => found.path) == [path]
+  expect audit.findings.size == if is_new { 4 } else { 3 }
 }

@@ -51,6 +51,10 @@ pub fn survey(writer: ProcessId, target: Target) -> List<Hold> {
   everyone.flat_map(process => holds_of(process, family.has(process.id), target))
 }
 
+pub fn being_written(holds: [Hold]) -> Set<Id> {
+  Set.of(holds.filter(hold => hold.is_writing).filter_map(hold => hold.file))
+}
+
 pub fn holds_of(process: Running, in_family: Bool, target: Target) -> List<Hold> {
   var search = Search { process, in_family, target }
   pid = process.id.pid

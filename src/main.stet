@@ -225,6 +225,13 @@ fn verify(destination: Path) -> u8 {
     )
   }
 
+  if found.original.scan.disturbed_at is not none {
+    return io.report(
+      left_behind,
+      "relocate: keep the original, whose folders keep changing, so a file may have been missed. Stop whatever writes there, and then verify or rescue again",
+    )
+  }
+
   Console.print("The original can be deleted.")
   0
 }

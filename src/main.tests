@@ -1068,3 +1068,21 @@ test "a file that can't be read is an error, even if there's nothing to compare 
     expect run_command("verify new") is CommandResult { exit_code: 1, stdout: "", .. }
   })
 }
+
+test "verify never clears an original in which a file may be hiding from its scans" {
+  with_old_move(2099, [("old/a/1.tif", "frame"), ("new/a/1.tif", "frame")], () => {
+    // These make a scan last longer than the time between two changes.
+    on_machine(() => for number in 0..30 { io.make_folders("old/a/{number}") })
+
+    result = tasks.cancel_when(
+      () => run_command("verify new"),
+      () => {
+        while tasks.sleep(100us) is :woke { on_machine(() => file_details.chmod("old/a", 0o755)) }
+      },
+    )
+
+    expect result.exit_code == 4
+      and result.stdout == "1 safe, 0 edited, 0 late, 0 damaged, 0 missing\n"
+    expect result.stderr.contains("keep the original, whose folders keep changing")
+  })
+}

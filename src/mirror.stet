@@ -84,10 +84,15 @@ pub fn Mirror.ledger(self) -> Ledger {
   Ledger { records: records.filter(record => not @spoiled.has(record.replica.id)) }
 }
 
-// Whether a change made after `now` is sure to get a later ctime than `changed`. The kernel's clock
-// for files lags by a tick, and a disk that keeps whole seconds may round by two.
-fn has_settled(changed: FileTime, now: Moment) -> Bool {
-  changed < FileTime.of(now - if changed.subsecond_nanos == 0 { 2050ms } else { 50ms })
+// The kernel's clock for files lags by a tick, and a disk that keeps whole seconds may round by
+// two.
+pub fn settling_time(changed: FileTime) -> Duration {
+  if changed.subsecond_nanos == 0 { 2050ms } else { 50ms }
+}
+
+// Whether a change made after `now` is sure to get a later ctime than `changed`.
+pub fn has_settled(changed: FileTime, now: Moment) -> Bool {
+  changed < FileTime.of(now - settling_time(changed))
 }
 
 // A link can't be edited, so a different target means that its inode number has been reused.

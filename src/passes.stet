@@ -117,7 +117,7 @@ pub fn Passes.look(edit self) -> Look {
       none
     })
   )
-  var being_written = Set.of(found.filter(hold => hold.is_writing).filter_map(hold => hold.file))
+  var being_written = holds.being_written(found)
   being_written.add_all(in_ram)
   plan = @mirror.plan(source, date, being_written)
   Look {
