@@ -1,5 +1,5 @@
-// Which files and folders of the new tree were made for which originals, as the ledger has it.
-// It only says where to look. A file is never taken to be safe without reading it.
+// Which files and folders of the new tree were made for which originals, as the ledgers have it.
+// They only say where to look. A file is never taken to be safe without reading it.
 import bytes
 import io
 import system { FileTime, OpenFile }
@@ -9,14 +9,30 @@ import ./journal
 import ./mirror { Ledger, Record }
 import ./tree { Id, Tree }
 
+// The folder, in the state folder, that has a numbered ledger for each batch of every rescue.
+pub const rescues_name = "rescued"
+
 pub type Lineage { by_original: Map<Id, List<Record>> }
 
 pub fn Lineage.read(state_folder: Path, original: Tree, copied: Tree) -> Lineage {
-  var by_original = Map<Id, List<Record>>()
-  for record in records_in(journal.ledger_path(state_folder), original.top, copied.top) {
-    by_original.get_or_insert(record.original, []).push(record)
+  rescues: Path = "{state_folder}/{rescues_name}"
+  names = io.list_names(rescues) catch io.Error { reason: :missing, .. } { [] }
+  var paths: List<Path> = [journal.ledger_path(state_folder)]
+  for number in names.filter_map(name => name.to_int()).sorted() {
+    paths.push("{rescues}/{number}")
   }
 
+  // If a copy's inode number has been given to another, the later record is the true one.
+  var by_replica = Map<Id, Record>()
+  for path in paths {
+    for record in records_in(path, original.top, copied.top) {
+      edit kept = by_replica.get_or_insert(record.replica.id, record)
+      if kept.own_version.changed <= record.own_version.changed { kept = record }
+    }
+  }
+
+  var by_original = Map<Id, List<Record>>()
+  for _, record in by_replica { by_original.get_or_insert(record.original, []).push(record) }
   Lineage { by_original }
 }
 

@@ -159,8 +159,13 @@ pub fn Workspace.open_to_read(self, file: Id) -> io.File {
   @open_folder(place.folder).open(place.name)
 }
 
-// Gives an entry the owner, mode and times of `original`.
 pub fn Workspace.set_attributes(edit self, folder: io.Folder, name: Str, original: Node) {
+  id = @record(give_attributes(folder, name, original))
+  @unlocked.swap_remove(id)
+}
+
+// Gives an entry the owner, mode and times of `original`, and returns what it then is.
+pub fn give_attributes(folder: io.Folder, name: Str, original: Node) -> Node {
   wanted = original.attributes
   file_details.set_metadata(
     folder,
@@ -173,9 +178,9 @@ pub fn Workspace.set_attributes(edit self, folder: io.Folder, name: Str, origina
   )
 
   // Some disks round a time or ignore a mode, and report no error.
-  id = @read_back(folder, name)
-  if @image.nodes[id].attributes != wanted { fail AttributesLost { path: folder.name_of(name) } }
-  @unlocked.swap_remove(id)
+  node = tree.read_node(folder, name) else fail folder.error(name, :changed)
+  if node.attributes != wanted { fail AttributesLost { path: folder.name_of(name) } }
+  node
 }
 
 pub fn Workspace.set_folder_attributes(edit self, id: Id, original: Node) {
@@ -224,7 +229,10 @@ fn Workspace.sync_whole_disk(self) -> Bool {
 
 // Puts what the disk now says of an entry in the picture.
 fn Workspace.read_back(edit self, folder: io.Folder, name: Str) -> Id {
-  node = tree.read_node(folder, name) else fail folder.error(name, :changed)
+  @record(tree.read_node(folder, name) else fail folder.error(name, :changed))
+}
+
+fn Workspace.record(edit self, node: Node) -> Id {
   @image.nodes[node.id] = node
   @unsynced.add(node.id)
   node.id

@@ -1,0 +1,129 @@
+// The private folder in which a rescue makes its copies. Nothing gets a name in the new tree until
+// it's whole and durable here, and a ledger says what it was made for.
+import bytes
+import file_details
+import io
+import system { OpenFile }
+import xxh
+import ./contents { Copier }
+import ./extended_attributes
+import ./lineage
+import ./mirror { Corrupted, Ledger, Record, Replica }
+import ./tree { Id, Node }
+import ./workspace
+
+// Its name in the state folder.
+pub const folder_name = "rescuing"
+
+// Copies are committed in batches, which share their syncs. A kill costs at most one batch.
+const batch_records = 256
+const batch_bytes = 64 << 20
+
+pub type Staging {
+  state: io.Folder,
+  pub readonly folder: io.Folder,
+  tops: Record,  // Every ledger has this, so that it can be read if the disks' numbers change.
+  ledger_count: Int,
+  copier: Copier = Copier.new(),
+  batch: Batch = Batch {},
+}
+
+data Batch {
+  records: List<Record> = [],
+  size: Int = 0,
+  unsynced: List<Text> = [],
+  unchecked: List<(Text, u64)> = [],  // with the checksums of their originals
+}
+
+// Each path of the original has a name of its own here, which is the same in every run.
+pub fn name_for(path: Str) -> Text { "{xxh.xxh64(path)}" }
+
+pub fn Staging.open(take state: io.Folder, old_top: Node, new_top: Node) -> Staging {
+  for name in [folder_name, lineage.rescues_name] { state.make_folders(name, 0o700) }
+  numbers = state.list_names(lineage.rescues_name).filter_map(name => name.to_int())
+  folder = state.subfolder(folder_name)
+  Staging { state, folder, tops: record_of(old_top, new_top), ledger_count: numbers.max() else 0 }
+}
+
+fn record_of(original: Node, made: Node) -> Record {
+  Record {
+    original: original.id,
+    replica: Replica { id: made.id, version: original.version },
+    own_version: made.version,
+  }
+}
+
+// Copies a file, with a hard link for each of its paths. Returns none if it's no longer as it was
+// scanned.
+pub fn Staging.add_file(edit self, source: io.File, original: Node, paths: [Text]) -> Id? {
+  name = name_for(paths[0])
+  target = @folder.create_new(name, none, 0o600)
+  checksum = @copier.update(source, target, original.version.size, original.is_sparse)
+  copy_extended_attributes(source.handle, target.handle, source.name)
+  target.close()
+  if tree.version_of(file_details.metadata_of(source)) != original.version {
+    @folder.remove(name, durable: false)
+    return none
+  }
+
+  for path in paths[1..] {
+    file_details.make_hard_link_in(@folder, name, name_for(path))
+  }
+
+  @batch.size += original.version.size
+  @batch.unchecked.push((name, checksum))
+  @finish_node(name, original)
+}
+
+// Makes an empty copy of a folder.
+pub fn Staging.add_folder(edit self, source: io.Folder, original: Node, path: Str) -> Id {
+  name = name_for(path)
+  @folder.make_folders(name, 0o700, durable: false)
+  copy_extended_attributes(source.handle, @folder.subfolder(name).handle, source.name)
+  @finish_node(name, original)
+}
+
+// What's new has no attribute that can't be removed.
+fn copy_extended_attributes(from: OpenFile, to: OpenFile, path: Str) {
+  _ = extended_attributes.mirror(from, to) catch reason {
+    fail io.Error { path: "the ACL or extended attributes of {path}", reason }
+  }
+}
+
+fn Staging.finish_node(edit self, name: Str, original: Node) -> Id {
+  made = workspace.give_attributes(@folder, name, original)
+  @batch.records.push(record_of(original, made))
+  @batch.unsynced.push(name)
+  made.id
+}
+
+pub fn Staging.has_full_batch(self) -> Bool {
+  @batch.records.size >= batch_records or @batch.size >= batch_bytes
+}
+
+// Makes the batch durable, reads back its files and saves its ledger.
+pub fn Staging.commit(edit self) {
+  if @batch.records.is_empty() { return }
+  batch = replace(edit @batch, Batch {})
+  @folder.sync_all(batch.unsynced + [Text()])
+  for (name, checksum) in batch.unchecked {
+    file = @folder.open(name)
+    if @copier.checksum(file) != checksum { fail Corrupted { path: file.name } }
+  }
+
+  @ledger_count += 1
+  ledger = Ledger { records: [@tops] + batch.records }
+  @state.save("{lineage.rescues_name}/{@ledger_count}", bytes.encode(ledger))
+}
+
+// Removes what's here, apart from what `keep` asks for.
+pub fn Staging.discard(self, keep: fn(Str, Id) -> Bool) {
+  for name in @folder.list_names() {
+    node = tree.read_node(@folder, name) else continue
+    if not keep(name, node.id) { @folder.remove(name, durable: false) }
+  }
+
+  @folder.sync()
+}
+
+pub fn Staging.remove_if_empty(self) { _ = @state.remove_folder_if_empty(folder_name) }
