@@ -26,6 +26,9 @@ fn places_in(scan: Tree) -> Map<Id, Place> {
   places
 }
 
+// Records where a node has just been seen, which the scan may not have.
+pub fn LiveTree.note(edit self, id: Id, place: Place) { @places[id] = place }
+
 // Returns where a folder that has just been opened is.
 pub fn LiveTree.path_of(self, folder: Id) -> Text {
   if @places.get(folder) is some(place) { @path_to(place) } else { "" }

@@ -13,6 +13,7 @@ import ./migration { Policy }
 import ./passes { Passes }
 import ./pause { Pause }
 import ./processes { Pid, ProcessId }
+import ./rescue
 import ./site { Refusal, Site }
 import ./tree as trees
 import ./verdict { Verdict }
@@ -28,7 +29,8 @@ type Command =
   | status(destination: cli.File)
   // compare the original with the new tree, and say whether it can be deleted
   | verify(destination: cli.File)
-  | microscope(link: cli.File, Microscope)       // write pretend images through a link, to rehearse
+  | rescue(destination: cli.File)  // copy to the new tree the files that only the original has
+  | microscope(link: cli.File, Microscope)  // write pretend images through a link, to rehearse
   | watchdog(link: cli.File, microseconds: Int)  // (started by move, to wake the writer)
 
 data Move {
@@ -236,6 +238,32 @@ fn verify(destination: Path) -> u8 {
   0
 }
 
+fn rescue_files(destination: Path) -> u8 {
+  claim never uses ProcessControl
+  claim never uses programs
+
+  _lock = rescue.lock(site.absolute(destination))
+  moved = switched_move(destination) else return not_switched
+  var has_work = false, has_busy = false
+  rescue.run(moved, (path, outcome) => {
+    has_work = true
+    match outcome {
+      :rescued(new_path) => print_escaped("rescued: {path} -> {new_path}")
+      :busy => {
+        print_escaped("busy: {path}")
+        has_busy = true
+      }
+    }
+  })
+
+  if not has_work { Console.print("nothing to rescue") }
+  if not has_busy { return 0 }
+  io.report(
+    left_behind,
+    "relocate: keep the original, which is still being written to. Stop that, and run rescue again",
+  )
+}
+
 // A file's name can't break the line, and isn't quoted or cut short.
 fn print_escaped(line: Str) { Console.line(system.unquoted_line(line)) }
 
@@ -262,6 +290,7 @@ fn run(command: Command) -> u8 {
     :move(tree, destination, options) => return move(tree.path(), destination.path(), options)
     :status(destination) => return status(destination.path())
     :verify(destination) => return verify(destination.path())
+    :rescue(destination) => return rescue_files(destination.path())
     :microscope(link, options) => return rehearse(link.path(), options)
     :watchdog(link, microseconds) => watchdog.serve(link.path(), 1us * microseconds)
   }
@@ -269,8 +298,8 @@ fn run(command: Command) -> u8 {
   0
 }
 
-// Nothing else changes a file. The first two have claims about which files those are.
-claim never uses files except [files.read, migration.run, watchdog.serve, rehearse]
+// Nothing else changes a file. All but a rehearsal have claims about which files those are.
+claim never uses files except [files.read, migration.run, watchdog.serve, rescue_files, rehearse]
 
 fn main() -> u8 {
   options = cli.read<Relocate>("relocate") catch e { return cli.report(e) }

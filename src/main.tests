@@ -1023,7 +1023,7 @@ test "verify warns of late writes, even if the new tree has them" {
   })
 }
 
-test "where status has no moved: line, verify answers as it does" {
+test "where status has no moved: line, verify and rescue answer as it does" {
   phase = each(`"copying"`, `"pausing"`, switched_phase("2026-03-01T12:00:00Z"), "damaged")
   with_old_move(2099, [("old/1.tif", "frame")], () => {
     write_journal("current", 4321, phase)
@@ -1031,11 +1031,12 @@ test "where status has no moved: line, verify answers as it does" {
       expected = run_command("status {destination}")
       expect expected.exit_code == if phase == "damaged" or destination == "other" { 2 } else { 3 }
       expect run_command("verify {destination}") == expected
+      expect run_command("rescue {destination}") == expected
     }
   })
 }
 
-test "verify refuses if the original is gone, or if either tree leads into the other" {
+test "both refuse if the original is gone, or if either tree leads into the other" {
   (link, target) = each(("old", "nowhere"), ("old", "new"), ("old", "new/run"), ("new", "old"))
   with_old_move(2099, [("old/run/1.tif", "frame"), ("new/run/1.tif", "frame")], () => {
     on_machine(() => {
@@ -1043,7 +1044,8 @@ test "verify refuses if the original is gone, or if either tree leads into the o
       file_details.make_symlink(system.any_path(target), system.any_path(link))
     })
 
-    expect run_command("verify new") is CommandResult { exit_code: 2, stdout: "", .. }
+    expect run_command(each("verify new", "rescue new"))
+      is CommandResult { exit_code: 2, stdout: "", .. }
   })
 }
 
@@ -1065,7 +1067,8 @@ test "a file that can't be read is an error, even if there's nothing to compare 
   path = each("old/a.tif", "new/a.tif", "old/run.txt", "old/run")
   with_spoiled_copy(() => {
     on_machine(() => file_details.chmod(system.any_path(path), 0))
-    expect run_command("verify new") is CommandResult { exit_code: 1, stdout: "", .. }
+    expect run_command(each("verify new", "rescue new"))
+      is CommandResult { exit_code: 1, stdout: "", .. }
   })
 }
 
@@ -1084,5 +1087,70 @@ test "verify never clears an original in which a file may be hiding from its sca
     expect result.exit_code == 4
       and result.stdout == "1 safe, 0 edited, 0 late, 0 damaged, 0 missing\n"
     expect result.stderr.contains("keep the original, whose folders keep changing")
+  })
+}
+
+// Expects a rescue to print just these paths, to give each new one its original's bytes, and to
+// leave every other file as it was.
+fn expect_rescue(renamings: [(Str, Str)]) {
+  (originals, before) = on_machine(() => (lab.change_times("old"), lab.files_in("new")))
+  var expected = CommandResult {}, files = before
+  for (path, new_path) in renamings {
+    expected.stdout.add("rescued: {path} -> {new_path}\n")
+    files[new_path] = read_file_bytes("old/{path}") else panic("the test made it")
+  }
+
+  expect run_command("rescue new") == expected
+  expect on_machine(() => (lab.change_times("old"), lab.files_in("new"))) == (originals, files)
+  expect run_command("rescue new") == CommandResult { stdout: "nothing to rescue\n" }
+}
+
+test "rescue brings what's damaged or missing, and then the original can be deleted" {
+  with_spoiled_copy(() => {
+    expect_rescue([
+      ("b.tif", "b.tif.rescued"),
+      ("cut.tif", "cut.tif.rescued"),
+      ("run.txt", "run.txt"),
+      ("run/c.tif", "run/c.tif"),
+    ])
+
+    expect run_command("verify new") == CommandResult {
+      stdout: "6 safe, 0 edited, 0 late, 0 damaged, 0 missing\nThe original can be deleted.\n",
+    }
+  })
+}
+
+test "a late file, and a folder whose name is taken, get the first free name" {
+  files = [
+    ("old/1.tif", "frame 1"),
+    ("new/1.tif", "frame 1"),
+    ("old/2.tif", "frame 2"),
+    ("old/log.csv", "1\n2\n"),
+    ("new/log.csv", "1\n3\n"),
+    ("new/log.csv.rescued", "mine"),
+    ("old/run/4.tif", "frame 4"),
+    ("old/run/5.tif", "frame 5"),
+    ("new/run", "a file"),
+  ]
+
+  with_old_move(2020, files, () => expect_rescue([
+    ("2.tif", "2.tif"),
+    ("log.csv", "log.csv.rescued-2"),
+    ("run/4.tif", "run.rescued/4.tif"),
+    ("run/5.tif", "run.rescued/5.tif"),
+  ]))
+}
+
+test "rescue leaves a file that's open for writing, and brings the rest" {
+  with_old_move(2020, [("old/a", "1"), ("old/b", "2"), ("old/c", "3"), ("new/d", "4")], () => {
+    on_machine(() => {
+      fake_proc.set_process(70, ["S"])
+      fake_proc.open_file(70, 3, "/here/old/b", "1")
+    })
+
+    result = run_command("rescue new")
+    expect result.exit_code == 4 and result.stdout == "rescued: a -> a\nbusy: b\nrescued: c -> c\n"
+    expect run_command("rescue new") is CommandResult { exit_code: 4, stdout: "busy: b\n", .. }
+    expect read_file("new/b") is none and ProcessControl.sent_signals.is_empty()
   })
 }

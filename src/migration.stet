@@ -126,7 +126,9 @@ pub fn run(site: Site, pid: Pid, policy: Policy) -> Ending {
 
   io.make_private_folders(site.state_folder())
   _lock = io.lock("{site.state_folder()}/", 0s) catch io.Error { reason: :busy, .. } {
-    fail Refusal { reason: "another move to {site.destination.display()} is running" }
+    fail Refusal {
+      reason: "another move to {site.destination.display()} is running, or a rescue is",
+    }
   }
 
   recover_and_move(site, pid, policy)

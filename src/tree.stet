@@ -189,7 +189,7 @@ pub fn Tree.find(self, path: Str) -> Id? {
 }
 
 // Returns a second handle on a folder, with the same rights.
-fn reopen(folder: io.Folder) -> io.Folder {
+pub fn reopen(folder: io.Folder) -> io.Folder {
   match Disk.open(folder.handle.below([]), :read, :default) {
     :ok(handle) => file_details.folder_of(io.File.of(handle, folder.name))
     :failed(reason) => fail folder.error("", reason)

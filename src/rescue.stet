@@ -1,0 +1,203 @@
+// Copies into the new tree the files that only the original has. They're made in the staging
+// folder, and each is then renamed to a name that's free. So the writer can go on working.
+import file_details
+import io
+import system
+import ./aftermath { Moved }
+import ./audit { Audit }
+import ./live_tree { LiveTree }
+import ./site { Refusal }
+import ./staging { Staging }
+import ./tree { Id, Node, Place }
+import ./verdict { Finding }
+
+pub type Outcome = rescued(new_path: Text) | busy
+
+// Keeps out moves and other rescues. It's none if no move has begun.
+pub fn lock(destination: Path) -> io.Lock? {
+  state_folder = site.state_folder_of(destination)
+  if not io.exists(state_folder) { return none }
+  io.lock("{state_folder}/", 0s) catch io.Error { reason: :busy, .. } {
+    fail Refusal { reason: "a move or another rescue to {destination.display()} is running" }
+  }
+}
+
+// `report` is told of each path that needs the original, in byte order.
+pub fn run(moved: Moved, report: fn(Str, Outcome)) {
+  found = audit.run(moved)
+  wanted = found.findings.filter(finding => finding.verdict(moved.frozen_at).needs_original())
+  if wanted.is_empty() { return }
+
+  state = io.Folder.open_to_edit(site.state_folder_of(moved.destination))
+  state_id = tree.id_of(file_details.metadata_of(state))
+  (original, copied) = (found.original.scan, found.copied.scan)
+  if original.folders.has(state_id) or copied.folders.has(state_id) {
+    fail Refusal { reason: "{state.name} leads into one of the trees" }
+  }
+
+  staging = Staging.open(state, original.nodes[original.top], copied.nodes[copied.top])
+  homes = Map.of_pairs([(original.top, copied.top)])
+  new_top = io.Folder.open_to_edit(moved.destination)
+  var rescue = Rescue { audit: found, new_top, staging, homes }
+  rescue.staging.discard((_, _) => false)
+  rescue.bring_all(wanted, report) catch e {
+    // The writer needs the room, if the disk is full.
+    rescue.staging.discard((_, _) => false) catch _ {}
+    fail e
+  }
+
+  rescue.finish()
+}
+
+// The keys of its maps are ids in the original.
+type Rescue {
+  audit: Audit,
+  new_top: io.Folder,
+  staging: Staging,
+  homes: Map<Id, Id>,            // the folder of the new tree that takes each folder's files
+  staged: Map<Id, Id?> = Map(),  // none for a file that changed before it was copied
+  added_to: Set<Id> = Set(),     // folders of the new tree
+}
+
+fn Rescue.bring_all(edit self, wanted: [Finding], report: fn(Str, Outcome)) {
+  var paths = Map<Id, List<Text>>()
+  for finding in wanted {
+    paths.get_or_insert(finding.original.id, []).push(finding.path)
+  }
+
+  var batch = List<(Int, Bool)>()
+  for at, finding in wanted {
+    batch.push((at, @stage_file(finding, paths[finding.original.id])))
+    if at < wanted.size - 1 and not @staging.has_full_batch() { continue }
+
+    @staging.commit()
+    for (index, is_staged) in replace(edit batch, []) {
+      outcome: Outcome = if is_staged { :rescued(@place_file(wanted[index])) } else { :busy }
+      report(wanted[index].path, outcome)
+    }
+  }
+}
+
+// Returns false if the file is busy. `paths` are all of its names that are to be rescued.
+fn Rescue.stage_file(edit self, finding: Finding, paths: [Text]) -> Bool {
+  if finding.is_busy { return false }
+  id = finding.original.id
+  if not @staged.has(id) {
+    source = @audit.original.open_file(@audit.old_top, id) else return false
+    @staged[id] = @staging.add_file(source, finding.original, paths)
+  }
+
+  @staged[id] is not none and @stage_folder(finding.place.folder)
+}
+
+// Makes a folder ready, with those above it, in case the new tree turns out not to have them.
+// Returns false if one has been moved in the original.
+fn Rescue.stage_folder(edit self, id: Id) -> Bool {
+  if @homes.has(id) or @staged.has(id) { return true }
+  if not @stage_folder(@place_of(id).folder) { return false }
+  source = @audit.original.open_folder(@audit.old_top, id) else return false
+  scan = @audit.original.scan
+  @staged[id] = @staging.add_folder(source, scan.nodes[id], scan.path_of(id))
+  true
+}
+
+fn Rescue.place_of(self, folder: Id) -> Place {
+  @audit.original.scan.folders[folder].place else panic("the top has a home from the start")
+}
+
+// Returns its path in the new tree.
+fn Rescue.place_file(edit self, finding: Finding) -> Text {
+  folder = @home_of(finding.place.folder)
+  made = @staged[finding.original.id]
+  (name, _) = @place(finding.path, folder, finding.place.name, (_, present) => present == made)
+  @audit.copied.path_to(Place { folder, name })
+}
+
+fn Rescue.home_of(edit self, id: Id) -> Id {
+  if @homes.get(id) is some(home) { return home }
+  place = @place_of(id)
+  folder = @home_of(place.folder)
+  made = @staged[id]
+  (name, home) = @place(@audit.original.scan.path_of(id), folder, place.name, (name, present) => {
+    present == made or (present.kind == :folder and name == place.name)
+  })
+
+  @audit.copied.note(home, Place { folder, name })
+  @homes[id] = home
+  home
+}
+
+// Gives what was staged for `path` the first free name in a folder of the new tree. It stops early
+// at a name whose holder `will_do`. Returns the name and its holder.
+fn Rescue.place(
+  edit self,
+  path: Str,
+  folder: Id,
+  own_name: Str,
+  will_do: fn(Str, Id) -> Bool,
+) -> (Text, Id) {
+  staged_name = staging.name_for(path)
+  made = id_in(@staging.folder, staged_name) else fail @staging.folder.error(staged_name, :missing)
+  into = @open_copied(folder) else {
+    @audit.copied = LiveTree.new(@audit.new_top)
+    @open_copied(folder)
+      else fail io.Error { path: "the new tree's folder for {path}", reason: :changed }
+  }
+
+  @added_to.add(folder)
+  var number = 0
+  loop {
+    name = name_to_try(own_name, number)
+    if id_in(into, name) is none and @rename_if_free(staged_name, into, name) {
+      return (name, made)
+    }
+
+    if id_in(into, name) is some(present) and will_do(name, present) { return (name, present) }
+    number += 1
+  }
+}
+
+fn id_in(folder: io.Folder, name: Str) -> Id? {
+  tree.id_of(try file_details.metadata_in(folder, name))
+}
+
+fn Rescue.open_copied(edit self, folder: Id) -> io.Folder? {
+  if folder == @audit.copied.scan.top { return tree.reopen(@new_top) }
+  @audit.copied.open_folder(@new_top, folder)
+}
+
+// The kernel checks the name and renames in one step, so nothing is replaced.
+fn Rescue.rename_if_free(self, staged_name: Str, into: io.Folder, name: Str) -> Bool {
+  @staging.folder.rename_new(
+    staged_name,
+    name,
+    durable: false,
+    into: into,
+  ) catch io.Error { reason: :exists, .. } {
+    return false
+  }
+
+  true
+}
+
+const max_name_bytes = 255  // NAME_MAX
+
+// NAME, NAME.rescued, NAME.rescued-2 and so on.
+fn name_to_try(own_name: Str, number: Int) -> Text {
+  if number == 0 { return own_name }
+  suffix = if number == 1 { ".rescued" } else { ".rescued-{number}" }
+  var name = Text(own_name)
+  while system.raw_name_bytes(name).size + suffix.size > max_name_bytes { _ = name.pop() }
+  name + suffix
+}
+
+// Makes the new names durable, and clears the staging folder.
+fn Rescue.finish(edit self) {
+  @audit.copied = LiveTree.new(@audit.new_top)
+  for id in @added_to.keys() {
+    if @open_copied(id) is some(folder) { folder.sync() }
+  }
+
+  @staging.discard((_, _) => false)
+  @staging.remove_if_empty()
+}
