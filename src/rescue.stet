@@ -5,6 +5,7 @@ import io
 import system
 import ./aftermath { Moved }
 import ./audit { Audit }
+import ./lineage
 import ./live_tree { LiveTree }
 import ./site { Refusal }
 import ./staging { Staging }
@@ -37,8 +38,9 @@ pub fn run(moved: Moved, report: fn(Str, Outcome)) {
 
   staging = Staging.open(state, original.nodes[original.top], copied.nodes[copied.top])
   homes = Map.of_pairs([(original.top, copied.top)])
+  safe_copies = safe_copies_by_folder(found.findings, moved.frozen_at)
   new_top = io.Folder.open_to_edit(moved.destination)
-  var rescue = Rescue { audit: found, new_top, staging, homes }
+  var rescue = Rescue { audit: found, new_top, staging, safe_copies, homes }
   rescue.staging.discard((_, _) => false)
   rescue.bring_all(wanted, report) catch e {
     // The writer needs the room, if the disk is full.
@@ -49,14 +51,29 @@ pub fn run(moved: Moved, report: fn(Str, Outcome)) {
   rescue.finish()
 }
 
+fn safe_copies_by_folder(findings: [Finding], frozen_at: Moment) -> Map<Id, List<Id>> {
+  var copies = Map<Id, List<Id>>()
+  for finding in findings {
+    if finding.verdict(frozen_at) != :safe { continue }
+    for found in finding.counterparts {
+      if found.has_bytes {
+        copies.get_or_insert(finding.place.folder, []).push(found.id)
+      }
+    }
+  }
+
+  copies
+}
+
 // The keys of its maps are ids in the original.
 type Rescue {
   audit: Audit,
   new_top: io.Folder,
   staging: Staging,
-  homes: Map<Id, Id>,            // the folder of the new tree that takes each folder's files
-  staged: Map<Id, Id?> = Map(),  // none for a file that changed before it was copied
-  added_to: Set<Id> = Set(),     // folders of the new tree
+  safe_copies: Map<Id, List<Id>>,  // of the files that are directly in each folder
+  homes: Map<Id, Id>,              // the folder of the new tree that takes each folder's files
+  staged: Map<Id, Id?> = Map(),    // none for a file that changed before it was copied
+  added_to: Set<Id> = Set(),       // folders of the new tree
 }
 
 fn Rescue.bring_all(edit self, wanted: [Finding], report: fn(Str, Outcome)) {
@@ -94,11 +111,45 @@ fn Rescue.stage_file(edit self, finding: Finding, paths: [Text]) -> Bool {
 // Returns false if one has been moved in the original.
 fn Rescue.stage_folder(edit self, id: Id) -> Bool {
   if @homes.has(id) or @staged.has(id) { return true }
+  if @followed_folder(id) is some(home) {
+    @homes[id] = home
+    return true
+  }
+
   if not @stage_folder(@place_of(id).folder) { return false }
   source = @audit.original.open_folder(@audit.old_top, id) else return false
   scan = @audit.original.scan
   @staged[id] = @staging.add_folder(source, scan.nodes[id], scan.path_of(id))
   true
+}
+
+// Returns the folders in the new tree that a move or a rescue made for this one.
+fn Rescue.folders_made_for(edit self, id: Id) -> List<Id> {
+  var made = List<Id>()
+  for record in copy @audit.lineage.records_of(id) {
+    if not @audit.copied.scan.folders.has(record.replica.id) { continue }
+    folder = @find_copied(record.replica.id) else continue
+    if lineage.existed_by(folder.handle, record.own_version.changed) {
+      made.push(record.replica.id)
+    }
+  }
+
+  made
+}
+
+// Returns one of those that still holds a safe file of this folder's, at any depth.
+fn Rescue.followed_folder(edit self, id: Id) -> Id? {
+  made = @folders_made_for(id)
+  if made.is_empty() { return none }
+  var own = Set<Id>()
+  for folder in @audit.original.scan.folders_from(id) {
+    if @safe_copies.get(folder) is some(copies) { own.extend(copies) }
+  }
+
+  scan = @audit.copied.scan
+  made.first_where(top => scan.folders_from(top).any(folder => {
+    scan.folders[folder].entries.any((_, child) => own.has(child))
+  }))
 }
 
 fn Rescue.place_of(self, folder: Id) -> Place {
@@ -117,9 +168,9 @@ fn Rescue.home_of(edit self, id: Id) -> Id {
   if @homes.get(id) is some(home) { return home }
   place = @place_of(id)
   folder = @home_of(place.folder)
-  made = @staged[id]
+  (made, earlier) = (@staged[id], @folders_made_for(id))
   (name, home) = @place(@audit.original.scan.path_of(id), folder, place.name, (name, present) => {
-    present == made or (present.kind == :folder and name == place.name)
+    present == made or earlier.has(present) or (present.kind == :folder and name == place.name)
   })
 
   @audit.copied.note(home, Place { folder, name })
@@ -138,11 +189,8 @@ fn Rescue.place(
 ) -> (Text, Id) {
   staged_name = staging.name_for(path)
   made = id_in(@staging.folder, staged_name) else fail @staging.folder.error(staged_name, :missing)
-  into = @open_copied(folder) else {
-    @audit.copied = LiveTree.new(@audit.new_top)
-    @open_copied(folder)
-      else fail io.Error { path: "the new tree's folder for {path}", reason: :changed }
-  }
+  into = @find_copied(folder)
+    else fail io.Error { path: "the new tree's folder for {path}", reason: :changed }
 
   @added_to.add(folder)
   var number = 0
@@ -164,6 +212,13 @@ fn id_in(folder: io.Folder, name: Str) -> Id? {
 fn Rescue.open_copied(edit self, folder: Id) -> io.Folder? {
   if folder == @audit.copied.scan.top { return tree.reopen(@new_top) }
   @audit.copied.open_folder(@new_top, folder)
+}
+
+// The same, even if the writer has moved it to another folder since the last scan.
+fn Rescue.find_copied(edit self, folder: Id) -> io.Folder? {
+  if @open_copied(folder) is some(opened) { return opened }
+  @audit.copied = LiveTree.new(@audit.new_top)
+  @open_copied(folder)
 }
 
 // The kernel checks the name and renames in one step, so nothing is replaced.

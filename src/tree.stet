@@ -202,6 +202,20 @@ pub fn Tree.open(self, top: io.Folder, folder: Id) -> io.Folder? {
   open_subfolder(try @open(top, place.folder), place.name, folder)
 }
 
+// Returns a folder and all those below it, or nothing if the scan hasn't got it.
+pub fn Tree.folders_from(self, top: Id) -> List<Id> {
+  var found: List<Id> = if @folders.has(top) { [top] } else { [] }, at = 0
+  while at < found.size {
+    for _, id in @folders[found[at]].entries {
+      if id.kind == :folder { found.push(id) }
+    }
+
+    at += 1
+  }
+
+  found
+}
+
 // Returns every path whose node passes the test. The top's is ".".
 pub fn Tree.paths_where(self, test: fn(Node) -> Bool) -> List<Text> {
   var paths = List<Text>()
