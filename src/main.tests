@@ -1154,3 +1154,72 @@ test "rescue leaves a file that's open for writing, and brings the rest" {
     expect read_file("new/b") is none and ProcessControl.sent_signals.is_empty()
   })
 }
+
+// The new tree's folder a is a link to the original's, where x and y are one file.
+fn with_linked_folder(scene: fn()) {
+  files = [("old/a/deep/1", "first"), ("old/a/x", "second"), ("old/b", "third"), ("new/b", "tHird")]
+  with_old_move(2099, files, () => {
+    on_machine(() => {
+      file_details.make_hard_link("old/a/x", "old/a/y")
+      file_details.make_symlink("/here/old/a", "new/a")
+      io.sync_tree(".")
+    })
+
+    scene()
+  })
+}
+
+// Runs a rescue under faults, and then again without them. Last, it cuts the power.
+fn check_interrupted_rescue(faults: [sim.FaultKind]) {
+  original = on_machine(() => lab.change_times("old"))
+  whole = Map.of_pairs(
+    [
+      ("a.rescued/deep/1", "first"),
+      ("a.rescued/x", "second"),
+      ("a.rescued/y", "second"),
+      ("b", "tHird"),
+      ("b.rescued", "third"),
+    ].map(((path, contents)) => (Text(path), copy contents.bytes))
+  )
+
+  first_run = simulate(only: faults, () => run_command("rescue new"))
+  expect on_machine(() => lab.files_in("new")).all((path, contents) => whole.get(path) == contents)
+  if first_run.exit_code != 0 { expect run_command("rescue new").exit_code == 0 }
+  cut_power()
+
+  on_machine(() => {
+    expect lab.files_in("new") == whole and io.is_same_file("new/a.rescued/x", "new/a.rescued/y")
+    expect io.list_names("new") == ["a", "a.rescued", "b", "b.rescued"]
+    expect io.list_names("new/a.rescued") == ["deep", "x", "y"]
+    expect lab.change_times("old") == original
+  })
+
+  expect run_command("rescue new").stdout == "nothing to rescue\n"
+  expect run_command("verify new").exit_code == 0
+}
+
+test "if a rescue is killed or the power fails, the next one finishes its job" {
+  set_time_limit(120s)
+  is_like_nfs = each(false, true)
+  with_linked_folder(() => {
+    main_host().edit_disk(disk => { disk.supports_new_renames = not is_like_nfs })
+    check_interrupted_rescue([:crash, :power_loss])
+  })
+}
+
+test "if a disk or a call fails in a rescue, the next one finishes its job" {
+  set_time_limit(120s)
+  with_linked_folder(() => check_interrupted_rescue([:error]))
+}
+
+test "a rescue that fills the disk gives the room back, and leaves no part of a file" {
+  with_old_move(2099, [("old/big", "pixels".repeat(5000)), ("new/other", "")], () => {
+    main_host().edit_disk(disk => { disk.free_bytes = 20_000 })
+    expect run_command("rescue new") is CommandResult { exit_code: 1, stdout: "", .. }
+    expect on_machine(() => lab.files_in(".")).keys().sorted()
+      == ["new.relocation/journal.json", "new/other", "old/big"]
+
+    main_host().edit_disk(disk => { disk.free_bytes = 1_000_000 })
+    expect_rescue([("big", "big")])
+  })
+}

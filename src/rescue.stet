@@ -23,13 +23,16 @@ pub fn lock(destination: Path) -> io.Lock? {
   }
 }
 
-// `report` is told of each path that needs the original, in byte order.
+// `report` is told of each path that's rescued or busy, in byte order.
 pub fn run(moved: Moved, report: fn(Str, Outcome)) {
   found = audit.run(moved)
-  wanted = found.findings.filter(finding => finding.verdict(moved.frozen_at).needs_original())
-  if wanted.is_empty() { return }
+  state_folder = site.state_folder_of(moved.destination)
+  if not io.exists("{state_folder}/{staging.folder_name}")
+      and not found.findings.any(finding => finding.verdict(moved.frozen_at).needs_original()) {
+    return
+  }
 
-  state = io.Folder.open_to_edit(site.state_folder_of(moved.destination))
+  state = io.Folder.open_to_edit(state_folder)
   state_id = tree.id_of(file_details.metadata_of(state))
   (original, copied) = (found.original.scan, found.copied.scan)
   if original.folders.has(state_id) or copied.folders.has(state_id) {
@@ -41,10 +44,10 @@ pub fn run(moved: Moved, report: fn(Str, Outcome)) {
   safe_copies = safe_copies_by_folder(found.findings, moved.frozen_at)
   new_top = io.Folder.open_to_edit(moved.destination)
   var rescue = Rescue { audit: found, new_top, staging, safe_copies, homes }
-  rescue.staging.discard((_, _) => false)
+  wanted = rescue.resume(moved.frozen_at)
   rescue.bring_all(wanted, report) catch e {
     // The writer needs the room, if the disk is full.
-    rescue.staging.discard((_, _) => false) catch _ {}
+    rescue.discard_unplaced() catch _ {}
     fail e
   }
 
@@ -73,8 +76,38 @@ type Rescue {
   safe_copies: Map<Id, List<Id>>,  // of the files that are directly in each folder
   homes: Map<Id, Id>,              // the folder of the new tree that takes each folder's files
   staged: Map<Id, Id?> = Map(),    // none for a file that changed before it was copied
-  added_to: Set<Id> = Set(),       // folders of the new tree
+  placed: Set<Id> = Set(),         // copies that may have a name in the new tree
 }
+
+// Returns the names to rescue, and clears away what an earlier run had begun to copy. If that run
+// placed only some names of a file, the rest now count as safe. They're still staged, and are
+// wanted.
+fn Rescue.resume(edit self, frozen_at: Moment) -> List<Finding> {
+  var wanted = List<Finding>(), kept = Set<Text>()
+  left = Set.of(@staging.folder.list_names())
+  for finding in @audit.findings {
+    name = staging.name_for(finding.path)
+    if left.has(name)
+        and id_in(@staging.folder, name) is some(id)
+        and @audit.copied.scan.nodes.has(id)
+        and (finding.is_busy
+          or finding.counterparts.any(found => found.id == id and found.has_bytes)) {
+      kept.add(name)
+      @placed.add(id)
+      @staged[finding.original.id] = id
+    } else if not finding.verdict(frozen_at).needs_original() {
+      continue
+    }
+
+    wanted.push(finding)
+  }
+
+  @staging.discard((name, _) => kept.has(name))
+  wanted
+}
+
+// A file that has a name in the new tree keeps its others here, for the next run to place.
+fn Rescue.discard_unplaced(self) { @staging.discard((_, id) => @placed.has(id)) }
 
 fn Rescue.bring_all(edit self, wanted: [Finding], report: fn(Str, Outcome)) {
   var paths = Map<Id, List<Text>>()
@@ -159,8 +192,7 @@ fn Rescue.place_of(self, folder: Id) -> Place {
 // Returns its path in the new tree.
 fn Rescue.place_file(edit self, finding: Finding) -> Text {
   folder = @home_of(finding.place.folder)
-  made = @staged[finding.original.id]
-  (name, _) = @place(finding.path, folder, finding.place.name, (_, present) => present == made)
+  (name, _) = @place(finding.path, folder, finding.place.name, (_, _) => false)
   @audit.copied.path_to(Place { folder, name })
 }
 
@@ -168,9 +200,9 @@ fn Rescue.home_of(edit self, id: Id) -> Id {
   if @homes.get(id) is some(home) { return home }
   place = @place_of(id)
   folder = @home_of(place.folder)
-  (made, earlier) = (@staged[id], @folders_made_for(id))
+  earlier = @folders_made_for(id)
   (name, home) = @place(@audit.original.scan.path_of(id), folder, place.name, (name, present) => {
-    present == made or earlier.has(present) or (present.kind == :folder and name == place.name)
+    earlier.has(present) or (present.kind == :folder and name == place.name)
   })
 
   @audit.copied.note(home, Place { folder, name })
@@ -192,15 +224,22 @@ fn Rescue.place(
   into = @find_copied(folder)
     else fail io.Error { path: "the new tree's folder for {path}", reason: :changed }
 
-  @added_to.add(folder)
+  if made.kind == :file { @placed.add(made) }
   var number = 0
   loop {
     name = name_to_try(own_name, number)
-    if id_in(into, name) is none and @rename_if_free(staged_name, into, name) {
-      return (name, made)
+    is_renamed = id_in(into, name) is none and @rename_if_free(staged_name, into, name)
+    holder = if is_renamed { made } else { id_in(into, name) }
+
+    // On NFS a rename is a link and then a removal, so a killed run may have left both names.
+    if holder is some(id) and (id == made or will_do(name, id)) {
+      if not is_renamed { @staging.remove(staged_name) }
+
+      // Or a power cut could undo this, and keep what's then put in the folder.
+      if id.kind == :folder { into.sync() }
+      return (name, id)
     }
 
-    if id_in(into, name) is some(present) and will_do(name, present) { return (name, present) }
     number += 1
   }
 }
@@ -246,13 +285,9 @@ fn name_to_try(own_name: Str, number: Int) -> Text {
   name + suffix
 }
 
-// Makes the new names durable, and clears the staging folder.
+// Makes the new names durable, with those of a run that was killed, and clears the staging folder.
 fn Rescue.finish(edit self) {
-  @audit.copied = LiveTree.new(@audit.new_top)
-  for id in @added_to.keys() {
-    if @open_copied(id) is some(folder) { folder.sync() }
-  }
-
-  @staging.discard((_, _) => false)
+  @new_top.sync_tree()
+  @discard_unplaced()
   @staging.remove_if_empty()
 }

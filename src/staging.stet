@@ -62,7 +62,7 @@ pub fn Staging.add_file(edit self, source: io.File, original: Node, paths: [Text
   copy_extended_attributes(source.handle, target.handle, source.name)
   target.close()
   if tree.version_of(file_details.metadata_of(source)) != original.version {
-    @folder.remove(name, durable: false)
+    @remove(name)
     return none
   }
 
@@ -116,11 +116,13 @@ pub fn Staging.commit(edit self) {
   @state.save("{lineage.rescues_name}/{@ledger_count}", bytes.encode(ledger))
 }
 
+pub fn Staging.remove(self, name: Str) { @folder.remove(name, durable: false) }
+
 // Removes what's here, apart from what `keep` asks for.
 pub fn Staging.discard(self, keep: fn(Str, Id) -> Bool) {
   for name in @folder.list_names() {
     node = tree.read_node(@folder, name) else continue
-    if not keep(name, node.id) { @folder.remove(name, durable: false) }
+    if not keep(name, node.id) { @remove(name) }
   }
 
   @folder.sync()
