@@ -93,5 +93,6 @@
 - If NAME.rescued would be longer than 255 bytes, the end of NAME is cut off to fit.
 - Names that are rescued together stay one file. They're never linked to a file that was already in
   the new tree, since that would change it.
-- A folder that `rescue` makes gets its original's mode, owner, time and attributes. A read-only
-  folder that it adds to is writable by its owner until it ends, or after a kill, until the next ends.
+- A folder that `rescue` makes gets its original's owner and attributes, and its mode and time once a
+  rescue has run to its end. A read-only folder is made writable for a moment, to add to it. If the
+  rescue is killed just then, the next one puts the mode back.

@@ -1155,13 +1155,18 @@ test "rescue leaves a file that's open for writing, and brings the rest" {
   })
 }
 
-// The new tree's folder a is a link to the original's, where x and y are one file.
+// The new tree's folder a is a link to the original's, where x and y are one file. The folders
+// are read-only.
 fn with_linked_folder(scene: fn()) {
   files = [("old/a/deep/1", "first"), ("old/a/x", "second"), ("old/b", "third"), ("new/b", "tHird")]
   with_old_move(2099, files, () => {
     on_machine(() => {
       file_details.make_hard_link("old/a/x", "old/a/y")
       file_details.make_symlink("/here/old/a", "new/a")
+      for folder in ["old/a/deep", "old/a", "new"] {
+        file_details.chmod(system.any_path(folder), 0o555)
+      }
+
       io.sync_tree(".")
     })
 
@@ -1190,7 +1195,8 @@ fn check_interrupted_rescue(faults: [sim.FaultKind]) {
   on_machine(() => {
     expect lab.files_in("new") == whole and io.is_same_file("new/a.rescued/x", "new/a.rescued/y")
     expect io.list_names("new") == ["a", "a.rescued", "b", "b.rescued"]
-    expect io.list_names("new/a.rescued") == ["deep", "x", "y"]
+    expect lab.describe("new/a.rescued") == lab.describe("old/a")
+    expect file_details.metadata("new", false)?.mode == 0o555
     expect lab.change_times("old") == original
   })
 

@@ -8,7 +8,7 @@ import ./audit { Audit }
 import ./lineage
 import ./live_tree { LiveTree }
 import ./site { Refusal }
-import ./staging { Staging }
+import ./staging { Chore, Staging }
 import ./tree { Id, Node, Place }
 import ./verdict { Finding }
 
@@ -47,7 +47,7 @@ pub fn run(moved: Moved, report: fn(Str, Outcome)) {
   wanted = rescue.resume(moved.frozen_at)
   rescue.bring_all(wanted, report) catch e {
     // The writer needs the room, if the disk is full.
-    rescue.discard_unplaced() catch _ {}
+    rescue.clear_staging(true) catch _ {}
     fail e
   }
 
@@ -102,12 +102,14 @@ fn Rescue.resume(edit self, frozen_at: Moment) -> List<Finding> {
     wanted.push(finding)
   }
 
-  @staging.discard((name, _) => kept.has(name))
+  @staging.discard((name, _) => kept.has(name) or staging.is_chore(name))
   wanted
 }
 
 // A file that has a name in the new tree keeps its others here, for the next run to place.
-fn Rescue.discard_unplaced(self) { @staging.discard((_, id) => @placed.has(id)) }
+fn Rescue.clear_staging(self, keeps_chores: Bool) {
+  @staging.discard((name, id) => @placed.has(id) or (keeps_chores and staging.is_chore(name)))
+}
 
 fn Rescue.bring_all(edit self, wanted: [Finding], report: fn(Str, Outcome)) {
   var paths = Map<Id, List<Text>>()
@@ -228,7 +230,7 @@ fn Rescue.place(
   var number = 0
   loop {
     name = name_to_try(own_name, number)
-    is_renamed = id_in(into, name) is none and @rename_if_free(staged_name, into, name)
+    is_renamed = id_in(into, name) is none and @rename_into(staged_name, into, name)
     holder = if is_renamed { made } else { id_in(into, name) }
 
     // On NFS a rename is a link and then a removal, so a killed run may have left both names.
@@ -260,6 +262,29 @@ fn Rescue.find_copied(edit self, folder: Id) -> io.Folder? {
   @open_copied(folder)
 }
 
+// A read-only folder is unlocked for the moment, unless this user can write there anyway.
+fn Rescue.rename_into(self, staged_name: Str, into: io.Folder, name: Str) -> Bool {
+  @rename_if_free(staged_name, into, name) catch e {
+    before = file_details.metadata_of(into)
+    if e.reason != :denied or before.mode == staging.unlocked(before.mode) { fail e }
+    @staging.save_chore(Chore {
+      inode: before.inode,
+      seen_at: before.changed,
+      mode: before.mode,
+      modified: none,
+    })
+
+    file_details.set_metadata(into, mode: staging.unlocked(before.mode))
+    is_renamed = @rename_if_free(staged_name, into, name) catch failure {
+      file_details.set_metadata(into, mode: before.mode)
+      fail failure
+    }
+
+    file_details.set_metadata(into, mode: before.mode)
+    is_renamed
+  }
+}
+
 // The kernel checks the name and renames in one step, so nothing is replaced.
 fn Rescue.rename_if_free(self, staged_name: Str, into: io.Folder, name: Str) -> Bool {
   @staging.folder.rename_new(
@@ -287,7 +312,25 @@ fn name_to_try(own_name: Str, number: Int) -> Text {
 
 // Makes the new names durable, with those of a run that was killed, and clears the staging folder.
 fn Rescue.finish(edit self) {
+  @do_chores()
   @new_top.sync_tree()
-  @discard_unplaced()
+  @clear_staging(false)
   @staging.remove_if_empty()
+}
+
+fn Rescue.do_chores(edit self) {
+  chores = @staging.chores()
+  if chores.is_empty() { return }
+  @audit.copied = LiveTree.new(@audit.new_top)
+  for chore in chores {
+    folder = @open_copied(Id { ..@audit.copied.scan.top, inode: chore.inode }) else continue
+    if not lineage.existed_by(folder.handle, chore.seen_at) { continue }
+
+    // A mode that someone has set since is left as it is.
+    is_unlocked = file_details.metadata_of(folder).mode == staging.unlocked(chore.mode)
+    if is_unlocked or chore.modified is not none {
+      mode = if is_unlocked { chore.mode } else { none }
+      file_details.set_metadata(folder, mode: mode, modified: chore.modified)
+    }
+  }
 }

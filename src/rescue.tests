@@ -125,3 +125,24 @@ test "a name that's too long for its suffix is cut to fit, between characters" {
   expect name_to_try("é".repeat(127), 1) == "{"é".repeat(123)}.rescued"
   expect name_to_try("a".repeat(255), 12) == "{"a".repeat(244)}.rescued-12"
 }
+
+test "a folder is brought as faithfully as a move would, even if it and its parent are read-only" {
+  lab.make_data()
+  io.make_folders("data/a/a/inner")
+  io.save("data/a/a/inner/1", "pixels")
+  file_details.make_hard_link("data/a/a/inner/1", "data/a/a/2")
+  for path in ["data/a/a/inner", "data/a/a", "data/a"] {
+    file_details.chmod(system.any_path(path), 0o550)
+  }
+
+  moved = lab.move_data()
+  file_details.chmod("new/a", 0o750)
+  file_details.chmod("new/a/a", 0o750)
+  io.rename("new/a/a", "lost")
+  file_details.chmod("new/a", 0o550)
+
+  expect rescued(moved) == "a/a/2 -> a/a/2, a/a/a -> a/a/a, a/a/inner/1 -> a/a/inner/1"
+  expect lab.describe("new/a/a") == lab.describe("data/a/a")
+  expect file_details.metadata("new/a", false)?.mode == 0o550
+  expect io.list_names("new.relocation") == ["ledger", "rescued"]
+}
