@@ -102,6 +102,7 @@ fn move(tree: Path, destination: Path, options: Move) -> u8 {
 
   reason: LogLine = match migration.run(site, options.pid, policy) {
     :moved(switched) => {
+      _lock = rescue.keep_out(site.state_folder())
       Console.line("moved: {site.link.display()} leads to {site.destination.display()}")
       advice.print(advice.stray_links(switched.look.source, site.tree, site.destination))
       return watch(site, switched, options.watch)
@@ -299,7 +300,14 @@ fn run(command: Command) -> u8 {
 }
 
 // Nothing else changes a file. All but a rehearsal have claims about which files those are.
-claim never uses files except [files.read, migration.run, watchdog.serve, rescue_files, rehearse]
+claim never uses files except [
+  files.read,
+  migration.run,
+  watchdog.serve,
+  rescue_files,
+  rescue.keep_out,
+  rehearse,
+]
 
 fn main() -> u8 {
   options = cli.read<Relocate>("relocate") catch e { return cli.report(e) }

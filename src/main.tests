@@ -1229,3 +1229,33 @@ test "a rescue that fills the disk gives the room back, and leaves no part of a 
     expect_rescue([("big", "big")])
   })
 }
+
+test "a rescue is refused from a move's first pass to the end of its watch" {
+  with_lab(() => {
+    mover = start_command("{move_command} --watch 5s")
+    var saved = List<Int>()
+    beside_writer(
+      edit saved,
+      () => for stage in ["pass 1", "moved:"] {
+        while not mover.stdout().contains(stage) { wait(1ms) }
+        result = run_command("rescue new")
+        expect result.exit_code == 2 and result.stderr.contains("a move or another rescue")
+      },
+    )
+
+    expect run_command("verify new").exit_code == 0 and run_command(move_command).exit_code == 0
+    expect mover.wait_for_exit(1m) == 0
+    signals = ProcessControl.sent_signals.size
+    expect run_command("rescue new") == CommandResult { stdout: "nothing to rescue\n" }
+    expect ProcessControl.sent_signals.size == signals
+  })
+}
+
+test "of two rescues at once, one is refused, and nothing is rescued twice" {
+  with_spoiled_copy(() => {
+    results = tasks.map(["rescue new", "rescue new"], command => run_command(command))
+    expect results.map(result => (result.exit_code, result.stdout.lines().size)).sorted()
+      == [(0, 4), (2, 0)]
+    expect on_machine(() => lab.files_in("new")).size == 9
+  })
+}

@@ -5,6 +5,7 @@ import io
 import system
 import ./aftermath { Moved }
 import ./audit { Audit }
+import ./journal
 import ./lineage
 import ./live_tree { LiveTree }
 import ./site { Refusal }
@@ -18,9 +19,23 @@ pub type Outcome = rescued(new_path: Text) | busy
 pub fn lock(destination: Path) -> io.Lock? {
   state_folder = site.state_folder_of(destination)
   if not io.exists(state_folder) { return none }
-  io.lock("{state_folder}/", 0s) catch io.Error { reason: :busy, .. } {
+  {
+    held = io.lock("{state_folder}/", 0s)
+    ledger = journal.ledger_path(state_folder)
+    if io.exists(ledger) { io.open(ledger).lock(0s, shared: true) }
+    held
+  } catch io.Error { reason: :busy, .. } {
     fail Refusal { reason: "a move or another rescue to {destination.display()} is running" }
   }
+}
+
+// A move lets go of the state folder before its `--watch`. It then keeps rescues out by a lock on
+// its ledger, which is no longer saved by then. It has been made, so a failure here doesn't end it.
+pub fn keep_out(state_folder: Path) -> io.Lock? {
+  claim never uses files except [io.lock]
+  claim before io.lock(path, _, _) { identical(path, journal.ledger_path(state_folder)) }
+
+  io.lock(journal.ledger_path(state_folder), 1s) catch _ { return none }
 }
 
 // `report` is told of each path that's rescued or busy, in byte order.
