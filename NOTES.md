@@ -96,3 +96,5 @@
 - A folder that `rescue` makes gets its original's owner and attributes, and its mode and time once a
   rescue has run to its end. A read-only folder is made writable for a moment, to add to it. If the
   rescue is killed just then, the next one puts the mode back.
+- If a move dies just after its switch, the last files that it copied aren't on record. Once their
+  folder is renamed, they're found by name, size and modification time, and it may not be followed.

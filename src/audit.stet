@@ -38,7 +38,8 @@ pub fn run(moved: Moved) -> Audit {
     fail Refusal { reason: "the original and the new tree share a folder, by a link or a mount" }
   }
 
-  lineage = Lineage.read(site.state_folder_of(moved.destination), original.scan, copied.scan)
+  var lineage = Lineage.read(site.state_folder_of(moved.destination), original.scan, copied.scan)
+  lineage.fill_gaps(moved, original.scan, copied.scan)
   var audit = Audit { old_top, new_top, original, copied, lineage }
   wait_to_settle(audit.original.scan)
   var being_written = files_being_written(moved, audit.original.scan)

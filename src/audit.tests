@@ -1,12 +1,12 @@
 import bytes
-import system { FakeDisk, FileTime }
+import system { FakeDisk, FakeLog, FileTime }
 import tasks
 import unix { FileIdentity }
 import ./fake_proc
 import ./lab { Step }
 import ./mirror { Ledger }
 
-with Fs, Disk, FileInfo, FileControl = FakeDisk.new()
+with Fs, Disk, FileInfo, FileControl = FakeDisk.new(), Log = FakeLog {}
 
 // The original has a/a/a, and a/b, which is also b/c.
 fn moved_lab() -> Moved {
@@ -40,16 +40,19 @@ test "a renamed copy can be damaged, but once it's been edited the original is m
   expect verdicts(moved) == "a/a/a damaged, a/b edited, b/c missing"
 }
 
-test "with no ledger, or a damaged one, files go by path" {
+test "with no ledger, files go by path" {
   moved = moved_lab()
   io.rename("new/a", "new/monday")
-  if each(true, false) {
-    io.remove("new.relocation/ledger")
-  } else {
-    io.save("new.relocation/ledger", [0xff])
-  }
-
+  io.remove("new.relocation/ledger")
   expect verdicts(moved) == "a/a/a missing, a/b missing, b/c safe"
+}
+
+test "a damaged ledger is warned of, and has left out every file" {
+  moved = moved_lab()
+  io.rename("new/a", "new/monday")
+  io.rename("new/monday/a/a", "new/monday/a/renamed")
+  io.save("new.relocation/ledger", [0xff])
+  expect verdicts(moved) == "a/a/a missing, a/b safe, b/c safe" and Log.lines.size == 1
 }
 
 test "the ledger still holds if a reboot has given the disks other numbers" {

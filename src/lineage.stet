@@ -5,9 +5,11 @@ import io
 import system { FileTime, OpenFile }
 import unix
 import ./advice
+import ./aftermath { Moved }
 import ./journal
-import ./mirror { Ledger, Record }
-import ./tree { Id, Tree }
+import ./mirror { Ledger, Record, Replica }
+import ./site
+import ./tree { Id, Node, Tree }
 
 // The folder, in the state folder, that has a numbered ledger for each batch of every rescue.
 pub const rescues_name = "rescued"
@@ -34,6 +36,47 @@ pub fn Lineage.read(state_folder: Path, original: Tree, copied: Tree) -> Lineage
   var by_original = Map<Id, List<Record>>()
   for _, record in by_replica { by_original.get_or_insert(record.original, []).push(record) }
   Lineage { by_original }
+}
+
+// A move that died between its switch and saving its ledger has left out the last files that it
+// copied. Their copies are known by name, size and modification time. Older moves left no ledger.
+pub fn Lineage.fill_gaps(edit self, moved: Moved, original: Tree, copied: Tree) {
+  if not io.exists(journal.ledger_path(site.state_folder_of(moved.destination))) { return }
+  var left_out = Map<(Text, Int, FileTime), List<Node>>()
+  for _, listing in original.folders {
+    for name, id in listing.entries {
+      node = original.nodes[id]
+      if id.kind == :file
+          and not @by_original.has(id)
+          and not node.has_changed_since(moved.frozen_at) {
+        left_out.get_or_insert(likeness(name, node), []).push(node)
+      }
+    }
+  }
+
+  if left_out.is_empty() { return }
+  var on_record = Set<Id>()
+  for _, records in @by_original { on_record.extend(records.map(record => record.replica.id)) }
+  for _, listing in copied.folders {
+    for name, id in listing.entries {
+      if id.kind != :file or on_record.has(id) { continue }
+      for node in left_out.get(likeness(name, copied.nodes[id])) else continue {
+        @by_original.get_or_insert(node.id, []).push(record_of(node, copied.nodes[id]))
+      }
+    }
+  }
+}
+
+fn likeness(name: Str, node: Node) -> (Text, Int, FileTime) {
+  (name, node.version.size, node.attributes.modified)
+}
+
+pub fn record_of(original: Node, made: Node) -> Record {
+  Record {
+    original: original.id,
+    replica: Replica { id: made.id, version: original.version },
+    own_version: made.version,
+  }
 }
 
 pub fn Lineage.records_of(self, original: Id) -> [Record] { @by_original.get(original) else [] }

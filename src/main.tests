@@ -1259,3 +1259,26 @@ test "of two rescues at once, one is refused, and nothing is rescued twice" {
     expect on_machine(() => lab.files_in("new")).size == 9
   })
 }
+
+test "what was copied in the pause is found once it's renamed, even if the move died at the switch" {
+  with_lab(() => {
+    mover = start_command(move_command)
+    var saved = List<Int>()
+    beside_writer(edit saved, () => {
+      while not is_frozen() { _ = tasks.sleep(1ms) }
+      write_file("data/a/a/last", "pixels")
+      while not is_switched() { _ = tasks.sleep(1ms) }
+      mover.signal(:kill)
+      wait_for(3s, () => not is_frozen())
+    })
+
+    on_machine(() => {
+      ledger = bytes.try_decode<Ledger>(io.read("new.relocation/ledger")) else panic("it's damaged")
+      expect ledger.records.all(record => record.original.inode != io.stat("data/a/a/last")?.inode)
+      io.rename("new/a/a", "new/a/finished")
+    })
+
+    if each(false, true) { expect run_command(move_command).exit_code == 0 }
+    expect run_command("verify new").exit_code == 0
+  })
+}

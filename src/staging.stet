@@ -7,8 +7,8 @@ import system { FileTime, OpenFile }
 import xxh
 import ./contents { Copier }
 import ./extended_attributes
-import ./lineage
-import ./mirror { Corrupted, Ledger, Record, Replica }
+import ./lineage { record_of }
+import ./mirror { Corrupted, Ledger, Record }
 import ./tree { Attributes, Id, Mode, Node }
 import ./workspace
 
@@ -43,14 +43,6 @@ pub fn Staging.open(take state: io.Folder, old_top: Node, new_top: Node) -> Stag
   numbers = state.list_names(lineage.rescues_name).filter_map(name => name.to_int())
   folder = state.subfolder(folder_name)
   Staging { state, folder, tops: record_of(old_top, new_top), ledger_count: numbers.max() else 0 }
-}
-
-fn record_of(original: Node, made: Node) -> Record {
-  Record {
-    original: original.id,
-    replica: Replica { id: made.id, version: original.version },
-    own_version: made.version,
-  }
 }
 
 // Copies a file, with a hard link for each of its paths. Returns none if it's no longer as it was
