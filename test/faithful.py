@@ -47,7 +47,20 @@ assert os.stat("new/zeros").st_blocks * 512 >= os.stat("old/zeros").st_blocks * 
 assert sorted(os.listdir(".")) == ["link", "new", "new.relocation", "old"]
 expect(0, move_command(writer), "moved")
 assert change_times("old") == untouched
-for top in ["old", "new"]:  # So that the test's folder can be removed.
+
+# A rescue of every file is as faithful. No name can break its line, or be too long for a suffix.
+os.rename("new", "moved")
+os.mkdir("new")
+write("new/" + "n" * 255, b"mine")
+os.utime("new/" + "n" * 255, (0, 0))
+output = expect(0, [PROGRAM, "rescue", "new"], "rescued: new\\x0aline -> new\\x0aline\n")
+assert "rescued: not utf-8 \\x{ff}\\x{fe} -> " in output
+os.rename("new/" + "n" * 247 + ".rescued", "new/" + "n" * 255)
+left_out = {b"", b"empty", b"latest", b"latest too", b"dangling", b"trigger"}
+assert describe("new") | {b"": None} == {path: facts for path, facts in original.items() if path not in left_out} | {b"": None}
+assert os.stat("new/mosaic.raw").st_blocks < 100 and change_times("old") == untouched
+expect(0, [PROGRAM, "verify", "new"], "The original can be deleted.")
+for top in ["old", "new", "moved"]:  # So that the test's folder can be removed.
     os.chmod(top, 0o755)
     os.chmod(f"{top}/sealed", 0o755)
 
@@ -72,6 +85,9 @@ else:
     os.removexattr("old/day1/tagged", "system.posix_acl_access")
     expect(0, move_command(writer))
     assert describe("new") == describe("old")
+    os.rename("new/day1", "lost")
+    expect(0, [PROGRAM, "rescue", "new"])
+    assert describe("new/day1") == describe("old/day1")
 
 # A file that was laid out in zeros gets its holes after it has been copied.
 new_lab("punched")

@@ -88,6 +88,16 @@ untouched = change_times("old")
 expect(0, move_command(writer), "moved")
 assert is_switched() and describe("new") == describe("old") and change_times("old") == untouched
 assert sorted(os.listdir("new.relocation")) == ["journal.json", "ledger"]
+
+# A rescue has to make a read-only folder inside another.
+set_modes(0o750, "new/day2", "new/day2/stack")
+os.remove("new/day2/stack/z0.tif")
+os.remove("new/day2/best.tif")
+os.rmdir("new/day2/stack")
+set_modes(0o550, "new/day2")
+expect(0, [PROGRAM, "rescue", "new"], "rescued: day2/stack/z0.tif -> day2/stack/z0.tif")
+assert describe("new/day2/stack") == describe("old/day2/stack") and change_times("old") == untouched
+assert os.stat("new/day2").st_mode == os.stat("old/day2").st_mode
 set_modes(0o750, *folders, *(folder.replace("old", "new") for folder in folders))  # To remove them.
 
 # What can't be read is never left out quietly, and its mode isn't changed to get at it.
