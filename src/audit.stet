@@ -13,7 +13,7 @@ import ./site { Refusal }
 import ./tree { Id, Place, Tree }
 import ./verdict { Counterpart, Finding }
 
-// How often a tree is scanned, if what's in it may be moving from folder to folder.
+// How many scans in a row may be in vain, if what's in a tree is moving from folder to folder.
 const max_scans = 10
 
 pub data Audit {
@@ -90,16 +90,17 @@ fn carry_over(edit findings: List<Finding>, examined: [Finding], being_written: 
 
 fn Audit.examine_all(edit self) -> List<Finding> {
   var findings = names_in(@original.scan), comparer = Comparer { copier: Copier.new() }
-  var unsure = List.filled_by(findings.size, at => at)
-  for round in 0..max_scans {
-    if unsure.is_empty() { break }
-    if round > 0 { @copied = LiveTree.new(@new_top) }
+  var unsure = List.filled_by(findings.size, at => at), fruitless_scans = 0
+  loop {
+    count = unsure.size
     for at in replace(edit unsure, []) {
       if not @examine(edit findings[at], edit comparer) { unsure.push(at) }
     }
-  }
 
-  findings
+    fruitless_scans = if unsure.size < count { 0 } else { fruitless_scans + 1 }
+    if unsure.is_empty() or fruitless_scans == max_scans { return findings }
+    @copied = LiveTree.new(@new_top)
+  }
 }
 
 // Adds the counterparts that it can open. Returns false if a new scan might make the file safe.

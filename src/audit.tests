@@ -148,3 +148,22 @@ test "a write to the original at any time until its last comparison makes the fi
   expect audit.findings.filter(found => found.is_busy).map(found => found.path) == [path]
   expect audit.findings.size == if is_new { 4 } else { 3 }
 }
+
+test "a large folder that keeps being moved is judged a part at a time" {
+  lab.make_data()
+  for number in 0..150 { io.save("data/a/a/{number}", "pixels", durable: false) }
+  moved = lab.move_data()
+  io.rename("new/a/a", "new/a/stack")
+  found = tasks.cancel_when(
+    () => verdicts(moved),
+    () => {
+      var (from, to): (Path, Path) = ("new/a/stack", "new/b/stack")
+      while tasks.sleep(25ms) is :woke {
+        tasks.uncanceled(1m, () => io.rename(from, to, durable: false))
+        swap(edit from, edit to)
+      }
+    },
+  )
+
+  expect found.count(" safe") == 153
+}

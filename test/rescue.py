@@ -154,3 +154,12 @@ for _ in range(5):
     expect(0, VERIFY, "400 safe")
     assert expect(0, RESCUE) == "nothing to rescue\n"
 renamer.kill()
+
+# Every file begins with all the bytes of an empty one, but a new frame isn't its copy.
+new_lab("reused")
+write("old/done")
+expect(0, move_command(start(["sleep", "600"])))
+os.remove("new/done")
+for number in range(100):
+    write(f"new/{number}", b"pixels")
+expect(4, VERIFY, "missing: done")
