@@ -76,6 +76,15 @@ fn files_being_written(moved: Moved, scan: Tree) -> Set<Id> {
 
 // A name keeps what was found for it if it's still the same file, unchanged. Any other is busy.
 fn carry_over(edit findings: List<Finding>, examined: [Finding], being_written: Set<Id>) {
+  claim every finding in findings {
+    finding.is_busy
+      or (not being_written.has(finding.original.id) and any earlier in examined {
+        earlier.original.id == finding.original.id
+          and earlier.original.version == finding.original.version
+          and earlier.counterparts == finding.counterparts
+      })
+  }
+
   positions = Map.of_pairs(List.filled_by(examined.size, at => (copy examined[at].place, at)))
   for edit finding in findings {
     finding.is_busy = true

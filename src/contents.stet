@@ -69,12 +69,26 @@ pub fn Copier.checksum(edit self, file: io.File) -> u64 {
 
 // Whether `file` begins with all the bytes of `prefix`.
 pub fn Copier.begins_with(edit self, file: io.File, prefix: io.File) -> Bool {
+  claim never uses files except [files.read]
+  claim every whole: List<u8>, start: List<u8> {
+    if succeeds and result and io.holds(file.name, whole) and io.holds(prefix.name, start) {
+      whole.starts_with(start)
+    }
+  }
+
   var at = 0
   loop {
+    invariant @wanted.size == (old self).wanted.size and at >= 0
+    invariant every whole: List<u8>, start: List<u8> {
+      if io.holds(file.name, whole) and io.holds(prefix.name, start) {
+        at <= start.size and at <= whole.size and whole[..at] == start[..at]
+      }
+    }
+
     count = prefix.read_at(at, edit @wanted)
     if file.read_at(at, edit @present[..count]) < count { return false }
     if @present[..count] != @wanted[..count] { return false }
-    if count < chunk_size { return true }
+    if count < @wanted.size { return true }
     at += count
   }
 }

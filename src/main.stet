@@ -206,6 +206,18 @@ fn verify(destination: Path) -> u8 {
   claim never uses ProcessControl
   claim never uses programs
 
+  // The original is only cleared if its last scan has no gaps, and each file there has its bytes in
+  // the new tree or is listed as edited.
+  claim if succeeds and result == 0 {
+    any audit.run(moved) returned found {
+      found.original.scan.disturbed_at is none and every finding in found.findings {
+        not finding.is_busy
+          and (finding.counterparts.any(counterpart => counterpart.has_bytes)
+            or finding.verdict(moved.frozen_at) == :edited)
+      }
+    }
+  }
+
   moved = switched_move(destination) else return not_switched
   found = audit.run(moved)
   advice.print(moved.stray_links(found.copied.scan))
@@ -240,8 +252,10 @@ fn verify(destination: Path) -> u8 {
 }
 
 fn rescue_files(destination: Path) -> u8 {
+  claim never uses files except [files.read, rescue.lock, rescue.run]
   claim never uses ProcessControl
   claim never uses programs
+  claim before rescue.run(_, _) { rescue.lock returned _ }
 
   _lock = rescue.lock(site.absolute(destination))
   moved = switched_move(destination) else return not_switched

@@ -2,7 +2,7 @@
 // folder, and each is then renamed to a name that's free. So the writer can go on working.
 import file_details
 import io
-import system
+import system { FileTime }
 import ./aftermath { Moved }
 import ./audit { Audit }
 import ./journal
@@ -10,13 +10,17 @@ import ./lineage
 import ./live_tree { LiveTree }
 import ./site { Refusal }
 import ./staging { Chore, Staging }
-import ./tree { Id, Node, Place }
+import ./tree { Id, Mode, Place }
 import ./verdict { Finding }
 
 pub type Outcome = rescued(new_path: Text) | busy
 
 // Keeps out moves and other rescues. It's none if no move has begun.
 pub fn lock(destination: Path) -> io.Lock? {
+  // A lock on a folder creates no file, and nor does one on an invalid path.
+  claim never uses files except [files.read, io.lock, io.File.lock]
+  claim before io.lock(path, _, _) { path.bytes.ends_with("/") or not path.is_valid() }
+
   state_folder = site.state_folder_of(destination)
   if not io.exists(state_folder) { return none }
   {
@@ -40,6 +44,40 @@ pub fn keep_out(state_folder: Path) -> io.Lock? {
 
 // `report` is told of each path that's rescued or busy, in byte order.
 pub fn run(moved: Moved, report: fn(Str, Outcome)) {
+  // It only adds to the new tree. These are all the calls that could change a file.
+  claim never uses files except [
+    // These leave a file as it is.
+    files.read,
+    io.Folder.sync,
+    io.Folder.sync_tree,
+    tree.reopen,
+
+    // These work in the state folder, and are given nothing else that was opened to edit.
+    Staging.open,
+    Staging.add_file,
+    Staging.add_folder,
+    Staging.commit,
+    Staging.save_chore,
+    Staging.remove,
+    Staging.discard,
+    Staging.remove_if_empty,
+
+    // Each of these has a claim of its own.
+    io.Folder.open_to_edit,
+    Rescue.rename_if_free,
+    change_folder,
+  ]
+
+  claim before io.Folder.open_to_edit(path) {
+    identical(path, moved.destination) or identical(path, site.state_folder_of(moved.destination))
+  }
+
+  claim before Staging.open(state, _, _) {
+    any io.Folder.open_to_edit(path) returned folder {
+      identical(path, site.state_folder_of(moved.destination)) and identical(folder, state)
+    }
+  }
+
   found = audit.run(moved)
   state_folder = site.state_folder_of(moved.destination)
   if not io.exists("{state_folder}/{staging.folder_name}")
@@ -127,6 +165,9 @@ fn Rescue.clear_staging(self, keeps_chores: Bool) {
 }
 
 fn Rescue.bring_all(edit self, wanted: [Finding], report: fn(Str, Outcome)) {
+  // A file only gets a name once all that's staged is durable and on record.
+  claim before Rescue.place_file(rescue, _) { rescue.staging.is_committed() }
+
   var paths = Map<Id, List<Text>>()
   for finding in wanted {
     paths.get_or_insert(finding.original.id, []).push(finding.path)
@@ -289,19 +330,30 @@ fn Rescue.rename_into(self, staged_name: Str, into: io.Folder, name: Str) -> Boo
       modified: none,
     })
 
-    file_details.set_metadata(into, mode: staging.unlocked(before.mode))
+    change_folder(into, staging.unlocked(before.mode))
     is_renamed = @rename_if_free(staged_name, into, name) catch failure {
-      file_details.set_metadata(into, mode: before.mode)
+      change_folder(into, before.mode)
       fail failure
     }
 
-    file_details.set_metadata(into, mode: before.mode)
+    change_folder(into, before.mode)
     is_renamed
   }
 }
 
+fn change_folder(folder: io.Folder, mode: Mode?, modified: FileTime? = none) {
+  // It changes the folder itself, and no file in it.
+  claim never uses files except [file_details.set_metadata]
+  claim before file_details.set_metadata<io.Folder>(_, path, _, _, _, _, _) { path == "" }
+
+  file_details.set_metadata(folder, mode: mode, modified: modified)
+}
+
 // The kernel checks the name and renames in one step, so nothing is replaced.
 fn Rescue.rename_if_free(self, staged_name: Str, into: io.Folder, name: Str) -> Bool {
+  claim never uses files except [io.Folder.rename_new]
+  claim before io.Folder.rename_new(source, _, _, _, _) { identical(source, @staging.folder) }
+
   @staging.folder.rename_new(
     staged_name,
     name,
@@ -345,7 +397,7 @@ fn Rescue.do_chores(edit self) {
     is_unlocked = file_details.metadata_of(folder).mode == staging.unlocked(chore.mode)
     if is_unlocked or chore.modified is not none {
       mode = if is_unlocked { chore.mode } else { none }
-      file_details.set_metadata(folder, mode: mode, modified: chore.modified)
+      change_folder(folder, mode, chore.modified)
     }
   }
 }

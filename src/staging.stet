@@ -48,6 +48,15 @@ pub fn Staging.open(take state: io.Folder, old_top: Node, new_top: Node) -> Stag
 // Copies a file, with a hard link for each of its paths. Returns none if it's no longer as it was
 // scanned.
 pub fn Staging.add_file(edit self, source: io.File, original: Node, paths: [Text]) -> Id? {
+  claim if succeeds and result is not none {
+    Copier.update(size: original.version.size, keeps_holes: original.is_sparse) returned _
+      and after Copier.update(_, _, _, _, _) returned _ {
+        any file_details.metadata_of<io.File>(_) returned now {
+          now.size == original.version.size and now.changed == original.version.changed
+        }
+      }
+  }
+
   name = name_for(paths[0])
   target = @folder.create_new(name, none, 0o600)
   checksum = @copier.update(source, target, original.version.size, original.is_sparse)
@@ -122,8 +131,15 @@ pub fn Staging.has_full_batch(self) -> Bool {
   @batch.records.size >= batch_records or @batch.size >= batch_bytes
 }
 
+pub spec fn Staging.is_committed(self) -> Bool { @batch.records.is_empty() }
+
 // Makes the batch durable, reads back its files and saves its ledger.
 pub fn Staging.commit(edit self) {
+  claim if succeeds { @is_committed() }
+  claim if succeeds and not (old self).is_committed() {
+    io.Folder.sync_all returned _ and io.Folder.save(durable: true) returned _
+  }
+
   if @batch.records.is_empty() { return }
   batch = replace(edit @batch, Batch {})
   @folder.sync_all(batch.unsynced + [Text()])
