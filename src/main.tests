@@ -1282,3 +1282,22 @@ test "what was copied in the pause is found once it's renamed, even if the move 
     expect run_command("verify new").exit_code == 0
   })
 }
+
+test "a link in the place of a rescue's own folders can't lead it into the original" {
+  (name, code) =
+    each(("new.relocation", 2), ("new.relocation/rescuing", 1), ("new.relocation/rescued", 1))
+  with_spoiled_copy(() => {
+    before = on_machine(() => {
+      if name == "new.relocation" {
+        io.rename("new.relocation/journal.json", "old/run/journal.json")
+        io.remove("new.relocation")
+      }
+
+      file_details.make_symlink("/here/old/run", system.any_path(name))
+      lab.change_times("old")
+    })
+
+    expect run_command("rescue new").exit_code == code
+    expect on_machine(() => lab.change_times("old")) == before
+  })
+}
