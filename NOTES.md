@@ -85,9 +85,13 @@
 - "The switch", for `verify`, is the time in `status`'s `moved:` line.
 - A file is judged from the start of `verify` or `rescue` to the end of its comparisons. One that
   appears, changes or is renamed in that time is late by the first rule, and so busy.
+- A file that changes after it's been judged, but before `rescue` has copied it, is busy too.
 - `verify` and `rescue` print paths without quotes. Control characters, and bytes that aren't UTF-8,
   are escaped. `busy:` lines are on standard output, in order among the `rescued:` lines.
-- Both refuse if one tree is the other or is inside it, as by a link or a mount.
+- Both refuse if one tree is the other or is inside it, as by a link or a mount. `rescue` also refuses
+  if DESTINATION.relocation leads into either.
+- If a move can't save its ledger after the switch, it warns and goes on. A damaged one gets a warning
+  from `verify` and `rescue`, which may then take renamed files for missing.
 - A move counts as running until the end of `--watch`. A move is refused while a rescue runs.
 - A folder that's already called NAME.rescued is only used if a rescue made it for that folder.
 - If NAME.rescued would be longer than 255 bytes, the end of NAME is cut off to fit.

@@ -16,6 +16,7 @@ In an empty folder:
     relocate move old new --link current --pid $!
     kill $! && wait $!
     relocate status new
+    relocate verify new
 
 The pretend microscope renames folders, makes hard and symbolic links, appends to a log and edits a
 sparse mosaic. When it's stopped, it prints its longest stall and checks that every frame is there.
@@ -33,9 +34,8 @@ Anyone who can write to DESTINATION's parent, or to DESTINATION.relocation, is t
 swap in a link while a move runs, and have it write somewhere else.
 
 It's safe to interrupt at any time. Run it again to carry on, which is also what to do after a crash
-or an error. **Before you delete the original,** let a few more images arrive and run
-`relocate status DESTINATION`, which lists whatever has been written to the old tree since, and warns
-of symbolic links that still lead there.
+or an error. `relocate status DESTINATION` lists whatever has been written to the old tree since, and
+warns of symbolic links that still lead there. It doesn't look at the copies.
 
 A move only watches the writer for `--watch`, and frames may be minutes apart. So **run `status` once
 the next image is due,** and read its second line, which says whether the writer is running, is
@@ -43,12 +43,50 @@ stopped or has exited. An acquisition ends sooner or later, so that doesn't chan
 
 | Exit code | Meaning |
 |-|-|
-| 0 | Moved. |
+| 0 | Moved. For `verify`, the original can be deleted, and for `rescue`, it has finished. |
 | 1 | An error, such as a full disk. `status` says where the link leads. |
 | 2 | Refused, for the reason that it prints. |
 | 3 | Not switched. A move has backed off, and says why. |
-| 4 | Moved, but something has written to the old tree since. |
+| 4 | Moved, but something has written to the old tree since. For `verify` and `rescue`, keep the original. |
 | 5 | Moved, but the writer had exited or was stopped at the end of `--watch`. This outranks 4. |
+
+## Before you delete the original
+
+Let a few more images arrive, and run `relocate verify DESTINATION`. The writer can go on working. It
+reads every file of the original, and compares it with its *counterparts* in the new tree: the copy
+that the move or a rescue made, however that's been renamed, and the file at the same path. No
+symbolic link is followed. Each name gets the first verdict that fits, and all but the safe are listed.
+
+| Verdict | When |
+|-|-|
+| late | It's open for writing, or changes while it's judged. |
+| safe | A counterpart begins with all its bytes, as a grown log does. |
+| late | It has changed since the switch. |
+| damaged | A counterpart's modification time is this file's, or isn't after the switch. |
+| edited | There's a counterpart at the same path. **Its old bytes go with the original.** |
+| missing | None of those. |
+
+If all are safe or edited, it says that the original can be deleted, which is left to you. Otherwise
+run `relocate rescue DESTINATION`, and then `verify` again.
+
+`rescue` copies each late, damaged or missing file into its own folder in the new tree. It follows a
+renamed folder that still holds one of its own safe files, and otherwise goes by name. It replaces
+nothing, so a file or a folder whose name is taken becomes NAME.rescued, NAME.rescued-2 and so on. A
+file that's still being written is left as `busy`. If a rescue is cut short, run it again.
+
+- **Symbolic links, pipes and empty folders aren't judged or rescued. Nor are safe files' names,** so
+  a frame that survives as a keyframe doesn't get its name in the stack back. Only bytes are compared,
+  and not modes, owners or attributes.
+- Keep DESTINATION.relocation until the original is gone. Its ledgers say which copy is whose, at about
+  80 bytes a file. A move that was made before there was a `verify` has none, so its files go by path,
+  and those in a renamed folder are missing.
+- The verdicts are of the moment when each file was read, perhaps from the kernel's cache. A copy that's
+  deleted later, even while `verify` goes on, isn't noticed.
+- A folder that's moved from one parent to another during every scan may be taken for missing.
+- On a disk that doesn't keep creation times, a new file that reuses a deleted copy's inode number is
+  taken for that copy. It's still only safe if it has the bytes.
+- `rescue` can't copy onto another disk that's mounted inside the new tree. On a disk that has neither
+  hard links nor a rename that refuses to replace, it can only look at a name just before it takes it.
 
 ## How it works
 
@@ -66,13 +104,16 @@ stopped or has exited. An acquisition ends sooner or later, so that doesn't chan
 - **The watchdog** is a second process, and it's what stops the writer. It wakes it at the limit, or
   at once if the migrator dies. It first removes the staged link that the switch would rename, so a
   migrator that's late can't switch under a running writer.
+- **A rescue** makes its copies in DESTINATION.relocation, a batch at a time. It syncs them, reads them
+  back and saves a ledger, and only then renames each to a free name in the new tree.
 
 ## What to expect
 
 On one SSD-backed virtual machine, 500,000 files and 8 GB moved in 80 s and 600 MB of memory, under
 a writer of 40 MB/s. The pause was 2.5 s. It includes a scan, at about 3 µs a file and 10 µs a
 folder, so a tree that large needs more than the default limit. A small tree's pause is some tens of
-milliseconds.
+milliseconds. With 200,000 files of 4 kB in the cache, `verify` took 8 s and 380 MB, and rescuing them
+all took 35 s.
 
 - A file that changes is read again in full, holes included. So the move backs off from a single
   huge file that never rests. Files on a RAM disk (tmpfs) are all read again in the pause, since
@@ -90,7 +131,7 @@ milliseconds.
 - The writer is known by its pid and the time from boot to its start. After a reboot, `status` would
   take another process for it if both happened to match.
 - Writers on other machines, and other users' processes unless you're root, can't be seen in /proc.
-  Their late writes are only reported.
+  Their late writes are only reported, and `verify` can't tell that they have a file open.
 - A move won't freeze a writer that's in the foreground of a shell. A pause would cost it the
   terminal, and its next read of the keyboard would stop it for good. The move warns of this before
   its first pass, and goes on copying. Send the writer to the background with Ctrl-Z and `bg`, and
@@ -160,7 +201,32 @@ They take the kernel and the disks on trust. The numbers are those of the rules 
 - That it looks at the end of `--watch`, and at the descendants too, is only tested. So are reading
   their states from /proc, the messages and the warnings.
 
-**8. `status` only looks.** It changes no file, sends no signal and runs no program.
+**8. `status` and `verify` only look.** They change no file. Neither they nor `rescue` send a signal or
+run a program.
+
+**9. The original is only cleared if its bytes are in the new tree.**
+- `verify` only exits with 0 if its last scan of the original wasn't disturbed, and each file that it
+  judged was at rest, and either was found to have a counterpart with its bytes or counts as edited.
+- A file only counts as edited if it hasn't changed since the switch, there's a counterpart at its
+  path, and every counterpart has another modification time, which is after the switch.
+- The comparison of two files only passes if one begins with all the bytes of the other, as long as
+  neither changes meanwhile.
+- Scanning, listing every file, seeing that one is at rest, finding its counterparts, giving each
+  comparison's answer to the right file and printing the verdicts are only tested. So is that `verify`
+  ever exits with 0.
+
+**10. `rescue` only adds.**
+- The only folders that it opens to edit are the destination and DESTINATION.relocation.
+- Apart from its work in DESTINATION.relocation, all that it does is to rename out of its staging
+  folder by a call that refuses to replace, and to set a folder's own mode and time.
+- That those two folders aren't the original is only tested, and so is that its work in
+  DESTINATION.relocation leaves alone a copy that already has a name in the new tree.
+
+**11. A rescued file is whole.**
+- A file only gets a name in the new tree once its batch has been committed, which syncs and saves a
+  ledger. A copy is only kept if its original still had the scan's size and change time once it was read.
+- The copy's bytes and attributes, what that sync covers, the choice of folder and name, the locks and
+  finishing after a kill are only tested.
 
 ## What's checked as it runs
 
@@ -174,7 +240,7 @@ They take the kernel and the disks on trust. The numbers are those of the rules 
 All the rest. The tests in src/ compare trees after random changes, move folders during a scan, and
 hold the forecast to the time that a pass takes. They run the whole program through simulated kills,
 hangs, power cuts and disk errors, and `stet test --thorough` tries every single fault in one small
-move.
+move and one small rescue.
 
 The scripts in test/ use real disks, processes and signals. test/unprivileged.py moves trees without
 root's powers. If root starts it, it gives up every capability but keeps its user id, so run the
