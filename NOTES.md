@@ -1,10 +1,8 @@
 # Notes
 
 ## Open questions
-- Before the switch, a running move gives `rescue` two answers: refused with 2, or `status`'s "not
-  switched" with 3. It's refused. Once that move has ended, it answers as `status` does.
-- If the original's folders never keep still for a whole scan, a file may have been missed. `verify`
-  then exits with 4 and says why, even if every file that it saw is safe. Rule 9 outranks the 0.
+- The log is to be filed with the experiment, but one that's in either tree would break rule 4. So
+  such a `--log` is refused, and the log has to be copied in afterward.
 
 ## What must always hold
 1. **The microscope always wakes up,** within my limit, even if the migrator is killed or hangs. If the
@@ -26,6 +24,9 @@
     file in the new tree, even one that the writer creates at that moment.
 11. **No image's name holds part of a file,** even if `rescue` is killed or the disk fills. Running it
     again finishes the job, and rescues nothing twice.
+12. **What a log held before a run is still there, unchanged.**
+13. **The log has every line that the run printed, once and in order,** unless the run has warned that
+    the log is incomplete, or was killed.
 
 ## Other rules that a user would notice
 - The writer's descendants are frozen and checked with it.
@@ -92,7 +93,10 @@
   if DESTINATION.relocation leads into either.
 - If a move can't save its ledger after the switch, it warns and goes on. A damaged one gets a warning
   from `verify` and `rescue`, which may then take renamed files for missing.
-- A move counts as running until the end of `--watch`. A move is refused while a rescue runs.
+- If the original's folders never keep still for a whole scan, a file may have been missed. `verify`
+  then exits with 4 and says why, even if every file that it saw is safe.
+- `rescue` is refused while a move runs, which is until the end of `--watch`. A move is refused while
+  a rescue runs.
 - A folder that's already called NAME.rescued is only used if a rescue made it for that folder.
 - If NAME.rescued would be longer than 255 bytes, the end of NAME is cut off to fit.
 - Names that are rescued together stay one file. They're never linked to a file that was already in
@@ -102,3 +106,13 @@
   rescue is killed just then, the next one puts the mode back.
 - If a move dies just after its switch, the last files that it copied aren't on record. Once their
   folder is renamed, they're found by name, size and modification time, and it may not be followed.
+- A log can't be used if its `started:` line can't be written, if it's a named pipe, or if it's the file
+  that the run's output is redirected to, which would get each line twice.
+- Nor can one that's in the original, the destination or DESTINATION.relocation, even by a symbolic or
+  a hard link, or that would take one of the move's own names.
+- A log that's removed, renamed or replaced during a run counts as a failed write.
+- If a log ends in part of a line, the next run begins on a new one.
+- In `started:`, control characters and bytes that aren't UTF-8 are escaped.
+- A pause that ends in an error has its `froze` line just before that error. So does one in which the
+  writer never stopped, before `woke the writer`, and that's dated when it was told to stop.
+- What the watchdog prints counts as the run's. It's logged, and dated, when the pause has ended.
