@@ -8,6 +8,7 @@ import ./aftermath { Moved }
 import ./audit
 import ./cutover { Switched }
 import ./forecast
+import ./logbook { LogFile, Logbook, LoggedErrors, LoggedOutput }
 import ./microscope { Habit }
 import ./migration { Policy }
 import ./passes { Passes }
@@ -40,6 +41,7 @@ data Move {
   max_tries: Count = 5,      // give up after this many pauses that end without a switch
   patience: Patience = 10m,  // give up after this long without gaining on the writer
   watch: Patience = 3s,      // how long after the switch to look for late writes to the old tree
+  log: cli.File?,            // add all that's printed to this file, with the time of each line
 }
 
 data Microscope {
@@ -62,6 +64,7 @@ Move is cli.Cli {
   max_pause as "--max-pause DURATION"
   patience as "--patience DURATION"
   watch as "--watch DURATION"
+  log as "--log FILE"
 }
 
 Microscope is cli.Cli { interval as "--interval DURATION", habit as "--habit" }
@@ -71,6 +74,20 @@ const refused = 2
 const not_switched = 3
 const left_behind = 4
 const not_running = 5
+
+// Whatever becomes of the move, the log says so.
+fn logged_move(tree: cli.File, destination: cli.File, options: Move, file: Path) -> u8 {
+  names = system.unquoted_line("{tree.text()} -> {destination.text()}")
+  var log = LogFile.open(file, "started: {names}")
+  code = with Logbook = edit log, Console = LoggedOutput {}, Log = LoggedErrors {} {
+    move(tree.path(), destination.path(), options) catch e {
+      report_failure(e is Refusal(_), "{e}")
+    }
+  }
+
+  log.close("ended: exit code {code}")
+  code
+}
 
 fn move(tree: Path, destination: Path, options: Move) -> u8 {
   // The writer is only frozen if the latest forecast fits the limit that the manager gave.
@@ -161,8 +178,9 @@ fn report_late_changes(paths: [Text]) -> u8 {
 }
 
 fn status(destination: Path) -> u8 {
-  // It changes nothing and signals nobody, so a stopped writer stays stopped.
-  claim never uses files except [files.read]
+  // It changes nothing and signals nobody, so a stopped writer stays stopped. Only a move that has
+  // called it can have a log.
+  claim never uses files except [files.read, Logbook.add]
   claim never uses ProcessControl
   claim never uses programs
 
@@ -301,7 +319,14 @@ fn rehearse(link: Path, options: Microscope) -> u8 {
 }
 
 fn run(command: Command) -> u8 {
+  // Only a move has a log, and it's the file that the manager named.
+  claim before LogFile.open(path, _) {
+    command is :move(_, _, options) and options.log is some(file) and identical(path, file.path())
+  }
+
   match command {
+    :move(tree, destination, options) if options.log is some(file) =>
+      return logged_move(tree, destination, options, file.path())
     :move(tree, destination, options) => return move(tree.path(), destination.path(), options)
     :status(destination) => return status(destination.path())
     :verify(destination) => return verify(destination.path())
@@ -313,6 +338,10 @@ fn run(command: Command) -> u8 {
   0
 }
 
+fn report_failure(is_refusal: Bool, reason: LogLine) -> u8 {
+  io.report(if is_refusal { refused } else { failed }, "relocate: {reason}")
+}
+
 // Nothing else changes a file. All but a rehearsal have claims about which files those are.
 claim never uses files except [
   files.read,
@@ -321,11 +350,12 @@ claim never uses files except [
   rescue_files,
   rescue.keep_out,
   rehearse,
+  LogFile.open,
+  LogFile.add,
+  LogFile.close,
 ]
 
 fn main() -> u8 {
   options = cli.read<Relocate>("relocate") catch e { return cli.report(e) }
-  run(options.command) catch e {
-    io.report(if e is Refusal(_) { refused } else { failed }, "relocate: {e}")
-  }
+  run(options.command) catch e { report_failure(e is Refusal(_), "{e}") }
 }

@@ -5,6 +5,7 @@ import io
 import sim
 import system
 import tasks
+import time
 import unix { FakeProcess }
 import server/scenarios {
   CommandResult, HostProcess, current_failure, main_host, read_file, power_loss, read_file_bytes,
@@ -1299,5 +1300,161 @@ test "a link in the place of a rescue's own folders can't lead it into the origi
 
     expect run_command("rescue new").exit_code == code
     expect on_machine(() => lab.change_times("old")) == before
+  })
+}
+
+const logged = "--log move.log"
+
+// Checks that each line of a log is dated, and returns them without their times.
+fn undated(log: Str) -> List<Text> {
+  expect log.ends_with("\n")
+  log.lines().map(line => {
+    (date, rest) = line.cut(' ')
+    expect date.size == 24 and time.parse(date) is some(at) and time.format_ms(at) == date
+    Text(rest else "")
+  })
+}
+
+fn log_lines() -> List<Text> { undated(read_file("move.log") else "") }
+
+// The lines of one run hold all that each stream got, once and in order, and nothing else.
+fn expect_logged(lines: [Text], result: CommandResult) {
+  expect lines.first() == "started: data -> new"
+  expect lines.last() == "ended: exit code {result.exit_code}"
+  (printed, errors) = (lines[1..lines.size - 1], result.stderr.lines())
+  expect printed.filter(line => errors.has(line)) == errors.map(line => Text(line))
+  expect printed.filter(line => not errors.has(line))
+    == result.stdout.lines().map(line => Text(line))
+}
+
+const doomed_move = "move old new --link current --pid 4321"
+
+fn without_link(scene: fn()) {
+  scenarios.run(main, autostart: false, () => {
+    write_file("old/1.tif", "frame")
+    write_file("current", "not a link")
+    scene()
+  })
+}
+
+test "a log that can't be used, or a mistake in the options, is refused, and nothing is created" {
+  (command, reason) = each(
+    ("{doomed_move} --log nowhere/move.log", "the log can't be kept in nowhere/move.log: no such"),
+    ("{doomed_move} --log records", "the log can't be kept in records: it's a folder"),
+    ("{doomed_move} --log move.log --max-tries 0", "--max-tries"),
+    ("verify new --log move.log", "unknown option"),
+    ("status new --log move.log", "unknown option"),
+    ("rescue new --log move.log", "unknown option"),
+    ("microscope current --log move.log", "unknown option"),
+  )
+  without_link(() => {
+    write_file("records/january.txt", "kept\n")
+    before = on_machine(() => lab.change_times("."))
+    result = run_command(command)
+    expect result.exit_code == 2 and result.stdout == "" and result.stderr.contains(reason)
+    expect on_machine(() => lab.change_times(".")) == before
+  })
+}
+
+test "a refusal is added to what the log held, on a line of its own" {
+  held = each("kept\n", "kept")
+  without_link(() => {
+    write_file("move.log", held)
+    refusal = `relocate: "current" isn't a symbolic link`
+    expect run_command("{doomed_move} {logged}")
+      == CommandResult { exit_code: 2, stderr: "{refusal}\n" }
+    expect read_file("move.log")?.strip_prefix("kept\n") is some(added)
+      and undated(added) == ["started: old -> new", refusal, "ended: exit code 2"]
+  })
+}
+
+test "an error is logged, and the names are as they were given, on one line" {
+  (tree, shown) = each(("./gone/", "./gone/"), ("two\nlines", `two\x0alines`))
+  without_link(() => {
+    result = run_command("move '{tree}' 'my disk/' --link current --pid 4321 {logged}")
+    expect result.exit_code == 1
+    expect log_lines()
+      == ["started: {shown} -> my disk/", result.stderr.trim(), "ended: exit code 1"]
+  })
+}
+
+test "the log has all that a move printed, and then what the next run did" {
+  with_lab(() => {
+    on_machine(() => file_details.make_symlink("/here/data/a", "data/latest"))
+    result = move_beside_writer(logged)
+    first_run = log_lines()
+    expect result.exit_code == 0 and first_run[1].starts_with("warning: the symbolic link latest")
+    expect first_run[2].starts_with("pass 1: ")
+    expect_logged(first_run, result)
+
+    status = run_command("status new")
+    expect run_command("{move_command} {logged}") == status
+    expect log_lines()[..first_run.size] == first_run
+    expect_logged(log_lines()[first_run.size..], status)
+  })
+}
+
+test "each line is in the log, with its time, as soon as it's printed" {
+  with_lab(() => {
+    mover = start_and_switch("--watch 1m {logged}")
+    while not mover.stdout().contains("moved:") { wait(1ms) }
+    seen_at = Clock.now()
+    wait(10s)
+    mover.signal(:kill)
+    expect log_lines().last() == mover.stdout().lines().last()
+    date = read_file("move.log")?.lines().last()?.cut(' ').0 else ""
+    expect time.parse(date) is some(at) and seen_at - 20ms <= at <= seen_at
+  })
+}
+
+test "two moves at once can share a log" {
+  with_lab(() => {
+    var saved = List<Int>()
+    results = beside_writer(
+      edit saved,
+      () => tasks.map([logged, logged], options => run_command("{move_command} {options}")),
+    )
+
+    var expected = List<Text>()
+    for result in results {
+      run =
+        "started: data -> new\n{result.stdout}{result.stderr}ended: exit code {result.exit_code}"
+      for line in run.lines() { expected.push(line) }
+    }
+
+    expect results.map(result => result.exit_code).sorted() == [0, 2]
+    expect log_lines().sorted() == expected.sorted()
+  })
+}
+
+test "a log that doesn't take the first line refuses the move" {
+  with_lab(() => {
+    FileControl.append.answer_next(:failed(:full))
+    result = run_command("{move_command} {logged}")
+    expect result.exit_code == 2 and result.stderr.contains("move.log: the disk is full")
+    expect not on_machine(() => io.exists("new.relocation"))
+  })
+}
+
+type Mishap = write_fails | removed | replaced
+
+test "if the log fails after its first line, the move warns once, and goes on without it" {
+  mishap = each(Mishap.all)
+  with_lab(() => {
+    mover = start_command("{move_command} {logged}")
+    while (read_file("move.log") else "").is_empty() { wait(1ms) }
+    match mishap {
+      :write_fails => FileControl.append.answer_next(:failed(:full))
+      :removed => on_machine(() => io.remove("move.log"))
+      :replaced => on_machine(() => io.save("move.log", "another"))
+    }
+
+    before = read_file("move.log")
+    var saved = List<Int>()
+    expect beside_writer(edit saved, () => mover.wait_for_exit(1m)) == 0 and is_switched()
+    expect mover.stderr().lines() is [warning]
+      and warning.starts_with(`warning: the log is incomplete: "move.log": `)
+      and warning.ends_with("the disk is full") == (mishap == :write_fails)
+    expect read_file("move.log") == before and mover.stdout().contains("moved:")
   })
 }

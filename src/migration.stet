@@ -8,6 +8,7 @@ import unix
 import ./advice
 import ./cutover { Obstacle, Switched }
 import ./journal { Entry, Seal }
+import ./logbook { Logbook }
 import ./mirror { Ledger, Mirror }
 import ./passes { Passes }
 import ./pause { Pause }
@@ -71,6 +72,9 @@ pub fn run(site: Site, pid: Pid, policy: Policy) -> Ending {
     FileControl.link_in,
     FileControl.make_pipe_in,
     FileControl.set_attribute,
+
+    // This adds to the log, if the caller has opened one.
+    Logbook.add,
 
     // These take a path, and each has a claim below.
     io.Folder.open_to_edit,
