@@ -18,9 +18,11 @@ pub type LogFile {
 
 // Adds the run's first line. If that can't be done, the move is refused.
 pub fn LogFile.open(path: Path, first_line: Str) -> LogFile {
-  open_and_add(path, first_line) catch io.Error(e) {
-    fail Refusal { reason: "the log can't be kept in {path.display()}: {e.reason}" }
-  }
+  open_and_add(path, first_line) catch e { fail unusable(path, "{e.reason}") }
+}
+
+pub fn unusable(path: Path, reason: LogLine) -> Refusal {
+  Refusal { reason: "the log can't be kept in {path.display()}: {reason}" }
 }
 
 fn open_and_add(path: Path, first_line: Str) -> LogFile {

@@ -8,6 +8,7 @@ import ./aftermath { Moved }
 import ./audit
 import ./cutover { Switched }
 import ./forecast
+import ./log_place
 import ./logbook { LogFile, Logbook, LoggedErrors, LoggedOutput }
 import ./microscope { Habit }
 import ./migration { Policy }
@@ -77,6 +78,7 @@ const not_running = 5
 
 // Whatever becomes of the move, the log says so.
 fn logged_move(tree: cli.File, destination: cli.File, options: Move, file: Path) -> u8 {
+  log_place.check(file, tree.path(), destination.path(), options.link.path())
   names = system.unquoted_line("{tree.text()} -> {destination.text()}")
   var log = LogFile.open(file, "started: {names}")
   code = with Logbook = edit log, Console = LoggedOutput {}, Log = LoggedErrors {} {

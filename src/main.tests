@@ -1458,3 +1458,77 @@ test "if the log fails after its first line, the move warns once, and goes on wi
     expect read_file("move.log") == before and mover.stdout().contains("moved:")
   })
 }
+
+test "however it's spelled, a log can't change the original, or take one of the move's own names" {
+  tree = each("data", "link", "mistyped")
+  log = each(
+    "data/move.log",
+    "data/a/b",
+    "link/move.log",
+    "/here/alias/../move.log",
+    "soft",
+    "dangling",
+    "hard",
+    "new",
+    "new.relocation",
+    "link.relocating",
+  )
+  with_lab(() => {
+    before = on_machine(() => {
+      file_details.make_symlink("data/a", "alias")
+      file_details.make_symlink("data/a/b", "soft")
+      file_details.make_symlink("alias/move.log", "dangling")
+      file_details.make_hard_link("data/a/a/a", "hard")
+      lab.change_times(".")
+    })
+
+    result = run_command("move {tree} new/ --link link --pid 50 --log {log}")
+    expect result.exit_code == 2 and result.stderr.contains("kept in {log}: that would change")
+    expect on_machine(() => lab.change_times(".")) == before
+  })
+}
+
+test "after the switch, a log can't change either tree, or the journal" {
+  log = each("data/move.log", "new/a/b", "link/move.log", "new.relocation/journal.json", "hard")
+  with_lab(() => {
+    expect move_beside_writer().exit_code == 0
+    before = on_machine(() => {
+      file_details.make_hard_link("new/a/a/a", "hard")
+      lab.change_times(".")
+    })
+
+    result = run_command("move link new --link link --pid 50 --log {log}")
+    expect result.exit_code == 2 and result.stderr.contains("that would change")
+    expect on_machine(() => lab.change_times(".")) == before
+  })
+}
+
+test "a log beside the trees may be reached through a link, even the writer's, or have other names" {
+  log = each("data.log", "link/../data.log", "soft", "hard")
+  with_lab(() => {
+    on_machine(() => {
+      file_details.make_symlink("data.log", "soft")
+      if log == "hard" {
+        io.save("data.log", "")
+        file_details.make_hard_link("data.log", "hard")
+      }
+    })
+
+    result = move_beside_writer("--log {log}")
+    expect result.exit_code == 0 and result.stderr == ""
+    expect_logged(undated(read_file("data.log") else ""), result)
+  })
+}
+
+test "whichever of a move's paths leads nowhere, the log says so" {
+  path = each("gone/name", "data/a/b/name", "loop/name", "gone/..")
+  operands = each("{path} new --link link", "data {path} --link link", "data new --link {path}")
+  with_lab(() => {
+    on_machine(() => file_details.make_symlink("loop", "loop"))
+    plain = run_command("move {operands} --pid 50")
+    expect plain.exit_code != 0
+    expect run_command("move {operands} --pid 50 --log /tmp/move.log") == plain
+    expect undated(read_file("/tmp/move.log") else "")[1..]
+      == [plain.stderr.trim(), "ended: exit code {plain.exit_code}"]
+  })
+}
