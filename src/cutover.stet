@@ -4,6 +4,7 @@ import tasks
 import ./forecast
 import ./holds { Hold, Target }
 import ./journal { Seal }
+import ./logbook { Logbook }
 import ./mirror { Workload }
 import ./passes { Look, Passes }
 import ./pause { Pause }
@@ -104,14 +105,22 @@ pub fn attempt(edit passes: Passes, latest: Look, limit: Duration) -> Attempt {
   journal.write(passes.site, passes.writer, :pausing)
   var pause = Pause.arm(passes.site.link, time_limit)
   outcome = freeze_and_switch(edit passes, edit pause, latest) catch e {
-    _ = pause.end()
+    _ = end_pause(pause, passes.writer)
     fail e
   }
 
   has_begun = pause.has_begun()
-  length = pause.end()
+  length = end_pause(pause, passes.writer)
   if outcome is :backed_off(_) { journal.write(passes.site, passes.writer, :copying) }
   Attempt { outcome, paused_for: if has_begun { length } else { none } }
+}
+
+// The freeze is only logged once the writer is awake, since a slow log would use up the pause.
+fn end_pause(take pause: Pause, writer: ProcessId) -> Duration {
+  frozen_at = pause.frozen_at
+  length = pause.end()
+  if frozen_at is some(at) { Logbook.add(at, "froze the writer (process {writer.pid})") }
+  length
 }
 
 fn forecast_obstacle(passes: Passes, latest: Look, time_limit: Duration) -> Obstacle? {
@@ -219,7 +228,7 @@ fn freeze_and_switch(edit passes: Passes, edit pause: Pause, latest: Look) -> Ou
   }
 
   if not pause.freeze(writer) { return :backed_off(:would_not_stop) }
-  frozen_at = Clock.now()
+  frozen_at = pause.frozen_at else panic("a freeze is dated")
 
   // This is the usual way for a try to fail, so look before spending the time on a scan.
   if family_holds(family, target).first() is some(hold) { return :backed_off(:held(hold)) }

@@ -10,6 +10,14 @@ pub port Logbook {
   add(at: Moment, line: Str)  // It prints nothing, except to warn that the log is incomplete.
 }
 
+default Logbook = NoLog {}
+
+type NoLog {}
+
+NoLog is Logbook {
+  fn add(self, _at: Moment, _line: Str) {}
+}
+
 pub type LogFile {
   file: io.File,
   real_path: Path?,  // none for a device, such as /dev/null, which keeps nothing
@@ -72,7 +80,7 @@ pub LogFile is Logbook {
 
 fn LogFile.give_up(edit self, cause: io.Error) {
   @has_failed = true
-  Log.line("warning: the log is incomplete: {cause}")
+  io.print_error("warning: the log is incomplete: {cause}")
 }
 
 // Adds the run's last line. Some disks only report a failed write when they're synced.

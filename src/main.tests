@@ -1317,14 +1317,29 @@ fn undated(log: Str) -> List<Text> {
 
 fn log_lines() -> List<Text> { undated(read_file("move.log") else "") }
 
-// The lines of one run hold all that each stream got, once and in order, and nothing else.
+const froze = "froze the writer (process 50)"
+
+// The lines of one run hold all that each stream got, once and in order, and nothing else but a
+// line for each pause.
 fn expect_logged(lines: [Text], result: CommandResult) {
   expect lines.first() == "started: data -> new"
   expect lines.last() == "ended: exit code {result.exit_code}"
-  (printed, errors) = (lines[1..lines.size - 1], result.stderr.lines())
+  for at in 1..lines.size {
+    if lines[at].starts_with("switched: ") or lines[at].starts_with("woke the writer ") {
+      expect lines[at - 1] == froze
+    }
+  }
+
+  printed = lines[1..lines.size - 1].filter(line => line != froze)
+  errors = result.stderr.lines()
   expect printed.filter(line => errors.has(line)) == errors.map(line => Text(line))
   expect printed.filter(line => not errors.has(line))
     == result.stdout.lines().map(line => Text(line))
+}
+
+fn freezes_logged() -> List<Moment> {
+  (read_file("move.log") else "").lines()
+    .filter_map(line => time.parse(try line.strip_suffix(" {froze}")))
 }
 
 const doomed_move = "move old new --link current --pid 4321"
@@ -1415,7 +1430,7 @@ test "two moves at once can share a log" {
       () => tasks.map([logged, logged], options => run_command("{move_command} {options}")),
     )
 
-    var expected = List<Text>()
+    var expected: List<Text> = [froze]
     for result in results {
       run =
         "started: data -> new\n{result.stdout}{result.stderr}ended: exit code {result.exit_code}"
@@ -1530,5 +1545,60 @@ test "whichever of a move's paths leads nowhere, the log says so" {
     expect run_command("move {operands} --pid 50 --log /tmp/move.log") == plain
     expect undated(read_file("/tmp/move.log") else "")[1..]
       == [plain.stderr.trim(), "ended: exit code {plain.exit_code}"]
+  })
+}
+
+test "the freeze for the switch has the time that status gives, and isn't logged during the pause" {
+  with_lab(() => {
+    result = move_with_surprise(logged, () => {
+      before = read_file("move.log")
+      while is_frozen() {
+        expect read_file("move.log") == before
+        _ = tasks.sleep(1ms)
+      }
+    })
+
+    expect_logged(log_lines(), result)
+    switched_at = time.parse(run_command("status new").stdout.lines()[0].cut_last(' ').1 else "")
+    expect switched_at is some(at) and freezes_logged() == [at.round_down(1ms)]
+  })
+}
+
+test "a move that backs off before any pause logs why, and no freeze" {
+  with_lab(() => {
+    on_machine(() => Situation.open_log.arrange())
+    result = move_beside_writer(logged)
+    expect result.exit_code == 3 and result.stderr.contains("backed off")
+    expect_logged(log_lines(), result)
+    expect freezes_logged().is_empty()
+  })
+}
+
+test "each pause that ends without a switch is logged" {
+  with_lab(() => {
+    result =
+      tasks.cancel_when(() => move_beside_writer("--max-tries 2 {logged}"), open_file_just_in_time)
+
+    expect result.exit_code == 3 and result.stdout.count("woke the writer within") == 2
+    expect_logged(log_lines(), result)
+    expect freezes_logged().size == 2
+  })
+}
+
+test "a pause in which the writer never stops is dated by its beginning" {
+  with_lab(() => {
+    mover = start_command("{move_command} --max-tries 1 {logged}")
+    while not is_frozen() { wait(1ms) }
+    signaled_at = Clock.now()
+    expect mover.wait_for_exit(1m) == 3 and mover.stdout().contains("didn't stop within the limit")
+    expect freezes_logged() is [at] and signaled_at - 10ms <= at <= signaled_at
+  })
+}
+
+test "a pause that ends in an error is logged just before it" {
+  with_lab(() => {
+    result = move_with_surprise(logged, () => write_file("new/taken", "pixels"))
+    expect result.exit_code == 1
+    expect log_lines().last_items(3) == [froze, result.stderr.trim(), "ended: exit code 1"]
   })
 }

@@ -23,6 +23,8 @@ pub type Pause {
   orders: net.ConnId,
   family: List<ProcessId> = [],
   began: MonotonicTime? = none,
+  // When the writer was seen to be frozen, or until then when it was told to stop.
+  pub readonly frozen_at: Moment? = none,
 }
 
 // Starts a watchdog, and waits until it's ready. Nothing is stopped yet.
@@ -79,7 +81,12 @@ pub fn Pause.freeze(edit self, writer: ProcessId) -> Bool {
     family = processes.family_of(writer, processes.everyone()).map(member => member.id)
     newcomers = family.filter(member => not @family.has(member))
     @began = @began else Clock.monotonic()
-    if newcomers.is_empty() { return @holds(writer) }
+    @frozen_at = @frozen_at else Clock.now()
+    if newcomers.is_empty() {
+      if not @holds(writer) { return false }
+      @frozen_at = Clock.now()
+      return true
+    }
 
     @family.extend(newcomers)
     if @time_left() <= 0s { return false }
