@@ -115,4 +115,5 @@
 - In `started:`, control characters and bytes that aren't UTF-8 are escaped.
 - A pause that ends in an error has its `froze` line just before that error. So does one in which the
   writer never stopped, before `woke the writer`, and that's dated when it was told to stop.
-- What the watchdog prints counts as the run's. It's logged, and dated, when the pause has ended.
+- What the watchdog prints counts as the run's. With a log, the migrator prints it once the pause has
+  ended, so it's lost if the migrator is killed first.

@@ -8,6 +8,7 @@ import ./site { Refusal }
 
 pub port Logbook {
   add(at: Moment, line: Str)  // It prints nothing, except to warn that the log is incomplete.
+  is_kept() readonly -> Bool
 }
 
 default Logbook = NoLog {}
@@ -16,6 +17,7 @@ type NoLog {}
 
 NoLog is Logbook {
   fn add(self, _at: Moment, _line: Str) {}
+  fn is_kept(self) -> Bool { false }
 }
 
 pub type LogFile {
@@ -76,11 +78,13 @@ pub LogFile is Logbook {
     if @has_failed { return }
     @append(dated(at, line)) catch e { @give_up(e) }
   }
+
+  fn is_kept(self) -> Bool { not @has_failed }
 }
 
 fn LogFile.give_up(edit self, cause: io.Error) {
   @has_failed = true
-  io.print_error("warning: the log is incomplete: {cause}")
+  Log.line("warning: the log is incomplete: {cause}")
 }
 
 // Adds the run's last line. Some disks only report a failed write when they're synced.

@@ -81,14 +81,15 @@ fn logged_move(tree: cli.File, destination: cli.File, options: Move, file: Path)
   log_place.check(file, tree.path(), destination.path(), options.link.path())
   names = system.unquoted_line("{tree.text()} -> {destination.text()}")
   var log = LogFile.open(file, "started: {names}")
-  code = with Logbook = edit log, Console = LoggedOutput {}, Log = LoggedErrors {} {
-    move(tree.path(), destination.path(), options) catch e {
-      report_failure(e is Refusal(_), "{e}")
-    }
-  }
-
+  code = with Logbook = edit log { move_on_record(tree.path(), destination.path(), options) }
   log.close("ended: exit code {code}")
   code
+}
+
+fn move_on_record(tree: Path, destination: Path, options: Move) -> u8 {
+  with Console = LoggedOutput {}, Log = LoggedErrors {} {
+    move(tree, destination, options) catch e { report_failure(e is Refusal(_), "{e}") }
+  }
 }
 
 fn move(tree: Path, destination: Path, options: Move) -> u8 {

@@ -3,7 +3,7 @@ import bytes
 import file_details
 import io
 import sim
-import system
+import system { FsError }
 import tasks
 import time
 import unix { FakeProcess }
@@ -1600,5 +1600,55 @@ test "a pause that ends in an error is logged just before it" {
     result = move_with_surprise(logged, () => write_file("new/taken", "pixels"))
     expect result.exit_code == 1
     expect log_lines().last_items(3) == [froze, result.stderr.trim(), "ended: exit code 1"]
+  })
+}
+
+test "what the watchdog prints is logged too, in order with the migrator's lines" {
+  with_lab(() => {
+    for reason in [FsError.denied, :other, :busy] {
+      ProcessControl.signal_exact.answer_next(:failed(reason))
+    }
+
+    result = move_beside_writer(logged)
+    expect result.stderr.count("couldn't send stop") == 1
+    expect result.stderr.count("couldn't send cont") == 2
+    expect_logged(log_lines(), result)
+  })
+}
+
+test "a watchdog that fails as it starts has its reason logged" {
+  with_lab(() => {
+    result = simulate(
+      replay: "error(Stdout.write_unbuffered, 1, failed(other))",
+      () => move_beside_writer(logged),
+    )
+
+    expect result.exit_code == 1 and result.stderr.lines().size == 2
+    expect_logged(log_lines(), result)
+  })
+}
+
+test "whichever call fails, the log keeps what it held, and has all that was printed or warns" {
+  set_time_limit(120s)
+  with_lab(() => {
+    write_file("move.log", "kept\n")
+    var saved = List<Int>()
+    result = simulate(
+      only: [:error],
+      () => beside_writer(edit saved, () => run_command("{move_command} {logged}")),
+    )
+
+    added = read_file("move.log")?.strip_prefix("kept\n") else panic("its first line was changed")
+    warnings = result.stderr.count("the log is incomplete")
+    expect warnings <= 1 and not is_frozen()
+    if result.stderr.contains("the log can't be kept") {
+      expect result.exit_code == 2 and freezes() == 0
+    } else if warnings == 0 {
+      expect_logged(undated(added), result)
+    } else {
+      // A full disk may fail the copy too, but the log is never the reason.
+      expect result.stderr.count("move.log") == 1
+      expect result.exit_code == 0 or result.stderr.contains("relocate: ")
+    }
   })
 }

@@ -5,6 +5,7 @@ import exec
 import net
 import system
 import tasks
+import ./logbook { Logbook }
 import ./processes { ProcessId }
 import ./watchdog
 
@@ -21,6 +22,7 @@ pub type Pause {
   pub readonly time_limit: Duration,
   watchdog: exec.ChildId,  // not a Child, which would be killed if this were dropped
   orders: net.ConnId,
+  errors: net.ConnId?,  // the watchdog's, if they have to pass through this process to be logged
   family: List<ProcessId> = [],
   began: MonotonicTime? = none,
   // When the writer was seen to be frozen, or until then when it was told to stop.
@@ -35,7 +37,7 @@ pub fn Pause.arm(link: Path, time_limit: Duration) -> Pause {
   options = exec.Start {
     input: :pipe,
     output: :pipe,
-    error: :inherit,
+    error: if Logbook.is_kept() { :pipe } else { :inherit },
     group: :new_session,
     argv0: "pause-watchdog",
     input_permit: exec.any_input(),
@@ -50,9 +52,29 @@ pub fn Pause.arm(link: Path, time_limit: Duration) -> Pause {
 
   orders = Exec.stream(child, :input) else panic("the input is a pipe")
   output = Exec.stream(child, :output) else panic("the output is a pipe")
-  greeting = tasks.limit_waits(watchdog_patience, () => output.next())
-  error.check(greeting == watchdog.greeting.bytes, "the watchdog didn't report that it was ready")
-  Pause { link, time_limit, watchdog: child, orders }
+  errors = Exec.stream(child, :error)
+  {
+    greeting = tasks.limit_waits(watchdog_patience, () => output.next())
+    error.check(greeting == watchdog.greeting.bytes, "the watchdog didn't report that it was ready")
+  } catch e {
+    Net.close(orders)
+    pass_on(tasks.limit_waits(watchdog_patience, () => read_errors(errors)))
+    fail e
+  }
+
+  Pause { link, time_limit, watchdog: child, orders, errors }
+}
+
+// Returns what the watchdog has written by the time that it exits, or the wait is cut short.
+fn read_errors(errors: net.ConnId?) -> List<u8> {
+  var written = List<u8>()
+  pipe = errors else return written
+  while (pipe.next() catch _ { none }) is some(piece) { written.extend(piece) }
+  written
+}
+
+fn pass_on(errors: [u8]) {
+  for line in errors.utf8_lossy().lines() { Log.line(system.unquoted_line(line)) }
 }
 
 pub fn Pause.has_begun(self) -> Bool { @began is not none }
@@ -127,11 +149,15 @@ pub fn Pause.end(take self) -> Duration {
   watchdog.release(@link, @family)
   length = @elapsed()
 
+  (errors, ending) =
+    tasks.limit_waits(watchdog_patience, () => (read_errors(@errors), exec.wait_for_end(@watchdog)))
+
   // A watchdog that was slow may still have had an order to carry out.
-  if tasks.limit_waits(watchdog_patience, () => exec.wait_for_end(@watchdog)) is not :exited(0) {
+  if ending is not :exited(0) {
     _ = exec.stop(@watchdog, :kill, 1s)
     watchdog.release(@link, @family)
   }
 
+  pass_on(errors)
   length
 }
