@@ -75,6 +75,7 @@ const refused = 2
 const not_switched = 3
 const left_behind = 4
 const not_running = 5
+const output_lost = 101
 
 // Whatever becomes of the move, the log says so.
 fn logged_move(tree: cli.File, destination: cli.File, options: Move, file: Path) -> u8 {
@@ -88,7 +89,12 @@ fn logged_move(tree: cli.File, destination: cli.File, options: Move, file: Path)
 
 fn move_on_record(tree: Path, destination: Path, options: Move) -> u8 {
   with Console = LoggedOutput {}, Log = LoggedErrors {} {
-    move(tree, destination, options) catch e { report_failure(e is Refusal(_), "{e}") }
+    code = move(tree, destination, options) catch e { report_failure(e is Refusal(_), "{e}") }
+
+    // The runtime would otherwise do this once main had returned, which is too late for the log.
+    if Stdout.flush() is :done { return code }
+    Log.line("The program couldn't write its standard output.")
+    if code == 0 { output_lost } else { code }
   }
 }
 

@@ -1648,7 +1648,9 @@ test "whichever call fails, the log keeps what it held, and has all that was pri
     } else {
       // A full disk may fail the copy too, but the log is never the reason.
       expect result.stderr.count("move.log") == 1
-      expect result.exit_code == 0 or result.stderr.contains("relocate: ")
+      expect result.exit_code == 0
+        or result.stderr.contains("relocate: ")
+        or result.stderr.contains("couldn't write its standard output")
     }
   })
 }
