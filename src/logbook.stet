@@ -28,6 +28,10 @@ pub type LogFile {
 
 // Adds the run's first line. If that can't be done, the move is refused.
 pub fn LogFile.open(path: Path, first_line: Str) -> LogFile {
+  // What the file held stays. Here and below, the only way that it's written to is by appending.
+  claim never uses files except [files.read, FileControl.open_append, FileControl.append]
+  claim before FileControl.open_append(at, _) { at is :path(opened) and identical(opened, path) }
+
   open_and_add(path, first_line) catch e { fail unusable(path, "{e.reason}") }
 }
 
@@ -75,6 +79,14 @@ fn LogFile.append(self, text: Str) {
 
 pub LogFile is Logbook {
   fn add(edit self, at: Moment, line: Str) {
+    claim never uses files except [files.read, FileControl.append]
+
+    // A line is written once, or else there's a warning. After that, there's neither.
+    claim FileControl.append.calls.size <= 1 and Log.line.calls.size <= 1
+    claim @has_failed or FileControl.append(data: dated(at, line).bytes) returned :done
+    claim @has_failed == (old @has_failed or Log.line called)
+    claim if old @has_failed { FileControl.append never called and Log.line never called }
+
     if @has_failed { return }
     @append(dated(at, line)) catch e { @give_up(e) }
   }
@@ -89,6 +101,8 @@ fn LogFile.give_up(edit self, cause: io.Error) {
 
 // Adds the run's last line. Some disks only report a failed write when they're synced.
 pub fn LogFile.close(edit self, last_line: Str) {
+  claim never uses files except [files.read, FileControl.append, io.File.sync]
+
   @add(Clock.now(), last_line)
   if @has_failed or @real_path is none { return }
   @file.sync() catch e { @give_up(e) }

@@ -79,6 +79,13 @@ const output_lost = 101
 
 // Whatever becomes of the move, the log says so.
 fn logged_move(tree: cli.File, destination: cli.File, options: Move, file: Path) -> u8 {
+  // Nothing is changed until the log's place has been checked, and no move begins until it's open.
+  claim before LogFile.open(path, _) {
+    any log_place.check(checked, _, _, _) returned _ { identical(checked, path) }
+  }
+
+  claim before move(_, _, _) { LogFile.open returned _ }
+
   log_place.check(file, tree.path(), destination.path(), options.link.path())
   names = system.unquoted_line("{tree.text()} -> {destination.text()}")
   var log = LogFile.open(file, "started: {names}")
