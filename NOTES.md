@@ -117,3 +117,4 @@
   writer never stopped, before `woke the writer`, and that's dated when it was told to stop.
 - What the watchdog prints counts as the run's. With a log, the migrator prints it once the pause has
   ended, so it's lost if the migrator is killed first.
+- If the program panics, the log ends with the panic's report, which has no times, and no `ended:`.

@@ -56,6 +56,9 @@ fn open_and_add(path: Path, first_line: Str) -> LogFile {
   line_break = if real_path is not none and ends_in_part_of_a_line(path) { "\n" } else { "" }
   log = LogFile { file, real_path }
   log.append(line_break + dated(Clock.now(), first_line))
+
+  // A panic is printed by the runtime, and none of this code runs after it.
+  _ = FileControl.set_crash_log(log.file.handle)
   log
 }
 
