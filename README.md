@@ -50,6 +50,35 @@ stopped or has exited. An acquisition ends sooner or later, so that doesn't chan
 | 4 | Moved, but something has written to the old tree since. For `verify` and `rescue`, keep the original. |
 | 5 | Moved, but the writer had exited or was stopped at the end of `--watch`. This outranks 4. |
 
+## A log of the move
+
+With `--log FILE`, a move adds each line that it prints, on either stream, to the end of FILE, with
+the time in UTC. FILE is created if need be, but its folder isn't.
+
+    2027-01-07T04:37:58.102Z started: old -> new
+    2027-01-07T04:37:58.131Z pass 1: 15.1 MiB in 47 entries to copy
+    2027-01-07T04:37:58.476Z pass 2: 512.2 KiB in 4 entries to copy
+    2027-01-07T04:37:58.503Z froze the writer (process 4321)
+    2027-01-07T04:37:58.527Z switched: the writer was paused for 22ms
+    2027-01-07T04:37:58.530Z moved: /lab/current leads to /lab/new
+    2027-01-07T04:38:01.534Z The original is kept, and hasn't changed since the switch.
+    2027-01-07T04:38:01.534Z ended: exit code 0
+
+`started`, `froze` and `ended` are only in the log. Every pause has a `froze` line, with the time at
+which the writer was frozen, so you can tell whether a late frame was the move's doing.
+
+**Keep FILE outside both trees and DESTINATION.relocation.** One that's in them refuses the move with
+2, as does any other that can't be used. If writing to it fails later, the move warns once that `the
+log is incomplete`, and goes on without it.
+
+- A run that's killed has no `ended` line, and nor has one whose output is a pipe that has closed.
+- Nothing is logged during a pause, which a slow log would lengthen. So if the move is killed in one,
+  that pause has no `froze` line.
+- The log is synced when the run ends, so a power cut may cost it its latest lines.
+- A log isn't seen to be in a tree if it's reached by a second mount of one of the tree's folders. A
+  hard link to a file there is found by a scan, which can miss a folder that's being moved.
+- Runs can share a log, and their lines are then mixed. Over NFS, they have to be on one machine.
+
 ## Before you delete the original
 
 Let a few more images arrive, and run `relocate verify DESTINATION`. The writer can go on working. It
@@ -166,9 +195,11 @@ They take the kernel and the disks on trust. The numbers are those of the rules 
 - Reading /proc, which includes finding each kind of hold, is only tested.
 
 **4. The original isn't changed or deleted, and nor is what's written after the switch.**
-- The only paths that a move changes are the destination, the link, the staged link beside it, and
-  DESTINATION.relocation with its own names inside. The only folder that it opens to edit is its
-  workspace there. The watchdog only removes the staged link.
+- The only paths that a move changes are the destination, the link, the staged link beside it, its
+  log, and DESTINATION.relocation with its own names inside. The only folder that it opens to edit is
+  its workspace there. The watchdog only removes the staged link.
+- A log is only opened once its place has been checked. That the check keeps it out of both trees is
+  only tested.
 - A move only begins if the destination, its state folder and the link are neither in the original nor
   above it. Resolving those paths, and spelling the move's own names, is only tested.
 - A run only changes or takes back a copy if it found the link on the original and the destination
@@ -227,6 +258,16 @@ run a program.
   ledger. A copy is only kept if its original still had the scan's size and change time once it was read.
 - The copy's bytes and attributes, what that sync covers, the choice of folder and name, the locks and
   finishing after a kill are only tested.
+
+**12. A log keeps what it held.** Only a move opens one, and only the file that `--log` names. The code
+that keeps it only writes by appending. That it isn't also one of the files that the move replaces is
+only tested.
+
+**13. The log has every line.**
+- A line that's handed to the log is appended once, with the time that it was given, unless the log
+  has warned. Once it has warned, it takes no more lines, and no later line brings another warning.
+- That every printed line is handed to it, in order, is only tested. So are the times, the log's own
+  three lines, noticing that it has been removed, and that its failure leaves the exit code alone.
 
 ## What's checked as it runs
 
