@@ -169,17 +169,20 @@ all took 35 s.
 ## What's proved
 
 These are about the order of the program's own calls and its decisions, in calls that don't panic.
-They take the kernel and the disks on trust. The numbers are those of the rules in NOTES.md.
+They take the kernel and the disks on trust. Each heading is a rule from NOTES.md, and only the parts
+that are listed under it are proved. The writer's *family* is the writer and its descendants.
 
 **1. The writer wakes up.**
 - The watchdog sends SIGCONT to every process that it has sent SIGSTOP, whatever it's told. It tries
   to cancel the switch first. The migrator also ends every pause that it arms.
 - No pause is armed with more time than `--max-pause`. That the watchdog keeps to it is only tested.
-- The journal shows a pause before it's armed, and until it's ended. A run that finds one there starts
-  by waking the writer's family, though that this reaches them is only tested.
+- The journal shows a pause before it's armed, and until it's ended. A run that finds one there wakes
+  the family before it changes the journal, though that the signals reach them is only tested.
 - The writer is only frozen if it wasn't found to be a shell's foreground job, by a look that's taken
   after the try has waited for a gap. Telling such a job is only tested, and so is that the writer
   stays awake. An `fg` in the few milliseconds between that look and the freeze isn't seen.
+- Only the family is woken. A parent that stops itself when the writer stops, as `script` does, stays
+  stopped, and the writer may then hang.
 
 **2. The link leads to a complete tree.**
 - The link is only switched after the copy has passed the check in 5 and taken the destination's name.
@@ -188,11 +191,13 @@ They take the kernel and the disks on trust. The numbers are those of the rules 
 - That those syncs cover all that was changed is only tested, and so is the tree after a crash.
 
 **3. No image is left behind.**
-- A try only switches the link after the writer was frozen, a look taken after that found no hold by
-  its family and no writer in the tree, and the pause was seen to be still in force.
-- The family has every descendant that /proc listed. A pause only counts as in force if time is left,
-  the writer is among the processes that it froze, and no thread of those was seen running.
-- Reading /proc, which includes finding each kind of hold, is only tested.
+- The link is only switched if a look at /proc, taken after the freeze, found that the family was using
+  nothing in the old tree, and that nobody had a file there open to write.
+- Just before the switch, the pause had time left, the writer was seen to be stopped, and nothing that
+  was frozen with it was seen running. That doesn't show that they stayed stopped: if someone wakes the
+  writer and stops it again during the pause, an image can be left behind.
+- The family has every descendant that /proc listed. That they're all frozen is only tested, and so is
+  reading /proc to find what each is using.
 
 **4. The original isn't changed or deleted, and nor is what's written after the switch.**
 - The only paths that a move changes are the destination, the link, the staged link beside it, its
@@ -229,17 +234,21 @@ They take the kernel and the disks on trust. The numbers are those of the rules 
 
 **7. A writer that hasn't survived is reported.**
 - The run that switches the link only exits with 0 if it has found the manager's writer running since.
+  That means neither stopped nor exited, so a writer that hangs and takes no images counts as running.
 - That it looks at the end of `--watch`, and at the descendants too, is only tested. So are reading
-  their states from /proc, the messages and the warnings.
+  their states from /proc, the messages, the warnings, and that `--log` leaves the exit code alone.
 
 **8. `status` and `verify` only look.** They change no file. Neither they nor `rescue` send a signal or
 run a program.
 
-**9. The original is only cleared if its bytes are in the new tree.**
+**9. The original is only cleared if its bytes are in the new tree, apart from edited files.**
 - `verify` only exits with 0 if its last scan of the original wasn't disturbed, and each file that it
   judged was at rest, and either was found to have a counterpart with its bytes or counts as edited.
-- A file only counts as edited if it hasn't changed since the switch, there's a counterpart at its
-  path, and every counterpart has another modification time, which is after the switch.
+- "The original" is whatever folder is at its path now. Nothing checks that it's the one that was moved,
+  so see that the old disk is mounted, and that `verify` has counted as many files as you expect.
+- A file only counts as edited if its change time isn't after the switch, there's a counterpart at its
+  path, and every counterpart has another modification time, which is after the switch. A file keeps
+  its change time when its folder is moved, so one that came in late that way can pass for edited.
 - The comparison of two files only passes if one begins with all the bytes of the other, as long as
   neither changes meanwhile.
 - Scanning, listing every file, seeing that one is at rest, finding its counterparts, giving each
@@ -264,10 +273,10 @@ that keeps it only writes by appending. That it isn't also one of the files that
 only tested.
 
 **13. The log has every line.**
-- A line that's handed to the log is appended once, with the time that it was given, unless the log
-  has warned. Once it has warned, it takes no more lines, and no later line brings another warning.
-- That every printed line is handed to it, in order, is only tested. So are the times, the log's own
-  three lines, noticing that it has been removed, and that its failure leaves the exit code alone.
+- A line that's handed to the log is appended once, unless the log has warned. Once it has warned, it
+  takes no more lines, and no later line brings another warning.
+- That every printed line is handed to it, in order, is only tested. So are each line's text and time,
+  the log's own three lines, and noticing that it has been removed. A log that's emptied isn't noticed.
 
 ## What's checked as it runs
 
