@@ -86,3 +86,79 @@ Each of these is documented or could be deliberate. I tried each, and it could h
   again, it paused for 10 ms. By default, that takes a pass of over ten minutes.
 - **A writer that's a tmux pane's own command can't be moved,** since tmux wakes it at once. All five
   tries end with "the writer didn't stop within the limit", which doesn't say what to change.
+
+## 2027-01-07, a second look, at 7a2c63c
+
+The code is the same as above, so those bugs still stand. I looked at how a writer is started and what
+else ties it to the old tree, and at `rescue`. Again I ran as root, with no mounts, other users or
+network disks. "Move" is as above.
+
+These were right:
+- 18 odd names, each as the tree, the destination, the link and their parent, through all four commands.
+- 352 random trees, each changed on both sides after its move and rescued three times. Some 250 of the
+  rescues were first killed or given a disk error. No file was lost or changed.
+- Rescues while the writer renames, moves and deletes folders, and of 20,000 folders or 60,000 hard links.
+- 1,100,000 files in one folder: 100 s to move with `--max-pause 60s`, and 42 s to verify.
+- 200 moves among processes that keep forking; moving there, back and there again; a file under a lease;
+  extreme durations; and a log with the output closed or full.
+
+### Bugs, worst first
+
+**10. The pause kills a writer that a script with job control is waiting for.**
+- Input: run.sh has `set -m; python3 acq.py; echo "next $?"`, where acq.py saves 100 frames, one every
+  100 ms. Start `bash run.sh` with no terminal, as cron or a service would. Move, with acq.py's pid.
+- Right: the acquisition goes on, or the move backs off without a freeze, as it does from a shell's
+  foreground job (rule 1). With no move, it takes all 100 frames.
+- Seen: in 3 runs of 3, the script printed `next 147` and ended, and the writer died at frame 10. The move
+  gave no warning, said "backed off: the writer has exited", and exited with 3.
+- `set -m; python3 acq.py & wait $!; echo "next $?"` on a terminal did the same. If the script's next step
+  is slow, or that `wait` is typed at a prompt, the writer lives and the move exits with 0. But the next
+  step, which might archive the data, has then begun in the middle of the acquisition.
+
+**11. A writer that feeds a named pipe in the tree hangs after the move, which reports success.**
+- Input: `mkfifo old/preview`. A viewer, which isn't the writer's descendant, keeps `current/preview` open
+  to read. Every 100 ms the writer saves a frame, and then opens the pipe, writes a line and closes it. Move.
+- Right: the acquisition goes on, or the move backs off and names the viewer. Pipes are among what a move
+  keeps, and /proc shows that this one is open in the old tree.
+- Seen: in 3 runs of 3, exit code 0, and the writer took no frame in the next 10 s, against 100 with no move.
+  A viewer that reopens the pipe for each line did the same. The writer was blocked in opening the new
+  pipe, nothing was warned of, and `status` said "is running", with 0.
+
+**12. A writer that watches a folder of the tree takes no more images, and the move reports success.**
+- Input: the writer has an inotify watch on `current/triggers`, and saves a frame at each event. Another
+  process writes `current/triggers/go` every 500 ms. Move.
+- Right: it backs off, since "the writer would keep using the old tree" (SPEC.md, and rule 3). The watch is
+  on the old folder, and /proc/PID/fdinfo lists it.
+- Seen: in 3 runs of 3, exit code 0, and no frame in the next 10 s, against 20 with no move. There was no
+  warning, and `status` said "is running", with 0.
+
+**13. The link is switched while the writer is passing open frames to its child.**
+- Input: every 200 ms the writer creates a frame, sends its descriptor to a child over a Unix socket
+  (`socket.send_fds`), and closes its own. The child fills one every 250 ms, so a few are queued. Move after 3 s.
+- Right: no switch while the family has files open in the old tree (rule 3).
+- Seen: it switched, and four frames were empty in `new` and whole only in `old`. The move listed them and
+  exited with 4, though it blamed a write "by its real path". `verify` called them late.
+
+**14. A move fails when many hard links to one file change folders.**
+- Input: on ext4, make `old/a`, `old/b` and 40,000 hard links to `old/dark` in `old/b`. Move with
+  `--max-pause 1ms --patience 0s`, which backs off. Rename every link into `old/a`, and move again.
+- Right: it moves, as it did when they went from `a` to `b`. The tree never has more than 40,001 links,
+  and the disk allows 65,000.
+- Seen: exit code 1, with `…/tree/a/32497": the path or the operation is invalid`. One more run moved it.
+
+### For the owner to decide
+
+- **`rescue` brings back a lock file, which stops the acquisition.** The writer creates `acq.lock` with
+  O_EXCL for each stack, and removes it afterward. It was there at the switch, so `verify` called it missing
+  and advised `rescue`, which put it back. Both then exited with 0, and the writer waited for the lock and
+  took no more frames. Nothing lets the manager say that a file was deleted on purpose.
+- **A helper that's no longer the writer's descendant goes on saving in the old tree.** One started by
+  `(cd current; …) &`, from a shell that then exited, saved a frame every 4 s. The move didn't mention its
+  working folder, and exited with 0. Only a later `status` showed the frames.
+- **`verify` clears an original that the writer still reaches by a symbolic link.** `old/today` leads to
+  `old/day3` by its absolute path, and the writer saves in `current/today` every 5 s. The move and `verify`
+  both warn of the link, and both exit with 0. Once I'd deleted the original, the writer crashed.
+- **A writer under `strace` is frozen for the whole limit at every try.** It stalled five times for 1.9 s,
+  and each time the move said that it "didn't stop within the limit".
+- **A `flock` on the link's folder fails the move.** With the writer holding a shared one, the move copied
+  everything, waited a minute in silence, and exited with 1, saying only that the folder is "busy".
