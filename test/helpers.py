@@ -1,10 +1,15 @@
 """What the scripts share. Each runs in an empty folder, with the built program in $PROGRAM."""
 import atexit
 import collections
+import contextlib
 import hashlib
 import os
+import pty
+import signal
 import stat
 import subprocess
+import sys
+import threading
 import time
 
 PROGRAM = os.environ["PROGRAM"]
@@ -49,12 +54,72 @@ def stop_microscope(microscope, code=0):
     assert microscope.returncode == code, output
 
 
-def expect(code, command, text="", **options):
-    """Runs a command, and checks its exit code and that it printed the text. Returns both streams, in order."""
+class Launch:
+    """A writer, and the shell that starts it. In `line`, WRITER runs `code`, which links its pid to ./pid."""
+
+    def __init__(self, line, code, shell="bash"):
+        write("writer.py", code)
+        self.shell = self.run(shell, line.replace("WRITER", f"{sys.executable} writer.py"))
+        self.started = [self.shell]
+        atexit.register(self.close)
+        wait_until(lambda: os.path.islink("pid"))
+        self.pid = int(os.readlink("pid"))
+        self.parent = int(status_of(self.pid)[1])
+        self.started.append(self.pid)
+
+    def close(self):
+        while self.started:
+            with contextlib.suppress(ProcessLookupError):
+                os.kill(self.started.pop(), signal.SIGKILL)
+
+
+class Cron(Launch):
+    """The line is a script that has no terminal."""
+
+    def run(self, shell, line):
+        write("run.sh", line.encode())
+        streams = {"stdin": subprocess.PIPE, "stdout": subprocess.DEVNULL, "stderr": subprocess.DEVNULL}
+        return start([shell, "run.sh"], start_new_session=True, **streams).pid
+
+
+class Terminal(Launch):
+    """The line is typed into an interactive shell."""
+
+    def run(self, shell, line):
+        pid, self.keyboard = pty.fork()
+        if pid == 0:
+            options = ["--norc"] if shell == "bash" else []
+            os.execvpe(shell, [shell, *options, "-i"], {**os.environ, "HISTFILE": ""})
+        self.screen = b""
+        threading.Thread(target=self.read_screen, daemon=True).start()
+        self.type(line + "\n")
+        return pid
+
+    def read_screen(self):
+        with contextlib.suppress(OSError):
+            while piece := os.read(self.keyboard, 4096):
+                self.screen += piece
+
+    def type(self, keys):
+        os.write(self.keyboard, keys.encode())
+
+
+def expect_more_frames():
+    count = len(os.listdir("link"))
+    wait_until(lambda: len(os.listdir("link")) > count + 5, 10)
+
+
+def outcome_of(command, **options):
+    """Returns a command's exit code, and both its streams, in order."""
     streams = {"stdout": subprocess.PIPE, "stderr": subprocess.STDOUT}
     result = subprocess.run(command, **streams, text=True, errors="replace", timeout=300, **options)
-    output = result.stdout.replace('"', "")  # A path is only quoted if it's long or odd.
-    assert result.returncode == code and text in output, (command, result.returncode, output)
+    return result.returncode, result.stdout.replace('"', "")  # A path is only quoted if it's long or odd.
+
+
+def expect(code, command, text="", **options):
+    """Runs a command, and checks its exit code and that it printed the text. Returns its output."""
+    found, output = outcome_of(command, **options)
+    assert found == code and text in output, (command, found, output)
     return output
 
 

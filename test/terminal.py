@@ -1,10 +1,5 @@
 #!/usr/bin/env python3
 """Moves a tree under a writer that was started from an interactive shell, and reads the keyboard."""
-import atexit
-import contextlib
-import os
-import pty
-import signal
 import subprocess
 import sys
 
@@ -20,35 +15,6 @@ for frame in range(6000):
     time.sleep(0.02)
 os._exit(0)
 """
-
-
-class Terminal:
-    """An interactive shell, and the writer that a line typed into it starts."""
-
-    def __init__(self, line):
-        write("writer.py", WRITER)
-        self.shell, self.keyboard = pty.fork()
-        if self.shell == 0:
-            os.execvpe("bash", ["bash", "--norc", "-i"], {**os.environ, "HISTFILE": ""})
-        self.started = [self.shell]
-        atexit.register(self.close)
-        self.type(line.replace("WRITER", f"{sys.executable} writer.py") + "\n")
-        wait_until(lambda: os.path.islink("pid"))
-        self.pid = int(os.readlink("pid"))
-        self.started.append(self.pid)
-
-    def type(self, keys):
-        os.write(self.keyboard, keys.encode())
-
-    def close(self):
-        while self.started:
-            with contextlib.suppress(ProcessLookupError):
-                os.kill(self.started.pop(), signal.SIGKILL)
-
-
-def expect_more_frames():
-    count = len(os.listdir("link"))
-    wait_until(lambda: len(os.listdir("link")) > count + 5, 10)
 
 
 def is_warned(output):
@@ -68,7 +34,7 @@ for number, (line, code) in enumerate(
     ]
 ):
     new_lab(f"lab{number}")
-    writer = Terminal(line)
+    writer = Terminal(line, WRITER)
     output = expect(code, move_command(writer, "--patience", "0s" if code else "1m"), "foreground" if code else "")
     assert is_warned(output) == (code == 3), (line, output)
     assert code == 0 or "woke the writer" not in output, (line, output)
@@ -78,7 +44,7 @@ for number, (line, code) in enumerate(
 
 # The way out that the message gives.
 new_lab("sent to the background")
-writer = Terminal("WRITER < /dev/null")
+writer = Terminal("WRITER < /dev/null", WRITER)
 expect(3, move_command(writer, "--patience", "0s"), "Ctrl-Z")
 writer.type("\x1a")
 wait_until(lambda: is_stopped(writer.pid))
@@ -89,7 +55,7 @@ expect_more_frames()
 
 # A move that's waiting takes that way out too.
 new_lab("sent there during the move")
-writer = Terminal("WRITER < /dev/null")
+writer = Terminal("WRITER < /dev/null", WRITER)
 migrator = start(move_command(writer, "--patience", "1m"), stdout=subprocess.PIPE)
 assert any(line.startswith("waiting: the writer is in the foreground") for line in migrator.stdout)
 writer.type("\x1a")
