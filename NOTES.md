@@ -27,12 +27,16 @@
 12. **What a log held before a run is still there, unchanged.**
 13. **The log has every line that the run printed, once and in order,** unless the run has warned that
     the log is incomplete, or was killed.
+14. **After a pause, the writer and whatever started it carry on.**
 
 ## Other rules that a user would notice
 - The writer's descendants are frozen and checked with it.
 - A shell's foreground job is never frozen, and no option allows it. It's warned of before the first
   pass. The move goes on copying, and switches if the writer is in the background by then. A writer
   that a foreground script has started isn't such a job, since the shell only watches the script.
+- Nor is a writer whose parent is waiting to hear that it has stopped, as a `set -m` script or a `wait`
+  at a prompt is. The move warns and goes on in the same way, and names that parent. Such a script
+  holds the move back even while it's running another step, since it may wait for the writer next.
 - A writer that has remembered the old tree's real path is reported after the switch, by what has
   changed there.
 - A symbolic link keeps its text. One that names the old tree, or climbs out of it, gets a warning at

@@ -2,7 +2,7 @@
 import io
 import system
 import unix
-import ./cutover { Obstacle }
+import ./cutover
 import ./mirror { size_text }
 import ./passes { Look }
 import ./processes { ProcessId }
@@ -17,7 +17,7 @@ pub fn print(found: [LogLine]) {
 pub fn warnings(site: Site, writer: ProcessId, look: Look) -> List<LogLine> {
   var found = List<LogLine>()
   family = processes.family_of(writer, processes.everyone())
-  if processes.is_foreground_job(family) { found.push("{Obstacle.foreground_job}") }
+  if cutover.parent_obstacle(family) is some(obstacle) { found.push("{obstacle}") }
   if cutover.someone_stopped(family) is some(obstacle) {
     found.push("{obstacle}. The link can't be switched while that lasts")
   }

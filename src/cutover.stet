@@ -6,6 +6,7 @@ import ./holds { Hold, Target }
 import ./journal { Seal }
 import ./logbook { Logbook }
 import ./mirror { Workload }
+import ./parents { Parent }
 import ./passes { Look, Passes }
 import ./pause { Pause }
 import ./processes { ProcessId, Running }
@@ -23,6 +24,7 @@ pub type Obstacle =
   | held(Hold)
   | already_stopped(Running)
   | foreground_job
+  | awaited(Parent)
   | would_not_stop
   | burst(Workload)
   | incomplete(path: Text)
@@ -36,6 +38,7 @@ pub Obstacle is Shown {
       :held(hold) => "{hold}, and would go on using the old tree"
       :already_stopped(process) => "someone else has stopped process {process.id.pid} ({process.name}), and the switch would wake it"
       :foreground_job => "the writer is in the foreground of a shell, which would take the terminal from it in a pause. Press Ctrl-Z there, type bg, and check that it goes on taking images. If it doesn't, type fg"
+      :awaited(parent) => "{parent} is waiting for the writer, and would take a pause for its end. If that's a script, give its pid as --pid, so that it's frozen first. If it's a wait at a prompt, press Ctrl-C there"
       :would_not_stop => "the writer didn't stop within the limit"
       :burst(workload) => "there wasn't time left in the pause to copy {workload}"
       :incomplete(path) => "{path} changed while the writer was frozen"
@@ -90,9 +93,8 @@ pub fn attempt(edit passes: Passes, latest: Look, limit: Duration) -> Attempt {
     return Attempt { outcome: :backed_off(:held(hold)) }
   }
 
-  // Once it had lost its terminal, its next read of the keyboard would stop it for good.
-  if processes.is_foreground_job(processes.family_of(passes.writer, processes.everyone())) {
-    return Attempt { outcome: :backed_off(:foreground_job) }
+  if parent_obstacle(processes.family_of(passes.writer, processes.everyone())) is some(obstacle) {
+    return Attempt { outcome: :backed_off(obstacle) }
   }
 
   _lock = passes.site.lock_link()
@@ -134,6 +136,14 @@ fn forecast_obstacle(passes: Passes, latest: Look, time_limit: Duration) -> Obst
 
 fn family_holds(family: [Running], target: Target) -> List<Hold> {
   family.flat_map(member => holds.holds_of(member, true, target))
+}
+
+// Why the writer, or whatever started it, wouldn't carry on after a pause.
+pub fn parent_obstacle(family: [Running]) -> Obstacle? {
+  if parents.awaiting_stop(family) is some(parent) { return :awaited(parent) }
+
+  // Once it had lost its terminal, its next read of the keyboard would stop it for good.
+  if processes.is_foreground_job(family) { :foreground_job } else { none }
 }
 
 pub fn someone_stopped(family: [Running]) -> Obstacle? {
@@ -184,6 +194,12 @@ fn freeze_and_switch(edit passes: Passes, edit pause: Pause, latest: Look) -> Ou
       and after wait_for_gap returned _ { processes.is_foreground_job called }
   }
 
+  // Nor is a writer whose parent is waiting for it to stop.
+  claim before Pause.freeze(_, _) {
+    last parents.awaiting_stop returned none
+      and after wait_for_gap returned _ { parents.awaiting_stop called }
+  }
+
   // The last look is taken of a frozen writer, and it's what the copy is checked against.
   claim before Passes.look(_) { Pause.freeze returned true }
   claim before Passes.catch_up(_, checked, _) {
@@ -222,7 +238,7 @@ fn freeze_and_switch(edit passes: Passes, edit pause: Pause, latest: Look) -> Ou
   family = processes.family_of(writer, processes.everyone())
   target = Target { path: site.tree.display(), scan: latest.source }
   if wait_for_gap(family, target) is some(obstacle) { return :backed_off(obstacle) }
-  if processes.is_foreground_job(family) { return :backed_off(:foreground_job) }
+  if parent_obstacle(family) is some(obstacle) { return :backed_off(obstacle) }
   if forecast_obstacle(passes, latest, pause.time_left()) is some(obstacle) {
     return :backed_off(obstacle)
   }

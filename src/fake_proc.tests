@@ -8,8 +8,14 @@ pub const start_time = 777
 
 const no_terminal = Job { group: 0, session: 0, foreground: -1 }
 
-pub fn stat_line(pid: Int, state: Str, parent: Int, job: Job = no_terminal) -> Text {
-  "{pid} (scope {pid}) {state} {parent} {job.group} {job.session} 0 {job.foreground} 0 0 0 0 0 0 0 0 0 20 0 1 0 {start_time} 0 0\n"
+pub fn stat_line(
+  pid: Int,
+  state: Str,
+  parent: Int,
+  job: Job = no_terminal,
+  ignored_signals: Int = 0,
+) -> Text {
+  "{pid} (scope {pid}) {state} {parent} {job.group} {job.session} 0 {job.foreground} 0 0 0 0 0 0 0 0 0 20 0 1 0 {start_time} 0 0 0 0 0 0 0 0 0 0 {ignored_signals} 0\n"
 }
 
 // Adds a process or changes it. `states` has a letter for each thread, such as S or T.
@@ -35,6 +41,12 @@ pub fn set_job(pid: Int, shell: Int, is_foreground: Bool) {
   io.make_folders("/proc/{shell}")
   io.save("/proc/{shell}/stat", stat_line(shell, "S", 0, Job { ..job, group: shell }))
   io.save("/proc/{pid}/stat", stat_line(pid, "S", shell, job))
+}
+
+// Puts a process in a call of wait4. With 2 among its flags, a child's stop would end that.
+pub fn set_wait(pid: Int, flags: Int) {
+  io.save("/proc/{pid}/syscall", "61 0xffffffff 0x7ffd1b6bbff0 0x{flags.hex(1)} 0x0 0x0 0x0\n")
+  io.save("/proc/{pid}/wchan", "do_wait")
 }
 
 // `flags` is in octal, as /proc has it: 0 to read, and 1 to write.

@@ -838,6 +838,7 @@ test "each run that copies to another disk warns of it once, and goes on" {
 type Situation =
   | foreground_job
   | background_job
+  | awaited_job
   | stopped_writer
   | stopped_child
   | stopped_stranger
@@ -850,6 +851,10 @@ fn Situation.arrange(self) {
   fake_proc.set_process(60, ["S"])
   match self {
     :foreground_job | :background_job => fake_proc.set_job(50, 40, self == :foreground_job)
+    :awaited_job => {
+      fake_proc.set_job(50, 40, false)
+      fake_proc.set_wait(40, flags: 2)
+    }
     :stopped_writer => fake_proc.set_process(50, ["T"])
     :stopped_child => fake_proc.set_process(60, ["T"], parent: 50)
     :stopped_stranger => fake_proc.set_process(60, ["T"])
@@ -923,6 +928,26 @@ test "whenever a writer comes to the foreground, and whichever shell it has, it 
 
     expect mover.wait_for_exit(1m) == 3 and freezes() == 0
     expect mover.stderr().contains("backed off: the writer is in the foreground")
+  })
+}
+
+test "whenever a parent begins to wait for the writer to stop, it isn't frozen" {
+  delay = 100ms * each(0..=12)
+  with_lab(() => {
+    on_machine(() => {
+      fake_proc.set_job(50, 40, false)
+      fake_proc.open_file(50, 3, "/here/data/a/b", "1")
+    })
+
+    mover = start_command(move_command)
+    wait(delay)
+    on_machine(() => {
+      fake_proc.set_wait(40, flags: 2)
+      io.remove("/proc/50/task/50/fd/3")
+    })
+
+    expect mover.wait_for_exit(1m) == 3 and freezes() == 0
+    expect mover.stderr().contains(`backed off: process 40 ("scope 40") is waiting for the writer`)
   })
 }
 

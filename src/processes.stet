@@ -8,10 +8,23 @@ pub type Pid = Int where it > 1
 pub data ProcessId { pid: Pid, start_time: Int }
 
 pub type State = running | stopped | exited
-pub data Status { name: Text, state: State, parent: Int, job: Job, start_time: Int }
+
+pub data Status {
+  name: Text,
+  state: State,
+  parent: Int,
+  job: Job,
+  start_time: Int,
+  handled_signals: Int,  // a bit for each that it ignores or catches
+}
 
 // A process's group and session, and the group that has its terminal, which is -1 if there's none.
 pub data Job { group: Int, session: Int, foreground: Int }
+
+// Whether it has another group in the same session, as a shell's job does.
+pub fn Job.is_apart_from(self, parent: Job) -> Bool {
+  @session == parent.session and @group != parent.group
+}
 
 // Reads /proc/PID/stat. The name may hold spaces and parentheses, so the last `)` ends it.
 fn parse_status(line: [u8]) -> Status? {
@@ -33,6 +46,7 @@ fn parse_status(line: [u8]) -> Status? {
       foreground: try fields.get(5)?.to_int(),
     },
     start_time: try fields.get(19)?.to_int(),
+    handled_signals: (try fields.get(30)?.to_int()) | (try fields.get(31)?.to_int()),
   }
 }
 
@@ -47,7 +61,7 @@ fn status_in(folder: Path) -> Status? {
 }
 
 // The same, and also none if the system hides the process from this user.
-fn visible_status(pid: Int) -> Status? {
+pub fn visible_status(pid: Int) -> Status? {
   status_in("/proc/{pid}") catch io.Error { reason: :denied, .. } { none }
 }
 
@@ -154,7 +168,6 @@ pub fn is_foreground_job(family: [Running]) -> Bool {
   head = family.first() else return false
   writer = visible_status(head.id.pid) else return false
   parent = visible_status(writer.parent) else return false
-  parent.job.session == writer.job.session
-    and parent.job.group != writer.job.group
+  writer.job.is_apart_from(parent.job)
     and family.any(member => member.job.group == writer.job.foreground)
 }

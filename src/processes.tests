@@ -4,13 +4,14 @@ import ./fake_proc { set_process, start_time }
 with Fs, Disk, FileInfo, FileControl = FakeDisk.new()
 
 test "a process's name can't pass for its other fields" {
-  line = "9 (a) T 1 (b) S 42 9 40 34816 7 0 0 0 0 0 0 0 0 0 20 0 1 0 15667 0"
+  line = "9 (a) T 1 (b) S 42 9 40 34816 7 0 0 0 0 0 0 0 0 0 20 0 1 0 15667 0 0 0 0 0 0 0 0 0 1 4 2"
   expect parse_status(line) == Status {
     name: "a) T 1 (b",
     state: :running,
     parent: 42,
     job: Job { group: 9, session: 40, foreground: 7 },
     start_time: 15667,
+    handled_signals: 6,
   }
 
   expect parse_status(each("", "9 (a)", "9 (a) S 42")) is none

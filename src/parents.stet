@@ -1,0 +1,67 @@
+// Finds a parent that wouldn't carry on after a pause. The kernel tells a parent whenever its child
+// stops, and /proc doesn't show what it will make of that, so these are guesses.
+import io
+import ./processes { Job, Running, Status }
+
+pub data Parent { pid: Int, name: Text }
+
+pub Parent is Shown {
+  fn text(self) -> LogLine { "process {@pid} ({@name})" }
+}
+
+// Returns the writer's parent if it's in a wait that a stop would end, as a shell's is under job
+// control. It reads just those two afresh, which is quick enough to do just before the freeze.
+pub fn awaiting_stop(family: [Running]) -> Parent? {
+  writer = try processes.visible_status((try family.first()).id.pid)
+  parent = try processes.visible_status(writer.parent)
+  if is_running_command(parent) or not waits_for_stops(writer.parent, parent.job, writer.job) {
+    return none
+  }
+
+  Parent { pid: writer.parent, name: parent.name }
+}
+
+// The bits of SIGTERM and SIGTSTP, which only an interactive shell has reason to handle both of.
+const interactive_signals = (1 << 14) | (1 << 19)
+
+// Whether it's an interactive shell that has given its terminal to a command, such as this move.
+// That's all that it's waiting for.
+fn is_running_command(shell: Status) -> Bool {
+  (shell.handled_signals & interactive_signals) == interactive_signals
+    and shell.job.foreground > 0
+    and shell.job.foreground != shell.job.group
+}
+
+const stops_flag = 2  // WUNTRACED, which waitid calls WSTOPPED
+
+fn waits_for_stops(pid: Int, parent: Job, child: Job) -> Bool {
+  if wait_flags(peek(pid, "syscall")) is some(flags) { return (flags & stops_flag) != 0 }
+
+  // dash and zsh wait for a signal, and Yama hides a call's flags from all but root. Job control
+  // then only shows by the child's group.
+  sleeping_in = peek(pid, "wchan")
+  (sleeping_in.contains("do_wait") or sleeping_in.contains("sigsuspend"))
+    and child.is_apart_from(parent)
+}
+
+// Reads /proc/PID/syscall, which has the number of the call that a process is in, and then its
+// arguments. Returns none unless that's wait4 or waitid, as x86-64 or ARM64 numbers them.
+fn wait_flags(line: [u8]) -> Int? {
+  words = line.words().list()
+  position = match try words.first()?.to_int() {
+    61 | 260 => 3
+    247 | 95 => 4
+    else => return none
+  }
+
+  // The flags are a C int, so the upper half of their register may hold anything.
+  words.get(position)?.strip_prefix("0x")?.last_items(8).parse_digits(16)
+}
+
+// It's empty if the process is gone, or the system won't show it.
+fn peek(pid: Int, name: Str) -> List<u8> {
+  io.read("/proc/{pid}/{name}") catch e {
+    if e.reason is :missing | :denied or not io.exists("/proc/{pid}") { return [] }
+    fail e
+  }
+}
