@@ -43,6 +43,34 @@ test "a freeze waits for every thread, and for a child that was forked meanwhile
   expect pause.end() >= 400ms and woken() == [60, 50]
 }
 
+// The pids that the watchdog has been told to stop.
+fn stop_orders() -> List<Int> {
+  Exec.stdin_of(0).lines().filter_map(line => line.cut(' ').0.to_int())
+}
+
+test "whatever the family's shape, nobody is told to stop while its parent could still see that" {
+  parents = Map.of_pairs([(50, 1), (60, 50), (70, each(50, 60)), (80, each(50, 60, 70))])
+  var pause = armed(), stopped = Set.of([1])
+  for pid, parent in parents { set_process(pid, ["S"], parent) }
+
+  // They obey one at a time, the latest first.
+  is_frozen = tasks.cancel_when_with(
+    edit stopped,
+    () => pause.freeze(writer),
+    (edit obeyed) => {
+      while tasks.sleep(10ms) is :woke {
+        pending = stop_orders().filter(pid => not obeyed.has(pid))
+        expect pending.all(pid => obeyed.has(parents[pid]))
+        pid = pending.last() else continue
+        obeyed.add(pid)
+        set_process(pid, ["T", "T"], parents[pid])
+      }
+    },
+  )
+
+  expect is_frozen and stop_orders().sorted() == [50, 60, 70, 80]
+}
+
 test "a writer that won't stop is given up on at the limit" {
   var pause = armed()
   expect not pause.freeze(writer)

@@ -73,6 +73,12 @@ def typed_script(line, shell, ending):
     return Terminal(f"{shell} run.sh {ending}", UNTIL_TOLD)
 
 
+def script_as_writer(line):
+    launch = Cron(line, UNTIL_TOLD)
+    launch.pid = launch.shell
+    return launch
+
+
 for shell, options, (number, begin) in itertools.product(["bash", "dash"], ["set +m", "set -m"], enumerate(STARTS)):
     name, line = f"{shell}, {options}, start {number}", f"{options}; {begin}; {NEXT_STEP}"
     has_jobs = options == "set -m"
@@ -105,3 +111,7 @@ for group, (number, (wait, is_held_back)) in itertools.product(
 ):
     line = f"{sys.executable} -c '{SERVICE.format(group, wait)}' WRITER; {NEXT_STEP}"
     check(f"service, group {group}, wait {number}", lambda: Cron(line, UNTIL_TOLD), is_held_back)
+
+# The way out that the message gives. The script is then frozen too, before the writer.
+for number, begin in enumerate(STARTS):
+    check(f"the script's pid, start {number}", lambda: script_as_writer(f"set -m; {begin}; {NEXT_STEP}"), False)
