@@ -30,7 +30,8 @@
 14. **After a pause, the writer and whatever started it carry on.**
 
 ## Other rules that a user would notice
-- The writer's descendants are frozen and checked with it.
+- The writer's descendants are frozen and checked with it. Each is stopped after its parent, and woken
+  before it.
 - A shell's foreground job is never frozen, and no option allows it. It's warned of before the first
   pass. The move goes on copying, and switches if the writer is in the background by then. A writer
   that a foreground script has started isn't such a job, since the shell only watches the script.
