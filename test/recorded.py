@@ -28,3 +28,36 @@ for place in [Cron, Terminal]:
     expect_more_frames()
     assert code == 3, output
     writer.close()
+
+
+def ancestors(pid):
+    while pid != os.getpid():
+        yield pid
+        pid = int(status_of(pid)[1])
+
+
+# Wherever `script` is, and whichever process is given as the writer, nothing is left stopped. Only
+# its own child can't be frozen. `generation` counts up from the real writer.
+for number, (line, generation, is_held_back) in enumerate(
+    [
+        ('script -q -c "exec WRITER" session.txt', 0, True),
+        ('script -q -c "exec WRITER" session.txt', 1, True),
+        ('/usr/bin/script -q -c "exec WRITER" session.txt; true', 2, True),
+        ('script -q -c "WRITER; exit" session.txt', 1, True),
+        ('script -q -c "WRITER; exit" session.txt', 0, False),
+        ("printf '#!/bin/sh\\nWRITER; exit' > script; chmod +x script; ./script", 0, False),
+    ]
+):
+    new_lab(f"lab{number}")
+    writer = Cron(line, CHATTY)
+    lineage = list(ancestors(writer.pid))
+    writer.started, writer.pid = lineage[::-1], lineage[generation]
+    code, output = outcome_of(move_command(writer, "--patience", "0s" if is_held_back else "1m"))
+    time.sleep(0.2)
+    assert not any(is_stopped(pid) for pid in lineage), (line, generation, output)
+    expect_more_frames()
+    assert code == (3 if is_held_back else 0), (line, generation, output)
+    if is_held_back:
+        assert any(f"warning: process {pid} (script) " in output.split("pass 1")[0] for pid in lineage), output
+        assert "woke" not in output, output
+    writer.close()
