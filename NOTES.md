@@ -38,6 +38,8 @@
 - Nor is a writer whose parent is waiting to hear that it has stopped, as a `set -m` script or a `wait`
   at a prompt is. The move warns and goes on in the same way, and names that parent. Such a script
   holds the move back even while it's running another step, since it may wait for the writer next.
+- Nor is a writer that's the child of `sudo`, `su` or `runuser`, which would stop with it. Nor is a
+  family in which anyone is the child of `script`.
 - A writer that has remembered the old tree's real path is reported after the switch, by what has
   changed there.
 - A symbolic link keeps its text. One that names the old tree, or climbs out of it, gets a warning at

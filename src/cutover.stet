@@ -25,6 +25,7 @@ pub type Obstacle =
   | already_stopped(Running)
   | foreground_job
   | awaited(Parent)
+  | recorded(Parent)
   | would_not_stop
   | burst(Workload)
   | incomplete(path: Text)
@@ -38,7 +39,8 @@ pub Obstacle is Shown {
       :held(hold) => "{hold}, and would go on using the old tree"
       :already_stopped(process) => "someone else has stopped process {process.id.pid} ({process.name}), and the switch would wake it"
       :foreground_job => "the writer is in the foreground of a shell, which would take the terminal from it in a pause. Press Ctrl-Z there, type bg, and check that it goes on taking images. If it doesn't, type fg"
-      :awaited(parent) => "{parent} is waiting for the writer, and would take a pause for its end. If that's a script, give its pid as --pid, so that it's frozen first. If it's a wait at a prompt, press Ctrl-C there"
+      :awaited(parent) => "{parent} is waiting for the writer, and would take a pause for its end or stop too. Give its pid as --pid, so that it's frozen first. Or if it's a wait at a prompt, press Ctrl-C there"
+      :recorded(parent) => "{parent} would stop when its command was frozen, and stay stopped. If there's a shell between it and the writer, give the writer's own pid. Otherwise start the acquisition again with one, as in script -c './acquire; exit'"
       :would_not_stop => "the writer didn't stop within the limit"
       :burst(workload) => "there wasn't time left in the pause to copy {workload}"
       :incomplete(path) => "{path} changed while the writer was frozen"
@@ -140,6 +142,7 @@ fn family_holds(family: [Running], target: Target) -> List<Hold> {
 
 // Why the writer, or whatever started it, wouldn't carry on after a pause.
 pub fn parent_obstacle(family: [Running]) -> Obstacle? {
+  if parents.recorder(family) is some(parent) { return :recorded(parent) }
   if parents.awaiting_stop(family) is some(parent) { return :awaited(parent) }
 
   // Once it had lost its terminal, its next read of the keyboard would stop it for good.
@@ -194,9 +197,11 @@ fn freeze_and_switch(edit passes: Passes, edit pause: Pause, latest: Look) -> Ou
       and after wait_for_gap returned _ { processes.is_foreground_job called }
   }
 
-  // Nor is a writer whose parent is waiting for it to stop.
+  // Nor is a writer whose parent is waiting for it to stop, or a command that `script` is
+  // recording.
   claim before Pause.freeze(_, _) {
     last parents.awaiting_stop returned none
+      and last parents.recorder returned none
       and after wait_for_gap returned _ { parents.awaiting_stop called }
   }
 

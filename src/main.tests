@@ -839,6 +839,7 @@ type Situation =
   | foreground_job
   | background_job
   | awaited_job
+  | recorded_writer
   | stopped_writer
   | stopped_child
   | stopped_stranger
@@ -854,6 +855,10 @@ fn Situation.arrange(self) {
     :awaited_job => {
       fake_proc.set_job(50, 40, false)
       fake_proc.set_wait(40, flags: 2)
+    }
+    :recorded_writer => {
+      fake_proc.set_process(50, ["S"], parent: 60)
+      io.save("/proc/60/cmdline", "script\0")
     }
     :stopped_writer => fake_proc.set_process(50, ["T"])
     :stopped_child => fake_proc.set_process(60, ["T"], parent: 50)

@@ -1,12 +1,20 @@
 // Finds a parent that wouldn't carry on after a pause. The kernel tells a parent whenever its child
 // stops, and /proc doesn't show what it will make of that, so these are guesses.
 import io
+import system
 import ./processes { Job, Running, Status }
 
 pub data Parent { pid: Int, name: Text }
 
 pub Parent is Shown {
   fn text(self) -> LogLine { "process {@pid} ({@name})" }
+}
+
+// Returns a `script` that has a child in the family. It stops itself once it hears that its child
+// has stopped, even if it was frozen first and only hears of that after the pause.
+pub fn recorder(family: [Running]) -> Parent? {
+  pids = Set.of(family.map(member => member.parent)).keys()
+  Parent { pid: try pids.first_where(pid => program_of(pid) == "script"), name: "script" }
 }
 
 // Returns the writer's parent if it's in a wait that a stop would end, as a shell's is under job
@@ -35,6 +43,8 @@ fn is_running_command(shell: Status) -> Bool {
 const stops_flag = 2  // WUNTRACED, which waitid calls WSTOPPED
 
 fn waits_for_stops(pid: Int, parent: Job, child: Job) -> Bool {
+  // These stop when their command does, which /proc may not show.
+  if program_of(pid) is "sudo" | "su" | "runuser" { return true }
   if wait_flags(peek(pid, "syscall")) is some(flags) { return (flags & stops_flag) != 0 }
 
   // dash and zsh wait for a signal, and Yama hides a call's flags from all but root. Job control
@@ -56,6 +66,12 @@ fn wait_flags(line: [u8]) -> Int? {
 
   // The flags are a C int, so the upper half of their register may hold anything.
   words.get(position)?.strip_prefix("0x")?.last_items(8).parse_digits(16)
+}
+
+// For a script this is its interpreter, where the process's name would be the script's.
+fn program_of(pid: Int) -> Text {
+  command = system.decode_file_name(peek(pid, "cmdline").cut(0).0)
+  command.cut_last('/').1 else command
 }
 
 // It's empty if the process is gone, or the system won't show it.

@@ -43,3 +43,15 @@ test "a wait for stops counts, unless it's an interactive shell's wait for a com
   is_harmless = flags == 0 or (is_interactive and foreground is 50 | 60)
   expect awaiting_stop(writers_family())?.pid == if is_harmless { none } else { 40 }
 }
+
+test "a parent is known by its program, and only `script` counts once it's in the family" {
+  command = each("script", "/usr/bin/script", "/bin/sh\0./script", "postscript", "sudo", "/bin/su")
+  pid = each(30, 40, 50, 60, 70)
+  for member in [30, 40, 50, 60, 70] { set_process(member, ["S"], parent: member - 10) }
+  io.save("/proc/{pid}/cmdline", "{command}\0-c\0./acquire\0")
+
+  is_recording = command is "script" | "/usr/bin/script" and pid is 40 | 50 | 60
+  is_awaiting = command is "sudo" | "/bin/su" and pid == 40
+  expect recorder(writers_family())?.pid == if is_recording { pid } else { none }
+  expect awaiting_stop(writers_family())?.pid == if is_awaiting { pid } else { none }
+}
