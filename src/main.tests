@@ -1080,6 +1080,30 @@ test "both refuse if the original is gone, or if either tree leads into the othe
   })
 }
 
+fn expect_no_original() {
+  before = on_machine(() => lab.change_times("."))
+  for command in ["verify new", "rescue new"] {
+    result = run_command(command)
+    expect result.exit_code == 2 and result.stdout == ""
+    expect result.stderr.contains("no longer there")
+  }
+
+  status = run_command("status new")
+  expect status.exit_code == 0 and status.stdout.ends_with("The original is no longer there.\n")
+  expect on_machine(() => lab.change_times(".")) == before
+}
+
+test "a file in the original's place isn't the original, even if the move has no record of that" {
+  with_old_move(2099, [("new/1.tif", "frame"), ("old", "moved to new in March\n")], () => {
+    expect_no_original()
+    expect run_command("status new").stdout.lines() == [
+      "moved: the writer was paused for the switch at 2099-03-01T12:00:00.123456Z",
+      "the writer (process 4321) has exited",
+      "The original is no longer there.",
+    ]
+  })
+}
+
 test "a file that's only reached through a link is missing, and the link is warned of" {
   name = each("run", "run/1.tif")
   with_old_move(2099, [("old/run/1.tif", "frame"), ("new/run/1.tif", "frame")], () => {
