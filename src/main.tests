@@ -1081,7 +1081,7 @@ test "both refuse if the original is gone, or if either tree leads into the othe
 }
 
 fn expect_no_original() {
-  before = on_machine(() => lab.change_times("."))
+  before = on_machine(() => lab.change_times("new"))
   for command in ["verify new", "rescue new"] {
     result = run_command(command)
     expect result.exit_code == 2 and result.stdout == ""
@@ -1090,7 +1090,7 @@ fn expect_no_original() {
 
   status = run_command("status new")
   expect status.exit_code == 0 and status.stdout.ends_with("The original is no longer there.\n")
-  expect on_machine(() => lab.change_times(".")) == before
+  expect on_machine(() => lab.change_times("new")) == before
 }
 
 test "a file in the original's place isn't the original, even if the move has no record of that" {
@@ -1101,6 +1101,95 @@ test "a file in the original's place isn't the original, even if the move has no
       "the writer (process 4321) has exited",
       "The original is no longer there.",
     ]
+  })
+}
+
+// What may be at the original's path while it's away.
+type Impostor =
+  | nothing
+  | older_folder
+  | newer_folder
+  | twin
+  | own_subfolder
+  | locked_folder
+  | file
+  | pipe
+  | link_to_twin
+  | link_to_copy
+  | link_loop
+
+fn Impostor.arrange(self) {
+  match self {
+    :nothing => {}
+    :older_folder => io.rename("older", "data")
+    :newer_folder => io.make_folders("data")
+    :twin => io.rename("twin", "data")
+    :own_subfolder => io.rename("away/empty", "data")
+    :locked_folder => file_details.make_folder("data", 0)
+    :file => io.save("data", "moved to new in March")
+    :pipe => file_details.make_pipe("data", 0o600)
+    :link_to_twin => file_details.make_symlink("twin", "data")
+    :link_to_copy => file_details.make_symlink("new", "data")
+    :link_loop => file_details.make_symlink("data", "data")
+  }
+}
+
+// Leaves in the journal only what the last release wrote there.
+fn make_journal_older() {
+  text = read_file("new.relocation/journal.json") else panic("a move wrote it")
+  (before, rest) = text.cut_text(`"frozen_at":"`)
+  write_file(
+    "new.relocation/journal.json",
+    before + `"frozen_at":"` + (rest else "").cut('"').0 + `"}}}`,
+  )
+}
+
+test "whatever takes the original's path, only the folder that was moved is read or cleared" {
+  set_time_limit(120s)
+  (impostor, is_earlier_move, has_lost_ledger) =
+    (each(Impostor.all), each(false, true), each(false, true))
+  if is_earlier_move and has_lost_ledger { return }
+  with_lab(() => {
+    for folder in ["data", "twin"] { write_file("{folder}/same", "pixels") }
+    on_machine(
+      () => for folder in ["older", "data/empty"] { io.make_folders(system.any_path(folder)) }
+    )
+    expect move_beside_writer().exit_code == 0
+    if is_earlier_move { make_journal_older() }
+    write_file("data/late", "pixels")
+    on_machine(() => {
+      if has_lost_ledger { io.remove("new.relocation/ledger") }
+      io.rename("data", "away")
+      impostor.arrange()
+    })
+
+    expect_no_original()
+
+    on_machine(() => {
+      if impostor != :nothing { io.rename("data", "aside") }
+      io.rename("away", "data")
+    })
+
+    expect run_command("verify new") is CommandResult { exit_code: 4, stdout, .. }
+      and stdout.starts_with("late: late\n")
+    expect run_command("status new").exit_code == 4
+    expect run_command("rescue new") == CommandResult { stdout: "rescued: late -> late\n" }
+  })
+}
+
+test "an original whose path is taken while verify is reading it isn't cleared" {
+  with_lab(() => {
+    expect move_beside_writer().exit_code == 0
+    set_disk_fault(:stalled("new/a/a/a"))
+    verifier = start_command("verify new")
+    wait(10s)
+    on_machine(() => {
+      io.rename("data", "away")
+      io.make_folders("data")
+    })
+
+    set_disk_fault(:ok)
+    expect verifier.wait_for_exit(1m) == 2 and verifier.stderr().contains("no longer there")
   })
 }
 

@@ -1,6 +1,7 @@
 #!/usr/bin/env python3
 """Puts other folders at the original's path after a move, as unmounting its disk would."""
 import os
+import shutil
 import sys
 
 sys.dont_write_bytecode = True
@@ -31,3 +32,8 @@ expect_no_original()
 os.rename("mnt", "point")
 os.rename("away", "mnt")
 expect(4, [PROGRAM, "verify", "new"], "late: late")
+
+# A disk such as ext4 gives a freed inode number to the next folder.
+shutil.rmtree("mnt/old")
+os.mkdir("mnt/old")
+expect_no_original()
