@@ -28,6 +28,7 @@
 13. **The log has every line that the run printed, once and in order,** unless the run has warned that
     the log is incomplete, or was killed.
 14. **After a pause, the writer and whatever started it carry on.**
+15. **Only the folder that was moved is ever cleared.**
 
 ## Other rules that a user would notice
 - The writer's descendants are frozen and checked with it. Each is stopped after its parent, and woken
@@ -87,9 +88,12 @@
 - If the writer has several things open in the old tree, the move names one that it never let go of.
 - A pause that finds an obstacle ends at once, and counts towards `--max-tries`.
 - If the link has been switched back by hand, a later move refuses to touch the destination.
-- Running a move that has finished does what `status` does, as long as the original is there.
+- Running a move that has finished does what `status` does, as long as TREE is still a folder.
 - A move's or `status`'s message for exit code 4 points to `verify`. `status` goes on listing late
   writes after they've been rescued.
+- Anything at the original's path but the folder that was moved counts as no original, even if it comes
+  while `verify` is reading. `verify` and `rescue` refuse, and `status` says that it's no longer there.
+  A symbolic link that leads to that very folder is accepted.
 - "The switch", for `verify`, is the time in `status`'s `moved:` line.
 - A file is judged from the start of `verify` or `rescue` to the end of its comparisons. One that
   appears, changes or is renamed in that time is late by the first rule, and so busy.

@@ -1,8 +1,9 @@
 // Looks back on a move. A writer that has remembered the old tree's real path shows nothing in
 // /proc between two images, so only a later look at that tree can find it out.
 import io
+import system { FileTime }
 import ./advice
-import ./journal
+import ./journal { FolderId }
 import ./processes { ProcessId }
 import ./site { Refusal }
 import ./tree { Tree }
@@ -15,12 +16,46 @@ pub fn changed_since_scan(original: Path, frozen: Tree) -> List<Text> {
 }
 
 // A move whose link leads to the destination.
-pub data Moved { original: Path, destination: Path, writer: ProcessId, frozen_at: Moment }
+pub data Moved {
+  original: Path,
+  original_id: FolderId?,  // none if the move's records don't have it
+  destination: Path,
+  writer: ProcessId,
+  frozen_at: Moment,
+}
+
+// Returns none unless the original's path leads to the folder that was moved.
+pub fn Moved.open_original(self) -> io.Folder? {
+  claim if succeeds and result is some(top) and @original_id is some(moved) {
+    any FolderId.of(opened) returned found {
+      identical(opened, top)
+        and found.inode == moved.inode
+        and (moved.created is none or found.created == moved.created)
+    }
+  }
+
+  top = io.Folder.open_to_read(@original) catch e {
+    // A loop of links is `invalid`, and a mount point may be closed to everyone.
+    if tree.is_gone(e) or e.reason is :invalid { return none }
+    if @original_id is some(moved) and io.stat(@original)?.inode != moved.inode { return none }
+    fail e
+  }
+
+  moved = @original_id else return top
+  if is_same_folder(moved, FolderId.of(top), @frozen_at) { top } else { none }
+}
+
+// An inode number may be reused, or be another disk's. If the move didn't record when its folder
+// was created, that was at least before the switch.
+fn is_same_folder(moved: FolderId, found: FolderId, frozen_at: Moment) -> Bool {
+  if found.inode != moved.inode { return false }
+  if moved.created is not none { return found.created == moved.created }
+  found.created is not some(created) or created <= FileTime.of(frozen_at)
+}
 
 // A later run has only the time to go by. Returns none if the original is gone.
 pub fn Moved.late_changes(self) -> List<Text>? {
-  top = io.Folder.open_to_read(@original) catch io.Error { reason: :missing, .. } { return none }
-  tree.scan(top).paths_where(node => node.has_changed_since(@frozen_at))
+  tree.scan(try @open_original()).paths_where(node => node.has_changed_since(@frozen_at))
 }
 
 pub fn Moved.stray_links(self, copied: Tree) -> List<LogLine> {
@@ -42,9 +77,9 @@ pub fn progress(destination: Path) -> Progress {
     else fail Refusal { reason: "no move to {destination.display()} has begun" }
   if entry.phase.seal() is some(seal)
       and io.is_same_file(site.operator_path(entry.link), destination) {
-    original = site.operator_path(entry.tree)
     return :switched(Moved {
-      original,
+      original: site.operator_path(entry.tree),
+      original_id: seal.moved_folder(site.state_folder_of(destination)),
       destination,
       writer: entry.writer,
       frozen_at: seal.frozen_at,

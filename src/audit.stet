@@ -26,10 +26,16 @@ pub data Audit {
 }
 
 pub fn run(moved: Moved) -> Audit {
-  old_top = io.Folder.open_to_read(moved.original) catch io.Error { reason: :missing, .. } {
-    fail Refusal { reason: "the original, {moved.original.display()}, is no longer there" }
+  // It's the folder that was moved that's scanned, and it's still at its path at the end.
+  claim if succeeds {
+    every Moved.open_original(given) returned found {
+      identical(given, moved) and found is not none
+    }
+      and any Moved.open_original(_) returned some(top) { identical(top, result.old_top) }
+      and after carry_over returned _ { Moved.open_original returned _ }
   }
 
+  old_top = open_original(moved)
   new_top = io.Folder.open_to_read(moved.destination)
   (original, copied) = (LiveTree.new(old_top), LiveTree.new(new_top))
 
@@ -54,7 +60,15 @@ pub fn run(moved: Moved) -> Audit {
   being_written.add_all(files_being_written(moved, audit.original.scan))
   audit.findings = names_in(audit.original.scan)
   carry_over(edit audit.findings, examined, being_written)
+
+  // The manager will delete whatever is at that path by now.
+  _ = open_original(moved)
   audit
+}
+
+fn open_original(moved: Moved) -> io.Folder {
+  moved.open_original()
+    else fail Refusal { reason: "the original, {moved.original.display()}, is no longer there" }
 }
 
 // After this, any change to a file gives it another version than the scan has.

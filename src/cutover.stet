@@ -3,7 +3,7 @@ import error
 import tasks
 import ./forecast
 import ./holds { Hold, Target }
-import ./journal { Seal }
+import ./journal { FolderId, Seal }
 import ./logbook { Logbook }
 import ./mirror { Workload }
 import ./parents { Parent }
@@ -266,8 +266,8 @@ fn freeze_and_switch(edit passes: Passes, edit pause: Pause, latest: Look) -> Ou
     return :backed_off(:incomplete(difference.path(look.source)))
   }
 
-  seal =
-    Seal.of(passes.mirror.workspace.image, passes.mirror.replicas[look.source.top].id, frozen_at)
+  top = passes.mirror.replicas[look.source.top].id
+  seal = Seal.of(passes.mirror.workspace.image, top, frozen_at, FolderId.of(look.top))
   if site.link_state() != :to_original {
     fail Refusal { reason: "something else has changed the link" }
   }

@@ -3,20 +3,40 @@
 // The link is the truth about whether the switch happened. The journal says whose folder this is,
 // who may be frozen, and how to recognize the published copy.
 import bytes
+import file_details
 import io
 import json { Json }
 import system { FileTime }
+import unix
 import ./mirror { Ledger }
 import ./processes { ProcessId }
 import ./site { LinkState, Refusal, Site }
 import ./tree { Id, Tree }
 
+// Tells a folder from any other that takes its path. It has no device number, since a remount or a
+// reboot may change that. The creation time is none if it isn't known.
+pub data FolderId { inode: Int, created: FileTime? }
+
+pub fn FolderId.of(folder: io.Folder) -> FolderId {
+  created: Int? = match FileInfo.id_of(folder.handle) {
+    :ok(identity) => identity.created
+    :unsupported => none
+    :failed(reason) => fail folder.error("", reason)
+  }
+
+  FolderId {
+    inode: file_details.metadata_of(folder).inode,
+    created: created.map(nanos => FileTime.from_nanos(nanos)),
+  }
+}
+
 // Describes the copy as it was when it was found to be complete.
 pub data Seal {
   inode: Int,
-  modified: FileTime,       // of its top, whose ctime changes when it's published
-  newest_change: FileTime,  // the latest ctime in it
-  frozen_at: Moment,        // A change to the original after this isn't in the copy.
+  modified: FileTime,          // of its top, whose ctime changes when it's published
+  newest_change: FileTime,     // the latest ctime in it
+  frozen_at: Moment,           // A change to the original after this isn't in the copy.
+  original: FolderId? = none,  // what it's a copy of, which earlier releases didn't save
 }
 
 pub type Phase = copying | pausing | switching(Seal) | switched(Seal)
@@ -24,7 +44,7 @@ pub type Phase = copying | pausing | switching(Seal) | switched(Seal)
 pub data Entry { tree: Text, link: Text, writer: ProcessId, phase: Phase }
 pub Entry is Json { is_saved = true }
 
-pub fn Seal.of(image: Tree, top: Id, frozen_at: Moment) -> Seal {
+pub fn Seal.of(image: Tree, top: Id, frozen_at: Moment, original: FolderId) -> Seal {
   var newest_change = image.nodes[top].version.changed
   for _, node in image.nodes { newest_change = max(newest_change, node.version.changed) }
   Seal {
@@ -32,6 +52,7 @@ pub fn Seal.of(image: Tree, top: Id, frozen_at: Moment) -> Seal {
     modified: image.nodes[top].attributes.modified,
     newest_change,
     frozen_at,
+    original,
   }
 }
 
@@ -78,6 +99,16 @@ pub fn read_ledger(site: Site) -> Ledger {
     Log.line("the ledger is damaged, so everything will be copied again")
     Ledger {}
   }
+}
+
+// Which folder was moved. An earlier release only has its inode number, in the ledger's record of
+// the copy's top. Returns none if there's no such record.
+pub fn Seal.moved_folder(self, state_folder: Path) -> FolderId? {
+  if @original is not none { return @original }
+  saved = io.read(ledger_path(state_folder)) catch io.Error { reason: :missing, .. } { return none }
+  ledger = try bytes.try_decode<Ledger>(saved)
+  tops = try ledger.records.first_where(record => record.replica.id.inode == @inode)
+  FolderId { inode: tops.original.inode, created: none }
 }
 
 pub fn write_ledger(site: Site, ledger: Ledger) {

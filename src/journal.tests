@@ -12,7 +12,8 @@ fn published() -> (Site, Seal) {
   io.make_folders("data.relocation")
   file_details.make_symlink("original", "link")
   image = tree.scan(io.Folder.open_to_read("data"))
-  (Site.new("original", "data", "link"), Seal.of(image, image.top, Clock.now()))
+  original = FolderId { inode: 12, created: FileTime.from_nanos(1_700_000_000_123_456_789) }
+  (Site.new("original", "data", "link"), Seal.of(image, image.top, Clock.now(), original))
 }
 
 test "the journal reads back, and a damaged one isn't taken for none" {

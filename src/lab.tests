@@ -117,7 +117,7 @@ pub fn move_data() -> Moved {
   io.remove("new.relocation/workspace")
   let_time_pass()
   writer = ProcessId { pid: 50, start_time: 0 }
-  Moved { original: "/here/data", destination: "/here/new", writer, frozen_at }
+  Moved { original: "/here/data", original_id: none, destination: "/here/new", writer, frozen_at }
 }
 
 // Changes a file's first byte, as a bad disk would.

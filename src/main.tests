@@ -1177,6 +1177,18 @@ test "whatever takes the original's path, only the folder that was moved is read
   })
 }
 
+test "the original is still known once a remount has given its disk another number" {
+  with_lab(() => {
+    expect move_beside_writer().exit_code == 0
+    if each(false, true) { make_journal_older() }
+    before = on_machine(() => io.stat("data")?.device)
+    main_host().edit_disk(disk => disk.mount("data"))
+    expect on_machine(() => io.stat("data")?.device) != before
+    expect run_command("verify new").stdout.ends_with("The original can be deleted.\n")
+    expect run_command("status new").stdout.ends_with("hasn't changed since the switch.\n")
+  })
+}
+
 test "an original whose path is taken while verify is reading it isn't cleared" {
   with_lab(() => {
     expect move_beside_writer().exit_code == 0

@@ -36,7 +36,7 @@ pub type Look {
   pub readonly holds: List<Hold>,
   pub readonly plan: Plan,
   pub readonly has_files_in_ram: Bool,
-  top: io.Folder,
+  pub readonly top: io.Folder,
   began: MonotonicTime,
   took: Duration,
 }
