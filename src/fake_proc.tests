@@ -56,3 +56,16 @@ pub fn open_file(pid: Int, number: Int, file: Path, flags: Str) {
   io.save("{thread}/fdinfo/{number}", "pos:\t0\nflags:\t{flags}\n")
   file_details.make_symlink(file, system.any_path("/proc/{pid}/task/{pid}/fd/{number}"))
 }
+
+// Gives a process an inotify descriptor, with a watch on each path. A link isn't followed.
+pub fn watch(pid: Int, number: Int, paths: [Path]) {
+  open_file(pid, number, "anon_inode:inotify", "00")
+  var info = "pos:\t0\nflags:\t00\nmnt_id:\t21\nino:\t1040\n"
+  for at, path in paths {
+    about = file_details.metadata(path, false) else panic("the test made it")
+    device = (about.device / 256) * (1 << 20) + about.device % 256
+    info.add("inotify wd:{at + 1} ino:{about.inode.hex(1)} sdev:{device.hex(1)} mask:8\n")
+  }
+
+  io.save("/proc/{pid}/task/{pid}/fdinfo/{number}", info)
+}

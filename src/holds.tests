@@ -120,3 +120,39 @@ test "a writer that can't be inspected isn't taken to be clear" {
   file_details.chmod("/proc/70/task/70/fd", 0)
   expect obstacles(scan) == "60 hidden /proc/60"
 }
+
+test "the family may watch nothing in the tree, of any kind or by any name, and others may" {
+  _ = scanned_lab()
+  file_details.make_pipe("/data/day1/preview", 0o600)
+  file_details.make_symlink("/data2", "/data/latest")
+  file_details.make_symlink("/data", "/current")
+  file_details.make_hard_link("/data/day1/z0.tif", "/data2/alias")
+  scan = tree.scan(io.Folder.open_to_read("/data"))
+
+  pid = each(50, 60, 70)
+  (path, in_tree) = each(
+    ("/data", "/data"),
+    ("/data/day1", "/data/day1"),
+    ("/data/day1/z0.tif", "/data/day1/z0.tif"),
+    ("/data/day1/preview", "/data/day1/preview"),
+    ("/data/latest", "/data/latest"),
+    ("/data2/alias", "/data/day1/z0.tif"),
+    ("/data2", ""),
+    ("/current", ""),
+    ("/", ""),
+  )
+  fake_proc.watch(pid, each(0, 7), ["/data2/log", system.any_path(path)])
+  found = survey(ProcessId { pid: 50, start_time }, Target { path: "/data", scan })
+    .filter(hold => hold.forbids_switch())
+  expect found.map(hold => (Int(hold.process.id.pid), hold.path))
+    == if pid == 70 or in_tree == "" { [] } else { [(pid, in_tree)] }
+  expect being_written(found).is_empty()
+}
+
+test "a watch on another disk doesn't count, though its inode number is one of the tree's" {
+  scan = scanned_lab()
+  fake_proc.watch(50, 3, ["/data/day1"])
+  info: Path = "/proc/50/task/50/fdinfo/3"
+  io.save(info, io.read_text(info).replace("sdev:", "sdev:1"))
+  expect obstacles(scan) == ""
+}

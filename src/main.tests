@@ -383,6 +383,18 @@ test "a writer that's always caught with a file open is frozen no more often tha
   })
 }
 
+test "a watch that's added just before the freeze stops the switch, even on a new folder" {
+  with_lab(() => {
+    result = move_with_surprise("--max-tries 1", () => on_machine(() => {
+      file_details.make_folder("data/triggers", 0o755, durable: false)
+      fake_proc.watch(50, 3, ["/here/data/triggers"])
+    }))
+
+    expect result.exit_code == 3 and not is_switched()
+    expect result.stderr.contains(`process 50 ("scope 50") is watching /here/data/triggers`)
+  })
+}
+
 test "if the writer exits at any point before its freeze, the move backs off and says so" {
   delay = 10ms * each(5..=26)
   with_lab(() => {
@@ -845,6 +857,7 @@ type Situation =
   | stopped_stranger
   | working_folder
   | open_log
+  | watched_folder
   | writing_stranger
   | reading_stranger
 
@@ -865,6 +878,7 @@ fn Situation.arrange(self) {
     :stopped_stranger => fake_proc.set_process(60, ["T"])
     :working_folder => file_details.make_symlink("/here/data", "/proc/50/task/50/cwd")
     :open_log => fake_proc.open_file(50, 3, "/here/data/a/b", "1")
+    :watched_folder => fake_proc.watch(50, 3, ["/here/data/a"])
     :writing_stranger => fake_proc.open_file(60, 3, "/here/data/a/b", "1")
     :reading_stranger => fake_proc.open_file(60, 3, "/here/data/a/b", "0")
   }
