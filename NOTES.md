@@ -9,7 +9,7 @@
    watchdog is killed too, it waits for the next move.
 2. **The link always leads to a complete tree,** whenever the program or the machine dies.
 3. **No image is left behind.** The link isn't switched while the writer runs, or while it has a
-   file, a folder or a mapping in the old tree.
+   file, a folder, a mapping or a watch in the old tree.
 4. **My original is never changed or deleted,** and nor is anything written after the switch.
 5. **The copy is faithful:** the same names, bytes, hard links, symbolic links, holes, modes and
    times, however folders were renamed meanwhile.
@@ -83,6 +83,8 @@
   next one wakes it, since it can't tell whose stop that is.
 - An unnamed file (O_TMPFILE) that the writer has open on the old tree's disk counts as in the tree,
   since we can't tell which folder it was made in.
+- A watch in the old tree, by inotify or fanotify, holds a move back if it's the writer's or a
+  descendant's. Other processes' watches don't count.
 - If someone else changes a folder during the last scan, that pause ends without a switch. A change
   after the scan isn't in the copy, and is reported.
 - If the writer has several things open in the old tree, the move names one that it never let go of.

@@ -59,7 +59,8 @@ pub fn open_file(pid: Int, number: Int, file: Path, flags: Str) {
 
 // Gives a process an inotify descriptor, with a watch on each path. A link isn't followed.
 pub fn watch(pid: Int, number: Int, paths: [Path]) {
-  open_file(pid, number, "anon_inode:inotify", "00")
+  io.save("/proc/anon_inode", "", durable: false)
+  open_file(pid, number, "/proc/anon_inode", "00")
   var info = "pos:\t0\nflags:\t00\nmnt_id:\t21\nino:\t1040\n"
   for at, path in paths {
     about = file_details.metadata(path, false) else panic("the test made it")

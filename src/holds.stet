@@ -11,6 +11,7 @@ pub type Grip =
   | mapping
   | working_folder
   | root_folder
+  | watch         // by inotify or fanotify
   | unnamed_file  // from O_TMPFILE, which can't be given a name on another disk
   | hidden        // /proc wouldn't say
 
@@ -35,6 +36,7 @@ pub Hold is Shown {
       :mapping => "{who} has {@path} mapped into its memory"
       :working_folder => "{who} has {@path} as its working folder"
       :root_folder => "{who} has {@path} as its root folder"
+      :watch => "{who} is watching {@path}"
       :unnamed_file => "{who} is writing a file on the old disk that has no name yet ({@path})"
       :hidden => "{who} can't be inspected ({@path}), which takes its own user or root"
     }
@@ -134,6 +136,8 @@ fn Search.look_at_descriptor(edit self, thread: Path, number: Int) {
       and id.device == @target.scan.top.device
       and (flags_of(thread, number) & unnamed_flag) != 0 {
     @add(:unnamed_file, link.display())
+  } else if @in_family and id.kind is :unknown | :file {  // A watcher has no kind of its own.
+    @look_at_watches("{thread}/fdinfo/{number}")
   }
 }
 
@@ -144,6 +148,38 @@ fn flags_of(thread: Path, number: Int) -> Int {
   }
 
   fail io.error(path, :invalid)
+}
+
+// A watch has no path, so one on something that's newer than the scan waits for the next.
+fn Search.look_at_watches(edit self, info: Path) {
+  watched = Set.of(
+    io.read(info)
+      .split('\n')
+      .filter_map(line => parse_watch(line))
+      .flat_map(((device, inode)) => copyable_kinds.map(kind => Id { device, inode, kind }))
+      .filter(id => @target.scan.nodes.has(id))
+  )
+
+  if watched.is_empty() { return }
+  for path in @target.scan.paths_where(node => watched.has(node.id)) {
+    @add(:watch, if path == "." { Text(@target.path) } else { "{@target.path}/{path}" })
+  }
+}
+
+const copyable_kinds: List<system.FileKind> = [:folder, :file, :link, :pipe]
+
+// Reads a line of /proc/PID/fdinfo/N, and returns the device and the inode if it's about a watch.
+fn parse_watch(line: [u8]) -> (Int, Int)? {
+  if not line.starts_with("inotify ") and not line.starts_with("fanotify ") { return none }
+  inode = try line.words().filter_map(word => word.strip_prefix("ino:")).first()
+  device = try line.words().filter_map(word => word.strip_prefix("sdev:")).first()
+
+  // The kernel's own device number has the minor in its low 20 bits.
+  number = try u32.of(try device.parse_digits(16))
+  (
+    tree.device_number(u16(number >> 20), number & 0xf_ffff),
+    Int.wrap(try inode.parse_digits_u64(16)),
+  )
 }
 
 data Mapping { file: Id, path: Text, is_writing: Bool }

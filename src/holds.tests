@@ -156,3 +156,11 @@ test "a watch on another disk doesn't count, though its inode number is one of t
   io.save(info, io.read_text(info).replace("sdev:", "sdev:1"))
   expect obstacles(scan) == ""
 }
+
+test "a watch's device and inode are numbered as stat numbers them" {
+  expect parse_watch("inotify wd:1 ino:984030 sdev:10312345 mask:100 ignored_mask:0")
+    == (0x12310345, 0x984030)
+  expect parse_watch("fanotify ino:fffffffffffffffe sdev:2a mflags:0 mask:8") == (42, -2)
+  expect parse_watch(each("", "tfd: 5 events: 19 ino:61af sdev:7", "fanotify sdev:2a mask:8"))
+    is none
+}

@@ -47,12 +47,16 @@ pub fn id_of(metadata: unix.Metadata) -> Id {
   Id { device: metadata.device, inode: metadata.inode, kind: metadata.kind }
 }
 
-// Turns /proc's MAJOR:MINOR into the number that stat gives, as makedev does.
+// The number that stat gives, as makedev makes it.
+pub fn device_number(major: u16, minor: u32) -> Int {
+  Int(minor) % 256 + Int(major) * 256 + (Int(minor) / 256) * (1 << 20)
+}
+
+// Reads /proc's MAJOR:MINOR.
 pub fn parse_device(text: [u8], radix: Int) -> Int? {
   (before, after) = text.cut(':')
-  major: Int = try u16.of(try before.parse_digits(radix))
-  minor: Int = try u32.of(try after?.parse_digits(radix))
-  minor % 256 + major * 256 + (minor / 256) * (1 << 20)
+  major = try u16.of(try before.parse_digits(radix))
+  device_number(major, try u32.of(try after?.parse_digits(radix)))
 }
 
 pub fn version_of(metadata: unix.Metadata) -> Version {
