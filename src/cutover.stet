@@ -213,6 +213,11 @@ fn freeze_and_switch(edit passes: Passes, edit pause: Pause, latest: Look) -> Ou
     } and every hold in checked.holds { not hold.in_family and not hold.is_writing }
   }
 
+  // Nobody is left with one end of an old pipe, whose other end would be opened in the new tree.
+  claim before Passes.catch_up(_, checked, _) {
+    every hold in checked.holds { hold.file?.kind != :pipe }
+  }
+
   claim before switch.commit(_) {
     last Passes.catch_up returned none
       and Site.publish_copy returned _

@@ -164,3 +164,16 @@ test "a watch's device and inode are numbered as stat numbers them" {
   expect parse_watch(each("", "tfd: 5 events: 19 ino:61af sdev:7", "fanotify sdev:2a mask:8"))
     is none
 }
+
+test "nobody may have one of the tree's pipes open, in any way or by any name" {
+  _ = scanned_lab()
+  for pipe in ["/data/day1/preview", "/data2/preview"] {
+    file_details.make_pipe(system.any_path(pipe), 0o600)
+  }
+
+  file_details.make_hard_link("/data/day1/preview", "/data2/alias")
+  scan = tree.scan(io.Folder.open_to_read("/data"))
+  (pid, path) = (each(50, 60, 70), each("/data/day1/preview", "/data2/alias", "/data2/preview"))
+  open_file(pid, 3, system.any_path(path), each("0100000", "0104000", "0100001", "0100002"))
+  expect obstacles(scan) == if path == "/data2/preview" { "" } else { "{pid} open_file {path}" }
+}

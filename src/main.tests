@@ -846,6 +846,46 @@ test "each run that copies to another disk warns of it once, and goes on" {
   })
 }
 
+test "each run that copies names all the tree's pipes once, before its first pass" {
+  with_lab(() => {
+    on_machine(
+      () => for pipe in ["data/preview", "data/a/a/live view"] {
+        file_details.make_pipe(system.any_path(pipe), 0o600)
+      }
+    )
+
+    var saved = List<Int>()
+    for (options, code) in [(" --max-pause 1ms", 3), ("", 0)] {
+      mover = start_command(move_command + options)
+      while not mover.stdout().contains("pass 1") { wait(1ms) }
+      expect mover.stderr().lines() is [warning]
+        and warning.starts_with(`warning: the tree has named pipes: preview, "a/a/live view".`)
+      expect beside_writer(edit saved, () => mover.wait_for_exit(1m)) == code
+      expect mover.stderr().count("preview") == 1
+    }
+
+    expect run_command(move_command).stderr == ""
+  })
+}
+
+test "a viewer that opens a pipe just before the freeze stops the switch" {
+  with_lab(() => {
+    on_machine(() => {
+      file_details.make_pipe("data/preview", 0o600)
+      fake_proc.set_process(60, ["S"])
+      fake_proc.open_file(60, 3, "/here/data/preview", "0")
+      io.rename("/proc/60/task/60/fd/3", "aside")
+    })
+
+    result = move_with_surprise("", () => on_machine(() => {
+      io.rename("aside", "/proc/60/task/60/fd/3", durable: false)
+    }))
+
+    expect result.exit_code == 3 and freezes() == 1 and not is_switched()
+    expect result.stderr.contains(`backed off: process 60 ("scope 60") has /here/data/preview open`)
+  })
+}
+
 // How the processes may stand when a move begins, whether or not that holds it back.
 type Situation =
   | foreground_job
