@@ -85,6 +85,8 @@
   since we can't tell which folder it was made in.
 - A watch in the old tree, by inotify or fanotify, holds a move back if it's the writer's or a
   descendant's. Other processes' watches don't count.
+- So does any process that has one of the old tree's named pipes open, even to read. Each run that
+  copies also names all the tree's pipes in one warning, before its first pass.
 - If someone else changes a folder during the last scan, that pause ends without a switch. A change
   after the scan isn't in the copy, and is reported.
 - If the writer has several things open in the old tree, the move names one that it never let go of.

@@ -28,6 +28,7 @@ pub fn warnings(site: Site, writer: ProcessId, look: Look) -> List<LogLine> {
     }
   }
 
+  if pipes_warning(look.source) is some(warning) { found.push(warning) }
   found.append(stray_links(look.source, site.tree, none))
   if io.stat(site.state_folder())?.device != look.source.top.device {
     found.push(
@@ -51,6 +52,18 @@ pub fn warnings(site: Site, writer: ProcessId, look: Look) -> List<LogLine> {
   }
 
   found
+}
+
+// A process that's waiting to open a pipe has no descriptor for it yet, so /proc can't show it.
+fn pipes_warning(source: Tree) -> LogLine? {
+  paths = source.paths_where(node => node.id.kind == :pipe)
+  var warning: LogLine = "the tree has named pipes: {try paths.first()}"
+  for path in paths[1..] { warning.add(", {path}") }
+  warning.add(
+    ". A viewer that's waiting to open one can't be seen, and would be left with the old one. So stop it until after the switch, or the writer may hang"
+  )
+
+  warning
 }
 
 // The symbolic links in a scan that don't follow the move. Until there's a `switched_copy`, this

@@ -25,8 +25,8 @@ pub data Hold {
 }
 
 // The writer's family has to be clear of the tree. Anyone else may go on reading it, as a shell or
-// a viewer does, since the original is kept.
-pub fn Hold.forbids_switch(self) -> Bool { @in_family or @is_writing }
+// a viewer does, since the original is kept. But a pipe's reader would be parted from its writer.
+pub fn Hold.forbids_switch(self) -> Bool { @in_family or @is_writing or @file?.kind == :pipe }
 
 pub Hold is Shown {
   fn text(self) -> LogLine {
