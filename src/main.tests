@@ -1595,6 +1595,16 @@ test "a refusal is added to what the log held, on a line of its own" {
   })
 }
 
+test "a journal that can't be read isn't blamed on the log" {
+  without_link(() => {
+    write_file("new.relocation/journal.json/stray", "x")
+    refusal = `relocate: "current" isn't a symbolic link`
+    expect run_command("{doomed_move} {logged}")
+      == CommandResult { exit_code: 2, stderr: "{refusal}\n" }
+    expect log_lines() == ["started: old -> new", refusal, "ended: exit code 2"]
+  })
+}
+
 test "an error is logged, and the names are as they were given, on one line" {
   (tree, shown) = each(("./gone/", "./gone/"), ("two\nlines", `two\x0alines`))
   without_link(() => {
