@@ -1770,6 +1770,56 @@ test "whichever of a move's paths leads nowhere, the log says so" {
   })
 }
 
+// What may be wrong with one of a move's own files.
+type Defect = folder | pipe | garbled | unreadable | link_loop
+
+fn Defect.arrange(self, path: Path) {
+  match self {
+    :folder => io.make_folders("{path}/stray")
+    :pipe => file_details.make_pipe(path, 0o600)
+    :garbled => io.save(path, "\{")
+    :unreadable => {
+      io.save(path, "")
+      file_details.chmod(path, 0)
+    }
+    :link_loop => file_details.make_symlink(path, path)
+  }
+}
+
+test "whatever is wrong with a move's own files, it answers as it does without a log, and logs that" {
+  (name, defect) = (each("", "/journal.json", "/ledger", "/workspace"), each(Defect.all))
+  command = "move data new --link link --pid 50 --max-pause 1ms --patience 0s"
+  var results = List<(Int, Text)>()
+  for options in ["", " {logged}"] {
+    with_lab(() => {
+      on_machine(() => {
+        if name != "" { io.make_private_folders("new.relocation") }
+        defect.arrange(system.any_path("/here/new.relocation{name}"))
+      })
+
+      result = run_command(command + options)
+      results.push((result.exit_code, result.stderr.cut_text("backed off").0))
+      if options != "" { expect_logged(log_lines(), result) }
+    })
+  }
+
+  expect results[1] == results[0]
+}
+
+test "a log that might be in a folder that can't be read is refused, and that folder is named" {
+  with_lab(() => {
+    before = on_machine(() => {
+      file_details.make_hard_link("data/a/a/a", "move.log")
+      file_details.chmod("data/a/a", 0)
+      io.read_text("move.log")
+    })
+
+    result = run_command("{move_command} {logged}")
+    expect result.exit_code == 2 and result.stderr.contains(`"data/a/a": access is denied`)
+    expect read_file("move.log") == before
+  })
+}
+
 test "the freeze for the switch has the time that status gives, and isn't logged during the pause" {
   with_lab(() => {
     result = move_with_surprise(logged, () => {
