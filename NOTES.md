@@ -1,8 +1,7 @@
 # Notes
 
 ## Open questions
-- The log is to be filed with the experiment, but one that's in either tree would break rule 4. So
-  such a `--log` is refused, and the log has to be copied in afterward.
+None.
 
 ## What must always hold
 1. **The microscope always wakes up,** within my limit, even if the migrator is killed or hangs. If the
@@ -125,6 +124,8 @@
   that the run's output is redirected to, which would get each line twice.
 - Nor can one that's in the original, the destination or DESTINATION.relocation, even by a symbolic or
   a hard link, or that would take one of the move's own names.
+- A log with several hard links is refused if a tree can't be searched for them, and the folder at
+  fault is named. A journal that can't be read never refuses a log.
 - A log that's removed, renamed or replaced during a run counts as a failed write.
 - If a log ends in part of a line, the next run begins on a new one.
 - In `started:`, control characters and bytes that aren't UTF-8 are escaped.

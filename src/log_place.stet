@@ -3,6 +3,7 @@
 import file_details
 import io
 import system
+import unix
 import ./journal
 import ./live_tree { LiveTree }
 import ./logbook
@@ -15,8 +16,11 @@ import ./tree as trees
 pub fn check(log: Path, tree: Path, destination: Path, link: Path) {
   claim never uses files except [files.read]
 
-  found = objection(log, places_to_avoid(tree, destination, link)) catch io.Error(e) {
-    fail logbook.unusable(log, "{e.reason}")
+  existing = file_details.metadata(log, true) catch e { fail logbook.unusable(log, "{e.reason}") }
+
+  // Without an answer, the log might be in a tree. The failure may be about any of the paths.
+  found = objection(log, existing, places_to_avoid(tree, destination, link)) catch io.Error(e) {
+    fail logbook.unusable(log, "couldn't check that it's outside the trees: {e}")
   }
 
   if found is some(reason) { fail logbook.unusable(log, reason) }
@@ -29,23 +33,31 @@ fn places_to_avoid(tree: Path, destination: Path, link: Path) -> List<Path> {
   if if_found(() => site.absolute(destination)) is some(full) {
     state_folder = site.state_folder_of(full)
     places.push(state_folder)
-
-    // After the switch, only the journal may know where the original is.
-    entry = if_found(() => journal.read(state_folder)) else none
-    if entry is some(found) { places.push(operator_path(found.tree)) }
+    if recorded_original(state_folder) is some(original) { places.push(original) }
   }
 
   places
 }
 
-fn objection(log: Path, places: [Path]) -> LogLine? {
+// After the switch, only the journal may know where the original is. If it can't be read, the move
+// will say why.
+fn recorded_original(state_folder: Path) -> Path? {
+  {
+    // Reading a pipe or a device might never end.
+    if io.stat(journal.journal_path(state_folder))?.kind != :file { return none }
+    operator_path((try journal.read(state_folder)).tree)
+  } catch _ {
+    none
+  }
+}
+
+fn objection(log: Path, existing: unix.Metadata?, places: [Path]) -> LogLine? {
   // Opening a link that leads to nothing would create its target.
   target = match Disk.save_target(log) {
     :same => log
     :other(path) => operator_path(path)
   }
 
-  existing = file_details.metadata(log, true)
   for place in places {
     // Only a failure that's about the place may be passed over.
     if if_found(() => io.is_within(place, place)) is none { continue }

@@ -871,7 +871,9 @@ test "each run that copies names all the tree's pipes once, before its first pas
 test "a viewer that opens a pipe just before the freeze stops the switch" {
   with_lab(() => {
     on_machine(() => {
+      // The fake disk only knows a pipe's real path once it has a second name.
       file_details.make_pipe("data/preview", 0o600)
+      file_details.make_hard_link("data/preview", "second name")
       fake_proc.set_process(60, ["S"])
       fake_proc.open_file(60, 3, "/here/data/preview", "0")
       io.rename("/proc/60/task/60/fd/3", "aside")
@@ -882,10 +884,7 @@ test "a viewer that opens a pipe just before the freeze stops the switch" {
     }))
 
     expect result.exit_code == 3 and freezes() == 1 and not is_switched()
-
-    // The fake disk gives a wrong real path for this pipe, so it's test/pipes.py that checks its
-    // name.
-    expect result.stderr.contains(`backed off: process 60 ("scope 60") has `)
+    expect result.stderr.contains(`backed off: process 60 ("scope 60") has /here/data/preview open`)
   })
 }
 
@@ -1771,12 +1770,11 @@ test "whichever of a move's paths leads nowhere, the log says so" {
 }
 
 // What may be wrong with one of a move's own files.
-type Defect = folder | pipe | garbled | unreadable | link_loop
+type Defect = folder | garbled | unreadable | link_loop
 
 fn Defect.arrange(self, path: Path) {
   match self {
     :folder => io.make_folders("{path}/stray")
-    :pipe => file_details.make_pipe(path, 0o600)
     :garbled => io.save(path, "\{")
     :unreadable => {
       io.save(path, "")
@@ -1816,7 +1814,7 @@ test "a log that might be in a folder that can't be read is refused, and that fo
 
     result = run_command("{move_command} {logged}")
     expect result.exit_code == 2 and result.stderr.contains(`"data/a/a": access is denied`)
-    expect read_file("move.log") == before
+    expect on_machine(() => io.read_text("move.log")) == before
   })
 }
 

@@ -114,3 +114,15 @@ assert output.count("the log is incomplete: move.log: it's too large") == 1 and 
 with open("move.log", "rb") as file:
     assert file.read(len(held)) == held and DATED.fullmatch(file.read().decode())[2] == STARTED
 stop_microscope(microscope)
+
+# Whatever is in the way of the journal, it's that which is blamed.
+for number, (code, spoil) in enumerate(
+    [
+        (1, lambda: (os.mkdir("new.relocation", 0o700), os.mkdir("new.relocation/journal.json"))),
+        (1, lambda: os.mkfifo("new.relocation")),
+        (2, lambda: (os.mkdir("new.relocation"), os.symlink("/dev/zero", "new.relocation/journal.json"))),
+    ]
+):
+    new_lab(f"spoiled journal {number}")
+    spoil()
+    assert "new.relocation" in expect_logged(code, start(["sleep", "600"]))[1]
