@@ -126,3 +126,11 @@ for number, (code, spoil) in enumerate(
     new_lab(f"spoiled journal {number}")
     spoil()
     assert "new.relocation" in expect_logged(code, start(["sleep", "600"]))[1]
+
+# The warning that one of the move's own folders isn't private is logged like any other line.
+for number, folder in enumerate(["new.relocation", "new.relocation/workspace"]):
+    new_lab(f"open folder {number}")
+    writer = start(["sleep", "600"])
+    expect_logged(3, writer, "--max-pause", "1us", "--patience", "0s")
+    os.chmod(folder, 0o755)
+    assert f'{folder}" should be private' in expect_logged(0, writer)[1]
