@@ -14,7 +14,7 @@ import ./passes { Passes }
 import ./pause { Pause }
 import ./processes { Pid, ProcessId }
 import ./reach
-import ./site { Refusal, Site }
+import ./site { Refusal, Site, make_private_folder }
 import ./switch
 import ./tree
 import ./watchdog
@@ -128,7 +128,7 @@ pub fn run(site: Site, pid: Pid, policy: Policy) -> Ending {
     _ = find_writer(site, pid)
   }
 
-  io.make_private_folders(site.state_folder())
+  make_private_folder(site.state_folder())
   _lock = io.lock("{site.state_folder()}/", 0s) catch io.Error { reason: :busy, .. } {
     fail Refusal {
       reason: "another move to {site.destination.display()} is running, or a rescue is",

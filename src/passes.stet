@@ -6,7 +6,7 @@ import ./journal
 import ./mirror { Mirror, Plan, size_text }
 import ./processes { ProcessId }
 import ./ram_disks
-import ./site { Refusal, Site }
+import ./site { Refusal, Site, make_private_folder }
 import ./tree { Tree }
 import ./verify
 
@@ -48,7 +48,7 @@ pub fn Passes.open(site: Site, writer: ProcessId) -> Passes {
   // A run that was killed may have left changes that look done, and aren't on the disk yet.
   claim before Mirror.open(path, _) { io.sync_tree(path) returned _ }
 
-  io.make_private_folders(site.workspace())
+  make_private_folder(site.workspace())
   io.sync_tree(site.workspace())
   Passes {
     site,

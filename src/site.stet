@@ -5,6 +5,7 @@
 import file_details
 import io
 import system
+import unix
 import ./workspace
 
 pub type Site { pub readonly tree: Path, pub readonly destination: Path, pub readonly link: Path }
@@ -78,6 +79,21 @@ pub fn Site.new(tree: Path, destination: Path, link: Path) -> Site {
 pub fn Site.state_folder(self) -> Path { state_folder_of(@destination) }
 pub fn Site.workspace(self) -> Path { "{@state_folder()}/workspace" }
 pub fn Site.unfinished_copy(self) -> Path { "{@workspace()}/{workspace.copy_name}" }
+
+// The library warns of a folder that's open to others, but in a way that a log never sees. Another
+// user's is still left to it, since it may have to be denied.
+pub fn make_private_folder(path: Path) {
+  if file_details.metadata(path, false) is some(found)
+      and found.kind == :folder
+      and (found.mode & 0o077) != 0
+      and found.user == Process.user() {
+    return Log.line(
+      "The folder {path.display()} should be private, but it's open to other users. Run chmod 700 on it."
+    )
+  }
+
+  io.make_private_folders(path)
+}
 
 pub type LinkState = to_original | to_destination | elsewhere
 
