@@ -77,6 +77,8 @@ log is incomplete`, and goes on without it.
 - The log is synced when the run ends, so a power cut may cost it its latest lines.
 - A log isn't seen to be in a tree if it's reached by a second mount of one of the tree's folders. A
   hard link to a file there is found by a scan, which can miss a folder that's being moved.
+- If the journal can't be read, the original is only known by TREE and the link.
+- If DESTINATION.relocation is another user's, the warning that it isn't private isn't logged.
 - Runs can share a log, and their lines are then mixed. Over NFS, they have to be on one machine.
 
 ## Before you delete the original
@@ -103,6 +105,12 @@ renamed folder that still holds one of its own safe files, and otherwise goes by
 nothing, so a file or a folder whose name is taken becomes NAME.rescued, NAME.rescued-2 and so on. A
 file that's still being written is left as `busy`. If a rescue is cut short, run it again.
 
+- **Only the folder that was moved counts as the original.** If anything else is at its path, as when
+  its disk is unmounted, `verify` and `rescue` refuse, and `status` says that it's no longer there. It's
+  known by its inode number and creation time, which outlast a remount or a reboot. A disk that
+  renumbers its folders, as FAT and some network disks do, has its real one refused too. Without
+  creation times, another folder with the same number passes for it. So does an older one with that
+  number after a move by an earlier release, and any folder at all if that left no ledger.
 - **Symbolic links, pipes and empty folders aren't judged or rescued. Nor are safe files' names,** so
   a frame that survives as a keyframe doesn't get its name in the stack back. Only bytes are compared,
   and not modes, owners or attributes.
@@ -128,8 +136,9 @@ file that's still being written is left as `busy`. If a rescue is cut short, run
   for each file, for `verify`.
 - **The forecast** adds the time to scan, to copy new data at the measured rates, and to read changing
   files again. The writer is only frozen if half as much again would fit in `--max-pause`.
-- **The /proc check** looks for open files, mappings, and working and root folders in the old tree.
-  The writer and its descendants may have none, and other processes may have nothing open to write.
+- **The /proc check** looks for open files, mappings, watches, and working and root folders in the old
+  tree. The writer and its descendants may have none. Other processes may have nothing open to write,
+  and no named pipe open at all.
 - **The watchdog** is a second process, and it's what stops the writer. It wakes it at the limit, or
   at once if the migrator dies. It first removes the staged link that the switch would rename, so a
   migrator that's late can't switch under a running writer.
@@ -165,6 +174,32 @@ all took 35 s.
   terminal, and its next read of the keyboard would stop it for good. The move warns of this before
   its first pass, and goes on copying. Send the writer to the background with Ctrl-Z and `bg`, and
   see that it goes on taking images. Otherwise the move backs off in the end.
+- A watch is matched by its device and inode numbers. So one on btrfs, which gives /proc another device
+  number, isn't seen. Nor is a fanotify mark on a whole disk.
+- A viewer that's only waiting to open a named pipe can't be seen, so the move warns of every pipe in
+  the tree. Stop such a viewer until after the switch, or the writer may hang on the new pipe.
+
+## If the writer's parent would notice a pause
+
+A process is told when its child stops, and some then go on to their next step, or stop too. The move
+doesn't freeze such a writer. It names the parent before its first pass, goes on copying, and backs off
+if that lasts. A writer that's started by an ordinary script, a service or `&` at a prompt isn't affected.
+
+| The parent | What to do |
+|-|-|
+| A script with `set -m`, `sudo`, `su` or `runuser` | Give its pid as `--pid`. It's then frozen before the writer and woken after it. It's also the process that `status` reports on. |
+| A shell that's running `wait` at a prompt | Press Ctrl-C there. |
+| `script` | Start the acquisition with a shell in between, as in `script -c './acquire; exit'`, and give the writer's own pid. |
+
+This is a guess. **A parent counts if /proc shows it in a wait that a stop would end, or if it's one of
+those four programs by name.** An interactive shell that's running another command doesn't count. If
+/proc shows a wait but not which kind, as for dash's `wait`, or under Yama unless you're root, it counts
+if the writer has a process group of its own. So the move doesn't see:
+
+- another program that learns of a stop from SIGCHLD, or in a second thread, or `su --pty` as `--pid`;
+- another user's wait, unless you're root;
+- a wait that begins during the pause or later. dash never learns that a job has been woken, so its
+  later `wait` would end at once.
 
 ## What's proved
 
@@ -181,8 +216,6 @@ that are listed under it are proved. The writer's *family* is the writer and its
 - The writer is only frozen if it wasn't found to be a shell's foreground job, by a look that's taken
   after the try has waited for a gap. Telling such a job is only tested, and so is that the writer
   stays awake. An `fg` in the few milliseconds between that look and the freeze isn't seen.
-- Only the family is woken. A parent that stops itself when the writer stops, as `script` does, stays
-  stopped, and the writer may then hang.
 
 **2. The link leads to a complete tree.**
 - The link is only switched after the copy has passed the check in 5 and taken the destination's name.
@@ -192,12 +225,12 @@ that are listed under it are proved. The writer's *family* is the writer and its
 
 **3. No image is left behind.**
 - The link is only switched if a look at /proc, taken after the freeze, found that the family was using
-  nothing in the old tree, and that nobody had a file there open to write.
+  nothing in the old tree, and that nobody had a file there open to write, or a named pipe open at all.
 - Just before the switch, the pause had time left, the writer was seen to be stopped, and nothing that
   was frozen with it was seen running. That doesn't show that they stayed stopped: if someone wakes the
   writer and stops it again during the pause, an image can be left behind.
 - The family has every descendant that /proc listed. That they're all frozen is only tested, and so is
-  reading /proc to find what each is using.
+  reading /proc to find what each is using or watching.
 
 **4. The original isn't changed or deleted, and nor is what's written after the switch.**
 - The only paths that a move changes are the destination, the link, the staged link beside it, its
@@ -244,8 +277,6 @@ run a program.
 **9. The original is only cleared if its bytes are in the new tree, apart from edited files.**
 - `verify` only exits with 0 if its last scan of the original wasn't disturbed, and each file that it
   judged was at rest, and either was found to have a counterpart with its bytes or counts as edited.
-- "The original" is whatever folder is at its path now. Nothing checks that it's the one that was moved,
-  so see that the old disk is mounted, and that `verify` has counted as many files as you expect.
 - A file only counts as edited if its change time isn't after the switch, there's a counterpart at its
   path, and every counterpart has another modification time, which is after the switch. A file keeps
   its change time when its folder is moved, so one that came in late that way can pass for edited.
@@ -277,6 +308,19 @@ only tested.
   takes no more lines, and no later line brings another warning.
 - That every printed line is handed to it, in order, is only tested. So are each line's text and time,
   the log's own three lines, and noticing that it has been removed. A log that's emptied isn't noticed.
+
+**14. The writer and whatever started it carry on.**
+- The writer is only frozen if the last look for a waiting parent, and the last for `script`, found none.
+  The first of those is taken after the try has waited for a gap.
+- Telling such a parent is a guess, and is only tested. So is stopping each parent before its children,
+  and that anyone does carry on. `sudo`, `su` and `runuser` have only been tried in a fake /proc.
+
+**15. Only the folder that was moved is cleared.**
+- If a move's records say which folder that was, the one that `verify` and `rescue` open has its inode
+  number, and its creation time if that's recorded. They look again once the files have been compared,
+  and go no further unless it's still at its path.
+- Recording the right folder, reading the records back and `status`'s answer are only tested. A remount
+  has only been tried on a fake disk.
 
 ## What's checked as it runs
 

@@ -1,5 +1,7 @@
 # Reviews
 
+Bugs 1, 2, 8, 10, 11 and 12 have since been fixed.
+
 ## 2027-01-07, at 33a4fde
 
 I ran the built program as root, on ext4 and tmpfs. No mounts, other users or network disks were tried.
