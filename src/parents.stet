@@ -22,14 +22,14 @@ pub fn recorder(family: [Running]) -> Parent? {
 pub fn awaiting_stop(family: [Running]) -> Parent? {
   writer = try processes.visible_status((try family.first()).id.pid)
   parent = try processes.visible_status(writer.parent)
-  if is_running_command(parent) or not waits_for_stops(writer.parent, parent.job, writer.job) {
-    return none
-  }
 
-  Parent { pid: writer.parent, name: parent.name }
+  // These three stop when their command does, which /proc may not show.
+  would_notice = program_of(writer.parent) is "sudo" | "su" | "runuser"
+    or (waits_for_stops(writer.parent, parent.job, writer.job) and not is_running_command(parent))
+  if would_notice { Parent { pid: writer.parent, name: parent.name } } else { none }
 }
 
-// The bits of SIGTERM and SIGTSTP, which only an interactive shell has reason to handle both of.
+// The bits of SIGTERM and SIGTSTP, which an interactive shell handles both of, and a script seldom.
 const interactive_signals = (1 << 14) | (1 << 19)
 
 // Whether it's an interactive shell that has given its terminal to a command, such as this move.
@@ -43,8 +43,6 @@ fn is_running_command(shell: Status) -> Bool {
 const stops_flag = 2  // WUNTRACED, which waitid calls WSTOPPED
 
 fn waits_for_stops(pid: Int, parent: Job, child: Job) -> Bool {
-  // These stop when their command does, which /proc may not show.
-  if program_of(pid) is "sudo" | "su" | "runuser" { return true }
   if wait_flags(peek(pid, "syscall")) is some(flags) { return (flags & stops_flag) != 0 }
 
   // dash and zsh wait for a signal, and Yama hides a call's flags from all but root. Job control

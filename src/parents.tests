@@ -55,3 +55,12 @@ test "a parent is known by its program, and only `script` counts once it's in th
   expect recorder(writers_family())?.pid == if is_recording { pid } else { none }
   expect awaiting_stop(writers_family())?.pid == if is_awaiting { pid } else { none }
 }
+
+test "a sudo in the background counts, though it handles the signals that an interactive shell does" {
+  set_process(50, ["S"])
+  set_job(50, 40, false)
+  job = Job { group: 40, session: 30, foreground: 30 }
+  io.save("/proc/40/stat", stat_line(40, "S", 30, job, ignored_signals: 0x384004))
+  io.save("/proc/40/cmdline", "sudo\0./acquire\0")
+  expect awaiting_stop(writers_family())?.pid == 40
+}
