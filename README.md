@@ -192,9 +192,10 @@ if that lasts. A writer that's started by an ordinary script, a service or `&` a
 | `script` | Start the acquisition with a shell in between, as in `script -c './acquire; exit'`, and give the writer's own pid. |
 
 This is a guess. **A parent counts if /proc shows it in a wait that a stop would end, or if it's one of
-those four programs by name.** An interactive shell that's running another command doesn't count. If
-/proc shows a wait but not which kind, as for dash's `wait`, or under Yama unless you're root, it counts
-if the writer has a process group of its own. So the move doesn't see:
+those four programs by name.** An interactive shell that's running another command doesn't count, and
+it's known by handling both SIGTERM and SIGTSTP. If /proc shows a wait but not which kind, as for dash's
+`wait`, or under Yama unless you're root, it counts if the writer has a process group of its own. So the
+move doesn't see:
 
 - another program that learns of a stop from SIGCHLD, or in a second thread, or `su --pty` as `--pid`;
 - another user's wait, unless you're root;
