@@ -14,6 +14,8 @@ os.symlink(str(os.getpid()), "pid")
 for frame in range(60):
     open(f"link/{frame}", "w").close()
     time.sleep(0.1)
+while not os.path.exists("enough"):  # A busy machine's move may outlast the frames.
+    time.sleep(0.01)
 """
 
 # It says how the writer ended, and how many frames there were by then.
@@ -31,6 +33,7 @@ for number, line in enumerate(["set -m; WRITER", "set -m; WRITER & wait $!", "WR
     writer = Cron(f"{line}; {NEXT_STEP}", SIXTY_FRAMES)
     time.sleep(1)
     code, output = outcome_of(move_command(writer, "--patience", "3s"))
+    write("enough")
     assert next_step_said() == "next 0 after 60", (line, next_step_said(), output)
     assert code == (3 if "set -m" in line else 0), (line, output)
     writer.close()
