@@ -686,6 +686,13 @@ test "status says nothing of the writer before the switch" {
   }
 }
 
+test "status says that a pause began, and whom the next move would wake" {
+  expect status_of_journal("current", 4321, `"pausing"`, ["old/1.tif"]) == CommandResult {
+    exit_code: 3,
+    stdout: "not switched: a pause began. If no move is running, run it again, which wakes process 4321 if need be\n",
+  }
+}
+
 test "status says nothing of the writer once the link has been switched back" {
   phase = switched_phase("2026-03-01T12:00:00.123456Z")
   expect status_of_journal("current", 4321, phase, ["new/1.tif", "old/1.tif"]) == CommandResult {
@@ -1107,6 +1114,78 @@ test "verify warns of late writes, even if the new tree has them" {
       stdout: "1 safe, 0 edited, 0 late, 0 damaged, 0 missing\nThe original can be deleted.\n",
       stderr: "warning: the original has been written to since the switch. Check that this has stopped\n",
     }
+  })
+}
+
+test "verify lists the late files in byte order of their paths" {
+  files = [
+    ("old/1.tif", "frame 1"),
+    ("new/1.tif", "frame 1"),
+    ("old/log.csv", "1\n2\n"),
+    ("new/log.csv", "1\n3\n"),
+    ("old/Z stack/0.tif", "frame 0"),
+    ("old/2.tif", "frame 2"),
+  ]
+
+  with_old_move(2020, files, () => {
+    result = run_unchanging("verify new")
+    expect result.exit_code == 4 and result.stderr.contains("written to since the switch")
+    expect result.stdout
+      == "late: 2.tif\nlate: Z stack/0.tif\nlate: log.csv\n1 safe, 0 edited, 3 late, 0 damaged, 0 missing\n"
+  })
+}
+
+// Runs a command that has to leave every file as it was.
+fn run_unchanging(command: Str) -> CommandResult {
+  before = on_machine(() => lab.change_times("."))
+  result = run_command(command)
+  expect on_machine(() => lab.change_times(".")) == before
+  result
+}
+
+test "status passes over a damaged ledger, and verify and rescue warn of it and go on" {
+  files = [
+    ("new.relocation/ledger", "not a ledger"),
+    ("old/1.tif", "frame 1"),
+    ("new/1.tif", "frame 1"),
+    ("old/run/log.csv", "1\n"),
+    ("new/run/log.csv", "1\n2\n"),
+  ]
+
+  with_old_move(2099, files, () => {
+    expect run_unchanging("status new") == CommandResult {
+      stdout: """
+        moved: the writer was paused for the switch at 2099-03-01T12:00:00.123456Z
+        the writer (process 4321) has exited
+        The original is kept, and hasn't changed since the switch.
+
+        """,
+    }
+
+    for (command, expected) in [
+      (
+        "verify new",
+        "2 safe, 0 edited, 0 late, 0 damaged, 0 missing\nThe original can be deleted.\n",
+      ),
+      ("rescue new", "nothing to rescue\n"),
+    ] {
+      result = run_unchanging(command)
+      expect result.exit_code == 0 and result.stdout == expected
+      expect result.stderr.contains("is damaged")
+    }
+  })
+}
+
+test "a command that has no journal to go by is refused, and says why" {
+  scenarios.run(main, autostart: false, () => {
+    write_file("old/1.tif", "frame")
+    expect run_unchanging("status new") is CommandResult { exit_code: 2, stdout: "", stderr }
+      and stderr.contains("no move to")
+
+    write_file("new/2.tif", "frame 2")
+    write_file("new.relocation/journal.json", "\{")
+    expect run_unchanging("rescue new") is CommandResult { exit_code: 2, stdout: "", stderr }
+      and stderr.contains("is damaged")
   })
 }
 
@@ -1567,6 +1646,7 @@ test "a log that can't be used, or a mistake in the options, is refused, and not
   (command, reason) = each(
     ("{doomed_move} --log nowhere/move.log", "the log can't be kept in nowhere/move.log: no such"),
     ("{doomed_move} --log records", "the log can't be kept in records: it's a folder"),
+    ("{doomed_move} --log old/move.log", "that would change"),
     ("{doomed_move} --log move.log --max-tries 0", "--max-tries"),
     ("verify new --log move.log", "unknown option"),
     ("status new --log move.log", "unknown option"),
