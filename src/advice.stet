@@ -16,7 +16,7 @@ pub fn print(found: [LogLine]) {
 // For the start of a move. The first pass can take hours, which can be used to put them right.
 pub fn warnings(site: Site, writer: ProcessId, look: Look) -> List<LogLine> {
   var found = List<LogLine>()
-  family = processes.family_of(writer, processes.everyone())
+  family = writer.family()
   if cutover.parent_obstacle(family) is some(obstacle) { found.push("{obstacle}") }
   if cutover.someone_stopped(family) is some(obstacle) {
     found.push("{obstacle}. The link can't be switched while that lasts")

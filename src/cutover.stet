@@ -6,10 +6,10 @@ import ./holds { Hold, Target }
 import ./journal { FolderId, Seal }
 import ./logbook { Logbook }
 import ./mirror { Workload }
-import ./parents { Parent }
+import ./parents
 import ./passes { Look, Passes }
 import ./pause { Pause }
-import ./processes { ProcessId, Running }
+import ./processes { ProcessId, ProcessInfo }
 import ./site { Refusal, Site }
 import ./switch
 
@@ -22,10 +22,10 @@ pub type Obstacle =
   | unmeasured
   | too_slow(expected: Duration, last_pass: Workload)
   | held(Hold)
-  | already_stopped(Running)
+  | already_stopped(ProcessInfo)
   | foreground_job
-  | awaited(Parent)
-  | recorded(Parent)
+  | awaited(ProcessInfo)
+  | recorded(pid: Int)
   | would_not_stop
   | burst(Workload)
   | incomplete(path: Text)
@@ -37,10 +37,11 @@ pub Obstacle is Shown {
       :unmeasured => "the rate of change hasn't been measured yet"
       :too_slow(expected, last_pass) => "a pause would take about {expected.round_up(1ms)}, and --max-pause has to allow about 1.6 times that (the last pass copied {last_pass})"
       :held(hold) => "{hold}, and would go on using the old tree"
-      :already_stopped(process) => "someone else has stopped process {process.id.pid} ({process.name}), and the switch would wake it"
+      :already_stopped(process) =>
+        "someone else has stopped {process}, and the switch would wake it"
       :foreground_job => "the writer is in the foreground of a shell, which would take the terminal from it in a pause. Press Ctrl-Z there, type bg, and check that it goes on taking images. If it doesn't, type fg"
       :awaited(parent) => "{parent} is waiting for the writer, and would take a pause for its end or stop too. Give its pid as --pid, so that it's frozen first. Or if it's a wait at a prompt, press Ctrl-C there"
-      :recorded(parent) => "{parent} would stop when its command was frozen, and stay stopped. If there's a shell between it and the writer, give the writer's own pid. Otherwise start the acquisition again with one, as in script -c './acquire; exit'"
+      :recorded(pid) => "{processes.label(pid, "script")} would stop when its command was frozen, and stay stopped. If there's a shell between it and the writer, give the writer's own pid. Otherwise start the acquisition again with one, as in script -c './acquire; exit'"
       :would_not_stop => "the writer didn't stop within the limit"
       :burst(workload) => "there wasn't time left in the pause to copy {workload}"
       :incomplete(path) => "{path} changed while the writer was frozen"
@@ -95,14 +96,14 @@ pub fn attempt(edit passes: Passes, latest: Look, limit: Duration) -> Attempt {
     return Attempt { outcome: :backed_off(:held(hold)) }
   }
 
-  if parent_obstacle(processes.family_of(passes.writer, processes.everyone())) is some(obstacle) {
+  if parent_obstacle(passes.writer.family()) is some(obstacle) {
     return Attempt { outcome: :backed_off(obstacle) }
   }
 
   _lock = passes.site.lock_link()
 
   // The next run wakes the family if the journal shows a pause, so that has to be one of ours.
-  if someone_stopped(processes.family_of(passes.writer, processes.everyone())) is some(obstacle) {
+  if someone_stopped(passes.writer.family()) is some(obstacle) {
     return Attempt { outcome: :backed_off(obstacle) }
   }
 
@@ -136,25 +137,25 @@ fn forecast_obstacle(passes: Passes, latest: Look, time_limit: Duration) -> Obst
   }
 }
 
-fn family_holds(family: [Running], target: Target) -> List<Hold> {
+fn family_holds(family: [ProcessInfo], target: Target) -> List<Hold> {
   family.flat_map(member => holds.holds_of(member, true, target))
 }
 
 // Why the writer, or whatever started it, wouldn't carry on after a pause.
-pub fn parent_obstacle(family: [Running]) -> Obstacle? {
-  if parents.recorder(family) is some(parent) { return :recorded(parent) }
+pub fn parent_obstacle(family: [ProcessInfo]) -> Obstacle? {
+  if parents.recorder(family) is some(pid) { return :recorded(pid) }
   if parents.awaiting_stop(family) is some(parent) { return :awaited(parent) }
 
   // Once it had lost its terminal, its next read of the keyboard would stop it for good.
   if processes.is_foreground_job(family) { :foreground_job } else { none }
 }
 
-pub fn someone_stopped(family: [Running]) -> Obstacle? {
+pub fn someone_stopped(family: [ProcessInfo]) -> Obstacle? {
   :already_stopped(try processes.first_stopped(family))
 }
 
 // Waits for a moment between two images, so that a freeze is seldom wasted.
-fn wait_for_gap(family: [Running], target: Target) -> Obstacle? {
+fn wait_for_gap(family: [ProcessInfo], target: Target) -> Obstacle? {
   if someone_stopped(family) is some(obstacle) { return obstacle }
 
   deadline = Clock.monotonic() + gap_patience
@@ -245,7 +246,7 @@ fn freeze_and_switch(edit passes: Passes, edit pause: Pause, latest: Look) -> Ou
 
   (site, writer) = (copy passes.site, passes.writer)
   switch.stage(site.link, site.destination)
-  family = processes.family_of(writer, processes.everyone())
+  family = writer.family()
   target = Target { path: site.tree.display(), scan: latest.source }
   if wait_for_gap(family, target) is some(obstacle) { return :backed_off(obstacle) }
   if parent_obstacle(family) is some(obstacle) { return :backed_off(obstacle) }

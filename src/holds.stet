@@ -3,7 +3,7 @@
 import file_details
 import io
 import system
-import ./processes { ProcessId, Running }
+import ./processes { ProcessId, ProcessInfo }
 import ./tree { Id, Tree }
 
 pub type Grip =
@@ -16,7 +16,7 @@ pub type Grip =
   | hidden        // /proc wouldn't say
 
 pub data Hold {
-  process: Running,
+  process: ProcessInfo,
   in_family: Bool,
   grip: Grip,
   path: Text,
@@ -30,15 +30,14 @@ pub fn Hold.forbids_switch(self) -> Bool { @in_family or @is_writing or @file?.k
 
 pub Hold is Shown {
   fn text(self) -> LogLine {
-    who: LogLine = "process {@process.id.pid} ({@process.name})"
     match @grip {
-      :open_file => "{who} has {@path} open"
-      :mapping => "{who} has {@path} mapped into its memory"
-      :working_folder => "{who} has {@path} as its working folder"
-      :root_folder => "{who} has {@path} as its root folder"
-      :watch => "{who} is watching {@path}"
-      :unnamed_file => "{who} is writing a file on the old disk that has no name yet ({@path})"
-      :hidden => "{who} can't be inspected ({@path}), which takes its own user or root"
+      :open_file => "{@process} has {@path} open"
+      :mapping => "{@process} has {@path} mapped into its memory"
+      :working_folder => "{@process} has {@path} as its working folder"
+      :root_folder => "{@process} has {@path} as its root folder"
+      :watch => "{@process} is watching {@path}"
+      :unnamed_file => "{@process} is writing a file on the old disk that has no name yet ({@path})"
+      :hidden => "{@process} can't be inspected ({@path}), which takes its own user or root"
     }
   }
 }
@@ -49,22 +48,22 @@ pub data Target { path: Str, scan: read Tree }
 // Returns the holds of every process that this user can see.
 pub fn survey(writer: ProcessId, target: Target) -> List<Hold> {
   everyone = processes.everyone()
-  family = Set.of(processes.family_of(writer, everyone).map(member => member.id))
-  everyone.flat_map(process => holds_of(process, family.has(process.id), target))
+  family = Set.of(processes.family_of(writer, everyone).map(member => member.id()))
+  everyone.flat_map(process => holds_of(process, family.has(process.id()), target))
 }
 
 pub fn being_written(holds: [Hold]) -> Set<Id> {
   Set.of(holds.filter(hold => hold.is_writing).filter_map(hold => hold.file))
 }
 
-pub fn holds_of(process: Running, in_family: Bool, target: Target) -> List<Hold> {
+pub fn holds_of(process: ProcessInfo, in_family: Bool, target: Target) -> List<Hold> {
   var search = Search { process, in_family, target }
-  pid = process.id.pid
+  pid = process.pid
   search.look_at_threads() catch _ { search.add(:hidden, "/proc/{pid}") }
   search.holds
 }
 
-type Search { process: read Running, in_family: Bool, target: Target, holds: List<Hold> = [] }
+type Search { process: read ProcessInfo, in_family: Bool, target: Target, holds: List<Hold> = [] }
 
 fn Search.add(edit self, grip: Grip, path: Str, file: Id? = none, is_writing: Bool = false) {
   @holds.push(Hold { process: @process, in_family: @in_family, grip, path, file, is_writing })
@@ -74,10 +73,10 @@ fn Search.add(edit self, grip: Grip, path: Str, file: Id? = none, is_writing: Bo
 // has exited shows none, even if it was the first.
 fn Search.look_at_threads(edit self) {
   var has_seen_files = false
-  pid = @process.id.pid
+  pid = @process.pid
   for thread in processes.numbers_in("/proc/{pid}/task") {
+    if processes.thread_state(pid, thread) is not some(:running | :stopped) { continue }
     folder: Path = "/proc/{pid}/task/{thread}"
-    if not processes.is_alive(folder) { continue }
     @look_at_folder(:working_folder, "{folder}/cwd")
     @look_at_folder(:root_folder, "{folder}/root")
     if has_seen_files { continue }

@@ -18,7 +18,7 @@ fn scanned_lab() -> Tree {
 fn obstacles(scan: Tree) -> Text {
   survey(ProcessId { pid: 50, start_time }, Target { path: "/data", scan })
     .filter(hold => hold.forbids_switch())
-    .map(hold => "{hold.process.id.pid} {hold.grip} {hold.path}")
+    .map(hold => "{hold.process.pid} {hold.grip} {hold.path}")
     .join(", ")
 }
 
@@ -144,7 +144,7 @@ test "the family may watch nothing in the tree, of any kind or by any name, and 
   fake_proc.watch(pid, each(0, 7), ["/data2/log", system.any_path(path)])
   found = survey(ProcessId { pid: 50, start_time }, Target { path: "/data", scan })
     .filter(hold => hold.forbids_switch())
-  expect found.map(hold => (Int(hold.process.id.pid), hold.path))
+  expect found.map(hold => (hold.process.pid, hold.path))
     == if pid == 70 or in_tree == "" { [] } else { [(pid, in_tree)] }
   expect being_written(found).is_empty()
 }

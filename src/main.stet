@@ -171,7 +171,7 @@ fn watch(site: Site, switched: Switched, length: Duration) -> u8 {
     :running => code
     :stopped(process) => io.report(
       not_running,
-      "relocate: process {process.id.pid} ({process.name}) has stopped since the switch. Type fg in its shell, or send it SIGCONT",
+      "relocate: {process} has stopped since the switch. Type fg in its shell, or send it SIGCONT",
     )
     :exited => io.report(
       not_running,

@@ -229,17 +229,13 @@ fn next_step(site: Site, phase: journal.Phase?) -> journal.NextStep {
 // The last run died during a pause, and its watchdog may have been killed with it.
 fn wake_family(site: Site, writer: ProcessId) {
   _lock = site.lock_link()
-  watchdog.release(
-    site.link,
-    processes.family_of(writer, processes.everyone()).map(member => member.id),
-  )
+  watchdog.release(site.link, writer.family().map(member => member.id()))
 }
 
 fn find_writer(site: Site, pid: Pid) -> ProcessId {
   writer = processes.find(pid)
     else fail Refusal { reason: "no process has the pid {pid}, and a thread's id won't do" }
-  if processes.family_of(writer, processes.everyone())
-      .any(member => member.id.pid == Process.pid()) {
+  if writer.family().any(member => member.pid == Process.pid()) {
     fail Refusal { reason: "process {pid} started this program, which would be frozen with it" }
   }
 

@@ -2,31 +2,25 @@
 // stops, and /proc doesn't show what it will make of that, so these are guesses.
 import io
 import system
-import ./processes { Job, Running, Status }
+import ./processes { Job, ProcessInfo }
 
-pub data Parent { pid: Int, name: Text }
-
-pub Parent is Shown {
-  fn text(self) -> LogLine { "process {@pid} ({@name})" }
-}
-
-// Returns a `script` that has a child in the family. It stops itself once it hears that its child
-// has stopped, even if it was frozen first and only hears of that after the pause.
-pub fn recorder(family: [Running]) -> Parent? {
+// Returns the pid of a `script` that has a child in the family. It stops itself once it hears that
+// its child has stopped, even if it was frozen first and only hears of that after the pause.
+pub fn recorder(family: [ProcessInfo]) -> Int? {
   pids = Set.of(family.map(member => member.parent)).keys()
-  Parent { pid: try pids.first_where(pid => program_of(pid) == "script"), name: "script" }
+  pids.first_where(pid => program_of(pid) == "script")
 }
 
 // Returns the writer's parent if it's in a wait that a stop would end, as a shell's is under job
 // control. It reads just those two afresh, which is quick enough to do just before the freeze.
-pub fn awaiting_stop(family: [Running]) -> Parent? {
-  writer = try processes.visible_status((try family.first()).id.pid)
-  parent = try processes.visible_status(writer.parent)
+pub fn awaiting_stop(family: [ProcessInfo]) -> ProcessInfo? {
+  writer = try processes.look_up((try family.first()).pid)
+  parent = try processes.look_up(writer.parent)
 
   // These three stop when their command does, which /proc may not show.
   would_notice = program_of(writer.parent) is "sudo" | "su" | "runuser"
     or (waits_for_stops(writer.parent, parent.job, writer.job) and not is_running_command(parent))
-  if would_notice { Parent { pid: writer.parent, name: parent.name } } else { none }
+  if would_notice { parent } else { none }
 }
 
 // The bits of SIGTERM and SIGTSTP, which an interactive shell handles both of, and a script seldom.
@@ -34,7 +28,7 @@ const interactive_signals = (1 << 14) | (1 << 19)
 
 // Whether it's an interactive shell that has given its terminal to a command, such as this move.
 // That's all that it's waiting for.
-fn is_running_command(shell: Status) -> Bool {
+fn is_running_command(shell: ProcessInfo) -> Bool {
   (shell.handled_signals & interactive_signals) == interactive_signals
     and shell.job.foreground > 0
     and shell.job.foreground != shell.job.group

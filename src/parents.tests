@@ -12,9 +12,7 @@ expect wait_flags("95 0x1 0x32 0x7ffd1b6bbff0 0xffffffff01000004 0x0 0x0 0x7ffd 
 
 expect wait_flags(each("", "running\n", "61", "7 0x7ffd8b29d930 0x3 0x2 0x2\n")) is none
 
-fn writers_family() -> List<Running> {
-  processes.family_of(ProcessId { pid: 50, start_time }, processes.everyone())
-}
+fn writers_family() -> List<ProcessInfo> { ProcessId { pid: 50, start_time }.family() }
 
 test "if a wait's flags are hidden, it's taken for job control when the writer has its own group" {
   (wchan, is_waiting) =
@@ -52,7 +50,7 @@ test "a parent is known by its program, and only `script` counts once it's in th
 
   is_recording = command is "script" | "/usr/bin/script" and pid is 40 | 50 | 60
   is_awaiting = command is "sudo" | "/bin/su" and pid == 40
-  expect recorder(writers_family())?.pid == if is_recording { pid } else { none }
+  expect recorder(writers_family()) == if is_recording { pid } else { none }
   expect awaiting_stop(writers_family())?.pid == if is_awaiting { pid } else { none }
 }
 

@@ -6,7 +6,7 @@ import net
 import system
 import tasks
 import ./logbook { Logbook }
-import ./processes { ProcessId, Running }
+import ./processes { ProcessId, ProcessInfo }
 import ./watchdog
 
 const poll_interval = 500us
@@ -100,8 +100,8 @@ pub fn Pause.freeze(edit self, writer: ProcessId) -> Bool {
 
   loop {
     // One of them may have forked just before it stopped, so look until there's nobody new.
-    family = processes.family_of(writer, processes.everyone())
-    newcomers = eldest(family.filter(member => not @family.has(member.id)))
+    family = writer.family()
+    newcomers = eldest(family.filter(member => not @family.has(member.id())))
     @began = @began else Clock.monotonic()
     @frozen_at = @frozen_at else Clock.now()
     if newcomers.is_empty() {
@@ -124,9 +124,9 @@ pub fn Pause.freeze(edit self, writer: ProcessId) -> Bool {
 
 // Leaves out those whose parents are among them. A parent has to be stopped first, or it might see
 // its child stop.
-fn eldest(members: [Running]) -> List<ProcessId> {
-  pids = Set.of(members.map(member => Int(member.id.pid)))
-  members.filter(member => not pids.has(member.parent)).map(member => member.id)
+fn eldest(members: [ProcessInfo]) -> List<ProcessId> {
+  pids = Set.of(members.map(member => member.pid))
+  members.filter(member => not pids.has(member.parent)).map(member => member.id())
 }
 
 // Whether the pause is still in force. Someone else may have woken the writer, as a shell's `fg`

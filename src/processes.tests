@@ -5,16 +5,17 @@ with Fs, Disk, FileInfo, FileControl = FakeDisk.new()
 
 test "a process's name can't pass for its other fields" {
   line = "9 (a) T 1 (b) S 42 9 40 34816 7 0 0 0 0 0 0 0 0 0 20 0 1 0 15667 0 0 0 0 0 0 0 0 0 1 4 2"
-  expect parse_status(line) == Status {
+  expect parse_stat(9, line) == ProcessInfo {
+    pid: 9,
+    start_time: 15667,
     name: "a) T 1 (b",
-    state: :running,
+    thread_state: :running,
     parent: 42,
     job: Job { group: 9, session: 40, foreground: 7 },
-    start_time: 15667,
     handled_signals: 6,
   }
 
-  expect parse_status(each("", "9 (a)", "9 (a) S 42")) is none
+  expect parse_stat(9, each("", "9 (a)", "9 (a) S 42")) is none
 }
 
 test "a process is stopped once every thread that's left is" {
@@ -41,6 +42,6 @@ test "a family has every descendant, parents first" {
     set_process(pid, ["S"], parent)
   }
 
-  family = family_of(ProcessId { pid: 50, start_time }, everyone())
-  expect family.map(member => Int(member.id.pid)) == [50, 60, 20]
+  family = ProcessId { pid: 50, start_time }.family()
+  expect family.map(member => member.pid) == [50, 60, 20]
 }
