@@ -2,7 +2,7 @@
 import io
 import system
 import unix
-import ./cutover
+import ./hazards
 import ./mirror { size_text }
 import ./passes { Look }
 import ./processes { ProcessId }
@@ -17,9 +17,9 @@ pub fn print(found: [LogLine]) {
 pub fn warnings(site: Site, writer: ProcessId, look: Look) -> List<LogLine> {
   var found = List<LogLine>()
   family = writer.family()
-  if cutover.parent_obstacle(family) is some(obstacle) { found.push("{obstacle}") }
-  if cutover.someone_stopped(family) is some(obstacle) {
-    found.push("{obstacle}. The link can't be switched while that lasts")
+  if hazards.from_parent(family) is some(hazard) { found.push("{hazard}") }
+  if hazards.from_earlier_stop(family) is some(hazard) {
+    found.push("{hazard}. The link can't be switched while that lasts")
   }
 
   for hold in look.holds {

@@ -2,11 +2,11 @@
 import error
 import tasks
 import ./forecast
+import ./hazards { Hazard }
 import ./holds { Hold, Target }
 import ./journal { FolderId, Seal }
 import ./logbook { Logbook }
 import ./mirror { Workload }
-import ./parents
 import ./passes { Look, Passes }
 import ./pause { Pause }
 import ./processes { ProcessId, ProcessInfo }
@@ -22,10 +22,7 @@ pub type Obstacle =
   | unmeasured
   | too_slow(expected: Duration, last_pass: Workload)
   | held(Hold)
-  | already_stopped(ProcessInfo)
-  | foreground_job
-  | awaited(ProcessInfo)
-  | recorded(pid: Int)
+  | hazard(Hazard)
   | would_not_stop
   | burst(Workload)
   | incomplete(path: Text)
@@ -37,11 +34,7 @@ pub Obstacle is Shown {
       :unmeasured => "the rate of change hasn't been measured yet"
       :too_slow(expected, last_pass) => "a pause would take about {expected.round_up(1ms)}, and --max-pause has to allow about 1.6 times that (the last pass copied {last_pass})"
       :held(hold) => "{hold}, and would go on using the old tree"
-      :already_stopped(process) =>
-        "someone else has stopped {process}, and the switch would wake it"
-      :foreground_job => "the writer is in the foreground of a shell, which would take the terminal from it in a pause. Press Ctrl-Z there, type bg, and check that it goes on taking images. If it doesn't, type fg"
-      :awaited(parent) => "{parent} is waiting for the writer, and would take a pause for its end or stop too. Give its pid as --pid, so that it's frozen first. Or if it's a wait at a prompt, press Ctrl-C there"
-      :recorded(pid) => "{processes.label(pid, "script")} would stop when its command was frozen, and stay stopped. If there's a shell between it and the writer, give the writer's own pid. Otherwise start the acquisition again with one, as in script -c './acquire; exit'"
+      :hazard(hazard) => "{hazard}"
       :would_not_stop => "the writer didn't stop within the limit"
       :burst(workload) => "there wasn't time left in the pause to copy {workload}"
       :incomplete(path) => "{path} changed while the writer was frozen"
@@ -96,15 +89,15 @@ pub fn attempt(edit passes: Passes, latest: Look, limit: Duration) -> Attempt {
     return Attempt { outcome: :backed_off(:held(hold)) }
   }
 
-  if parent_obstacle(passes.writer.family()) is some(obstacle) {
-    return Attempt { outcome: :backed_off(obstacle) }
+  if hazards.from_parent(passes.writer.family()) is some(hazard) {
+    return Attempt { outcome: :backed_off(:hazard(hazard)) }
   }
 
   _lock = passes.site.lock_link()
 
   // The next run wakes the family if the journal shows a pause, so that has to be one of ours.
-  if someone_stopped(passes.writer.family()) is some(obstacle) {
-    return Attempt { outcome: :backed_off(obstacle) }
+  if hazards.from_earlier_stop(passes.writer.family()) is some(hazard) {
+    return Attempt { outcome: :backed_off(:hazard(hazard)) }
   }
 
   journal.write(passes.site, passes.writer, :pausing)
@@ -141,22 +134,9 @@ fn family_holds(family: [ProcessInfo], target: Target) -> List<Hold> {
   family.flat_map(member => holds.holds_of(member, true, target))
 }
 
-// Why the writer, or whatever started it, wouldn't carry on after a pause.
-pub fn parent_obstacle(family: [ProcessInfo]) -> Obstacle? {
-  if parents.recorder(family) is some(pid) { return :recorded(pid) }
-  if parents.awaiting_stop(family) is some(parent) { return :awaited(parent) }
-
-  // Once it had lost its terminal, its next read of the keyboard would stop it for good.
-  if processes.is_foreground_job(family) { :foreground_job } else { none }
-}
-
-pub fn someone_stopped(family: [ProcessInfo]) -> Obstacle? {
-  :already_stopped(try processes.first_stopped(family))
-}
-
 // Waits for a moment between two images, so that a freeze is seldom wasted.
 fn wait_for_gap(family: [ProcessInfo], target: Target) -> Obstacle? {
-  if someone_stopped(family) is some(obstacle) { return obstacle }
+  if hazards.from_earlier_stop(family) is some(hazard) { return :hazard(hazard) }
 
   deadline = Clock.monotonic() + gap_patience
   var held = family_holds(family, target), lasting = Set.of(held)
@@ -192,18 +172,10 @@ fn freeze_and_switch(edit passes: Passes, edit pause: Pause, latest: Look) -> Ou
       and forecast.has_margin(expected, left)
   }
 
-  // A foreground job is never frozen, even if it has become one while the try was waiting.
+  // No parent would be upset by the pause, even one that began to wait while this try did.
   claim before Pause.freeze(_, _) {
-    last processes.is_foreground_job returned false
-      and after wait_for_gap returned _ { processes.is_foreground_job called }
-  }
-
-  // Nor is a writer whose parent is waiting for it to stop, or a command that `script` is
-  // recording.
-  claim before Pause.freeze(_, _) {
-    last parents.awaiting_stop returned none
-      and last parents.recorder returned none
-      and after wait_for_gap returned _ { parents.awaiting_stop called }
+    last hazards.from_parent returned none
+      and after wait_for_gap returned _ { hazards.from_parent called }
   }
 
   // The last look is taken of a frozen writer, and it's what the copy is checked against.
@@ -249,7 +221,7 @@ fn freeze_and_switch(edit passes: Passes, edit pause: Pause, latest: Look) -> Ou
   family = writer.family()
   target = Target { path: site.tree.display(), scan: latest.source }
   if wait_for_gap(family, target) is some(obstacle) { return :backed_off(obstacle) }
-  if parent_obstacle(family) is some(obstacle) { return :backed_off(obstacle) }
+  if hazards.from_parent(family) is some(hazard) { return :backed_off(:hazard(hazard)) }
   if forecast_obstacle(passes, latest, pause.time_left()) is some(obstacle) {
     return :backed_off(obstacle)
   }

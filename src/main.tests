@@ -900,7 +900,7 @@ type Situation =
   | foreground_job
   | background_job
   | awaited_job
-  | recorded_writer
+  | under_script
   | stopped_writer
   | stopped_child
   | stopped_stranger
@@ -918,7 +918,7 @@ fn Situation.arrange(self) {
       fake_proc.set_job(50, 40, false)
       fake_proc.set_wait(40, flags: 2)
     }
-    :recorded_writer => {
+    :under_script => {
       fake_proc.set_process(50, ["S"], parent: 60)
       io.save("/proc/60/cmdline", "script\0")
     }

@@ -171,13 +171,3 @@ pub fn health_of(writer: ProcessId) -> Health {
     :running => :stopped(first_stopped(family) else return :running)
   }
 }
-
-// Whether a shell is waiting for the writer, and would take the terminal back if it saw it stop.
-// It reads just those two afresh, which is quick enough to do between a gap and the freeze.
-pub fn is_foreground_job(family: [ProcessInfo]) -> Bool {
-  head = family.first() else return false
-  writer = look_up(head.pid) else return false
-  parent = look_up(writer.parent) else return false
-  writer.job.is_apart_from(parent.job)
-    and family.any(member => member.job.group == writer.job.foreground)
-}

@@ -1,5 +1,5 @@
 #!/usr/bin/env python3
-"""Moves a tree under a writer whose session `script` is recording."""
+"""Moves a tree under a writer that was started by `script`."""
 import os
 import sys
 import time
