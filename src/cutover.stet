@@ -194,7 +194,7 @@ fn freeze_and_switch(edit passes: Passes, edit pause: Pause, latest: Look) -> Ou
   claim before switch.commit(_) {
     last Passes.catch_up returned none
       and Site.publish_copy returned _
-      and last Pause.holds returned true
+      and last Pause.is_in_force returned true
   }
 
   // Only a complete copy gets the destination's name, and after a crash the journal shows whose it
@@ -252,7 +252,7 @@ fn freeze_and_switch(edit passes: Passes, edit pause: Pause, latest: Look) -> Ou
 
   journal.write(site, writer, :switching(seal))
   site.publish_copy()
-  if pause.holds(writer) and switch.commit(site.link) {
+  if pause.is_in_force(writer) and switch.commit(site.link) {
     return :switched(Switched { writer, seal, look })
   }
 

@@ -8,7 +8,7 @@ import ./processes { ProcessId }
 import ./ram_disks
 import ./site { Refusal, Site, make_private_folder }
 import ./tree { Tree }
-import ./verify
+import ./last_check
 
 // How much work a crash can cost.
 const checkpoint_interval = 1m
@@ -132,12 +132,16 @@ pub fn Passes.look(edit self) -> Look {
 }
 
 // The second half of a pass. Returns none if the copy is now durable and complete as of the look.
-pub fn Passes.catch_up(edit self, look: Look, checkpoint_every: Duration) -> verify.Difference? {
+pub fn Passes.catch_up(
+  edit self,
+  look: Look,
+  checkpoint_every: Duration,
+) -> last_check.Difference? {
   claim if succeeds {
-    last verify.first_difference returned found and found == result
+    last last_check.first_difference returned found and found == result
   }
 
-  claim before verify.first_difference(source, _, _) {
+  claim before last_check.first_difference(source, _, _) {
     identical(source, look.source) and Mirror.apply returned _
   }
 
@@ -168,7 +172,7 @@ pub fn Passes.catch_up(edit self, look: Look, checkpoint_every: Duration) -> ver
   )
 
   copied_at = Clock.monotonic()
-  difference = verify.first_difference(look.source, @mirror.workspace.image, @mirror.replicas)
+  difference = last_check.first_difference(look.source, @mirror.workspace.image, @mirror.replicas)
   @check_time = Clock.monotonic() - copied_at
   @rates.record(Measurement {
     new_bytes: look.plan.new_bytes,

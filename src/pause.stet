@@ -96,7 +96,7 @@ pub fn Pause.time_left(self) -> Duration {
 // Stops the writer and its descendants. Returns false if they haven't all stopped in time.
 pub fn Pause.freeze(edit self, writer: ProcessId) -> Bool {
   claim if succeeds { @has_begun() }
-  claim if succeeds and result { last Pause.holds(_, writer) returned true }
+  claim if succeeds and result { last Pause.is_in_force(_, writer) returned true }
 
   loop {
     // One of them may have forked just before it stopped, so look until there's nobody new.
@@ -105,7 +105,7 @@ pub fn Pause.freeze(edit self, writer: ProcessId) -> Bool {
     @began = @began else Clock.monotonic()
     @frozen_at = @frozen_at else Clock.now()
     if newcomers.is_empty() {
-      if not @holds(writer) { return false }
+      if not @is_in_force(writer) { return false }
       @frozen_at = Clock.now()
       return true
     }
@@ -129,9 +129,8 @@ fn eldest(members: [ProcessInfo]) -> List<ProcessId> {
   members.filter(member => not pids.has(member.parent)).map(member => member.id())
 }
 
-// Whether the pause is still in force. Someone else may have woken the writer, as a shell's `fg`
-// does.
-pub fn Pause.holds(self, writer: ProcessId) -> Bool {
+// Its time may have run out, or someone else may have woken the writer, as a shell's `fg` does.
+pub fn Pause.is_in_force(self, writer: ProcessId) -> Bool {
   // It's our own stop that holds the writer, so nobody else's can pass for a pause.
   claim if succeeds and result { @family.has(writer) }
 

@@ -36,10 +36,10 @@ test "a freeze waits for every thread, and for a child that was forked meanwhile
       set_process(60, ["T"], parent: 50)
     },
   )
-  expect is_frozen and pause.holds(writer)
+  expect is_frozen and pause.is_in_force(writer)
 
   set_process(60, ["R"], parent: 50)
-  expect not pause.holds(writer)
+  expect not pause.is_in_force(writer)
   expect pause.end() >= 400ms and woken() == [60, 50]
 }
 
@@ -77,12 +77,12 @@ test "a writer that won't stop is given up on at the limit" {
   expect 2s <= pause.end() < 2010ms and woken() == [50]
 }
 
-test "a pause no longer holds once its time is up" {
+test "a pause is no longer in force once its time is up" {
   var pause = armed()
   set_process(50, ["T", "T"])
   expect pause.freeze(writer)
   _ = tasks.sleep(2s)
-  expect not pause.holds(writer)
+  expect not pause.is_in_force(writer)
 }
 
 test "if the watchdog dies, the migrator wakes the writer" {
