@@ -157,19 +157,54 @@ fn wait_for_gap(family: [ProcessInfo], target: Target) -> Obstacle? {
 fn freeze_and_switch(edit passes: Passes, edit pause: Pause, latest: Look) -> Outcome {
   proved require not pause.has_begun()
 
+  // Each step has claims of its own, and there's no way around them. Those here join the steps.
+  claim never uses Pause.freeze except [freeze_in_gap]
+  claim never uses Passes.catch_up except [copy_last_changes]
+  claim never uses Site.publish_copy except [publish_and_switch]
+  claim never uses Site.take_back_copy except [publish_and_switch]
+  claim never uses switch.commit except [publish_and_switch]
+
+  // The last look is taken of a frozen writer, and it's what the copy is checked against.
+  claim before Passes.look(_) { Pause.freeze returned true }
+  claim before Passes.catch_up(_, checked, _) {
+    any Passes.look(_) returned look {
+      identical(look.source, checked.source) and identical(look.holds, checked.holds)
+    }
+  }
+
+  // Only a complete copy gets the destination's name, or the link.
+  claim before publish_and_switch(_, _, _, _) { last Passes.catch_up returned none }
+
+  // The link that's switched is the manager's, and it's switched to the published copy.
+  claim before switch.commit(link) {
+    identical(link, (old passes).site.link)
+      and last switch.stage(link, (old passes).site.destination) returned _
+  }
+
+  (site, writer) = (copy passes.site, passes.writer)
+  switch.stage(site.link, site.destination)
+  if freeze_in_gap(passes, edit pause, latest) is some(obstacle) { return :backed_off(obstacle) }
+  frozen_at = pause.frozen_at else panic("a freeze is dated")
+
+  look = passes.look()
+  if copy_last_changes(edit passes, pause, look) is some(obstacle) { return :backed_off(obstacle) }
+
+  top = passes.mirror.replicas[look.source.top].id
+  seal = Seal.of(passes.mirror.workspace.image, top, frozen_at, FolderId.of(look.top))
+  if not publish_and_switch(site, pause, writer, seal) { return :backed_off(:cut_short) }
+  :switched(Switched { writer, seal, look })
+}
+
+// Freezes the writer between two images. Returns none if it's frozen, and has let go of the tree.
+fn freeze_in_gap(passes: Passes, edit pause: Pause, latest: Look) -> Obstacle? {
+  proved require not pause.has_begun()
+  claim Pause.freeze.calls.size <= 1
+
   // The latest forecast has to fit the time that this pause was given.
   claim before Pause.freeze(_, _) {
     last forecast.fits returned true
       and last Passes.expected_pause returned expected
       and forecast.has_margin(expected, (old pause).time_limit)
-  }
-
-  // The same goes for the last changes, and the time that's left by then.
-  claim before Passes.catch_up(_, checked, _) {
-    last Passes.expected_rest(_, look) returned expected
-      and identical(look.plan, checked.plan)
-      and last Pause.time_left returned left
-      and forecast.has_margin(expected, left)
   }
 
   // No parent would be upset by the pause, even one that began to wait while this try did.
@@ -178,37 +213,54 @@ fn freeze_and_switch(edit passes: Passes, edit pause: Pause, latest: Look) -> Ou
       and after wait_for_gap returned _ { hazards.from_parent called }
   }
 
-  // The last look is taken of a frozen writer, and it's what the copy is checked against.
-  claim before Passes.look(_) { Pause.freeze returned true }
+  family = passes.writer.family()
+  target = Target { path: passes.site.tree.display(), scan: latest.source }
+  if wait_for_gap(family, target) is some(obstacle) { return obstacle }
+  if hazards.from_parent(family) is some(hazard) { return :hazard(hazard) }
+  if forecast_obstacle(passes, latest, pause.time_left()) is some(obstacle) { return obstacle }
+  if not pause.freeze(passes.writer) { return :would_not_stop }
+
+  // This is the usual way for a try to fail, so look before spending the time on a scan.
+  :held(try family_holds(family, target).first())
+}
+
+// Brings the copy up to a look at the frozen writer. Returns none if the copy is then complete.
+fn copy_last_changes(edit passes: Passes, pause: Pause, look: Look) -> Obstacle? {
+  // The family is clear of the old tree, and nobody else writes there or has one end of an old
+  // pipe.
   claim before Passes.catch_up(_, checked, _) {
-    any Passes.look(_) returned look {
-      identical(look.source, checked.source) and identical(look.holds, checked.holds)
-    } and every hold in checked.holds { not hold.in_family and not hold.is_writing }
+    every hold in checked.holds {
+      not hold.in_family and not hold.is_writing and hold.file?.kind != :pipe
+    }
   }
 
-  // Nobody is left with one end of an old pipe, whose other end would be opened in the new tree.
+  // The forecast for these changes has to fit the time that's left.
   claim before Passes.catch_up(_, checked, _) {
-    every hold in checked.holds { hold.file?.kind != :pipe }
+    last Passes.expected_rest(_, forecast_look) returned expected
+      and identical(forecast_look.plan, checked.plan)
+      and last Pause.time_left returned left
+      and forecast.has_margin(expected, left)
+  }
+
+  if look.holds.first_where(hold => hold.forbids_switch()) is some(hold) { return :held(hold) }
+  if not forecast.fits(passes.expected_rest(look), pause.time_left()) {
+    return :burst(look.plan.workload())
+  }
+
+  difference = try passes.catch_up(look, forever)
+  :incomplete(difference.path(look.source))
+}
+
+// Gives the copy the destination's name, and switches the link to it. If the pause has been cut
+// short by then, it takes the copy back and returns false.
+fn publish_and_switch(site: Site, pause: Pause, writer: ProcessId, seal: Seal) -> Bool {
+  // After a crash, the journal shows whose the destination is.
+  claim before Site.publish_copy(_) {
+    last journal.write(_, _, phase) returned _ and phase is :switching(_)
   }
 
   claim before switch.commit(_) {
-    last Passes.catch_up returned none
-      and Site.publish_copy returned _
-      and last Pause.is_in_force returned true
-  }
-
-  // Only a complete copy gets the destination's name, and after a crash the journal shows whose it
-  // is.
-  claim before Site.publish_copy(_) {
-    last Passes.catch_up returned none
-      and last journal.write(_, _, phase) returned _
-      and phase is :switching(_)
-  }
-
-  // The link that's switched is the manager's, and it's switched to the published copy.
-  claim before switch.commit(link) {
-    identical(link, (old passes).site.link)
-      and last switch.stage(link, (old passes).site.destination) returned _
+    Site.publish_copy returned _ and last Pause.is_in_force returned true
   }
 
   // The copy isn't taken from under the link.
@@ -216,45 +268,13 @@ fn freeze_and_switch(edit passes: Passes, edit pause: Pause, latest: Look) -> Ou
     last Site.link_state returned :to_original and not switch.commit returned true
   }
 
-  (site, writer) = (copy passes.site, passes.writer)
-  switch.stage(site.link, site.destination)
-  family = writer.family()
-  target = Target { path: site.tree.display(), scan: latest.source }
-  if wait_for_gap(family, target) is some(obstacle) { return :backed_off(obstacle) }
-  if hazards.from_parent(family) is some(hazard) { return :backed_off(:hazard(hazard)) }
-  if forecast_obstacle(passes, latest, pause.time_left()) is some(obstacle) {
-    return :backed_off(obstacle)
-  }
-
-  if not pause.freeze(writer) { return :backed_off(:would_not_stop) }
-  frozen_at = pause.frozen_at else panic("a freeze is dated")
-
-  // This is the usual way for a try to fail, so look before spending the time on a scan.
-  if family_holds(family, target).first() is some(hold) { return :backed_off(:held(hold)) }
-  look = passes.look()
-  if look.holds.first_where(hold => hold.forbids_switch()) is some(hold) {
-    return :backed_off(:held(hold))
-  }
-
-  if not forecast.fits(passes.expected_rest(look), pause.time_left()) {
-    return :backed_off(:burst(look.plan.workload()))
-  }
-
-  if passes.catch_up(look, forever) is some(difference) {
-    return :backed_off(:incomplete(difference.path(look.source)))
-  }
-
-  top = passes.mirror.replicas[look.source.top].id
-  seal = Seal.of(passes.mirror.workspace.image, top, frozen_at, FolderId.of(look.top))
   if site.link_state() != :to_original {
     fail Refusal { reason: "something else has changed the link" }
   }
 
   journal.write(site, writer, :switching(seal))
   site.publish_copy()
-  if pause.is_in_force(writer) and switch.commit(site.link) {
-    return :switched(Switched { writer, seal, look })
-  }
+  if pause.is_in_force(writer) and switch.commit(site.link) { return true }
 
   // Over a network, a rename that has worked may still be reported as missing.
   if site.link_state() != :to_original {
@@ -262,5 +282,5 @@ fn freeze_and_switch(edit passes: Passes, edit pause: Pause, latest: Look) -> Ou
   }
 
   site.take_back_copy()
-  :backed_off(:cut_short)
+  false
 }

@@ -3,12 +3,12 @@ import io
 import ./forecast { Measurement, Rates }
 import ./holds { Hold, Target }
 import ./journal
+import ./last_check { Difference, first_difference }
 import ./mirror { Mirror, Plan, size_text }
 import ./processes { ProcessId }
 import ./ram_disks
 import ./site { Refusal, Site, make_private_folder }
 import ./tree { Tree }
-import ./last_check
 
 // How much work a crash can cost.
 const checkpoint_interval = 1m
@@ -132,16 +132,10 @@ pub fn Passes.look(edit self) -> Look {
 }
 
 // The second half of a pass. Returns none if the copy is now durable and complete as of the look.
-pub fn Passes.catch_up(
-  edit self,
-  look: Look,
-  checkpoint_every: Duration,
-) -> last_check.Difference? {
-  claim if succeeds {
-    last last_check.first_difference returned found and found == result
-  }
+pub fn Passes.catch_up(edit self, look: Look, checkpoint_every: Duration) -> Difference? {
+  claim if succeeds { last first_difference returned found and found == result }
 
-  claim before last_check.first_difference(source, _, _) {
+  claim before first_difference(source, _, _) {
     identical(source, look.source) and Mirror.apply returned _
   }
 
@@ -172,7 +166,7 @@ pub fn Passes.catch_up(
   )
 
   copied_at = Clock.monotonic()
-  difference = last_check.first_difference(look.source, @mirror.workspace.image, @mirror.replicas)
+  difference = first_difference(look.source, @mirror.workspace.image, @mirror.replicas)
   @check_time = Clock.monotonic() - copied_at
   @rates.record(Measurement {
     new_bytes: look.plan.new_bytes,
