@@ -4,7 +4,7 @@ import tasks
 import unix { FileIdentity }
 import ./fake_proc
 import ./lab { Step }
-import ./mirror { Ledger }
+import ./ledger { Ledger }
 
 with Fs, Disk, FileInfo, FileControl = FakeDisk.new(), Log = FakeLog {}
 

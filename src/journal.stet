@@ -2,13 +2,12 @@
 //
 // The link is the truth about whether the switch happened. The journal says whose folder this is,
 // who may be frozen, and how to recognize the published copy.
-import bytes
 import file_details
 import io
 import json { Json }
 import system { FileTime }
 import unix
-import ./mirror { Ledger }
+import ./ledger { Ledger }
 import ./processes { ProcessId }
 import ./site { LinkState, Refusal, Site }
 import ./tree { Id, Tree }
@@ -74,7 +73,6 @@ pub fn Phase.seal(self) -> Seal? {
 }
 
 pub fn journal_path(state_folder: Path) -> Path { "{state_folder}/journal.json" }
-pub fn ledger_path(state_folder: Path) -> Path { "{state_folder}/ledger" }
 
 pub fn read(state_folder: Path) -> Entry? {
   path = journal_path(state_folder)
@@ -89,30 +87,12 @@ pub fn write(site: Site, writer: ProcessId, phase: Phase) {
   io.save(journal_path(site.state_folder()), json.encode(entry))
 }
 
-// Without a ledger, everything is copied again, which is slow but safe.
-pub fn read_ledger(site: Site) -> Ledger {
-  saved = io.read(ledger_path(site.state_folder())) catch io.Error { reason: :missing, .. } {
-    return Ledger {}
-  }
-
-  bytes.try_decode<Ledger>(saved) else {
-    Log.line("the ledger is damaged, so everything will be copied again")
-    Ledger {}
-  }
-}
-
 // Which folder was moved. An earlier release only has its inode number, in the ledger's record of
 // the copy's top. Returns none if there's no such record.
 pub fn Seal.moved_folder(self, state_folder: Path) -> FolderId? {
   if @original is not none { return @original }
-  saved = io.read(ledger_path(state_folder)) catch io.Error { reason: :missing, .. } { return none }
-  ledger = try bytes.try_decode<Ledger>(saved)
-  tops = try ledger.records.first_where(record => record.replica.id.inode == @inode)
+  tops = try Ledger.read(ledger.path_in(state_folder))?.tops(@inode)
   FolderId { inode: tops.original.inode, created: none }
-}
-
-pub fn write_ledger(site: Site, ledger: Ledger) {
-  io.save(ledger_path(site.state_folder()), bytes.encode(ledger))
 }
 
 pub type DestinationState =

@@ -1,9 +1,9 @@
 import file_details
 import io
-import system { FakeDisk, FakeLog }
+import system { FakeDisk }
 import ./lab { Step }
 
-with Fs, Disk, FileInfo, FileControl = FakeDisk.new(), Log = FakeLog.new()
+with Fs, Disk, FileInfo, FileControl = FakeDisk.new()
 
 // The test's data/ plays the published copy, so that the lab's steps can change it.
 fn published() -> (Site, Seal) {
@@ -25,12 +25,6 @@ test "the journal reads back, and a damaged one isn't taken for none" {
 
   io.save("data.relocation/journal.json", "\{")
   expect read(site.state_folder()) fails Refusal { .. }
-}
-
-test "a damaged ledger vouches for nothing" {
-  (site, _) = published()
-  io.save("data.relocation/ledger", [0xff, 0xff, 0xff])
-  expect read_ledger(site) == Ledger {} and Log.lines.size == 1
 }
 
 test "a published copy only counts as unused if nothing in it has changed" (step: Step) {

@@ -7,7 +7,8 @@ import io
 import system
 import tasks
 import ./aftermath { Moved }
-import ./mirror { Ledger, Mirror }
+import ./ledger { Ledger }
+import ./mirror { Mirror }
 import ./processes { ProcessId }
 import ./tree
 

@@ -1,6 +1,6 @@
 // The check that has the last word before the switch. It takes nothing from the mirror's plans, and
 // compares the scan of the frozen source with what was read back from the destination.
-import ./mirror { Replica }
+import ./ledger { Replica }
 import ./tree { Id, Node, Place, Tree }
 import ./workspace { copy_name }
 

@@ -1,7 +1,8 @@
 import io
 import system { FakeDisk }
 import ./lab { Step, describe }
-import ./mirror { Ledger, Mirror }
+import ./ledger { Ledger }
+import ./mirror { Mirror }
 
 with Fs, Disk, FileInfo, FileControl = FakeDisk.new()
 

@@ -1,32 +1,20 @@
 // Which files and folders of the new tree were made for which originals, as the ledgers have it.
 // They only say where to look. A file is never taken to be safe without reading it.
-import bytes
 import io
 import system { FileTime, OpenFile }
 import unix
 import ./advice
 import ./aftermath { Moved }
-import ./journal
-import ./mirror { Ledger, Record, Replica }
+import ./ledger { Ledger, Record }
 import ./site
 import ./tree { Id, Node, Tree }
-
-// The folder, in the state folder, that has a numbered ledger for each batch of every rescue.
-pub const rescues_name = "rescued"
 
 pub type Lineage { by_original: Map<Id, List<Record>> }
 
 pub fn Lineage.read(state_folder: Path, original: Tree, copied: Tree) -> Lineage {
-  rescues: Path = "{state_folder}/{rescues_name}"
-  names = io.list_names(rescues) catch io.Error { reason: :missing, .. } { [] }
-  var paths: List<Path> = [journal.ledger_path(state_folder)]
-  for number in names.filter_map(name => name.to_int()).sorted() {
-    paths.push("{rescues}/{number}")
-  }
-
   // If a copy's inode number has been given to another, the later record is the true one.
   var by_replica = Map<Id, Record>()
-  for path in paths {
+  for path in ledger.all_paths_in(state_folder) {
     for record in records_in(path, original.top, copied.top) {
       edit kept = by_replica.get_or_insert(record.replica.id, record)
       if kept.own_version.changed <= record.own_version.changed { kept = record }
@@ -41,7 +29,7 @@ pub fn Lineage.read(state_folder: Path, original: Tree, copied: Tree) -> Lineage
 // A move that died between its switch and saving its ledger has left out the last files that it
 // copied. Their copies are known by name, size and modification time. Older moves left no ledger.
 pub fn Lineage.fill_gaps(edit self, moved: Moved, original: Tree, copied: Tree) {
-  if not io.exists(journal.ledger_path(site.state_folder_of(moved.destination))) { return }
+  if not io.exists(ledger.path_in(site.state_folder_of(moved.destination))) { return }
   var left_out = Map<(Text, Int, FileTime), List<Node>>()
   for _, listing in original.folders {
     for name, id in listing.entries {
@@ -61,7 +49,7 @@ pub fn Lineage.fill_gaps(edit self, moved: Moved, original: Tree, copied: Tree) 
     for name, id in listing.entries {
       if id.kind != :file or on_record.has(id) { continue }
       for node in left_out.get(likeness(name, copied.nodes[id])) else continue {
-        @by_original.get_or_insert(node.id, []).push(record_of(node, copied.nodes[id]))
+        @by_original.get_or_insert(node.id, []).push(Record.of(node, copied.nodes[id]))
       }
     }
   }
@@ -71,32 +59,15 @@ fn likeness(name: Str, node: Node) -> (Text, Int, FileTime) {
   (name, node.version.size, node.attributes.modified)
 }
 
-pub fn record_of(original: Node, made: Node) -> Record {
-  Record {
-    original: original.id,
-    replica: Replica { id: made.id, version: original.version },
-    own_version: made.version,
-  }
-}
-
 pub fn Lineage.records_of(self, original: Id) -> [Record] { @by_original.get(original) else [] }
 
-// A disk may have another number after a reboot. The record of the two tops shows what they had.
 fn records_in(path: Path, old_top: Id, new_top: Id) -> List<Record> {
-  saved = io.read(path) catch io.Error { reason: :missing, .. } { return [] }
-  var ledger = bytes.try_decode<Ledger>(saved) else {
+  saved = Ledger.read(path) else {
     advice.print(["{path.display()} is damaged, so renamed files may be taken for missing"])
     return []
   }
 
-  tops = copy ledger.records.first_where(record => record.replica.id.inode == new_top.inode)
-    else return []
-  for edit record in ledger.records {
-    if record.original.device == tops.original.device { record.original.device = old_top.device }
-    record.replica.id.device = new_top.device
-  }
-
-  ledger.records
+  saved.renumbered_records(old_top, new_top)
 }
 
 // Whether these are the two that a record is about, and not later ones with their inode numbers.

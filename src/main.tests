@@ -13,7 +13,7 @@ import server/scenarios {
 }
 import ./fake_proc
 import ./lab
-import ./mirror { Ledger }
+import ./ledger { Ledger }
 
 with scenarios, Process, ProcessControl = FakeProcess { live_pids: [50] }
 

@@ -8,8 +8,9 @@ import unix
 import ./advice
 import ./cutover { Obstacle, Switched }
 import ./journal { Entry, Seal }
+import ./ledger { Ledger }
 import ./logbook { Logbook }
-import ./mirror { Ledger, Mirror }
+import ./mirror { Mirror }
 import ./passes { Passes }
 import ./pause { Pause }
 import ./processes { Pid, ProcessId }
@@ -30,7 +31,7 @@ pub type Ending = moved(Switched) | already_moved | blocked(Obstacle) | writer_e
 spec fn is_own_name(site: Site, path: Path) -> Bool {
   identical(path, site.state_folder())
     or identical(path, journal.journal_path(site.state_folder()))
-    or identical(path, journal.ledger_path(site.state_folder()))
+    or identical(path, ledger.path_in(site.state_folder()))
     or identical(path, site.workspace())
     or identical(path, site.unfinished_copy())
     or identical(path, site.destination)
@@ -120,7 +121,7 @@ pub fn run(site: Site, pid: Pid, policy: Policy) -> Ending {
   refuse_link(site.state_folder())
   refuse_link(site.workspace())
   refuse_link(journal.journal_path(site.state_folder()))
-  refuse_link(journal.ledger_path(site.state_folder()))
+  refuse_link(ledger.path_in(site.state_folder()))
 
   // A first run that's refused leaves nothing behind.
   if not io.exists(site.state_folder()) {

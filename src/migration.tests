@@ -12,7 +12,7 @@ test "a move's own names are in its state folder, or are beside the link" {
   names = [
     site.state_folder(),
     journal.journal_path(site.state_folder()),
-    journal.ledger_path(site.state_folder()),
+    ledger.path_in(site.state_folder()),
     site.workspace(),
     site.unfinished_copy(),
     switch.staged(site.link),

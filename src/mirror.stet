@@ -1,16 +1,13 @@
 // Brings the workspace's copy into line with a scan of the source, one pass at a time.
-import bytes { Bytes }
 import file_details
 import io
 import printf
 import system { FileTime, OpenFile }
 import ./contents { Copier }
 import ./extended_attributes
+import ./ledger { Ledger, Record, Replica }
 import ./tree { Id, Node, Tree, Version }
 import ./workspace { Unlocked, Workspace, copy_name }
-
-// The node that stands for one of the source's, and which version of the original it holds.
-pub data Replica { id: Id, version: Version? = none }
 
 pub type Mirror {
   pub readonly workspace: Workspace,
@@ -23,12 +20,6 @@ pub type Mirror {
   unchecked: List<(Id, u64)> = [],
   copier: Copier,
 }
-
-// What a mirror knows, in a form that outlasts a crash. Each record has the version that the
-// replica itself had, so one that has been touched since isn't trusted.
-pub data Ledger { records: List<Record> = [] }
-pub data Record { original: Id, replica: Replica, own_version: Version }
-pub Ledger is Bytes { is_saved = true }
 
 // What a pass has to do. For timing, a node counts as `node_cost` bytes more than it holds.
 pub type Plan {

@@ -4,6 +4,7 @@ import ./forecast { Measurement, Rates }
 import ./holds { Hold, Target }
 import ./journal
 import ./last_check { Difference, first_difference }
+import ./ledger { Ledger }
 import ./mirror { Mirror, Plan, size_text }
 import ./processes { ProcessId }
 import ./ram_disks
@@ -53,8 +54,16 @@ pub fn Passes.open(site: Site, writer: ProcessId) -> Passes {
   Passes {
     site,
     writer,
-    mirror: Mirror.open(site.workspace(), journal.read_ledger(site)),
+    mirror: Mirror.open(site.workspace(), ledger_to_resume(site)),
     ram_devices: ram_disks.find(),
+  }
+}
+
+// Without a ledger, everything is copied again, which is slow but safe.
+fn ledger_to_resume(site: Site) -> Ledger {
+  Ledger.read(ledger.path_in(site.state_folder())) else {
+    Log.line("the ledger is damaged, so everything will be copied again")
+    Ledger {}
   }
 }
 
@@ -80,7 +89,7 @@ pub fn Passes.run(edit self, preview: fn(Look) fails io.Error) -> Look {
 }
 
 pub fn Passes.save_ledger(edit self) {
-  journal.write_ledger(@site, @mirror.ledger())
+  @mirror.ledger().save_in(@site.state_folder())
   @next_checkpoint = Clock.monotonic() + checkpoint_interval
 }
 
@@ -159,8 +168,8 @@ pub fn Passes.catch_up(edit self, look: Look, checkpoint_every: Duration) -> Dif
     look.source,
     look.plan,
     checkpoint_every,
-    (ledger, copied) => {
-      journal.write_ledger(@site, ledger)
+    (durable, copied) => {
+      durable.save_in(@site.state_folder())
       Console.line("  {size_text(copied)} copied so far")
     },
   )

@@ -1,6 +1,6 @@
 import file_details
 import io
-import system { FakeDisk, FakeStdout }
+import system { FakeDisk, FakeLog, FakeStdout }
 import tasks
 import ./fake_proc { open_file, set_process, start_time }
 import ./lab { Step, describe, let_time_pass }
@@ -162,4 +162,10 @@ test "whatever changes under a pass, the copy rate only counts what reached the 
   expect passes.rates.copied_bytes == made.sum(
     node => mirror.node_cost + if node.id.kind == :file { node.version.size } else { 0 }
   )
+}
+
+test "a damaged ledger vouches for nothing" with Log = FakeLog.new() {
+  passes = before_first_pass()
+  io.save("new.relocation/ledger", [0xff, 0xff, 0xff])
+  expect ledger_to_resume(passes.site) == Ledger {} and Log.lines.size == 1
 }

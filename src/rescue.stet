@@ -5,7 +5,7 @@ import io
 import system { FileTime }
 import ./aftermath { Moved }
 import ./audit { Audit }
-import ./journal
+import ./ledger
 import ./lineage
 import ./live_tree { LiveTree }
 import ./site { Refusal }
@@ -25,8 +25,8 @@ pub fn lock(destination: Path) -> io.Lock? {
   if not io.exists(state_folder) { return none }
   {
     held = io.lock("{state_folder}/", 0s)
-    ledger = journal.ledger_path(state_folder)
-    if io.exists(ledger) { io.open(ledger).lock(0s, shared: true) }
+    ledger_path = ledger.path_in(state_folder)
+    if io.exists(ledger_path) { io.open(ledger_path).lock(0s, shared: true) }
     held
   } catch io.Error { reason: :busy, .. } {
     fail Refusal { reason: "a move or another rescue to {destination.display()} is running" }
@@ -37,9 +37,9 @@ pub fn lock(destination: Path) -> io.Lock? {
 // its ledger, which is no longer saved by then. It has been made, so a failure here doesn't end it.
 pub fn keep_out(state_folder: Path) -> io.Lock? {
   claim never uses files except [io.lock]
-  claim before io.lock(path, _, _) { identical(path, journal.ledger_path(state_folder)) }
+  claim before io.lock(path, _, _) { identical(path, ledger.path_in(state_folder)) }
 
-  io.lock(journal.ledger_path(state_folder), 1s) catch _ { return none }
+  io.lock(ledger.path_in(state_folder), 1s) catch _ { return none }
 }
 
 // `report` is told of each path that's rescued or busy, in byte order.

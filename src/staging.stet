@@ -7,8 +7,8 @@ import system { FileTime, OpenFile }
 import xxh
 import ./contents { Copier }
 import ./extended_attributes
-import ./lineage { record_of }
-import ./mirror { Corrupted, Ledger, Record }
+import ./ledger { Ledger, Record }
+import ./mirror { Corrupted }
 import ./tree { Attributes, Id, Mode, Node }
 import ./workspace
 
@@ -39,10 +39,10 @@ data Batch {
 pub fn name_for(path: Str) -> Text { "{xxh.xxh64(path)}" }
 
 pub fn Staging.open(take state: io.Folder, old_top: Node, new_top: Node) -> Staging {
-  for name in [folder_name, lineage.rescues_name] { state.make_folders(name, 0o700) }
-  numbers = state.list_names(lineage.rescues_name).filter_map(name => name.to_int())
+  for name in [folder_name, ledger.rescues_name] { state.make_folders(name, 0o700) }
+  numbers = state.list_names(ledger.rescues_name).filter_map(name => name.to_int())
   folder = state.subfolder(folder_name)
-  Staging { state, folder, tops: record_of(old_top, new_top), ledger_count: numbers.max() else 0 }
+  Staging { state, folder, tops: Record.of(old_top, new_top), ledger_count: numbers.max() else 0 }
 }
 
 // Copies a file, with a hard link for each of its paths. Returns none if it's no longer as it was
@@ -122,7 +122,7 @@ fn copy_extended_attributes(from: OpenFile, to: OpenFile, path: Str) {
 
 fn Staging.finish_node(edit self, name: Str, original: Node) -> Node {
   made = workspace.give_attributes(@folder, name, original)
-  @batch.records.push(record_of(original, made))
+  @batch.records.push(Record.of(original, made))
   @batch.unsynced.push(name)
   made
 }
@@ -149,8 +149,8 @@ pub fn Staging.commit(edit self) {
   }
 
   @ledger_count += 1
-  ledger = Ledger { records: [@tops] + batch.records }
-  @state.save("{lineage.rescues_name}/{@ledger_count}", bytes.encode(ledger))
+  added = Ledger { records: [@tops] + batch.records }
+  @state.save("{ledger.rescues_name}/{@ledger_count}", added.encode())
 }
 
 pub fn Staging.remove(self, name: Str) { @folder.remove(name, durable: false) }
