@@ -9,6 +9,7 @@ import ./holds { Target }
 import ./lineage { Lineage }
 import ./live_tree { LiveTree }
 import ./mirror
+import ./original { Original }
 import ./site { Refusal }
 import ./tree { Id, Place, Tree }
 import ./verdict { Counterpart, Finding }
@@ -28,11 +29,11 @@ pub data Audit {
 pub fn run(moved: Moved) -> Audit {
   // It's the folder that was moved that's scanned, and it's still at its path at the end.
   claim if succeeds {
-    every Moved.open_original(given) returned found {
-      identical(given, moved) and found is not none
+    every Original.open(given) returned found {
+      identical(given, moved.original) and found is not none
     }
-      and any Moved.open_original(_) returned some(top) { identical(top, result.old_top) }
-      and after carry_over returned _ { Moved.open_original returned _ }
+      and any Original.open(_) returned some(top) { identical(top, result.old_top) }
+      and after carry_over returned _ { Original.open returned _ }
   }
 
   old_top = open_original(moved)
@@ -67,8 +68,9 @@ pub fn run(moved: Moved) -> Audit {
 }
 
 fn open_original(moved: Moved) -> io.Folder {
-  moved.open_original()
-    else fail Refusal { reason: "the original, {moved.original.display()}, is no longer there" }
+  moved.original.open() else fail Refusal {
+    reason: "the original, {moved.original.path.display()}, is no longer there",
+  }
 }
 
 // After this, any change to a file gives it another version than the scan has.
@@ -85,7 +87,10 @@ fn wait_to_settle(scan: Tree) {
 }
 
 fn files_being_written(moved: Moved, scan: Tree) -> Set<Id> {
-  holds.being_written(holds.survey(moved.writer, Target { path: moved.original.display(), scan }))
+  holds.being_written(holds.survey(moved.writer, Target {
+    path: moved.original.path.display(),
+    scan,
+  }))
 }
 
 // A name keeps what was found for it if it's still the same file, unchanged. Any other is busy.

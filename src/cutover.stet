@@ -4,7 +4,7 @@ import tasks
 import ./forecast
 import ./hazards { Hazard }
 import ./holds { Hold, Target }
-import ./journal { FolderId, Seal }
+import ./journal { Seal }
 import ./logbook { Logbook }
 import ./mirror { Workload }
 import ./passes { Look, Passes }
@@ -12,6 +12,7 @@ import ./pause { Pause }
 import ./processes { ProcessId, ProcessInfo }
 import ./site { Refusal, Site }
 import ./switch
+import ./tree { FolderId }
 
 // How long to wait for the writer to close its files, before another pass is due.
 const gap_patience = 1s

@@ -2,32 +2,12 @@
 //
 // The link is the truth about whether the switch happened. The journal says whose folder this is,
 // who may be frozen, and how to recognize the published copy.
-import file_details
 import io
 import json { Json }
 import system { FileTime }
-import unix
-import ./ledger { Ledger }
 import ./processes { ProcessId }
 import ./site { LinkState, Refusal, Site }
-import ./tree { Id, Tree }
-
-// Tells a folder from any other that takes its path. It has no device number, since a remount or a
-// reboot may change that. The creation time is none if it isn't known.
-pub data FolderId { inode: Int, created: FileTime? }
-
-pub fn FolderId.of(folder: io.Folder) -> FolderId {
-  created: Int? = match FileInfo.id_of(folder.handle) {
-    :ok(identity) => identity.created
-    :unsupported => none
-    :failed(reason) => fail folder.error("", reason)
-  }
-
-  FolderId {
-    inode: file_details.metadata_of(folder).inode,
-    created: created.map(nanos => FileTime.from_nanos(nanos)),
-  }
-}
+import ./tree { FolderId, Id, Tree }
 
 // Describes the copy as it was when it was found to be complete.
 pub data Seal {
@@ -85,14 +65,6 @@ pub fn read(state_folder: Path) -> Entry? {
 pub fn write(site: Site, writer: ProcessId, phase: Phase) {
   entry = Entry { tree: site.tree.display(), link: site.link.display(), writer, phase }
   io.save(journal_path(site.state_folder()), json.encode(entry))
-}
-
-// Which folder was moved. An earlier release only has its inode number, in the ledger's record of
-// the copy's top. Returns none if there's no such record.
-pub fn Seal.moved_folder(self, state_folder: Path) -> FolderId? {
-  if @original is not none { return @original }
-  tops = try Ledger.read(ledger.path_in(state_folder))?.tops(@inode)
-  FolderId { inode: tops.original.inode, created: none }
 }
 
 pub type DestinationState =

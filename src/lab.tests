@@ -9,6 +9,7 @@ import tasks
 import ./aftermath { Moved }
 import ./ledger { Ledger }
 import ./mirror { Mirror }
+import ./original { Original }
 import ./processes { ProcessId }
 import ./tree
 
@@ -118,7 +119,8 @@ pub fn move_data() -> Moved {
   io.remove("new.relocation/workspace")
   let_time_pass()
   writer = ProcessId { pid: 50, start_time: 0 }
-  Moved { original: "/here/data", original_id: none, destination: "/here/new", writer, frozen_at }
+  original = Original { path: "/here/data", id: none, moved_at: frozen_at }
+  Moved { original, destination: "/here/new", writer, frozen_at }
 }
 
 // Changes a file's first byte, as a bad disk would.

@@ -7,6 +7,7 @@ import unix
 import ./journal
 import ./live_tree { LiveTree }
 import ./logbook
+import ./original
 import ./site { Refusal, operator_path }
 import ./switch
 import ./tree as trees
@@ -33,7 +34,7 @@ fn places_to_avoid(tree: Path, destination: Path, link: Path) -> List<Path> {
   if if_found(() => site.absolute(destination)) is some(full) {
     state_folder = site.state_folder_of(full)
     places.push(state_folder)
-    if recorded_original(state_folder) is some(original) { places.push(original) }
+    if recorded_original(state_folder) is some(path) { places.push(path) }
   }
 
   places
@@ -45,7 +46,7 @@ fn recorded_original(state_folder: Path) -> Path? {
   {
     // Reading a pipe or a device might never end.
     if io.stat(journal.journal_path(state_folder))?.kind != :file { return none }
-    operator_path((try journal.read(state_folder)).tree)
+    original.path_in_journal(state_folder)
   } catch _ {
     none
   }

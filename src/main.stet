@@ -12,6 +12,7 @@ import ./log_place
 import ./logbook { LogFile, Logbook, LoggedErrors, LoggedOutput }
 import ./microscope { Habit }
 import ./migration { Policy }
+import ./original
 import ./passes { Passes }
 import ./pause { Pause }
 import ./processes { Pid, ProcessId }
@@ -126,7 +127,7 @@ fn move(tree: Path, destination: Path, options: Move) -> u8 {
     }
   }
 
-  site = Site.new(aftermath.original_of(tree, destination), destination, options.link.path())
+  site = Site.new(original.path_meant_by(tree, destination), destination, options.link.path())
   policy = Policy {
     max_pause: options.max_pause,
     max_tries: options.max_tries,

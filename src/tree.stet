@@ -47,6 +47,23 @@ pub fn id_of(metadata: unix.Metadata) -> Id {
   Id { device: metadata.device, inode: metadata.inode, kind: metadata.kind }
 }
 
+// Tells a folder from any other that takes its path. It has no device number, since a remount or a
+// reboot may change that. The creation time is none if it isn't known.
+pub data FolderId { inode: Int, created: FileTime? }
+
+pub fn FolderId.of(folder: io.Folder) -> FolderId {
+  created: Int? = match FileInfo.id_of(folder.handle) {
+    :ok(identity) => identity.created
+    :unsupported => none
+    :failed(reason) => fail folder.error("", reason)
+  }
+
+  FolderId {
+    inode: file_details.metadata_of(folder).inode,
+    created: created.map(nanos => FileTime.from_nanos(nanos)),
+  }
+}
+
 // The number that stat gives, as makedev makes it.
 pub fn device_number(major: u16, minor: u32) -> Int {
   Int(minor) % 256 + Int(major) * 256 + (Int(minor) / 256) * (1 << 20)

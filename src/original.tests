@@ -7,8 +7,8 @@ with Fs, Disk, FileInfo, FileControl = FakeDisk.new()
 
 test "a folder with the original's inode number has to have been created when it was" {
   lab.make_data()
-  var moved = lab.move_data()
-  switched = FileTime.of(moved.frozen_at).to_nanos() else panic("it's recent")
+  var moved = lab.move_data().original
+  switched = FileTime.of(moved.moved_at).to_nanos() else panic("it's recent")
   (born, later) = (switched - 5000, switched + 5000)
   (recorded, found, is_original): (Int?, Int?, Bool) = each(
     (some(born), some(born), true),
@@ -21,19 +21,19 @@ test "a folder with the original's inode number has to have been created when it
   )
 
   inode = FolderId.of(io.Folder.open_to_read("data")).inode
-  moved.original_id = FolderId { inode, created: recorded.map(nanos => FileTime.from_nanos(nanos)) }
+  moved.id = FolderId { inode, created: recorded.map(nanos => FileTime.from_nanos(nanos)) }
   FileInfo.id_of.answer_next(:ok(FileIdentity { mount: 1, created: found }))
-  expect (moved.open_original() is not none) == is_original
+  expect (moved.open() is not none) == is_original
 }
 
 test "an original that can't be looked at isn't taken to be gone" {
   lab.make_data()
-  moved = Moved { ..lab.move_data(), original_id: FolderId.of(io.Folder.open_to_read("data")) }
+  moved = Original { ..lab.move_data().original, id: FolderId.of(io.Folder.open_to_read("data")) }
   if each(false, true) {
     file_details.chmod("data", 0)
   } else {
     FileInfo.id_of.answer_next(:failed(:other))
   }
 
-  expect moved.open_original() fails
+  expect moved.open() fails
 }
