@@ -1,8 +1,9 @@
-// Copies and checks the bytes of one file.
+// Copies and checks one file, for a move or for a rescue.
 import file_details
 import io
 import xxh
-import ./tree
+import ./extended_attributes
+import ./tree { Node }
 
 const chunk_size = 1 << 20
 const block_size = 4096  // the smallest hole that Linux's usual file systems keep
@@ -19,16 +20,45 @@ pub fn Copier.new() -> Copier {
   Copier { wanted: List.filled(chunk_size, 0), present: List.filled(chunk_size, 0) }
 }
 
+pub data CopiedFile {
+  checksum: u64,        // for `read_back`, once the copy has been synced
+  is_as_scanned: Bool,  // The source hadn't changed by the time that it had been read.
+  // The target had one that the source lacks, and that can't be removed.
+  has_stray_attribute: Bool,
+}
+
+// The file was copied, and then still had the size and the change time that its scan found.
+pub spec fn was_copied_as_scanned(original: Node) -> Bool {
+  Copier.update(size: original.version.size, keeps_holes: original.is_sparse) returned _
+    and after Copier.update(_, _, _, _, _) returned _ {
+      any file_details.metadata_of<io.File>(_) returned now {
+        now.size == original.version.size and now.changed == original.version.changed
+      }
+    }
+}
+
+// Gives `target` the bytes and the extended attributes of `source`, which was scanned as
+// `original`.
+pub fn Copier.copy_file(
+  edit self,
+  source: io.File,
+  take target: io.File,
+  original: Node,
+) -> CopiedFile {
+  checksum = @update(source, target, original.version.size, original.is_sparse)
+  has_same_attributes = extended_attributes.mirror(source.handle, target.handle, source.name)
+  target.close()
+  CopiedFile {
+    checksum,
+    is_as_scanned: tree.version_of(file_details.metadata_of(source)) == original.version,
+    has_stray_attribute: not has_same_attributes,
+  }
+}
+
 // Makes `target` equal to the first `size` bytes of `source`, or to all of it if it has shrunk, and
 // returns their checksum. It writes only the blocks that differ, so a stack that has grown costs
 // its new frames. If `keeps_holes` is set, a block of zeros is left as a hole.
-pub fn Copier.update(
-  edit self,
-  source: io.File,
-  target: io.File,
-  size: Int,
-  keeps_holes: Bool,
-) -> u64 {
+fn Copier.update(edit self, source: io.File, target: io.File, size: Int, keeps_holes: Bool) -> u64 {
   var checksum = xxh.Xxh64.new(), at = 0, old_size = target.size()
 
   // If the source had no holes when it was last copied, its zeros were written out.
@@ -56,8 +86,18 @@ pub fn Copier.update(
   checksum.digest()
 }
 
+pub data Corrupted { path: Text }
+
+pub Corrupted is Shown {
+  fn text(self) -> LogLine { "{@path} doesn't read back as it was written" }
+}
+
+pub fn Copier.read_back(edit self, file: io.File, checksum: u64) {
+  if @checksum(file) != checksum { fail Corrupted { path: file.name } }
+}
+
 // Reads a whole file, and returns the checksum that `update` gave for it.
-pub fn Copier.checksum(edit self, file: io.File) -> u64 {
+fn Copier.checksum(edit self, file: io.File) -> u64 {
   var checksum = xxh.Xxh64.new(), at = 0
   loop {
     count = file.read_at(at, edit @present)

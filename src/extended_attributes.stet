@@ -1,5 +1,6 @@
 // Copies ACLs and users' own attributes. Without its ACL a copy's mode means something else, and
 // the writer may be locked out. Others, such as SELinux labels, belong to the disk that they're on.
+import io
 import system { FsError, OpenFile }
 import unix
 
@@ -23,8 +24,15 @@ fn set(file: OpenFile, name: Str, value: [u8]) {
   if FileControl.set_attribute(file, name, value) is :failed(reason) { fail reason }
 }
 
-// Returns false if `to` has an attribute that `from` lacks, and that can't be removed.
-pub fn mirror(from: OpenFile, to: OpenFile) -> Bool fails FsError {
+// Returns false if `to` has an attribute that `from` lacks, and that can't be removed. `path` is
+// `from`'s, for an error.
+pub fn mirror(from: OpenFile, to: OpenFile, path: Str) -> Bool {
+  match_up(from, to) catch reason {
+    fail io.Error { path: "the ACL or extended attributes of {path}", reason }
+  }
+}
+
+fn match_up(from: OpenFile, to: OpenFile) -> Bool fails FsError {
   wanted = names_of(from)
   for name in names_of(to) {
     if wanted.has(name) { continue }

@@ -2,7 +2,7 @@
 import file_details
 import io
 import printf
-import system { FileTime, OpenFile }
+import system { FileTime }
 import ./contents { Copier }
 import ./extended_attributes
 import ./ledger { Ledger, Record, Replica }
@@ -194,9 +194,11 @@ pub fn Mirror.apply(
       }
     }
 
-    if original is some(from)
-        and @copy_extended_attributes(from.handle, folder.folder.handle, folder.id, from.name) {
+    from = original else continue
+    if extended_attributes.mirror(from.handle, folder.folder.handle, from.name) {
       @replicas[id].version = source.nodes[id].version
+    } else {
+      @spoiled.add(folder.id)
     }
   }
 
@@ -233,12 +235,7 @@ fn Mirror.refresh(edit self, from: io.Folder, to: Unlocked, name: Str, original:
       and result
       and original.id.kind == :file
       and @replicas.get(original.id)?.version is not none {
-    Copier.update(size: original.version.size, keeps_holes: original.is_sparse) returned _
-      and after Copier.update(_, _, _, _, _) returned _ {
-        any file_details.metadata_of<io.File>(_) returned now {
-          now.size == original.version.size and now.changed == original.version.changed
-        }
-      }
+    contents.was_copied_as_scanned(original)
   }
 
   // Two frames may well have one size and one ctime, so the name has to lead to the same inode too.
@@ -256,43 +253,16 @@ fn Mirror.refresh(edit self, from: io.Folder, to: Unlocked, name: Str, original:
     }
 
     if tree.id_of(file_details.metadata_of(file)) != original.id { return false }
-    target = @workspace.open_to_write(to, name)
-    checksum = @copier.update(file, target, original.version.size, original.is_sparse)
+    copied = @copier.copy_file(file, @workspace.open_to_write(to, name), original)
     replica = @replicas[original.id].id
-    if not @copy_extended_attributes(file.handle, target.handle, replica, file.name) {
-      version = none
-    }
-
-    target.close()
-    @unchecked.push((replica, checksum))
-    if tree.version_of(file_details.metadata_of(file)) != original.version { version = none }
+    @unchecked.push((replica, copied.checksum))
+    if copied.has_stray_attribute { @spoiled.add(replica) }
+    if copied.has_stray_attribute or not copied.is_as_scanned { version = none }
   }
 
   @workspace.set_attributes(to.folder, name, original)
   @replicas[original.id].version = version
   true
-}
-
-// Returns false if the replica has to be made again.
-fn Mirror.copy_extended_attributes(
-  edit self,
-  from: OpenFile,
-  to: OpenFile,
-  replica: Id,
-  path: Str,
-) -> Bool {
-  is_same = extended_attributes.mirror(from, to) catch reason {
-    fail io.Error { path: "the ACL or extended attributes of {path}", reason }
-  }
-
-  if not is_same { @spoiled.add(replica) }
-  is_same
-}
-
-pub data Corrupted { path: Text }
-
-pub Corrupted is Shown {
-  fn text(self) -> LogLine { "{@path} doesn't read back as it was written" }
 }
 
 spec fn Mirror.is_committed(self) -> Bool { @workspace.is_synced() and @unchecked.is_empty() }
@@ -303,8 +273,7 @@ fn Mirror.commit(edit self) {
 
   @workspace.sync()
   for (id, checksum) in replace(edit @unchecked, []) {
-    file = @workspace.open_to_read(id)
-    if @copier.checksum(file) != checksum { fail Corrupted { path: file.name } }
+    @copier.read_back(@workspace.open_to_read(id), checksum)
   }
 }
 

@@ -1,6 +1,7 @@
 import file_details
 import io
 import system { FakeDisk }
+import ./contents { Corrupted }
 import ./lab { Step, describe, let_time_pass }
 
 with Fs, Disk, FileInfo, FileControl = FakeDisk.new()

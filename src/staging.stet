@@ -3,12 +3,11 @@
 import bytes { Bytes }
 import file_details
 import io
-import system { FileTime, OpenFile }
+import system { FileTime }
 import xxh
 import ./contents { Copier }
 import ./extended_attributes
 import ./ledger { Ledger, Record }
-import ./mirror { Corrupted }
 import ./tree { Attributes, Id, Mode, Node }
 import ./workspace
 
@@ -48,21 +47,11 @@ pub fn Staging.open(take state: io.Folder, old_top: Node, new_top: Node) -> Stag
 // Copies a file, with a hard link for each of its paths. Returns none if it's no longer as it was
 // scanned.
 pub fn Staging.add_file(edit self, source: io.File, original: Node, paths: [Text]) -> Id? {
-  claim if succeeds and result is not none {
-    Copier.update(size: original.version.size, keeps_holes: original.is_sparse) returned _
-      and after Copier.update(_, _, _, _, _) returned _ {
-        any file_details.metadata_of<io.File>(_) returned now {
-          now.size == original.version.size and now.changed == original.version.changed
-        }
-      }
-  }
+  claim if succeeds and result is not none { contents.was_copied_as_scanned(original) }
 
   name = name_for(paths[0])
-  target = @folder.create_new(name, none, 0o600)
-  checksum = @copier.update(source, target, original.version.size, original.is_sparse)
-  copy_extended_attributes(source.handle, target.handle, source.name)
-  target.close()
-  if tree.version_of(file_details.metadata_of(source)) != original.version {
+  copied = @copier.copy_file(source, @folder.create_new(name, none, 0o600), original)
+  if not copied.is_as_scanned {
     @remove(name)
     return none
   }
@@ -72,7 +61,7 @@ pub fn Staging.add_file(edit self, source: io.File, original: Node, paths: [Text
   }
 
   @batch.size += original.version.size
-  @batch.unchecked.push((name, checksum))
+  @batch.unchecked.push((name, copied.checksum))
   @finish_node(name, original).id
 }
 
@@ -81,7 +70,9 @@ pub fn Staging.add_file(edit self, source: io.File, original: Node, paths: [Text
 pub fn Staging.add_folder(edit self, source: io.Folder, original: Node, path: Str) -> Id {
   name = name_for(path)
   @folder.make_folders(name, 0o700, durable: false)
-  copy_extended_attributes(source.handle, @folder.subfolder(name).handle, source.name)
+
+  // What's new has no attribute that can't be removed.
+  _ = extended_attributes.mirror(source.handle, @folder.subfolder(name).handle, source.name)
   Attributes { mode, modified, .. } = original.attributes
   made = @finish_node(name, Node {
     ..original,
@@ -113,13 +104,6 @@ pub fn Staging.chores(self) -> List<Chore> {
   names.filter_map(name => bytes.try_decode<Chore>(@folder.read(name)))
 }
 
-// What's new has no attribute that can't be removed.
-fn copy_extended_attributes(from: OpenFile, to: OpenFile, path: Str) {
-  _ = extended_attributes.mirror(from, to) catch reason {
-    fail io.Error { path: "the ACL or extended attributes of {path}", reason }
-  }
-}
-
 fn Staging.finish_node(edit self, name: Str, original: Node) -> Node {
   made = workspace.give_attributes(@folder, name, original)
   @batch.records.push(Record.of(original, made))
@@ -143,10 +127,7 @@ pub fn Staging.commit(edit self) {
   if @batch.records.is_empty() { return }
   batch = replace(edit @batch, Batch {})
   @folder.sync_all(batch.unsynced + [Text()])
-  for (name, checksum) in batch.unchecked {
-    file = @folder.open(name)
-    if @copier.checksum(file) != checksum { fail Corrupted { path: file.name } }
-  }
+  for (name, checksum) in batch.unchecked { @copier.read_back(@folder.open(name), checksum) }
 
   @ledger_count += 1
   added = Ledger { records: [@tops] + batch.records }

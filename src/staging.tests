@@ -1,4 +1,5 @@
 import system { FakeDisk }
+import ./contents { Corrupted }
 import ./lab
 import ./lineage { Lineage }
 import ./tree { Tree }
