@@ -8,6 +8,7 @@ import ./aftermath { Moved }
 import ./audit
 import ./cutover { Switched }
 import ./forecast
+import ./locks
 import ./log_place
 import ./logbook { LogFile, Logbook, LoggedErrors, LoggedOutput }
 import ./microscope { Habit }
@@ -136,7 +137,7 @@ fn move(tree: Path, destination: Path, options: Move) -> u8 {
 
   reason: LogLine = match migration.run(site, options.pid, policy) {
     :moved(switched) => {
-      _lock = rescue.keep_out(site.state_folder())
+      _lock = locks.for_watch(site.state_folder())
       Console.line("moved: {site.link.display()} leads to {site.destination.display()}")
       advice.print(advice.stray_links(switched.look.source, site.tree, site.destination))
       return watch(site, switched, options.watch)
@@ -287,12 +288,12 @@ fn verify(destination: Path) -> u8 {
 }
 
 fn rescue_files(destination: Path) -> u8 {
-  claim never uses files except [files.read, rescue.lock, rescue.run]
+  claim never uses files except [files.read, locks.for_rescue, rescue.run]
   claim never uses ProcessControl
   claim never uses programs
-  claim before rescue.run(_, _) { rescue.lock returned _ }
+  claim before rescue.run(_, _) { locks.for_rescue returned _ }
 
-  _lock = rescue.lock(site.absolute(destination))
+  _lock = locks.for_rescue(site.absolute(destination))
   moved = switched_move(destination) else return not_switched
   var has_work = false, has_busy = false
   rescue.run(moved, (path, outcome) => {
@@ -365,7 +366,7 @@ claim never uses files except [
   migration.run,
   watchdog.serve,
   rescue_files,
-  rescue.keep_out,
+  locks.for_watch,
   rehearse,
   LogFile.open,
   LogFile.add,

@@ -9,6 +9,7 @@ import ./advice
 import ./cutover { Obstacle, Switched }
 import ./journal { Entry, Seal }
 import ./ledger { Ledger }
+import ./locks
 import ./logbook { Logbook }
 import ./mirror { Mirror }
 import ./passes { Passes }
@@ -130,12 +131,7 @@ pub fn run(site: Site, pid: Pid, policy: Policy) -> Ending {
   }
 
   make_private_folder(site.state_folder())
-  _lock = io.lock("{site.state_folder()}/", 0s) catch io.Error { reason: :busy, .. } {
-    fail Refusal {
-      reason: "another move to {site.destination.display()} is running, or a rescue is",
-    }
-  }
-
+  _lock = locks.for_move(site)
   recover_and_move(site, pid, policy)
 }
 

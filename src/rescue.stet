@@ -5,7 +5,6 @@ import io
 import system { FileTime }
 import ./aftermath { Moved }
 import ./audit { Audit }
-import ./ledger
 import ./lineage
 import ./live_tree { LiveTree }
 import ./site { Refusal }
@@ -14,33 +13,6 @@ import ./tree { Id, Mode, Place }
 import ./verdict { Finding }
 
 pub type Outcome = rescued(new_path: Text) | busy
-
-// Keeps out moves and other rescues. It's none if no move has begun.
-pub fn lock(destination: Path) -> io.Lock? {
-  // A lock on a folder creates no file, and nor does one on an invalid path.
-  claim never uses files except [files.read, io.lock, io.File.lock]
-  claim before io.lock(path, _, _) { path.bytes.ends_with("/") or not path.is_valid() }
-
-  state_folder = site.state_folder_of(destination)
-  if not io.exists(state_folder) { return none }
-  {
-    held = io.lock("{state_folder}/", 0s)
-    ledger_path = ledger.path_in(state_folder)
-    if io.exists(ledger_path) { io.open(ledger_path).lock(0s, shared: true) }
-    held
-  } catch io.Error { reason: :busy, .. } {
-    fail Refusal { reason: "a move or another rescue to {destination.display()} is running" }
-  }
-}
-
-// A move lets go of the state folder before its `--watch`. It then keeps rescues out by a lock on
-// its ledger, which is no longer saved by then. It has been made, so a failure here doesn't end it.
-pub fn keep_out(state_folder: Path) -> io.Lock? {
-  claim never uses files except [io.lock]
-  claim before io.lock(path, _, _) { identical(path, ledger.path_in(state_folder)) }
-
-  io.lock(ledger.path_in(state_folder), 1s) catch _ { return none }
-}
 
 // `report` is told of each path that's rescued or busy, in byte order.
 pub fn run(moved: Moved, report: fn(Str, Outcome)) {
