@@ -45,6 +45,11 @@ pub fn LiveTree.open_folder(edit self, top: io.Folder, id: Id) -> io.Folder? {
   @follow(top, id, (parent, name) => tree.open_subfolder(parent, name, id))
 }
 
+// The same, but it may also be the top.
+pub fn LiveTree.open_any_folder(edit self, top: io.Folder, id: Id) -> io.Folder? {
+  if id == @scan.top { tree.reopen(top) } else { @open_folder(top, id) }
+}
+
 // The same for a regular file, which is opened to read.
 pub fn LiveTree.open_file(edit self, top: io.Folder, id: Id) -> io.File? {
   @follow(top, id, (parent, name) => {

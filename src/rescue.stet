@@ -2,14 +2,15 @@
 // folder, and each is then renamed to a name that's free. So the writer can go on working.
 import file_details
 import io
-import system { FileTime }
+import system
 import ./aftermath { Moved }
 import ./audit { Audit }
+import ./folder_modes
 import ./lineage
 import ./live_tree { LiveTree }
 import ./site { Refusal }
-import ./staging { Chore, Staging }
-import ./tree { Id, Mode, Place }
+import ./staging { Staging }
+import ./tree { Id, Place }
 import ./verdict { Finding }
 
 pub type Outcome = rescued(new_path: Text) | busy
@@ -28,8 +29,9 @@ pub fn run(moved: Moved, report: fn(Str, Outcome)) {
     Staging.open,
     Staging.add_file,
     Staging.add_folder,
+    Staging.add_note,
     Staging.commit,
-    Staging.save_chore,
+    Staging.save_note,
     Staging.remove,
     Staging.discard,
     Staging.remove_if_empty,
@@ -37,7 +39,7 @@ pub fn run(moved: Moved, report: fn(Str, Outcome)) {
     // Each of these has a claim of its own.
     io.Folder.open_to_edit,
     Rescue.rename_if_free,
-    change_folder,
+    folder_modes.change_folder,
   ]
 
   claim before io.Folder.open_to_edit(path) {
@@ -127,13 +129,13 @@ fn Rescue.resume(edit self, frozen_at: Moment) -> List<Finding> {
     wanted.push(finding)
   }
 
-  @staging.discard((name, _) => kept.has(name) or staging.is_chore(name))
+  @staging.discard((name, _) => kept.has(name) or folder_modes.is_chore(name))
   wanted
 }
 
 // A file that has a name in the new tree keeps its others here, for the next run to place.
 fn Rescue.clear_staging(self, keeps_chores: Bool) {
-  @staging.discard((name, id) => @placed.has(id) or (keeps_chores and staging.is_chore(name)))
+  @staging.discard((name, id) => @placed.has(id) or (keeps_chores and folder_modes.is_chore(name)))
 }
 
 fn Rescue.bring_all(edit self, wanted: [Finding], report: fn(Str, Outcome)) {
@@ -182,7 +184,7 @@ fn Rescue.stage_folder(edit self, id: Id) -> Bool {
   if not @stage_folder(@place_of(id).folder) { return false }
   source = @audit.original.open_folder(@audit.old_top, id) else return false
   scan = @audit.original.scan
-  @staged[id] = @staging.add_folder(source, scan.nodes[id], scan.path_of(id))
+  @staged[id] = folder_modes.stage_unlocked(edit @staging, source, scan.nodes[id], scan.path_of(id))
   true
 }
 
@@ -258,7 +260,12 @@ fn Rescue.place(
   var number = 0
   loop {
     name = name_to_try(own_name, number)
-    is_renamed = id_in(into, name) is none and @rename_into(staged_name, into, name)
+    is_renamed = id_in(into, name) is none
+      and folder_modes.unlock_if_denied(
+        into,
+        @staging,
+        () => @rename_if_free(staged_name, into, name),
+      )
     holder = if is_renamed { made } else { id_in(into, name) }
 
     // On NFS a rename is a link and then a removal, so a killed run may have left both names.
@@ -278,47 +285,11 @@ fn id_in(folder: io.Folder, name: Str) -> Id? {
   tree.id_of(try file_details.metadata_in(folder, name))
 }
 
-fn Rescue.open_copied(edit self, folder: Id) -> io.Folder? {
-  if folder == @audit.copied.scan.top { return tree.reopen(@new_top) }
-  @audit.copied.open_folder(@new_top, folder)
-}
-
-// The same, even if the writer has moved it to another folder since the last scan.
+// Opens a folder of the new tree, even if the writer has moved it to another since the last scan.
 fn Rescue.find_copied(edit self, folder: Id) -> io.Folder? {
-  if @open_copied(folder) is some(opened) { return opened }
+  if @audit.copied.open_any_folder(@new_top, folder) is some(opened) { return opened }
   @audit.copied = LiveTree.new(@audit.new_top)
-  @open_copied(folder)
-}
-
-// A read-only folder is unlocked for the moment, unless this user can write there anyway.
-fn Rescue.rename_into(self, staged_name: Str, into: io.Folder, name: Str) -> Bool {
-  @rename_if_free(staged_name, into, name) catch e {
-    before = file_details.metadata_of(into)
-    if e.reason != :denied or before.mode == staging.unlocked(before.mode) { fail e }
-    @staging.save_chore(Chore {
-      inode: before.inode,
-      seen_at: before.changed,
-      mode: before.mode,
-      modified: none,
-    })
-
-    change_folder(into, staging.unlocked(before.mode))
-    is_renamed = @rename_if_free(staged_name, into, name) catch failure {
-      change_folder(into, before.mode)
-      fail failure
-    }
-
-    change_folder(into, before.mode)
-    is_renamed
-  }
-}
-
-fn change_folder(folder: io.Folder, mode: Mode?, modified: FileTime? = none) {
-  // It changes the folder itself, and no file in it.
-  claim never uses files except [file_details.set_metadata]
-  claim before file_details.set_metadata<io.Folder>(_, path, _, _, _, _, _) { path == "" }
-
-  file_details.set_metadata(folder, mode: mode, modified: modified)
+  @audit.copied.open_any_folder(@new_top, folder)
 }
 
 // The kernel checks the name and renames in one step, so nothing is replaced.
@@ -351,25 +322,8 @@ fn name_to_try(own_name: Str, number: Int) -> Text {
 
 // Makes the new names durable, with those of a run that was killed, and clears the staging folder.
 fn Rescue.finish(edit self) {
-  @do_chores()
+  folder_modes.restore(@new_top, @staging)
   @new_top.sync_tree()
   @clear_staging(false)
   @staging.remove_if_empty()
-}
-
-fn Rescue.do_chores(edit self) {
-  chores = @staging.chores()
-  if chores.is_empty() { return }
-  @audit.copied = LiveTree.new(@audit.new_top)
-  for chore in chores {
-    folder = @open_copied(Id { ..@audit.copied.scan.top, inode: chore.inode }) else continue
-    if not lineage.existed_by(folder.handle, chore.seen_at) { continue }
-
-    // A mode that someone has set since is left as it is.
-    is_unlocked = file_details.metadata_of(folder).mode == staging.unlocked(chore.mode)
-    if is_unlocked or chore.modified is not none {
-      mode = if is_unlocked { chore.mode } else { none }
-      change_folder(folder, mode, chore.modified)
-    }
-  }
 }

@@ -1,14 +1,12 @@
 // The private folder in which a rescue makes its copies. Nothing gets a name in the new tree until
 // it's whole and durable here, and a ledger says what it was made for.
-import bytes { Bytes }
 import file_details
 import io
-import system { FileTime }
 import xxh
 import ./contents { Copier }
 import ./extended_attributes
 import ./ledger { Ledger, Record }
-import ./tree { Attributes, Id, Mode, Node }
+import ./tree { Id, Node }
 import ./workspace
 
 // Its name in the state folder.
@@ -65,44 +63,24 @@ pub fn Staging.add_file(edit self, source: io.File, original: Node, paths: [Text
   @finish_node(name, original).id
 }
 
-// Makes an empty copy of a folder. Its mode and time are left as a chore, for when it's been
-// filled.
-pub fn Staging.add_folder(edit self, source: io.Folder, original: Node, path: Str) -> Id {
+// Makes an empty copy of a folder, with the attributes of `original`.
+pub fn Staging.add_folder(edit self, source: io.Folder, original: Node, path: Str) -> Node {
   name = name_for(path)
   @folder.make_folders(name, 0o700, durable: false)
 
   // What's new has no attribute that can't be removed.
   _ = extended_attributes.mirror(source.handle, @folder.subfolder(name).handle, source.name)
-  Attributes { mode, modified, .. } = original.attributes
-  made = @finish_node(name, Node {
-    ..original,
-    attributes: Attributes { ..original.attributes, mode: unlocked(mode) },
-  })
-
-  chore = Chore { inode: made.id.inode, seen_at: made.version.changed, mode, modified }
-  @folder.save(chore.name(), bytes.encode(chore), durable: false)
-  @batch.unsynced.push(chore.name())
-  made.id
+  @finish_node(name, original)
 }
 
-pub fn unlocked(mode: Mode) -> Mode { mode | 0o700 }
-
-// What a folder of the new tree has to be given back. It's saved before the folder is unlocked or
-// placed, so that the next run does it if this one is killed.
-pub data Chore { inode: Int, seen_at: FileTime, mode: Mode, modified: FileTime? }
-pub Chore is Bytes { is_saved = true }
-
-const chore_suffix = ".chore"
-
-fn Chore.name(self) -> Text { "{@inode}{chore_suffix}" }
-pub fn is_chore(name: Str) -> Bool { name.ends_with(chore_suffix) }
-pub fn Staging.save_chore(self, chore: Chore) { @folder.save(chore.name(), bytes.encode(chore)) }
-
-// One that's torn was never committed, so its folder was never placed.
-pub fn Staging.chores(self) -> List<Chore> {
-  names = @folder.list_names().filter(name => is_chore(name))
-  names.filter_map(name => bytes.try_decode<Chore>(@folder.read(name)))
+// A note is a small file for a later run. This one becomes durable with the batch.
+pub fn Staging.add_note(edit self, name: Str, note: [u8]) {
+  @folder.save(name, note, durable: false)
+  @batch.unsynced.push(name)
 }
+
+// This one is durable at once.
+pub fn Staging.save_note(self, name: Str, note: [u8]) { @folder.save(name, note) }
 
 fn Staging.finish_node(edit self, name: Str, original: Node) -> Node {
   made = workspace.give_attributes(@folder, name, original)
