@@ -80,7 +80,7 @@ fn LiveTree.update_names(edit self, folder: Id, opened: io.Folder) {
   before = tree.version_of(file_details.metadata_of(opened))
   var present = Set<Id>()
   for name in opened.list_names() catch io.Error { reason: :missing, .. } { [] } {
-    id = tree.id_of(file_details.metadata_in(opened, name) else continue)
+    id = tree.id_in(opened, name) else continue
     present.add(id)
     if @places.get(id)?.folder == folder { @places[id].name = name }
   }

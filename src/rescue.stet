@@ -2,12 +2,12 @@
 // folder, and each is then renamed to a name that's free. So the writer can go on working.
 import file_details
 import io
-import system
 import ./aftermath { Moved }
 import ./audit { Audit }
 import ./folder_modes
-import ./lineage
+import ./lineage { Lineage }
 import ./live_tree { LiveTree }
+import ./placing { NewTree }
 import ./site { Refusal }
 import ./staging { Staging }
 import ./tree { Id, Place }
@@ -38,7 +38,7 @@ pub fn run(moved: Moved, report: fn(Str, Outcome)) {
 
     // Each of these has a claim of its own.
     io.Folder.open_to_edit,
-    Rescue.rename_if_free,
+    placing.rename_if_free,
     folder_modes.change_folder,
   ]
 
@@ -61,20 +61,20 @@ pub fn run(moved: Moved, report: fn(Str, Outcome)) {
 
   state = io.Folder.open_to_edit(state_folder)
   state_id = tree.id_of(file_details.metadata_of(state))
-  (original, copied) = (found.original.scan, found.copied.scan)
-  if original.folders.has(state_id) or copied.folders.has(state_id) {
+  Audit { old_top, original, copied, lineage: records, findings, .. } = take found
+  if original.scan.folders.has(state_id) or copied.scan.folders.has(state_id) {
     fail Refusal { reason: "{state.name} leads into one of the trees" }
   }
 
-  staging = Staging.open(state, original.nodes[original.top], copied.nodes[copied.top])
-  homes = Map.of_pairs([(original.top, copied.top)])
-  safe_copies = safe_copies_by_folder(found.findings, moved.frozen_at)
-  new_top = io.Folder.open_to_edit(moved.destination)
-  var rescue = Rescue { audit: found, new_top, staging, safe_copies, homes }
-  wanted = rescue.resume(moved.frozen_at)
+  (old_id, new_id) = (original.scan.top, copied.scan.top)
+  staging = Staging.open(state, original.scan.nodes[old_id], copied.scan.nodes[new_id])
+  homes = Map.of_pairs([(old_id, new_id)])
+  safe_copies = safe_copies_by_folder(findings, moved.frozen_at)
+  new_tree = NewTree.new(io.Folder.open_to_edit(moved.destination), copied)
+  var rescue = Rescue { old_top, original, new_tree, staging, lineage: records, safe_copies, homes }
+  wanted = rescue.resume(findings, moved.frozen_at)
   rescue.bring_all(wanted, report) catch e {
-    // The writer needs the room, if the disk is full.
-    rescue.clear_staging(true) catch _ {}
+    rescue.give_back_room() catch _ {}
     fail e
   }
 
@@ -97,30 +97,31 @@ fn safe_copies_by_folder(findings: [Finding], frozen_at: Moment) -> Map<Id, List
 
 // The keys of its maps are ids in the original.
 type Rescue {
-  audit: Audit,
-  new_top: io.Folder,
+  old_top: io.Folder,
+  original: LiveTree,
+  new_tree: NewTree,
   staging: Staging,
+  lineage: Lineage,
   safe_copies: Map<Id, List<Id>>,  // of the files that are directly in each folder
   homes: Map<Id, Id>,              // the folder of the new tree that takes each folder's files
   staged: Map<Id, Id?> = Map(),    // none for a file that changed before it was copied
-  placed: Set<Id> = Set(),         // copies that may have a name in the new tree
 }
 
 // Returns the names to rescue, and clears away what an earlier run had begun to copy. If that run
 // placed only some names of a file, the rest now count as safe. They're still staged, and are
 // wanted.
-fn Rescue.resume(edit self, frozen_at: Moment) -> List<Finding> {
+fn Rescue.resume(edit self, findings: [Finding], frozen_at: Moment) -> List<Finding> {
   var wanted = List<Finding>(), kept = Set<Text>()
   left = Set.of(@staging.folder.list_names())
-  for finding in @audit.findings {
+  for finding in findings {
     name = staging.name_for(finding.path)
     if left.has(name)
-        and id_in(@staging.folder, name) is some(id)
-        and @audit.copied.scan.nodes.has(id)
+        and tree.id_in(@staging.folder, name) is some(id)
+        and @new_tree.live.scan.nodes.has(id)
         and (finding.is_busy
           or finding.counterparts.any(found => found.id == id and found.has_bytes)) {
       kept.add(name)
-      @placed.add(id)
+      @new_tree.note_placed(id)
       @staged[finding.original.id] = id
     } else if not finding.verdict(frozen_at).needs_original() {
       continue
@@ -133,10 +134,8 @@ fn Rescue.resume(edit self, frozen_at: Moment) -> List<Finding> {
   wanted
 }
 
-// A file that has a name in the new tree keeps its others here, for the next run to place.
-fn Rescue.clear_staging(self, keeps_chores: Bool) {
-  @staging.discard((name, id) => @placed.has(id) or (keeps_chores and folder_modes.is_chore(name)))
-}
+// One name to rescue, which is waiting for its batch to be committed.
+data Pending { finding: read Finding, is_staged: Bool }
 
 fn Rescue.bring_all(edit self, wanted: [Finding], report: fn(Str, Outcome)) {
   // A file only gets a name once all that's staged is durable and on record.
@@ -147,15 +146,20 @@ fn Rescue.bring_all(edit self, wanted: [Finding], report: fn(Str, Outcome)) {
     paths.get_or_insert(finding.original.id, []).push(finding.path)
   }
 
-  var batch = List<(Int, Bool)>()
+  var batch = List<Pending>()
   for at, finding in wanted {
-    batch.push((at, @stage_file(finding, paths[finding.original.id])))
+    batch.push(Pending { finding, is_staged: @stage_file(finding, paths[finding.original.id]) })
     if at < wanted.size - 1 and not @staging.has_full_batch() { continue }
 
     @staging.commit()
-    for (index, is_staged) in replace(edit batch, []) {
-      outcome: Outcome = if is_staged { :rescued(@place_file(wanted[index])) } else { :busy }
-      report(wanted[index].path, outcome)
+    for pending in replace(edit batch, []) {
+      outcome: Outcome = if pending.is_staged {
+        :rescued(@place_file(pending.finding))
+      } else {
+        :busy
+      }
+
+      report(pending.finding.path, outcome)
     }
   }
 }
@@ -165,7 +169,7 @@ fn Rescue.stage_file(edit self, finding: Finding, paths: [Text]) -> Bool {
   if finding.is_busy { return false }
   id = finding.original.id
   if not @staged.has(id) {
-    source = @audit.original.open_file(@audit.old_top, id) else return false
+    source = @original.open_file(@old_top, id) else return false
     @staged[id] = @staging.add_file(source, finding.original, paths)
   }
 
@@ -182,8 +186,8 @@ fn Rescue.stage_folder(edit self, id: Id) -> Bool {
   }
 
   if not @stage_folder(@place_of(id).folder) { return false }
-  source = @audit.original.open_folder(@audit.old_top, id) else return false
-  scan = @audit.original.scan
+  source = @original.open_folder(@old_top, id) else return false
+  scan = @original.scan
   @staged[id] = folder_modes.stage_unlocked(edit @staging, source, scan.nodes[id], scan.path_of(id))
   true
 }
@@ -191,9 +195,9 @@ fn Rescue.stage_folder(edit self, id: Id) -> Bool {
 // Returns the folders in the new tree that a move or a rescue made for this one.
 fn Rescue.folders_made_for(edit self, id: Id) -> List<Id> {
   var made = List<Id>()
-  for record in copy @audit.lineage.records_of(id) {
-    if not @audit.copied.scan.folders.has(record.replica.id) { continue }
-    folder = @find_copied(record.replica.id) else continue
+  for record in copy @lineage.records_of(id) {
+    if not @new_tree.live.scan.folders.has(record.replica.id) { continue }
+    folder = @new_tree.find_folder(record.replica.id) else continue
     if lineage.existed_by(folder.handle, record.own_version.changed) {
       made.push(record.replica.id)
     }
@@ -207,123 +211,47 @@ fn Rescue.followed_folder(edit self, id: Id) -> Id? {
   made = @folders_made_for(id)
   if made.is_empty() { return none }
   var own = Set<Id>()
-  for folder in @audit.original.scan.folders_from(id) {
+  for folder in @original.scan.folders_from(id) {
     if @safe_copies.get(folder) is some(copies) { own.extend(copies) }
   }
 
-  scan = @audit.copied.scan
+  scan = @new_tree.live.scan
   made.first_where(top => scan.folders_from(top).any(folder => {
     scan.folders[folder].entries.any((_, child) => own.has(child))
   }))
 }
 
 fn Rescue.place_of(self, folder: Id) -> Place {
-  @audit.original.scan.folders[folder].place else panic("the top has a home from the start")
+  @original.scan.folders[folder].place else panic("the top has a home from the start")
 }
 
 // Returns its path in the new tree.
 fn Rescue.place_file(edit self, finding: Finding) -> Text {
   folder = @home_of(finding.place.folder)
-  (name, _) = @place(finding.path, folder, finding.place.name, (_, _) => false)
-  @audit.copied.path_to(Place { folder, name })
+  @new_tree.place_file(@staging, finding.path, Place { folder, name: finding.place.name })
 }
 
 fn Rescue.home_of(edit self, id: Id) -> Id {
   if @homes.get(id) is some(home) { return home }
   place = @place_of(id)
-  folder = @home_of(place.folder)
-  earlier = @folders_made_for(id)
-  (name, home) = @place(@audit.original.scan.path_of(id), folder, place.name, (name, present) => {
-    earlier.has(present) or (present.kind == :folder and name == place.name)
-  })
-
-  @audit.copied.note(home, Place { folder, name })
+  wanted = Place { folder: @home_of(place.folder), name: place.name }
+  made_earlier = @folders_made_for(id)
+  home = @new_tree.place_folder(@staging, @original.scan.path_of(id), wanted, made_earlier)
   @homes[id] = home
   home
 }
 
-// Gives what was staged for `path` the first free name in a folder of the new tree. It stops early
-// at a name whose holder `will_do`. Returns the name and its holder.
-fn Rescue.place(
-  edit self,
-  path: Str,
-  folder: Id,
-  own_name: Str,
-  will_do: fn(Str, Id) -> Bool,
-) -> (Text, Id) {
-  staged_name = staging.name_for(path)
-  made = id_in(@staging.folder, staged_name) else fail @staging.folder.error(staged_name, :missing)
-  into = @find_copied(folder)
-    else fail io.Error { path: "the new tree's folder for {path}", reason: :changed }
-
-  if made.kind == :file { @placed.add(made) }
-  var number = 0
-  loop {
-    name = name_to_try(own_name, number)
-    is_renamed = id_in(into, name) is none
-      and folder_modes.unlock_if_denied(
-        into,
-        @staging,
-        () => @rename_if_free(staged_name, into, name),
-      )
-    holder = if is_renamed { made } else { id_in(into, name) }
-
-    // On NFS a rename is a link and then a removal, so a killed run may have left both names.
-    if holder is some(id) and (id == made or will_do(name, id)) {
-      if not is_renamed { @staging.remove(staged_name) }
-
-      // Or a power cut could undo this, and keep what's then put in the folder.
-      if id.kind == :folder { into.sync() }
-      return (name, id)
-    }
-
-    number += 1
-  }
-}
-
-fn id_in(folder: io.Folder, name: Str) -> Id? {
-  tree.id_of(try file_details.metadata_in(folder, name))
-}
-
-// Opens a folder of the new tree, even if the writer has moved it to another since the last scan.
-fn Rescue.find_copied(edit self, folder: Id) -> io.Folder? {
-  if @audit.copied.open_any_folder(@new_top, folder) is some(opened) { return opened }
-  @audit.copied = LiveTree.new(@audit.new_top)
-  @audit.copied.open_any_folder(@new_top, folder)
-}
-
-// The kernel checks the name and renames in one step, so nothing is replaced.
-fn Rescue.rename_if_free(self, staged_name: Str, into: io.Folder, name: Str) -> Bool {
-  claim never uses files except [io.Folder.rename_new]
-  claim before io.Folder.rename_new(source, _, _, _, _) { identical(source, @staging.folder) }
-
-  @staging.folder.rename_new(
-    staged_name,
-    name,
-    durable: false,
-    into: into,
-  ) catch io.Error { reason: :exists, .. } {
-    return false
-  }
-
-  true
-}
-
-const max_name_bytes = 255  // NAME_MAX
-
-// NAME, NAME.rescued, NAME.rescued-2 and so on.
-fn name_to_try(own_name: Str, number: Int) -> Text {
-  if number == 0 { return own_name }
-  suffix = if number == 1 { ".rescued" } else { ".rescued-{number}" }
-  var name = Text(own_name)
-  while system.raw_name_bytes(name).size + suffix.size > max_name_bytes { _ = name.pop() }
-  name + suffix
+// After a failure, which may be a full disk, the writer needs the room. The next run needs the
+// chores, and the other names of a file that already has one in the new tree.
+fn Rescue.give_back_room(self) {
+  @staging.discard((name, id) => @new_tree.may_have_placed(id) or folder_modes.is_chore(name))
 }
 
 // Makes the new names durable, with those of a run that was killed, and clears the staging folder.
-fn Rescue.finish(edit self) {
-  folder_modes.restore(@new_top, @staging)
-  @new_top.sync_tree()
-  @clear_staging(false)
+// A busy file that has a name in the new tree keeps its others there, for the next run to place.
+fn Rescue.finish(self) {
+  folder_modes.restore(@new_tree.top, @staging)
+  @new_tree.top.sync_tree()
+  @staging.discard((_, id) => @new_tree.may_have_placed(id))
   @staging.remove_if_empty()
 }

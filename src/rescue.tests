@@ -120,12 +120,6 @@ test "whatever is done to either tree, a rescue only adds, and leaves nothing fo
   expect rescued(moved) == ""
 }
 
-test "a name that's too long for its suffix is cut to fit, between characters" {
-  expect name_to_try("a".repeat(255), 0).size == 255
-  expect name_to_try("é".repeat(127), 1) == "{"é".repeat(123)}.rescued"
-  expect name_to_try("a".repeat(255), 12) == "{"a".repeat(244)}.rescued-12"
-}
-
 test "a folder is brought as faithfully as a move would, even if it and its parent are read-only" {
   lab.make_data()
   io.make_folders("data/a/a/inner")

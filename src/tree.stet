@@ -47,6 +47,11 @@ pub fn id_of(metadata: unix.Metadata) -> Id {
   Id { device: metadata.device, inode: metadata.inode, kind: metadata.kind }
 }
 
+// Returns none if the folder has no such entry. It follows no link.
+pub fn id_in(folder: io.Folder, name: Str) -> Id? {
+  id_of(try file_details.metadata_in(folder, name))
+}
+
 // Tells a folder from any other that takes its path. It has no device number, since a remount or a
 // reboot may change that. The creation time is none if it isn't known.
 pub data FolderId { inode: Int, created: FileTime? }
