@@ -5,7 +5,7 @@ import io
 import ./aftermath { Moved }
 import ./audit { Audit }
 import ./folder_modes
-import ./lineage { Lineage }
+import ./homes { Homes }
 import ./live_tree { LiveTree }
 import ./placing { NewTree }
 import ./site { Refusal }
@@ -61,17 +61,16 @@ pub fn run(moved: Moved, report: fn(Str, Outcome)) {
 
   state = io.Folder.open_to_edit(state_folder)
   state_id = tree.id_of(file_details.metadata_of(state))
-  Audit { old_top, original, copied, lineage: records, findings, .. } = take found
+  Audit { old_top, original, copied, lineage, findings, .. } = take found
   if original.scan.folders.has(state_id) or copied.scan.folders.has(state_id) {
     fail Refusal { reason: "{state.name} leads into one of the trees" }
   }
 
   (old_id, new_id) = (original.scan.top, copied.scan.top)
   staging = Staging.open(state, original.scan.nodes[old_id], copied.scan.nodes[new_id])
-  homes = Map.of_pairs([(old_id, new_id)])
-  safe_copies = safe_copies_by_folder(findings, moved.frozen_at)
+  homes = Homes.new(old_id, new_id, lineage, findings, moved.frozen_at)
   new_tree = NewTree.new(io.Folder.open_to_edit(moved.destination), copied)
-  var rescue = Rescue { old_top, original, new_tree, staging, lineage: records, safe_copies, homes }
+  var rescue = Rescue { old_top, original, new_tree, staging, homes }
   wanted = rescue.resume(findings, moved.frozen_at)
   rescue.bring_all(wanted, report) catch e {
     rescue.give_back_room() catch _ {}
@@ -81,30 +80,14 @@ pub fn run(moved: Moved, report: fn(Str, Outcome)) {
   rescue.finish()
 }
 
-fn safe_copies_by_folder(findings: [Finding], frozen_at: Moment) -> Map<Id, List<Id>> {
-  var copies = Map<Id, List<Id>>()
-  for finding in findings {
-    if finding.verdict(frozen_at) != :safe { continue }
-    for found in finding.counterparts {
-      if found.has_bytes {
-        copies.get_or_insert(finding.place.folder, []).push(found.id)
-      }
-    }
-  }
-
-  copies
-}
-
-// The keys of its maps are ids in the original.
 type Rescue {
   old_top: io.Folder,
   original: LiveTree,
   new_tree: NewTree,
   staging: Staging,
-  lineage: Lineage,
-  safe_copies: Map<Id, List<Id>>,  // of the files that are directly in each folder
-  homes: Map<Id, Id>,              // the folder of the new tree that takes each folder's files
-  staged: Map<Id, Id?> = Map(),    // none for a file that changed before it was copied
+  homes: Homes,
+  // Each original's copy, which is none for a file that changed before it was copied.
+  staged: Map<Id, Id?> = Map(),
 }
 
 // Returns the names to rescue, and clears away what an earlier run had begun to copy. If that run
@@ -179,66 +162,18 @@ fn Rescue.stage_file(edit self, finding: Finding, paths: [Text]) -> Bool {
 // Makes a folder ready, with those above it, in case the new tree turns out not to have them.
 // Returns false if one has been moved in the original.
 fn Rescue.stage_folder(edit self, id: Id) -> Bool {
-  if @homes.has(id) or @staged.has(id) { return true }
-  if @followed_folder(id) is some(home) {
-    @homes[id] = home
-    return true
-  }
-
-  if not @stage_folder(@place_of(id).folder) { return false }
+  if @staged.has(id) or @homes.find(id, @original.scan, edit @new_tree) is not none { return true }
+  if not @stage_folder(homes.place_of(id, @original.scan).folder) { return false }
   source = @original.open_folder(@old_top, id) else return false
   scan = @original.scan
   @staged[id] = folder_modes.stage_unlocked(edit @staging, source, scan.nodes[id], scan.path_of(id))
   true
 }
 
-// Returns the folders in the new tree that a move or a rescue made for this one.
-fn Rescue.folders_made_for(edit self, id: Id) -> List<Id> {
-  var made = List<Id>()
-  for record in copy @lineage.records_of(id) {
-    if not @new_tree.live.scan.folders.has(record.replica.id) { continue }
-    folder = @new_tree.find_folder(record.replica.id) else continue
-    if lineage.existed_by(folder.handle, record.own_version.changed) {
-      made.push(record.replica.id)
-    }
-  }
-
-  made
-}
-
-// Returns one of those that still holds a safe file of this folder's, at any depth.
-fn Rescue.followed_folder(edit self, id: Id) -> Id? {
-  made = @folders_made_for(id)
-  if made.is_empty() { return none }
-  var own = Set<Id>()
-  for folder in @original.scan.folders_from(id) {
-    if @safe_copies.get(folder) is some(copies) { own.extend(copies) }
-  }
-
-  scan = @new_tree.live.scan
-  made.first_where(top => scan.folders_from(top).any(folder => {
-    scan.folders[folder].entries.any((_, child) => own.has(child))
-  }))
-}
-
-fn Rescue.place_of(self, folder: Id) -> Place {
-  @original.scan.folders[folder].place else panic("the top has a home from the start")
-}
-
 // Returns its path in the new tree.
 fn Rescue.place_file(edit self, finding: Finding) -> Text {
-  folder = @home_of(finding.place.folder)
+  folder = @homes.settle(finding.place.folder, @original.scan, edit @new_tree, @staging)
   @new_tree.place_file(@staging, finding.path, Place { folder, name: finding.place.name })
-}
-
-fn Rescue.home_of(edit self, id: Id) -> Id {
-  if @homes.get(id) is some(home) { return home }
-  place = @place_of(id)
-  wanted = Place { folder: @home_of(place.folder), name: place.name }
-  made_earlier = @folders_made_for(id)
-  home = @new_tree.place_folder(@staging, @original.scan.path_of(id), wanted, made_earlier)
-  @homes[id] = home
-  home
 }
 
 // After a failure, which may be a full disk, the writer needs the room. The next run needs the
