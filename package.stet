@@ -10,6 +10,7 @@ limits src/main.stet
   only src/watchdog may use ProcessControl
   only src/cutover may use src/switch.commit, src/site.Site.publish_copy, src/pause.Pause.freeze
   only src/workspace, src/rescue, src/microscope may use io.Folder.open_to_edit
-  only src/main may use src/microscope.stet
+  only src/main may use src/commands/microscope.stet
+  only src/commands/microscope may use src/microscope.stet
   only src/holds may use Path.any_links
   only src/site, src/microscope may use system.any_path
