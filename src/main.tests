@@ -19,6 +19,9 @@ with scenarios, Process, ProcessControl = FakeProcess { live_pids: [50] }
 
 const move_command = "move data new --link link --pid 50 --patience 2s --watch 200ms"
 
+// No pause fits in this limit, so it copies and then backs off.
+const copy_only_command = "move data new --link link --pid 50 --max-pause 1ms --patience 0s"
+
 fn on_machine<R>(f: fn() -> R fails io.Error) -> R {
   main_host().run_function(() => f() catch e { panic("the test's own file call failed: {e}") })
 }
@@ -453,27 +456,6 @@ test "wherever the migrator hangs in a pause, the writer wakes within the limit,
   })
 }
 
-test "a link in the place of the move's own folder can't lead it into the original" {
-  (target, name) = each(
-    ("/here/data", "new.relocation"),
-    ("/here/data/a", "new.relocation"),
-    ("/here/data/a", "new.relocation/workspace"),
-    ("/here", "new.relocation/workspace"),
-  )
-  with_lab(() => {
-    expect run_command("move data new --link link --pid 50 --max-pause 1ms --patience 0s").exit_code
-      == 3
-    on_machine(() => {
-      io.remove_tree(system.any_path(name))
-      file_details.make_symlink(system.any_path(target), system.any_path(name))
-    })
-
-    before = trees()
-    result = run_command(move_command)
-    expect trees() == before and result.exit_code == 2
-  })
-}
-
 test "a folder that someone else moves during the pause is never missing from the new tree" {
   delay = 4ms * each(0..=30)
   with_lab(() => {
@@ -628,6 +610,14 @@ test "status isn't failed by a hidden process that has the writer's old pid" {
   })
 }
 
+// Starts a machine that has just these files, and no writer.
+fn with_files(files: [(Str, Str)], scene: fn()) {
+  scenarios.run(main, autostart: false, () => {
+    for (path, contents) in files { write_file(path, contents) }
+    scene()
+  })
+}
+
 fn switched_phase(frozen_at: Str) -> Text {
   `{"switched": {"inode": 1, "modified": "0", "newest_change": "0", "frozen_at": "AT"}}`.replace(
     "AT",
@@ -635,70 +625,62 @@ fn switched_phase(frozen_at: Str) -> Text {
   )
 }
 
-// Its writer is long gone.
-fn write_journal(link: Str, pid: Int, phase: Str) {
+// It's for a move of old/ to new/, whose writer is long gone.
+fn write_journal(link: Str, phase: Str, pid: Int = 4321) {
   writer = `{"pid": PID, "start_time": 999999999999}`.replace("PID", "{pid}")
   journal = "\{\"tree\": \"old\", \"link\": \"{link}\", \"writer\": {writer}, \"phase\": {phase}}"
   write_file("new.relocation/journal.json", journal)
 }
 
-fn status_of_journal(link: Str, pid: Int, phase: Str, files: [Str]) -> CommandResult {
-  var result = CommandResult {}
-  scenarios.run(main, autostart: false, () => {
-    write_journal(link, pid, phase)
-    for file in files { write_file(file, "frame") }
-    result = run_command("status new")
-  })
-
-  result
-}
-
 test "status names a writer that has exited, even once the original is gone" {
-  phase = switched_phase("2026-03-01T12:00:00.123456Z")
-  expect status_of_journal("new", 2, phase, ["new/1.tif"]) == CommandResult {
-    exit_code: 0,
-    stdout: """
-      moved: the writer was paused for the switch at 2026-03-01T12:00:00.123456Z
-      the writer (process 2) has exited
-      The original is no longer there.
+  with_files([("new/1.tif", "frame")], () => {
+    write_journal("new", switched_phase("2026-03-01T12:00:00.123456Z"), pid: 2)
+    expect run_command("status new") == CommandResult {
+      exit_code: 0,
+      stdout: """
+        moved: the writer was paused for the switch at 2026-03-01T12:00:00.123456Z
+        the writer (process 2) has exited
+        The original is no longer there.
 
-      """,
-  }
+        """,
+    }
+  })
 }
 
 test "status names the writer before it lists the late writes" {
-  phase = switched_phase("2020-03-01T12:00:00.123456Z")
-  result = status_of_journal("new", 4321, phase, ["new/1.tif", "old/2.tif"])
-  expect result.exit_code == 4 and result.stderr.contains("written")
-  expect result.stderr.contains("relocate verify")
-  expect result.stdout.lines() == [
-    "moved: the writer was paused for the switch at 2020-03-01T12:00:00.123456Z",
-    "the writer (process 4321) has exited",
-    "changed in the old tree: .",
-    "changed in the old tree: 2.tif",
-  ]
+  with_old_move(2020, [("new/1.tif", "frame"), ("old/2.tif", "frame")], () => {
+    result = run_command("status new")
+    expect result.exit_code == 4 and result.stderr.contains("written")
+    expect result.stderr.contains("relocate verify")
+    expect result.stdout.lines() == [
+      "moved: the writer was paused for the switch at 2020-03-01T12:00:00.123456Z",
+      "the writer (process 4321) has exited",
+      "changed in the old tree: .",
+      "changed in the old tree: 2.tif",
+    ]
+  })
 }
 
-test "status says nothing of the writer before the switch" {
-  expect status_of_journal("current", 4321, `"copying"`, ["old/1.tif"]) == CommandResult {
-    exit_code: 3,
-    stdout: "not switched: the link hasn't been touched, and a move carries on from the copy so far\n",
-  }
-}
-
-test "status says that a pause began, and whom the next move would wake" {
-  expect status_of_journal("current", 4321, `"pausing"`, ["old/1.tif"]) == CommandResult {
-    exit_code: 3,
-    stdout: "not switched: a pause began. If no move is running, run it again, which wakes process 4321 if need be\n",
-  }
-}
-
-test "status says nothing of the writer once the link has been switched back" {
-  phase = switched_phase("2026-03-01T12:00:00.123456Z")
-  expect status_of_journal("current", 4321, phase, ["new/1.tif", "old/1.tif"]) == CommandResult {
-    exit_code: 3,
-    stdout: "switched once, but the link no longer leads to the destination\n",
-  }
+test "unless the link leads to the destination, status only says how far the move has got" {
+  (phase, line) = each(
+    (
+      Text(`"copying"`),
+      "not switched: the link hasn't been touched, and a move carries on from the copy so far",
+    ),
+    (
+      Text(`"pausing"`),
+      "not switched: a pause began. If no move is running, run it again, which wakes process 4321 if need be",
+    ),
+    (
+      switched_phase("2026-03-01T12:00:00.123456Z"),
+      "switched once, but the link no longer leads to the destination",
+    ),
+  )
+  with_files([("old/1.tif", "frame")], () => {
+    if phase.contains("switched") { write_file("new/1.tif", "frame") }
+    write_journal("current", phase)
+    expect run_unchanging("status new") == CommandResult { exit_code: 3, stdout: "{line}\n" }
+  })
 }
 
 test "a writer that's stopped at the end of --watch is reported, however long the old tree's scan is" {
@@ -724,37 +706,37 @@ test "a writer's exit is reported even if the old tree can't be scanned any more
   })
 }
 
-test "a link in the place of the ledger doesn't get an image overwritten" {
-  with_lab(() => {
-    on_machine(() => {
-      io.make_private_folders("new.relocation")
-      file_details.make_symlink("/here/data/a/b", "new.relocation/ledger")
-    })
-
-    _ = move_beside_writer()
-    expect read_file("data/a/b") == "second frame"
-  })
-}
-
 test "whichever of a move's own names is a link, and wherever it leads, nothing there is changed" {
   name = each("", "/workspace", "/journal.json", "/ledger")
-  target = each("data/a", "data/a/b", "data/unused", "other", "other/ledger", "other/unused")
+  target = each(
+    "",
+    "/data",
+    "/data/a",
+    "/data/a/b",
+    "/data/unused",
+    "/other",
+    "/other/ledger",
+    "/other/unused",
+  )
+  has_begun = each(true, false)
   with_lab(() => {
-    expect run_command("move data new --link link --pid 50 --max-pause 1ms --patience 0s").exit_code
-      == 3
+    if has_begun { expect run_command(copy_only_command).exit_code == 3 }
     before = on_machine(() => {
+      io.make_private_folders("new.relocation")
       io.make_folders("other")
       io.save("other/ledger", "the grant's accounts")
       link = system.any_path("new.relocation{name}")
       io.remove_tree(link)
       if name == "/journal.json" { io.remove_tree("new.relocation/workspace") }
-      file_details.make_symlink(system.any_path("/here/{target}"), link)
+      file_details.make_symlink(system.any_path("/here{target}"), link)
       lab.change_times("data") + lab.change_times("other")
     })
 
-    result = run_command(move_command)
+    trees_before = trees()
+    expect run_command(move_command).exit_code == 2
     expect on_machine(() => lab.change_times("data") + lab.change_times("other")) == before
-    expect result.exit_code == 2
+    expect move_beside_writer().exit_code == 2 and trees() == trees_before
+    expect read_file("data/a/b") == "second frame"
   })
 }
 
@@ -958,64 +940,53 @@ test "a move warns before its first pass of just what it would otherwise back of
   })
 }
 
-test "a writer that's brought to the foreground while the move waits for a gap isn't frozen" {
-  with_lab(() => {
-    on_machine(() => {
-      fake_proc.set_job(50, 40, false)
-      fake_proc.open_file(50, 3, "/here/data/a/b", "1")
-    })
-
-    mover = start_command(move_command)
-    while not on_machine(() => io.stat_no_follow("link.relocating") is not none) { wait(10ms) }
-    wait(100ms)
-    on_machine(() => {
-      fake_proc.set_job(50, 40, true)
-      io.remove("/proc/50/task/50/fd/3")
-    })
-
-    expect mover.wait_for_exit(1m) == 3 and freezes() == 0
-    expect mover.stderr().contains("backed off: the writer is in the foreground")
-  })
+// Returns once a move is waiting for the writer to close its files.
+fn wait_until_staged() {
+  while not on_machine(() => io.stat_no_follow("link.relocating") is not none) { wait(10ms) }
 }
 
-// The shell is process 1 in a container.
+// The writer is a shell's background job, and has a file open until `delay` has passed. Then
+// `change` is made, and the move has to back off without a freeze. Returns what it said.
+fn errors_after_change(shell: Int, delay: fn(), change: fn() fails io.Error) -> Text {
+  on_machine(() => {
+    fake_proc.set_job(50, shell, false)
+    fake_proc.open_file(50, 3, "/here/data/a/b", "1")
+  })
+
+  mover = start_command(move_command)
+  delay()
+  on_machine(() => {
+    change()
+    io.remove("/proc/50/task/50/fd/3")
+  })
+
+  expect mover.wait_for_exit(1m) == 3 and freezes() == 0
+  mover.stderr()
+}
+
 test "whenever a writer comes to the foreground, and whichever shell it has, it isn't frozen there" {
-  (delay, shell) = (50ms * each(0..=24), each(40, 1))
+  shell = each(40, 1)  // It's process 1 in a container.
+  is_in_gap = each(true, false)
+  delay = if is_in_gap { 100ms } else { 50ms * each(0..=24) }
   with_lab(() => {
-    on_machine(() => {
-      fake_proc.set_job(50, shell, false)
-      fake_proc.open_file(50, 3, "/here/data/a/b", "1")
-    })
+    errors = errors_after_change(
+      shell,
+      () => {
+        if is_in_gap { wait_until_staged() }
+        wait(delay)
+      },
+      () => fake_proc.set_job(50, shell, true),
+    )
 
-    mover = start_command(move_command)
-    wait(delay)
-    on_machine(() => {
-      fake_proc.set_job(50, shell, true)
-      io.remove("/proc/50/task/50/fd/3")
-    })
-
-    expect mover.wait_for_exit(1m) == 3 and freezes() == 0
-    expect mover.stderr().contains("backed off: the writer is in the foreground")
+    expect errors.contains("backed off: the writer is in the foreground")
   })
 }
 
 test "whenever a parent begins to wait for the writer to stop, it isn't frozen" {
   delay = 100ms * each(0..=12)
   with_lab(() => {
-    on_machine(() => {
-      fake_proc.set_job(50, 40, false)
-      fake_proc.open_file(50, 3, "/here/data/a/b", "1")
-    })
-
-    mover = start_command(move_command)
-    wait(delay)
-    on_machine(() => {
-      fake_proc.set_wait(40, flags: 2)
-      io.remove("/proc/50/task/50/fd/3")
-    })
-
-    expect mover.wait_for_exit(1m) == 3 and freezes() == 0
-    expect mover.stderr().contains(`backed off: process 40 ("scope 40") is waiting for the writer`)
+    errors = errors_after_change(40, () => wait(delay), () => fake_proc.set_wait(40, flags: 2))
+    expect errors.contains(`backed off: process 40 ("scope 40") is waiting for the writer`)
   })
 }
 
@@ -1024,7 +995,7 @@ test "whenever a parent begins to wait for the writer to stop, it isn't frozen" 
 fn reason_with_open_log(number: Int, change: fn() fails io.Error) -> Text {
   on_machine(() => fake_proc.open_file(50, number, "/here/data/a/b", "1"))
   mover = start_command("move data new --link link --pid 50 --patience 0s")
-  while not on_machine(() => io.stat_no_follow("link.relocating") is not none) { wait(10ms) }
+  wait_until_staged()
   wait(500ms)
   on_machine(change)
   expect mover.wait_for_exit(1m) == 3
@@ -1063,9 +1034,8 @@ test "whatever else the family takes up or lets go, the hold that lasted is the 
 // Sets up a move that has no ledger. If its switch was in 2099, nothing has changed since, and if
 // it was in 2020, everything has.
 fn with_old_move(year: Int, files: [(Str, Str)], scene: fn()) {
-  scenarios.run(main, autostart: false, () => {
-    write_journal("new", 4321, switched_phase("{year}-03-01T12:00:00.123456Z"))
-    for (path, contents) in files { write_file(path, contents) }
+  with_files(files, () => {
+    write_journal("new", switched_phase("{year}-03-01T12:00:00.123456Z"))
     scene()
   })
 }
@@ -1092,8 +1062,7 @@ fn with_spoiled_copy(scene: fn()) {
 
 test "verify lists what's damaged or missing, and changes nothing" {
   with_spoiled_copy(() => {
-    before = on_machine(() => lab.change_times("."))
-    result = run_command("verify new")
+    result = run_unchanging("verify new")
     expect result.exit_code == 4
       and result.stdout.lines() == [
         "damaged: b.tif",
@@ -1104,7 +1073,6 @@ test "verify lists what's damaged or missing, and changes nothing" {
       ]
     expect result.stderr.contains("keep the original") and result.stderr.contains("rescue")
     expect not result.stderr.contains("warning")
-    expect on_machine(() => lab.change_times(".")) == before
   })
 }
 
@@ -1177,8 +1145,7 @@ test "status passes over a damaged ledger, and verify and rescue warn of it and 
 }
 
 test "a command that has no journal to go by is refused, and says why" {
-  scenarios.run(main, autostart: false, () => {
-    write_file("old/1.tif", "frame")
+  with_files([("old/1.tif", "frame")], () => {
     expect run_unchanging("status new") is CommandResult { exit_code: 2, stdout: "", stderr }
       and stderr.contains("no move to")
 
@@ -1192,7 +1159,7 @@ test "a command that has no journal to go by is refused, and says why" {
 test "where status has no moved: line, verify and rescue answer as it does" {
   phase = each(`"copying"`, `"pausing"`, switched_phase("2026-03-01T12:00:00Z"), "damaged")
   with_old_move(2099, [("old/1.tif", "frame")], () => {
-    write_journal("current", 4321, phase)
+    write_journal("current", phase)
     for destination in ["new", "other"] {
       expected = run_command("status {destination}")
       expect expected.exit_code == if phase == "damaged" or destination == "other" { 2 } else { 3 }
@@ -1635,11 +1602,7 @@ fn freezes_logged() -> List<Moment> {
 const doomed_move = "move old new --link current --pid 4321"
 
 fn without_link(scene: fn()) {
-  scenarios.run(main, autostart: false, () => {
-    write_file("old/1.tif", "frame")
-    write_file("current", "not a link")
-    scene()
-  })
+  with_files([("old/1.tif", "frame"), ("current", "not a link")], scene)
 }
 
 test "a log that can't be used, or a mistake in the options, is refused, and nothing is created" {
@@ -1655,10 +1618,8 @@ test "a log that can't be used, or a mistake in the options, is refused, and not
   )
   without_link(() => {
     write_file("records/january.txt", "kept\n")
-    before = on_machine(() => lab.change_times("."))
-    result = run_command(command)
+    result = run_unchanging(command)
     expect result.exit_code == 2 and result.stdout == "" and result.stderr.contains(reason)
-    expect on_machine(() => lab.change_times(".")) == before
   })
 }
 
@@ -1790,17 +1751,15 @@ test "however it's spelled, a log can't change the original, or take one of the 
     "link.relocating",
   )
   with_lab(() => {
-    before = on_machine(() => {
+    on_machine(() => {
       file_details.make_symlink("data/a", "alias")
       file_details.make_symlink("data/a/b", "soft")
       file_details.make_symlink("alias/move.log", "dangling")
       file_details.make_hard_link("data/a/a/a", "hard")
-      lab.change_times(".")
     })
 
-    result = run_command("move {tree} new/ --link link --pid 50 --log {log}")
+    result = run_unchanging("move {tree} new/ --link link --pid 50 --log {log}")
     expect result.exit_code == 2 and result.stderr.contains("kept in {log}: that would change")
-    expect on_machine(() => lab.change_times(".")) == before
   })
 }
 
@@ -1808,14 +1767,9 @@ test "after the switch, a log can't change either tree, or the journal" {
   log = each("data/move.log", "new/a/b", "link/move.log", "new.relocation/journal.json", "hard")
   with_lab(() => {
     expect move_beside_writer().exit_code == 0
-    before = on_machine(() => {
-      file_details.make_hard_link("new/a/a/a", "hard")
-      lab.change_times(".")
-    })
-
-    result = run_command("move link new --link link --pid 50 --log {log}")
+    on_machine(() => file_details.make_hard_link("new/a/a/a", "hard"))
+    result = run_unchanging("move link new --link link --pid 50 --log {log}")
     expect result.exit_code == 2 and result.stderr.contains("that would change")
-    expect on_machine(() => lab.change_times(".")) == before
   })
 }
 
@@ -1866,7 +1820,6 @@ fn Defect.arrange(self, path: Path) {
 
 test "whatever is wrong with a move's own files, it answers as it does without a log, and logs that" {
   (name, defect) = (each("", "/journal.json", "/ledger", "/workspace"), each(Defect.all))
-  command = "move data new --link link --pid 50 --max-pause 1ms --patience 0s"
   var results = List<(Int, Text)>()
   for options in ["", " {logged}"] {
     with_lab(() => {
@@ -1875,7 +1828,7 @@ test "whatever is wrong with a move's own files, it answers as it does without a
         defect.arrange(system.any_path("/here/new.relocation{name}"))
       })
 
-      result = run_command(command + options)
+      result = run_command(copy_only_command + options)
       results.push((result.exit_code, result.stderr.cut_text("backed off").0))
       if options != "" { expect_logged(log_lines(), result) }
     })
