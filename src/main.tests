@@ -8,98 +8,20 @@ import tasks
 import time
 import unix { FakeProcess }
 import server/scenarios {
-  CommandResult, HostProcess, current_failure, main_host, read_file, power_loss, read_file_bytes,
-  run_command, set_disk_fault, start_command, wait, wait_for, write_file,
+  CommandResult, current_failure, main_host, read_file, read_file_bytes, run_command,
+  set_disk_fault, start_command, wait, wait_for, write_file,
 }
 import ./fake_proc
 import ./lab
 import ./ledger { Ledger }
+import ./machine {
+  Fate, Trees, beside_writer, copy_only_command, cut_power, expect_nothing_lost, freezes, is_frozen,
+  is_switched, move_beside_writer, move_command, move_with_surprise, on_machine,
+  open_file_just_in_time, run_unchanging, show_state, start_and_switch, switched_phase, trees,
+  with_files, with_lab, with_old_move, with_spoiled_copy, write_journal,
+}
 
 with scenarios, Process, ProcessControl = FakeProcess { live_pids: [50] }
-
-const move_command = "move data new --link link --pid 50 --patience 2s --watch 200ms"
-
-// No pause fits in this limit, so it copies and then backs off.
-const copy_only_command = "move data new --link link --pid 50 --max-pause 1ms --patience 0s"
-
-fn on_machine<R>(f: fn() -> R fails io.Error) -> R {
-  main_host().run_function(() => f() catch e { panic("the test's own file call failed: {e}") })
-}
-
-fn with_lab(scene: fn()) {
-  scenarios.run(main, autostart: false, other_programs: _ => main(), () => {
-    on_machine(() => {
-      lab.make_data()
-      file_details.make_symlink("data", "link")
-      fake_proc.set_process(50, ["S"])
-      io.sync_tree(".")
-      io.sync_tree("/proc")
-    })
-
-    scene()
-  })
-}
-
-fn is_frozen() -> Bool { ProcessControl.sent_signals.last()?.what == :stop }
-
-fn freezes() -> Int {
-  ProcessControl.sent_signals.count(sent => sent.what == :stop)
-}
-
-fn is_switched() -> Bool { on_machine(() => io.is_same_file("link", "new")) }
-
-fn show_state(state: Str) {
-  line = fake_proc.stat_line(50, state, 1)
-  main_host().edit_disk(disk => { disk.files["/proc/50/task/50/stat"] = line.bytes })
-}
-
-fn cut_power() {
-  power_loss()
-  main_host().start()
-}
-
-// Saves a frame through the link, and returns whether that worked.
-fn save_frame(number: Int) -> Bool {
-  main_host().run_function(() => {
-    io.save("link/b/{number}.tif", "frame {number}") catch _ { return false }
-    true
-  })
-}
-
-// Plays process 50 while `work` runs. It obeys signals, and saves a frame every 100 ms. `saved`
-// gets the number of each frame that it was told is saved.
-fn beside_writer<R: Owned>(edit saved: List<Int>, work: concurrent fn() -> R) -> R {
-  tasks.cancel_when_with(edit saved, work, (edit frames) => {
-    var next_frame = Clock.monotonic()
-    while tasks.sleep(5ms) is :woke {
-      show_state(if is_frozen() { "T" } else { "S" })
-      if is_frozen() or Clock.monotonic() < next_frame { continue }
-      if tasks.uncanceled(1m, () => save_frame(frames.size)) { frames.push(frames.size) }
-      next_frame = Clock.monotonic() + 100ms
-    }
-  })
-}
-
-fn move_beside_writer(options: Str = "") -> CommandResult {
-  var saved = List<Int>()
-  result = beside_writer(edit saved, () => run_command("{move_command} {options}".trim()))
-  expect_nothing_lost(saved)
-  expect not is_frozen()
-  result
-}
-
-// The link leads to a complete tree, and the original still has all that it began with.
-fn expect_nothing_lost(saved: [Int]) {
-  on_machine(() => {
-    for number in saved {
-      expect io.read_text("link/b/{number}.tif") == "frame {number}"
-    }
-
-    for top in [system.any_path("link"), system.any_path("data")] {
-      expect io.read("{top}/c/a") == "first frame" and io.is_same_file("{top}/a/b", "{top}/b/c")
-    }
-  })
-}
 
 test "a busy tree is moved with one short pause" {
   with_lab(() => {
@@ -165,25 +87,6 @@ test "a disk that's too slow for the limit never costs the writer a pause" {
   })
 }
 
-// Runs a move, and does `act` just as the writer is first sent SIGSTOP.
-fn move_with_surprise(options: Str, act: concurrent fn()) -> CommandResult {
-  var saved = List<Int>()
-  (result, _) = beside_writer(
-    edit saved,
-    () => tasks.all(
-      () => run_command("{move_command} {options}".trim()),
-      () => {
-        while not is_frozen() { _ = tasks.sleep(1ms) }
-        act()
-      },
-    ),
-  )
-
-  expect_nothing_lost(saved)
-  expect not is_frozen()
-  result
-}
-
 test "a burst just before the freeze ends the pause at once, and is copied by a pass" {
   with_lab(() => {
     result = move_with_surprise("--max-pause 500ms", () => main_host().edit_disk(disk => {
@@ -192,21 +95,6 @@ test "a burst just before the freeze ends the pause at once, and is copied by a 
 
     expect result.stdout.contains("there wasn't time left in the pause")
     expect result.exit_code == 0 and freezes() == 2 and read_file("new/a/burst59") == "pixels"
-  })
-}
-
-// Leaves out the frames and their folder, which are all that the writer changes.
-fn without_frames(lines: [Text]) -> List<Text> {
-  lines.filter(line => not line.starts_with("/b = ") and not line.contains(".tif"))
-}
-
-data Trees { original_changes: List<Text>, behind_link: List<Text> }
-
-// Neither of these may differ after a move, however it ends.
-fn trees() -> Trees {
-  on_machine(() => Trees {
-    original_changes: without_frames(lab.change_times("data")),
-    behind_link: without_frames(lab.describe("link")),
   })
 }
 
@@ -363,18 +251,6 @@ test "if the switch turns out to be canceled, the copy is taken back and the mov
   })
 }
 
-// Has the writer's file open whenever it's frozen, and never otherwise.
-fn open_file_just_in_time() {
-  descriptor: Path = "/proc/50/task/50/fd/3"
-  while tasks.sleep(1ms) is :woke {
-    tasks.uncanceled(1m, () => on_machine(() => if not is_frozen() {
-      io.remove(descriptor, durable: false)
-    } else if not io.exists(descriptor) {
-      fake_proc.open_file(50, 3, "/here/data/a/b", "1")
-    }))
-  }
-}
-
 test "a writer that's always caught with a file open is frozen no more often than --max-tries" {
   tries = each(1, 3)
   with_lab(() => {
@@ -496,17 +372,6 @@ test "a state folder that isn't this move's is refused, and nothing in it is cha
   })
 }
 
-// Returns a move that has just switched the link. The writer's state is now up to the test.
-fn start_and_switch(options: Str = "") -> HostProcess {
-  mover = start_command("{move_command} {options}".trim())
-  var saved = List<Int>()
-  beside_writer(edit saved, () => {
-    while not mover.stdout().contains("switched:") { wait(10ms) }
-  })
-
-  mover
-}
-
 const exit_report = "relocate: the writer (process 50) has exited since the switch. If the acquisition wasn't due to end, start it again\n"
 
 test "a writer that dies just after the switch is reported" {
@@ -526,29 +391,6 @@ test "a move never reports plain success while any of the writer's family is sto
     expect mover.wait_for_exit(1m) == 5 and mover.stderr().contains("process {pid}")
     expect is_switched()
   })
-}
-
-// What may become of a process once the link is switched. One that's `replaced` has been collected,
-// and a later process has its pid.
-type Fate = runs | loses_first_thread | stops | awaits_parent | collected | replaced
-
-fn Fate.is_fatal(self) -> Bool { self is :awaits_parent | :collected | :replaced }
-
-fn Fate.befall(self, pid: Int, parent: Int) {
-  match self {
-    :runs => fake_proc.set_process(pid, ["S"], parent)
-    :loses_first_thread => fake_proc.set_process(pid, ["Z", "S"], parent)
-    :stops => fake_proc.set_process(pid, ["T"], parent)
-    :awaits_parent => fake_proc.set_process(pid, ["Z"], parent)
-    :collected => io.remove_tree("/proc/{pid}")
-    :replaced => {
-      fake_proc.set_process(pid, ["S"])
-      io.save(
-        "/proc/{pid}/stat",
-        fake_proc.stat_line(pid, "S", 1).replace("{fake_proc.start_time}", "999"),
-      )
-    }
-  }
 }
 
 test "whatever becomes of the writer and its child, the move says if the acquisition has ended" {
@@ -608,28 +450,6 @@ test "status isn't failed by a hidden process that has the writer's old pid" {
     result = run_command("status new")
     expect result.exit_code == 0 and result.stdout.contains("the writer (process 50) has exited")
   })
-}
-
-// Starts a machine that has just these files, and no writer.
-fn with_files(files: [(Str, Str)], scene: fn()) {
-  scenarios.run(main, autostart: false, () => {
-    for (path, contents) in files { write_file(path, contents) }
-    scene()
-  })
-}
-
-fn switched_phase(frozen_at: Str) -> Text {
-  `{"switched": {"inode": 1, "modified": "0", "newest_change": "0", "frozen_at": "AT"}}`.replace(
-    "AT",
-    frozen_at,
-  )
-}
-
-// It's for a move of old/ to new/, whose writer is long gone.
-fn write_journal(link: Str, phase: Str, pid: Int = 4321) {
-  writer = `{"pid": PID, "start_time": 999999999999}`.replace("PID", "{pid}")
-  journal = "\{\"tree\": \"old\", \"link\": \"{link}\", \"writer\": {writer}, \"phase\": {phase}}"
-  write_file("new.relocation/journal.json", journal)
 }
 
 test "status names a writer that has exited, even once the original is gone" {
@@ -1031,35 +851,6 @@ test "whatever else the family takes up or lets go, the hold that lasted is the 
   })
 }
 
-// Sets up a move that has no ledger. If its switch was in 2099, nothing has changed since, and if
-// it was in 2020, everything has.
-fn with_old_move(year: Int, files: [(Str, Str)], scene: fn()) {
-  with_files(files, () => {
-    write_journal("new", switched_phase("{year}-03-01T12:00:00.123456Z"))
-    scene()
-  })
-}
-
-fn with_spoiled_copy(scene: fn()) {
-  with_old_move(
-    2099,
-    [
-      ("old/a.tif", "frame a"),
-      ("new/a.tif", "frame a"),
-      ("old/b.tif", "frame b"),
-      ("new/b.tif", "frame X"),
-      ("old/cut.tif", "frame cut"),
-      ("new/cut.tif", "frame"),
-      ("old/log.csv", "1\n"),
-      ("new/log.csv", "1\n2\n"),
-      ("old/run/c.tif", "frame c"),
-      ("old/run.txt", ""),
-      ("new/later.tif", "frame d"),
-    ],
-    scene,
-  )
-}
-
 test "verify lists what's damaged or missing, and changes nothing" {
   with_spoiled_copy(() => {
     result = run_unchanging("verify new")
@@ -1101,14 +892,6 @@ test "verify lists the late files in byte order of their paths" {
     expect result.stdout
       == "late: 2.tif\nlate: Z stack/0.tif\nlate: log.csv\n1 safe, 0 edited, 3 late, 0 damaged, 0 missing\n"
   })
-}
-
-// Runs a command that has to leave every file as it was.
-fn run_unchanging(command: Str) -> CommandResult {
-  before = on_machine(() => lab.change_times("."))
-  result = run_command(command)
-  expect on_machine(() => lab.change_times(".")) == before
-  result
 }
 
 test "status passes over a damaged ledger, and verify and rescue warn of it and go on" {
@@ -1869,7 +1652,11 @@ test "the freeze for the switch has the time that status gives, and isn't logged
 
 test "a move that backs off before any pause logs why, and no freeze" {
   with_lab(() => {
-    on_machine(() => Situation.open_log.arrange())
+    on_machine(() => {
+      fake_proc.set_process(60, ["S"])
+      fake_proc.open_file(50, 3, "/here/data/a/b", "1")
+    })
+
     result = move_beside_writer(logged)
     expect result.exit_code == 3 and result.stderr.contains("backed off")
     expect_logged(log_lines(), result)
