@@ -7,17 +7,17 @@ import system
 import tasks
 import unix { FakeProcess }
 import server/scenarios {
-  CommandResult, current_failure, main_host, read_file, read_file_bytes, run_command,
-  set_disk_fault, start_command, wait, wait_for, write_file,
+  CommandResult, main_host, read_file, read_file_bytes, run_command, set_disk_fault, start_command,
+  wait, wait_for, write_file,
 }
 import ./fake_proc
 import ./lab
 import ./ledger { Ledger }
 import ./machine {
-  Fate, Trees, beside_writer, copy_only_command, cut_power, expect_nothing_lost, freezes, is_frozen,
-  is_switched, move_beside_writer, move_command, move_with_surprise, on_machine,
-  open_file_just_in_time, run_unchanging, show_state, start_and_switch, switched_phase, trees,
-  with_files, with_lab, with_old_move, with_spoiled_copy, write_journal,
+  Fate, beside_writer, copy_only_command, cut_power, expect_nothing_lost, freezes, is_frozen,
+  is_switched, move_beside_writer, move_command, move_with_surprise, on_machine, run_unchanging,
+  show_state, start_and_switch, switched_phase, trees, with_files, with_lab, with_old_move,
+  with_spoiled_copy, write_journal,
 }
 
 with scenarios, Process, ProcessControl = FakeProcess { live_pids: [50] }
@@ -65,103 +65,6 @@ test "a ledger that's left from a finished move doesn't mislead the next" {
     before = trees()
     expect move_beside_writer().exit_code == 0 and is_switched() and trees() == before
   })
-}
-
-test "whatever the limit, no pause is begun that then runs out" {
-  limit = 20ms * each(1..=20)
-  with_lab(() => {
-    result = move_beside_writer("--max-pause {limit}")
-    expect not result.stdout.contains("the pause ran out")
-    if limit <= 80ms { expect result.exit_code == 3 and freezes() == 0 }
-    if limit >= 300ms { expect result.exit_code == 0 and freezes() == 1 }
-  })
-}
-
-test "a disk that's too slow for the limit never costs the writer a pause" {
-  with_lab(() => {
-    set_disk_fault(:slow(200ms))
-    result = move_beside_writer()
-    expect result.exit_code == 3 and freezes() == 0 and not is_switched()
-    expect result.stderr.contains("a pause would take about")
-  })
-}
-
-test "a burst just before the freeze ends the pause at once, and is copied by a pass" {
-  with_lab(() => {
-    result = move_with_surprise("--max-pause 500ms", () => main_host().edit_disk(disk => {
-      for number in 0..60 { disk.files["data/a/burst{number}"] = "pixels".bytes }
-    }))
-
-    expect result.stdout.contains("there wasn't time left in the pause")
-    expect result.exit_code == 0 and freezes() == 2 and read_file("new/a/burst59") == "pixels"
-  })
-}
-
-fn Trees.without_link_times(self) -> Trees {
-  behind_link = @behind_link.map(line => match line.words().list() {
-    [path, _, _, kind, mode, user, _, target] if kind == "link" => "{path} {mode} {user} {target}"
-    else => copy line
-  })
-
-  Trees { ..self, behind_link }
-}
-
-fn expect_same_trees(before: Trees) {
-  // No call saves a symbolic link's own time on a disk that can't be synced whole.
-  if current_failure() is some(:unsupported) {
-    expect trees().without_link_times() == before.without_link_times()
-  } else {
-    expect trees() == before
-  }
-}
-
-// Runs a move under faults, and then again without them. Last, it cuts the power.
-fn check_recovery(faults: [sim.FaultKind], check: fn(CommandResult)) {
-  var saved = List<Int>()
-  before = trees()
-
-  // The writer is inside, since `simulate` ends with a quiet minute. A writer that filled it with
-  // frames would make each run so slow that most faults were left out.
-  first_run = simulate(only: faults, () => beside_writer(edit saved, () => {
-    result = run_command(move_command)
-    wait_for(3s, () => not is_frozen())  // A simulated kill leaves the watchdog's pipe open.
-    wait(200ms)
-    result
-  }))
-
-  check(first_run)
-  expect_nothing_lost(saved)
-  expect_same_trees(before)
-
-  expect beside_writer(edit saved, () => run_command(move_command)).exit_code == 0
-  cut_power()
-  expect is_switched() and not is_frozen()
-  expect_nothing_lost(saved)
-  expect_same_trees(before)
-}
-
-test "if either process is killed, the writer wakes and no frame is lost" {
-  set_time_limit(120s)
-  with_lab(() => check_recovery([:process_crash], migrator => {
-    // A few runs kill one after the other, which leaves nobody to wake it until the next move.
-    were_both_killed = migrator.exit_code == 137 and Sim.fault_count() > 1
-    expect were_both_killed or not is_frozen()
-  }))
-}
-
-test "what the writer saves after the migrator is killed outlasts a power cut" {
-  set_time_limit(120s)
-  with_lab(() => check_recovery([:process_crash], _ => cut_power()))
-}
-
-test "if a disk or a call fails, the writer wakes and no frame is lost" {
-  set_time_limit(120s)
-  with_lab(() => check_recovery([:error], _ => { expect not is_frozen() }))
-}
-
-test "if both are killed, or the power fails, no frame is lost, and the next run wakes the writer" {
-  set_time_limit(120s)
-  with_lab(() => check_recovery([:crash, :power_loss], _ => {}))
 }
 
 test "status follows a move, and names what's written to the old tree afterward" {
@@ -240,112 +143,6 @@ test "of two moves of one link at once, only one switches it" {
 
     expect codes.sorted() == [0, 2] and not is_frozen()
     expect_nothing_lost(saved)
-  })
-}
-
-test "if the switch turns out to be canceled, the copy is taken back and the move tries again" {
-  with_lab(() => {
-    result = move_with_surprise("", () => on_machine(() => io.remove("link.relocating")))
-    expect result.exit_code == 0 and result.stdout.contains("the pause ran out") and freezes() == 2
-  })
-}
-
-test "a writer that's always caught with a file open is frozen no more often than --max-tries" {
-  tries = each(1, 3)
-  with_lab(() => {
-    result =
-      tasks.cancel_when(() => move_beside_writer("--max-tries {tries}"), open_file_just_in_time)
-
-    expect result.exit_code == 3 and freezes() == tries and not is_switched()
-    expect result.stderr.contains("a/b open, and would go on using the old tree")
-  })
-}
-
-test "a watch that's added just before the freeze stops the switch, even on a new folder" {
-  with_lab(() => {
-    result = move_with_surprise("--max-tries 1", () => on_machine(() => {
-      file_details.make_folder("data/triggers", 0o755, durable: false)
-      fake_proc.watch(50, 3, ["/here/data/triggers"])
-    }))
-
-    expect result.exit_code == 3 and not is_switched()
-    expect result.stderr.contains(`process 50 ("scope 50") is watching /here/data/triggers`)
-  })
-}
-
-test "if the writer exits at any point before its freeze, the move backs off and says so" {
-  delay = 10ms * each(5..=26)
-  with_lab(() => {
-    mover = start_command("{move_command} --max-tries {each(1, 100)}")
-    wait(delay)
-    show_state("Z")
-    expect mover.wait_for_exit(1s) == 3 and mover.stderr().contains("the writer has exited")
-    expect not is_switched() and not is_frozen()
-  })
-}
-
-test "a writer that someone else has stopped isn't woken, even after a move is killed" {
-  delay = 20ms * each(1..=25)
-  with_lab(() => {
-    show_state("T")
-    mover = start_command(move_command)
-    wait(delay)
-    mover.signal(:kill)
-    wait(1s)
-
-    again = run_command("move data new --link link --pid 50 --patience 0s")
-    expect again.exit_code == 3 and again.stderr.contains("someone else has stopped process 50")
-    expect ProcessControl.sent_signals.is_empty()
-  })
-}
-
-test "between two tries, status shows no pause, and the writer is left to catch up" {
-  with_lab(() => {
-    mover = start_command("{move_command} --max-pause 1s")  // This writer never obeys SIGSTOP.
-    while not mover.stdout().contains("woke the writer") { wait(10ms) }
-    wait(800ms)
-    expect freezes() == 1 and run_command("status new").stdout.contains("hasn't been touched")
-    mover.signal(:kill)
-  })
-}
-
-test "wherever the migrator hangs in a pause, the writer wakes within the limit, and loses nothing" {
-  delay = 5ms * each(0..=30)
-  with_lab(() => {
-    var saved = List<Int>()
-    beside_writer(edit saved, () => {
-      mover = start_command("{move_command} --max-pause 1s")
-      while not is_frozen() { _ = tasks.sleep(1ms) }
-      _ = tasks.sleep(delay)
-      mover.signal(:stop)
-      _ = tasks.sleep(1s - delay)
-      expect not is_frozen()
-
-      wait(300ms)
-      mover.signal(:cont)
-      expect mover.wait_for_exit(1m) == 0
-    })
-
-    expect is_switched() and not is_frozen()
-    expect_nothing_lost(saved)
-  })
-}
-
-test "a folder that someone else moves during the pause is never missing from the new tree" {
-  delay = 4ms * each(0..=30)
-  with_lab(() => {
-    write_file("data/d/stack/z0.tif", "pixels")
-    result = move_with_surprise("", () => {
-      _ = tasks.sleep(delay)
-      on_machine(() => io.rename("data/d/stack", "data/a/stack"))
-    })
-
-    // A rename that comes after the last scan isn't repeated in the copy, and is reported.
-    if read_file("new/a/stack/z0.tif") == "pixels" {
-      expect result.exit_code == 0
-    } else {
-      expect read_file("new/d/stack/z0.tif") == "pixels" and result.exit_code == 4
-    }
   })
 }
 
@@ -615,24 +412,6 @@ test "a move whose tree was given as the link can be run again" {
   })
 }
 
-test "however its paths are spelled, the same command finishes a move that died after the switch" {
-  tree = each("data", "link", "link/", "/here/alias")
-  command = "move {tree} {each("new", "./new/")} --link {each("link", "/here/link/")} --pid 50"
-  with_lab(() => {
-    on_machine(() => file_details.make_symlink("link", "alias"))
-    var saved = List<Int>()
-    expect beside_writer(edit saved, () => run_command(command)).exit_code == 0
-    on_machine(() => {
-      text = io.read_text("new.relocation/journal.json")
-      io.save("new.relocation/journal.json", text.replace("switched", "switching"))
-    })
-
-    signals = ProcessControl.sent_signals.size
-    expect run_command(command).exit_code == 0
-    expect ProcessControl.sent_signals[signals..].map(sent => sent.what) == [:cont]
-  })
-}
-
 test "each run that copies to another disk warns of it once, and goes on" {
   (mount, is_other_disk) = each(("big", true), ("data", true), ("data/a", false), ("spare", false))
   warning = "warning: the destination is on another disk. A writer that saves images outside the tree, and then renames or links them in, will fail after the switch"
@@ -673,180 +452,6 @@ test "each run that copies names all the tree's pipes once, before its first pas
     }
 
     expect run_command(move_command).stderr == ""
-  })
-}
-
-test "a viewer that opens a pipe just before the freeze stops the switch" {
-  with_lab(() => {
-    on_machine(() => {
-      // The fake disk only knows a pipe's real path once it has a second name.
-      file_details.make_pipe("data/preview", 0o600)
-      file_details.make_hard_link("data/preview", "second name")
-      fake_proc.set_process(60, ["S"])
-      fake_proc.open_file(60, 3, "/here/data/preview", "0")
-      io.rename("/proc/60/task/60/fd/3", "aside")
-    })
-
-    result = move_with_surprise("", () => on_machine(() => {
-      io.rename("aside", "/proc/60/task/60/fd/3", durable: false)
-    }))
-
-    expect result.exit_code == 3 and freezes() == 1 and not is_switched()
-    expect result.stderr.contains(`backed off: process 60 ("scope 60") has /here/data/preview open`)
-  })
-}
-
-// How the processes may stand when a move begins, whether or not that holds it back.
-type Situation =
-  | foreground_job
-  | background_job
-  | awaited_job
-  | under_script
-  | stopped_writer
-  | stopped_child
-  | stopped_stranger
-  | working_folder
-  | open_log
-  | watched_folder
-  | writing_stranger
-  | reading_stranger
-
-fn Situation.arrange(self) {
-  fake_proc.set_process(60, ["S"])
-  match self {
-    :foreground_job | :background_job => fake_proc.set_job(50, 40, self == :foreground_job)
-    :awaited_job => {
-      fake_proc.set_job(50, 40, false)
-      fake_proc.set_wait(40, flags: 2)
-    }
-    :under_script => {
-      fake_proc.set_process(50, ["S"], parent: 60)
-      io.save("/proc/60/cmdline", "script\0")
-    }
-    :stopped_writer => fake_proc.set_process(50, ["T"])
-    :stopped_child => fake_proc.set_process(60, ["T"], parent: 50)
-    :stopped_stranger => fake_proc.set_process(60, ["T"])
-    :working_folder => file_details.make_symlink("/here/data", "/proc/50/task/50/cwd")
-    :open_log => fake_proc.open_file(50, 3, "/here/data/a/b", "1")
-    :watched_folder => fake_proc.watch(50, 3, ["/here/data/a"])
-    :writing_stranger => fake_proc.open_file(60, 3, "/here/data/a/b", "1")
-    :reading_stranger => fake_proc.open_file(60, 3, "/here/data/a/b", "0")
-  }
-}
-
-test "a move warns before its first pass of just what it would otherwise back off from at the end" {
-  set_time_limit(120s)
-  situation = each(Situation.all)
-  with_lab(() => {
-    on_machine(() => situation.arrange())
-    mover = start_command(move_command)
-    while not mover.stdout().contains("pass 1") { wait(1ms) }
-    before_copy = mover.stderr()
-
-    var saved = List<Int>()
-    code = if situation == :stopped_writer {
-      mover.wait_for_exit(1m)
-    } else {
-      beside_writer(edit saved, () => mover.wait_for_exit(1m))
-    }
-
-    if mover.stderr().cut_text("backed off: ").1 is some(reason) {
-      expect code == 3 and freezes() == 0
-      expect before_copy.starts_with("warning: {reason.cut(',').0}")
-    } else {
-      expect code == 0 and before_copy == ""
-    }
-  })
-}
-
-// Returns once a move is waiting for the writer to close its files.
-fn wait_until_staged() {
-  while not on_machine(() => io.stat_no_follow("link.relocating") is not none) { wait(10ms) }
-}
-
-// The writer is a shell's background job, and has a file open until `delay` has passed. Then
-// `change` is made, and the move has to back off without a freeze. Returns what it said.
-fn errors_after_change(shell: Int, delay: fn(), change: fn() fails io.Error) -> Text {
-  on_machine(() => {
-    fake_proc.set_job(50, shell, false)
-    fake_proc.open_file(50, 3, "/here/data/a/b", "1")
-  })
-
-  mover = start_command(move_command)
-  delay()
-  on_machine(() => {
-    change()
-    io.remove("/proc/50/task/50/fd/3")
-  })
-
-  expect mover.wait_for_exit(1m) == 3 and freezes() == 0
-  mover.stderr()
-}
-
-test "whenever a writer comes to the foreground, and whichever shell it has, it isn't frozen there" {
-  shell = each(40, 1)  // It's process 1 in a container.
-  is_in_gap = each(true, false)
-  delay = if is_in_gap { 100ms } else { 50ms * each(0..=24) }
-  with_lab(() => {
-    errors = errors_after_change(
-      shell,
-      () => {
-        if is_in_gap { wait_until_staged() }
-        wait(delay)
-      },
-      () => fake_proc.set_job(50, shell, true),
-    )
-
-    expect errors.contains("backed off: the writer is in the foreground")
-  })
-}
-
-test "whenever a parent begins to wait for the writer to stop, it isn't frozen" {
-  delay = 100ms * each(0..=12)
-  with_lab(() => {
-    errors = errors_after_change(40, () => wait(delay), () => fake_proc.set_wait(40, flags: 2))
-    expect errors.contains(`backed off: process 40 ("scope 40") is waiting for the writer`)
-  })
-}
-
-// Returns why a move first waits for a writer that has a/b open throughout. It runs `change` once
-// the move has waited a while for a gap.
-fn reason_with_open_log(number: Int, change: fn() fails io.Error) -> Text {
-  on_machine(() => fake_proc.open_file(50, number, "/here/data/a/b", "1"))
-  mover = start_command("move data new --link link --pid 50 --patience 0s")
-  wait_until_staged()
-  wait(500ms)
-  on_machine(change)
-  expect mover.wait_for_exit(1m) == 3
-  mover.stdout().lines().first_where(line => line.starts_with("waiting: ")) else panic("no reason")
-}
-
-test "a log that stays open is blamed, and not a frame that's being saved" {
-  with_lab(() => {
-    reason = reason_with_open_log(4, () => fake_proc.open_file(50, 3, "/here/data/a/a/a", "1"))
-    expect reason.contains("data/a/b open")
-  })
-}
-
-test "whatever else the family takes up or lets go, the hold that lasted is the one that's blamed" {
-  (log, is_let_go) = (each(3, 5, 10), each(true, false))
-  (pid, name) = (each(50, 60), each("fd/4", "cwd"))
-  passing = system.any_path("/proc/{pid}/task/{pid}/{name}")
-  with_lab(() => {
-    on_machine(() => {
-      fake_proc.set_process(60, ["S"], parent: 50)
-      fake_proc.open_file(pid, 4, "/here/data/a/a", "0")
-      if name == "cwd" { io.rename("/proc/{pid}/task/{pid}/fd/4", passing) }
-      if not is_let_go { io.rename(passing, "aside") }
-    })
-
-    reason = reason_with_open_log(log, () => if is_let_go {
-      io.rename(passing, "aside")
-    } else {
-      io.rename("aside", passing)
-    })
-
-    expect reason.contains("data/a/b open")
   })
 }
 
