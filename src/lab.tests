@@ -1,6 +1,5 @@
 // Helpers for tests: a data tree, random changes to it, and a plain way to compare two trees that
 // shares no code with the program.
-import bytes
 import codec
 import file_details
 import io
@@ -8,10 +7,10 @@ import system
 import tasks
 import ./aftermath { Moved }
 import ./ledger { Ledger }
-import ./mirror { Mirror }
+import ./mirror { Mirror, Plan }
 import ./original { Original }
 import ./processes { ProcessId }
-import ./tree
+import ./tree { Id }
 
 // With so few names, random steps often meet the same ones.
 pub type Name = a | b | c
@@ -107,14 +106,42 @@ pub fn change_times(top: Path) -> List<Text> {
   })
 }
 
+// Makes data/, and a mirror in work/ that has copied none of it yet.
+pub fn new_mirror() -> Mirror {
+  make_data()
+  io.make_folders("work")
+  Mirror.open("work", Ledger {})
+}
+
+// Runs a pass in which `meanwhile` comes between the scan and the copy, and returns its plan.
+pub fn run_pass(
+  edit mirror: Mirror,
+  meanwhile: [Step] = [],
+  being_written: Set<Id> = Set(),
+) -> Plan {
+  top = io.Folder.open_to_read("data")
+  began = Clock.now()
+  source = tree.scan(top)
+  plan = mirror.plan(source, began, being_written)
+  for step in meanwhile { step.perform() }
+  _ = mirror.apply(top, source, plan, 1m, (_, _) => {})
+  plan
+}
+
+// Makes data/, and a mirror whose first pass has copied it to work/tree.
+pub fn mirrored() -> Mirror {
+  var mirror = new_mirror()
+  _ = run_pass(edit mirror)
+  mirror
+}
+
 // Copies data/ to new/ as a move would, with its ledger, and returns just after the switch.
 pub fn move_data() -> Moved {
   io.make_folders("new.relocation/workspace")
   var mirror = Mirror.open("new.relocation/workspace", Ledger {})
-  (top, frozen_at) = (io.Folder.open_to_read("data"), Clock.now())
-  source = tree.scan(top)
-  _ = mirror.apply(top, source, mirror.plan(source, frozen_at, Set()), forever, (_, _) => {})
-  io.save("new.relocation/ledger", bytes.encode(mirror.ledger()))
+  frozen_at = Clock.now()
+  _ = run_pass(edit mirror)
+  io.save("new.relocation/ledger", mirror.ledger().encode())
   io.rename("new.relocation/workspace/tree", "new")
   io.remove("new.relocation/workspace")
   let_time_pass()

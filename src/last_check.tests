@@ -1,26 +1,11 @@
 import io
 import system { FakeDisk }
-import ./lab { Step, describe }
-import ./ledger { Ledger }
+import ./lab { Step, describe, mirrored, run_pass }
 import ./mirror { Mirror }
 
 with Fs, Disk, FileInfo, FileControl = FakeDisk.new()
 
 fn scan_data() -> Tree { tree.scan(io.Folder.open_to_read("data")) }
-
-fn Mirror.pass(edit self) {
-  source = scan_data()
-  plan = @plan(source, Clock.now(), Set())
-  _ = @apply(io.Folder.open_to_read("data"), source, plan, 1m, (_, _) => {})
-}
-
-fn mirrored() -> Mirror {
-  lab.make_data()
-  io.make_folders("work")
-  var mirror = Mirror.open("work", Ledger {})
-  mirror.pass()
-  mirror
-}
 
 fn Mirror.differs_at(self) -> Text? {
   source = scan_data()
@@ -33,18 +18,17 @@ test "a copy passes after a quiet pass, and not once it's out of date" (steps: L
     lab.let_time_pass()
     step.perform()
     if describe("work/tree") != describe("data") { expect mirror.differs_at() is not none }
-    mirror.pass()
+    _ = run_pass(edit mirror)
     expect mirror.differs_at() is none
   }
 }
 
-// Checks a pass against its own scan, as a pause does. Returns whether the copy passed.
+// Checks a pass against the scan that it began with, as a pause does. Returns whether the copy
+// passed.
 fn Mirror.passes_despite(edit self, meanwhile: [Step]) -> Bool {
   lab.let_time_pass()
   (source, as_scanned) = (scan_data(), describe("data"))
-  plan = @plan(source, Clock.now(), Set())
-  for step in meanwhile { step.perform() }
-  _ = @apply(io.Folder.open_to_read("data"), source, plan, 1m, (_, _) => {})
+  _ = run_pass(edit self, meanwhile)
   has_passed = first_difference(source, @workspace.image, @replicas) is none
   if has_passed { expect describe("work/tree") == as_scanned }
   has_passed

@@ -2,99 +2,77 @@ import file_details
 import io
 import system { FakeDisk }
 import ./contents { Corrupted }
-import ./lab { Step, describe, let_time_pass }
+import ./lab { Step, describe, let_time_pass, mirrored, new_mirror, run_pass }
 
 with Fs, Disk, FileInfo, FileControl = FakeDisk.new()
-
-fn new_mirror() -> Mirror {
-  lab.make_data()
-  io.make_folders("work")
-  Mirror.open("work", Ledger {})
-}
-
-// Runs a pass in which `meanwhile` comes between the scan and the copy, and returns its plan.
-fn Mirror.pass(edit self, meanwhile: [Step] = [], being_written: Set<Id> = Set()) -> Plan {
-  top = io.Folder.open_to_read("data")
-  began = Clock.now()
-  source = tree.scan(top)
-  plan = @plan(source, began, being_written)
-  for step in meanwhile { step.perform() }
-  _ = @apply(top, source, plan, 1m, (_, _) => {})
-  plan
-}
 
 data Round { before: List<Step>, meanwhile: List<Step>, discards: Bool, reopens: Bool }
 
 test "whatever happened in earlier passes, a quiet one makes a faithful copy" (
   rounds: List<Round>,
 ) {
-  var mirror = new_mirror()
-  _ = mirror.pass()
+  var mirror = mirrored()
   for round in rounds {
     for step in round.before { step.perform() }
-    _ = mirror.pass(round.meanwhile)
+    _ = run_pass(edit mirror, round.meanwhile)
     if round.discards { mirror.discard(mirror.workspace.shelved_names()) }
     if round.reopens { mirror = Mirror.open("work", mirror.ledger()) }
   }
 
   original = describe("data")
-  _ = mirror.pass()
+  _ = run_pass(edit mirror)
   expect describe("work/tree") == original and describe("data") == original
 }
 
 test "a pass after no change has nothing to do" {
   var mirror = new_mirror()
-  first = mirror.pass()
+  first = run_pass(edit mirror)
   expect first.new_bytes == 7 * node_cost + "first framesecond frame".size
   expect "{first.workload()}" == "23 B in 7 entries"
-  expect mirror.pass() == Plan {}
+  expect run_pass(edit mirror) == Plan {}
 }
 
 test "folders that trade places, or turn inside out, aren't copied again" {
-  var mirror = new_mirror()
-  _ = mirror.pass()
+  var mirror = mirrored()
   before = io.stat("work/tree/a/a/a")
 
   io.rename("data/a/a", "data/outer")
   io.rename("data/a", "data/outer/inner")
   io.rename("data/b", "data/a")
-  plan = mirror.pass()
+  plan = run_pass(edit mirror)
   expect plan.new_bytes == 0 and plan.reread_bytes <= 4 * node_cost
   expect describe("work/tree") == describe("data") and io.stat("work/tree/outer/a") == before
 }
 
 test "a folder that one scan misses is brought back from the shelf" {
-  var mirror = new_mirror()
-  _ = mirror.pass()
+  var mirror = mirrored()
   io.rename("data/a", "elsewhere")
-  _ = mirror.pass()
+  _ = run_pass(edit mirror)
   io.rename("elsewhere", "data/b/a")
-  expect mirror.pass().new_bytes == 0 and describe("work/tree") == describe("data")
+  expect run_pass(edit mirror).new_bytes == 0 and describe("work/tree") == describe("data")
 }
 
 test "a file that was just changed is read again, as its ctime may not show the next change" {
-  var mirror = new_mirror()
-  _ = mirror.pass()
+  var mirror = mirrored()
   io.open_to_write("data/a/b").add("!")
   cost = node_cost + "second frame!".size
-  expect mirror.pass().reread_bytes == cost
+  expect run_pass(edit mirror).reread_bytes == cost
   let_time_pass()
-  expect mirror.pass().reread_bytes == cost and mirror.pass().reread_bytes == 0
+  expect run_pass(edit mirror).reread_bytes == cost and run_pass(edit mirror).reread_bytes == 0
 }
 
 test "a file that's open for writing is read in that pass and the next" {
-  var mirror = new_mirror()
-  _ = mirror.pass()
+  var mirror = mirrored()
   id = tree.id_of(file_details.metadata_of(io.open("data/a/b")))
   cost = node_cost + "second frame".size
-  expect mirror.pass(being_written: Set.of([id])).reread_bytes == cost
-  expect mirror.pass().reread_bytes == cost and mirror.pass().reread_bytes == 0
+  expect run_pass(edit mirror, being_written: Set.of([id])).reread_bytes == cost
+  expect run_pass(edit mirror).reread_bytes == cost and run_pass(edit mirror).reread_bytes == 0
 }
 
 test "a write that the disk loses is noticed" {
   var mirror = new_mirror()
   Disk.write_at.answer_next(:done)
-  expect mirror.pass() fails Corrupted { .. }
+  expect run_pass(edit mirror) fails Corrupted { .. }
 }
 
 test "a time has settled after a tick, or two seconds on a disk that keeps whole ones" {
@@ -108,22 +86,20 @@ test "a time has settled after a tick, or two seconds on a disk that keeps whole
 }
 
 test "a mirror that's opened from its ledger copies nothing again" {
-  var mirror = new_mirror()
-  _ = mirror.pass()
+  var mirror = mirrored()
   io.rename("data/a/b", "data/a/c")
   io.remove("data/b/c")
   let_time_pass()
-  _ = mirror.pass()
+  _ = run_pass(edit mirror)
   mirror = Mirror.open("work", mirror.ledger())
-  expect mirror.pass() == Plan {}
+  expect run_pass(edit mirror) == Plan {}
 }
 
 test "an out-of-date ledger and a damaged workspace still lead to a faithful copy" (
   early: List<Step>,
   late: List<Step>,
 ) {
-  var mirror = new_mirror()
-  _ = mirror.pass()
+  var mirror = mirrored()
   ledger = mirror.ledger()
   let_time_pass()
   frame = io.stat("work/tree/a/a/a") else panic("the pass made it")
@@ -133,10 +109,10 @@ test "an out-of-date ledger and a damaged workspace still lead to a faithful cop
 
   for step in early { step.perform() }
   mirror = Mirror.open("work", ledger)
-  _ = mirror.pass()
+  _ = run_pass(edit mirror)
   for step in late { step.perform() }
   mirror = Mirror.open("work", ledger)
-  _ = mirror.pass()
+  _ = run_pass(edit mirror)
   expect describe("work/tree") == describe("data")
 }
 
@@ -152,7 +128,7 @@ test "a checkpoint only vouches for what a power cut leaves" {
 
   Disk.restart(each(0..5))
   mirror = Mirror.open("work", saved)
-  expect mirror.pass().new_bytes == node_cost + "first frame".size
+  expect run_pass(edit mirror).new_bytes == node_cost + "first frame".size
   expect describe("work/tree") == describe("data")
 }
 
@@ -163,13 +139,12 @@ fn tag(path: Str, name: Str) {
 
 test "extended attributes are copied, and a replica with a stray one is replaced" {
   path = each("a", "a/b")
-  var mirror = new_mirror()
-  _ = mirror.pass()
+  var mirror = mirrored()
   tag("work/tree/{path}", "user.stray")
   tag("data/{path}", "user.objective")
-  _ = mirror.pass()
+  _ = run_pass(edit mirror)
   if each(false, true) { mirror = Mirror.open("work", mirror.ledger()) }
-  _ = mirror.pass()
+  _ = run_pass(edit mirror)
   expect file_details.attributes(io.open(system.any_path("work/tree/{path}")))
     == ["user.objective".bytes]
   expect describe("work/tree") == describe("data")
@@ -179,11 +154,10 @@ test "whatever a pass has changed in the copy outlasts a power cut" (
   rounds: List<List<Step>>,
   seed: u8,
 ) {
-  var mirror = new_mirror()
-  _ = mirror.pass()
+  var mirror = mirrored()
   for steps in rounds {
     for step in steps { step.perform() }
-    _ = mirror.pass()
+    _ = run_pass(edit mirror)
   }
 
   original = describe("data")
@@ -194,12 +168,11 @@ test "whatever a pass has changed in the copy outlasts a power cut" (
 // The shelf is emptied after the switch, so it mustn't have a second name for what's in use.
 test "what's been brought back from the shelf isn't there again after a power cut" {
   path = system.any_path(each("data/a/a", "data/a/a/a"))
-  var mirror = new_mirror()
-  _ = mirror.pass()
+  var mirror = mirrored()
   io.rename(path, "elsewhere")
-  _ = mirror.pass()
+  _ = run_pass(edit mirror)
   io.rename("elsewhere", "data/b/a")
-  _ = mirror.pass()
+  _ = run_pass(edit mirror)
   Disk.restart(each(0..5))
   expect io.list_names("work") == ["tree"]
 }
@@ -207,6 +180,6 @@ test "what's been brought back from the shelf isn't there again after a power cu
 test "on a disk that doesn't record reads, a file keeps its access time" {
   var mirror = new_mirror()
   file_details.set_times("data/a/b", FileTime.from_seconds(200), FileTime.from_seconds(100))
-  _ = mirror.pass()
+  _ = run_pass(edit mirror)
   expect file_details.metadata("work/tree/a/b", false)?.accessed == FileTime.from_seconds(100)
 }
