@@ -46,7 +46,7 @@ for number, place in enumerate([".", "/dev/shm"] if os.access("/dev/shm", os.W_O
         for change in changes:
             write(f"old/{change.__name__}", b"pixels")
         time.sleep(0.1)  # A file that has only just changed is read again anyway.
-        expect(3, move_command(writer, "--max-pause", "1us", "--patience", "0s"))
+        copy_without_switching(writer)
 
         for change in changes:
             with open(f"old/{change.__name__}", "r+b") as file:

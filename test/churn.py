@@ -64,8 +64,7 @@ for seed in range(3):
     writer.stdout.readline()
     time.sleep(0.3)
 
-    # No pause fits in a microsecond, so this only makes passes over the changing tree.
-    expect(3, move_command(writer, "--max-pause", "1us", "--patience", "1s"))
+    copy_without_switching(writer, patience="1s")
     expect(0, move_command(writer, "--max-tries", "100"))
     writer.terminate()
     assert writer.wait() == 0

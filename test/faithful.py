@@ -6,7 +6,7 @@ import struct
 import sys
 
 sys.dont_write_bytecode = True
-from helpers import PROGRAM, change_times, describe, expect, is_switched, move_command, new_lab, start, write
+from helpers import *
 
 writer = start(["sleep", "600"])
 
@@ -79,7 +79,7 @@ try:
 except OSError as error:
     print("this disk has no extended attributes:", error)
 else:
-    expect(3, move_command(writer, "--max-pause", "1us", "--patience", "0s"))
+    copy_without_switching(writer)
     for path in ["old/day1", "old/day1/untagged"]:
         os.removexattr(path, "user.objective")
     os.removexattr("old/day1/tagged", "system.posix_acl_access")
@@ -92,7 +92,7 @@ else:
 # A file that was laid out in zeros gets its holes after it has been copied.
 new_lab("punched")
 write("old/stack.raw", b"frame" + bytes(8 << 20))
-expect(3, move_command(writer, "--max-pause", "1us", "--patience", "0s"))
+copy_without_switching(writer)
 os.truncate("old/stack.raw", 5)
 os.truncate("old/stack.raw", 8 << 20)
 expect(0, move_command(writer))

@@ -33,11 +33,20 @@ def new_lab(name):
 new_lab.home = os.getcwd()
 
 
-def move_command(writer, *options):
+def move_command(writer, *options, tree="old", destination="new"):
     # The default limit is generous, since a busy test machine can take seconds to sync.
     limit = [] if "--max-pause" in options else ["--max-pause", "60s"]
     watch = [] if "--watch" in options else ["--watch", "100ms"]
-    return [PROGRAM, "move", "old", "new", "--link", "link", "--pid", str(writer.pid), *limit, *watch, *options]
+    return [PROGRAM, "move", tree, destination, "--link", "link", "--pid", str(writer.pid), *limit, *watch, *options]
+
+
+def copy_only(patience="0s"):
+    """The options for a move that only makes passes, since no pause fits in a microsecond."""
+    return ["--max-pause", "1us", "--patience", patience]
+
+
+def copy_without_switching(writer, patience="0s"):
+    expect(3, move_command(writer, *copy_only(patience)))
 
 
 def start_microscope(*options, **more):

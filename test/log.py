@@ -131,6 +131,6 @@ for number, (code, spoil) in enumerate(
 for number, folder in enumerate(["new.relocation", "new.relocation/workspace"]):
     new_lab(f"open folder {number}")
     writer = start(["sleep", "600"])
-    expect_logged(3, writer, "--max-pause", "1us", "--patience", "0s")
+    expect_logged(3, writer, *copy_only())
     os.chmod(folder, 0o755)
     assert f'{folder}" should be private' in expect_logged(0, writer)[1]

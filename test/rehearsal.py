@@ -24,7 +24,7 @@ new_lab("disks")
 with tempfile.TemporaryDirectory(dir="/dev/shm" if os.access("/dev/shm", os.W_OK) else ".") as disk:
     microscope = start_microscope()
     time.sleep(0.3)
-    expect(0, [f"{disk}/new" if word == "new" else word for word in move_command(microscope)])
+    expect(0, move_command(microscope, destination=f"{disk}/new"))
     time.sleep(0.3)
     stop_microscope(microscope)
 

@@ -43,7 +43,7 @@ def move_to_other_disk(is_collected):
         threading.Thread(target=writer.wait, daemon=True).start()
     with tempfile.TemporaryDirectory(dir="/dev/shm") as disk:
         new = f"{disk}/new"
-        command = [new if word == "new" else word for word in move_command(writer, "--watch", "3s")]
+        command = move_command(writer, "--watch", "3s", destination=new)
         output = expect(5, command, f"the writer (process {writer.pid}) has exited since the switch")
         assert os.path.realpath("link") == os.path.realpath(new), output
         assert output.count(OTHER_DISK) == 1 and output.index(OTHER_DISK) < output.index("pass 1"), output

@@ -20,7 +20,7 @@ os.makedirs("point/old")
 os.makedirs("mnt/old")
 write("mnt/old/a", b"frame")
 os.symlink("mnt/old", "link")
-expect(0, ["mnt/old" if word == "old" else word for word in move_command(writer)])
+expect(0, move_command(writer, tree="mnt/old"))
 write("mnt/old/late", b"late frame")
 
 os.rename("mnt", "away")

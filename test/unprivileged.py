@@ -27,10 +27,6 @@ def set_modes(mode, *paths):
         os.chmod(path, mode)
 
 
-def copy_without_switching(writer):
-    expect(3, move_command(writer, "--max-pause", "1us", "--patience", "0s"))
-
-
 def expect_failure(code, writer, reason):
     before = change_times("old")
     expect(code, move_command(writer), reason)
@@ -115,7 +111,7 @@ assert describe("new") == describe("old")
 new_lab("fixed link")
 os.mkdir("../elsewhere")
 os.chmod(".", 0o555)
-command = ["../elsewhere/new" if word == "new" else word for word in move_command(writer)]
+command = move_command(writer, destination="../elsewhere/new")
 assert "paused" not in expect(1, command, "link.relocating: access is denied")
 assert os.readlink("link") == "old" and not is_stopped(writer.pid)
 os.chmod(".", 0o755)
