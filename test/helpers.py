@@ -13,6 +13,8 @@ import threading
 import time
 
 PROGRAM = os.environ["PROGRAM"]
+IMPORTS = "import os, sys, time"
+SAVE_FRAME = 'open(f"link/{frame}", "w").close()'  # a step for frame_writer
 
 
 def start(command, **options):
@@ -20,6 +22,24 @@ def start(command, **options):
     process = subprocess.Popen(command, text=True, **options)
     atexit.register(process.kill)
     return process
+
+
+def start_python(code, **options):
+    """Starts some Python, for which os, sys and time have been imported."""
+    return start([sys.executable, "-c", f"{IMPORTS}\n{code}"], **options)
+
+
+def start_when_ready(code):
+    """The same, but it waits for the code to print a line."""
+    process = start_python(code, stdout=subprocess.PIPE)
+    assert process.stdout.readline(), "it ended before it was ready"
+    return process
+
+
+def frame_writer(*steps, frames=6000, setup="", ending=""):
+    """Returns the code of a writer that takes these steps for each `frame`. It links its pid to ./pid."""
+    loop = [f"for frame in range({frames}):", *(f"    {step}" for step in steps)]
+    return "\n".join([setup, 'os.symlink(str(os.getpid()), "pid")', *loop, ending])
 
 
 def new_lab(name):
@@ -64,10 +84,10 @@ def stop_microscope(microscope, code=0):
 
 
 class Launch:
-    """A writer, and the shell that starts it. In `line`, WRITER runs `code`, which links its pid to ./pid."""
+    """A writer, and the shell that starts it. In `line`, WRITER runs `code`, which is from frame_writer."""
 
     def __init__(self, line, code, shell="bash"):
-        write("writer.py", code)
+        write("writer.py", f"{IMPORTS}\n{code}".encode())
         self.shell = self.run(shell, line.replace("WRITER", f"{sys.executable} writer.py"))
         self.started = [self.shell]
         atexit.register(self.close)

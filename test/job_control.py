@@ -8,15 +8,10 @@ import time
 sys.dont_write_bytecode = True
 from helpers import *
 
-SIXTY_FRAMES = b"""
-import os, time
-os.symlink(str(os.getpid()), "pid")
-for frame in range(60):
-    open(f"link/{frame}", "w").close()
-    time.sleep(0.1)
-while not os.path.exists("enough"):  # A busy machine's move may outlast the frames.
-    time.sleep(0.01)
-"""
+# A busy machine's move may outlast the frames, so it then waits to be told.
+SIXTY_FRAMES = frame_writer(
+    SAVE_FRAME, "time.sleep(0.1)", frames=60, ending='while not os.path.exists("enough"): time.sleep(0.01)'
+)
 
 # It says how the writer ended, and how many frames there were by then.
 NEXT_STEP = 'echo "next $? after $(ls link/ | wc -l)" > said; mv said next'
@@ -38,16 +33,7 @@ for number, line in enumerate(["set -m; WRITER", "set -m; WRITER & wait $!", "WR
     assert code == (3 if "set -m" in line else 0), (line, output)
     writer.close()
 
-UNTIL_TOLD = b"""
-import os, time
-os.symlink(str(os.getpid()), "pid")
-for frame in range(6000):
-    if os.path.exists("enough"):
-        break
-    open(f"link/{frame}", "w").close()
-    time.sleep(0.01)
-"""
-
+UNTIL_TOLD = frame_writer('if os.path.exists("enough"): break', SAVE_FRAME, "time.sleep(0.01)")
 OTHER_STEP = "sh -c 'for _ in $(seq 6000); do [ -e enough ] && break; sleep 0.01; done'"
 STARTS = ["WRITER", "WRITER & wait $!", f"WRITER & {OTHER_STEP}; wait $!"]
 
@@ -96,7 +82,7 @@ check("another job at a prompt", lambda: Terminal(f"{STARTS[2]}; {NEXT_STEP}", U
 
 # A group or a session of its own doesn't make the writer a job.
 for call in ["setpgrp", "setsid"]:
-    code = f"import os; os.{call}()".encode() + UNTIL_TOLD
+    code = f"os.{call}()\n{UNTIL_TOLD}"
     check(f"{call} in a script", lambda: Cron(f"WRITER; {NEXT_STEP}", code), False)
 
 # A parent doesn't have to be a shell. This one ends as soon as its wait does.

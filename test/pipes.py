@@ -6,17 +6,11 @@ import sys
 sys.dont_write_bytecode = True
 from helpers import *
 
-FEEDS_PREVIEW = """
-import time
-for frame in range(6000):
-    open(f"link/{frame}", "w").close()
-    with open("link/preview", "w") as pipe:
-        print(frame, file=pipe)
-    time.sleep(0.1)
-"""
+FEEDS_PREVIEW = frame_writer(
+    SAVE_FRAME, 'with open("link/preview", "w") as pipe: print(frame, file=pipe)', "time.sleep(0.1)"
+)
 
 VIEWER = """
-import os, time
 pipe = os.open("link/preview", os.O_RDONLY)
 while True:
     os.read(pipe, 4096)
@@ -36,7 +30,7 @@ def expect_one_warning(output):
 
 new_lab("viewed")
 os.mkfifo("old/preview")
-viewer, writer = (start([sys.executable, "-c", code]) for code in [VIEWER, FEEDS_PREVIEW])
+viewer, writer = start_python(VIEWER), start_python(FEEDS_PREVIEW)
 expect_more_frames()
 output = expect(3, move_command(writer, "--patience", "3s"))
 expect_one_warning(output)

@@ -59,10 +59,9 @@ write("old/stack.raw", bytes(8192))
 expect_backing_off(start(["sleep", "600"], cwd="link"), "as its working folder")
 
 
-def start_python(code):
-    process = start([sys.executable, "-c", f"import os, time\n{code}\nprint(flush=True)\ntime.sleep(600)"], stdout=subprocess.PIPE)
-    process.stdout.readline()
-    return process
+def start_holder(code):
+    """Returns a process that has run the code, and then sleeps."""
+    return start_when_ready(f"{code}\nprint(flush=True)\ntime.sleep(600)")
 
 
 for code, reason in [
@@ -74,19 +73,19 @@ for code, reason in [
         "mapped into its memory",
     ),
 ]:
-    writer = start_python(code)
+    writer = start_holder(code)
     expect_backing_off(writer, reason)
     writer.kill()
     writer.wait()
 
 # /proc answers for a thread's id too, and htop shows those as if they were pids.
-threaded = start_python("import threading; threading.Thread(target=time.sleep, args=[600]).start()")
+threaded = start_holder("import threading; threading.Thread(target=time.sleep, args=[600]).start()")
 (thread,) = set(os.listdir(f"/proc/{threaded.pid}/task")) - {str(threaded.pid)}
 expect(2, [PROGRAM, "move", "old", "other", "--link", "link", "--pid", thread], "thread")
 assert not os.path.exists("other.relocation")
 
 idle = start(["sleep", "600"])
-stranger = start_python("os.open('link/stack.raw', os.O_WRONLY)")
+stranger = start_holder("os.open('link/stack.raw', os.O_WRONLY)")
 expect_backing_off(idle, f"process {stranger.pid}")
 stranger.kill()
 stranger.wait()

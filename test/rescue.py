@@ -141,14 +141,14 @@ for number in range(20):
     for depth in range(20):
         write(f"old/{number}/stack/z{depth}", os.urandom(20_000))
 expect(0, move_command(start(["sleep", "600"])))
-renamer = start([sys.executable, "-c", """
-import itertools, os, time
+renamer = start_python("""
+import itertools
 names = {number: str(number) for number in range(20)}
 for turn in itertools.count():
     os.rename(f"new/{names[turn % 20]}", f"new/{turn % 20}.{turn}")
     names[turn % 20] = f"{turn % 20}.{turn}"
     time.sleep(0.001)
-"""])
+""")
 wait_until(lambda: not os.path.exists("new/19"))
 for _ in range(5):
     expect(0, VERIFY, "400 safe")

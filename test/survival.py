@@ -13,22 +13,15 @@ from helpers import *
 OTHER_DISK = "warning: the destination is on another disk"
 
 # Saves each frame beside the tree, and then renames it in.
-RENAMES_IN = """
-for frame in range(6000):
-    open("incoming", "w").close()
-    os.rename("incoming", f"link/{frame}.tif")
-    time.sleep(0.1)
-"""
+RENAMES_IN = frame_writer(
+    'open("incoming", "w").close()', 'os.rename("incoming", f"link/{frame}.tif")', "time.sleep(0.1)"
+)
 
 # Runs until the link has been switched.
 AWAITS_SWITCH = """
 while not os.path.realpath("link").endswith("/new"):
     time.sleep(0.01)
 """
-
-
-def start_writer(code):
-    return start([sys.executable, "-c", f"import os, time\n{code}"], stderr=subprocess.DEVNULL)
 
 
 def expect_status(destination, writer, health):
@@ -38,7 +31,7 @@ def expect_status(destination, writer, health):
 
 def move_to_other_disk(is_collected):
     new_lab(f"other disk {is_collected}")
-    writer = start_writer(RENAMES_IN)
+    writer = start_python(RENAMES_IN, stderr=subprocess.DEVNULL)  # It dies with a traceback.
     if is_collected:
         threading.Thread(target=writer.wait, daemon=True).start()
     with tempfile.TemporaryDirectory(dir="/dev/shm") as disk:
@@ -51,7 +44,7 @@ def move_to_other_disk(is_collected):
 
 
 new_lab("same disk")
-writer = start_writer(RENAMES_IN)
+writer = start_python(RENAMES_IN)
 assert OTHER_DISK not in expect(0, move_command(writer, "--watch", "1s"))
 expect_status("new", writer, "is running")
 writer.send_signal(signal.SIGSTOP)
@@ -60,12 +53,12 @@ expect_status("new", writer, "is stopped")
 assert is_stopped(writer.pid)
 
 new_lab("child exits")
-writer = start_writer(f"if os.fork():\n    os.wait(); os.mkdir('collected'); time.sleep(600)\n{AWAITS_SWITCH}")
+writer = start_python(f"if os.fork():\n    os.wait(); os.mkdir('collected'); time.sleep(600)\n{AWAITS_SWITCH}")
 expect(0, move_command(writer, "--watch", "3s"))
 assert os.path.exists("collected")
 
 new_lab("last write")
-writer = start_writer(f"{AWAITS_SWITCH}\nopen('old/last.tif', 'w').close()")
+writer = start_python(f"{AWAITS_SWITCH}\nopen('old/last.tif', 'w').close()")
 output = expect(5, move_command(writer, "--watch", "3s"), "has exited since the switch")
 assert "changed in the old tree: last.tif" in output and is_switched(), output
 

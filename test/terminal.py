@@ -6,15 +6,13 @@ import sys
 sys.dont_write_bytecode = True
 from helpers import *
 
-WRITER = b"""
-import os, sys, threading, time
-threading.Thread(target=sys.stdin.readline).start()  # "Press Enter to stop"
-os.symlink(str(os.getpid()), "pid")
-for frame in range(6000):
-    open(f"link/{frame}", "w").close()
-    time.sleep(0.02)
-os._exit(0)
-"""
+# Its second thread is a "Press Enter to stop".
+WRITER = frame_writer(
+    SAVE_FRAME,
+    "time.sleep(0.02)",
+    setup="import threading; threading.Thread(target=sys.stdin.readline).start()",
+    ending="os._exit(0)",
+)
 
 
 def is_warned(output):

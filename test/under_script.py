@@ -8,14 +8,7 @@ sys.dont_write_bytecode = True
 from helpers import *
 
 # Its output soon fills the terminal, unless `script` goes on reading that.
-CHATTY = b"""
-import os, time
-os.symlink(str(os.getpid()), "pid")
-for frame in range(6000):
-    open(f"link/{frame}", "w").close()
-    print("x" * 89, flush=True)
-    time.sleep(0.02)
-"""
+CHATTY = frame_writer(SAVE_FRAME, 'print("x" * 89, flush=True)', "time.sleep(0.02)")
 
 for place in [Cron, Terminal]:
     new_lab(place.__name__)
