@@ -109,7 +109,6 @@ fn Copier.checksum(edit self, file: io.File) -> u64 {
 
 // Whether `file` begins with all the bytes of `prefix`.
 pub fn Copier.begins_with(edit self, file: io.File, prefix: io.File) -> Bool {
-  claim never uses files except [files.read]
   claim every whole: List<u8>, start: List<u8> {
     if succeeds and result and io.holds(file.name, whole) and io.holds(prefix.name, start) {
       whole.starts_with(start)

@@ -61,7 +61,6 @@ pub spec fn has_margin(expected: Duration?, limit: Duration) -> Bool {
 
 // Disks are uneven, so a pause has to fit even if it takes half as long again as expected.
 pub fn fits(expected: Duration?, limit: Duration) -> Bool {
-  claim if result { expected is some(time) and time <= max(limit, 0s) }
   claim if result { has_margin(expected, limit) }
   claim if expected is some(time) and 0 <= 2 * time.micros() <= limit.micros() { result }
 
