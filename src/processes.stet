@@ -23,7 +23,7 @@ pub data ProcessInfo {
 // All that `everyone` lists have an id. Process 1 doesn't, since it's only ever met as a parent.
 pub fn ProcessInfo.id(self) -> ProcessId { ProcessId { pid: @pid, start_time: @start_time } }
 
-pub fn ProcessInfo.has_id(self, id: ProcessId) -> Bool {
+fn ProcessInfo.has_id(self, id: ProcessId) -> Bool {
   @pid == id.pid and @start_time == id.start_time
 }
 
@@ -125,6 +125,10 @@ pub fn everyone() -> List<ProcessInfo> {
   numbers_in("/proc").filter_map(number => look_up(try Pid.of(number)))
 }
 
+spec fn is_head(process: ProcessInfo, head: ProcessId) -> Bool {
+  process.pid == head.pid and process.start_time == head.start_time
+}
+
 spec fn family_has_parent(family: [ProcessInfo], process: ProcessInfo) -> Bool {
   any member in family { member.pid == process.parent }
 }
@@ -133,13 +137,13 @@ spec fn family_has_parent(family: [ProcessInfo], process: ProcessInfo) -> Bool {
 pub fn family_of(head: ProcessId, everyone: [ProcessInfo]) -> List<ProcessInfo> {
   // No descendant is left out, to go on writing during the pause.
   claim every process in everyone {
-    if process.has_id(head) or family_has_parent(result, process) { result.has(process) }
+    if is_head(process, head) or family_has_parent(result, process) { result.has(process) }
   }
 
   var family = everyone.filter(process => process.has_id(head)), at = 0
   while at < family.size {
     invariant every process in everyone {
-      if process.has_id(head) or family_has_parent(family[..at], process) { family.has(process) }
+      if is_head(process, head) or family_has_parent(family[..at], process) { family.has(process) }
     }
 
     parent = family[at].pid
